@@ -1,0 +1,47 @@
+// The voice of the textbook: everything that the server says.
+import ./command { max_name_length }
+
+pub const welcome = """
+  SHOW YOUR WORKING, ROBBERS
+  A First Course in Practical Arithmetic
+
+  Some friends rob a bank during its New Year party. They all leave by the
+  revolving door at once. It is ten to midnight.
+
+  Write your name here:
+  """
+
+pub const help = """
+  WHAT TO TYPE
+    say WORDS            talk to everybody
+    help, quit
+  """
+
+pub const goodbye = "You may close your book."
+pub const fell_behind = "You have fallen too far behind with your reading. Goodbye."
+pub const too_slow = "You have been thinking for a long time. Come back when you are ready."
+pub const full = "The bank is full. Please rob it later."
+pub const closing = "The bank is closing. Please leave your pencils on the desk."
+
+pub type Refusal = unreadable | too_long | name_first | bad_name | name_taken | unknown_command
+
+pub table refusal(reason: Refusal) -> Text {
+  :unreadable      => "The book cannot read that. Use ordinary letters."
+  :too_long        => "That line is too long. Be brief."
+  :name_first      => "Always put your name at the top before you begin. Write it here:"
+  :bad_name        => "A name is one word of up to {max_name_length} letters. Write your name here:"
+  :name_taken      => "That name is taken. Write another here:"
+  :unknown_command => "That is not in the book, and nobody else saw it. To talk, begin with 'say'. Or try 'help'."
+}
+
+pub fn arrival(name: Str, present: [Text]) -> Text { "{name} is here. Present: {list(present)}." }
+
+pub fn departure(name: Str) -> Text { "{name} has left." }
+
+pub fn remark(name: Str, words: Str) -> Text { "<{name}> {words}" }
+
+// Returns "Ann", "Ann and Bob" or "Ann, Bob and Cy".
+pub fn list(items: [Text]) -> Text {
+  if items.size < 2 { return items.join("") }
+  "{items[..items.size - 1].join(", ")} and {items[items.size - 1]}"
+}

@@ -1,0 +1,40 @@
+// Reads the lines that players type.
+import unicode
+
+pub const max_name_length = 16
+
+pub type Command = say(Text) | help | quit
+
+// Returns the line with single spaces between its words, or none if it isn't safe to show to other
+// players. With a control character, a remark could pass for someone else's, or for the book's.
+pub fn tidy(line: [u8]) -> Text? {
+  text = (try line.utf8()).words().list().join(" ")
+  if text.char_list().any(c => c.is_unsafe_to_print()) { none } else { text }
+}
+
+// Chat needs `say`, so that a mistyped secret is never read out to the party.
+pub fn parse(line: Str) -> Command? {
+  (verb, rest) = line.cut(' ')
+  match (verb.lower_ascii()[..], rest) {
+    ("say", some(words)) => :say(words)
+    ("help" | "?", none) => :help
+    ("quit", none) => :quit
+    else => none
+  }
+}
+
+// A name is one word, so it can't be made to look like a remark.
+pub fn parse_name(line: Str) -> Text? {
+  name = unicode.nfc(line)
+  chars = name.char_list()
+  is_name = chars.size <= max_name_length
+    and is_visible_letter(try chars.first())
+    and chars.all(c => is_visible_letter(c) or c.is_digit() or c is '-' | '\'')
+  if is_name { name } else { none }
+}
+
+fn is_visible_letter(c: Char) -> Bool {
+  unicode.is_letter(c) and not unicode.is_default_ignorable(c)
+}
+
+pub fn is_same_name(a: Str, b: Str) -> Bool { unicode.name_key(a) == unicode.name_key(b) }

@@ -1,0 +1,12 @@
+expect tidy("  say \t hello   there ") == "say hello there"
+expect tidy(each("say \u{1b}[2J", "say a\u{8}b", "say \u{202e}olleh")) is none
+expect tidy([0xff, 0xfe]) is none
+
+expect parse("SAY Trust Me") == :say("Trust Me")
+expect parse(each("say", "hello", "quit pushing")) is none
+
+expect parse_name(each("Maureen", "Zoë", "O'Hara", "Mary-Jane", "R2D2", "Abcdefghijklmnop"))
+  is not none
+
+expect parse_name(each("", "Big Ron", "Ann:", "7", "-", "Abcdefghijklmnopq", "Ann\u{3164}")) is none
+expect is_same_name("ZOË", "zoë")

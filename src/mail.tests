@@ -1,0 +1,14 @@
+test "a client that falls too far behind is dropped, and the others aren't" {
+  var mail = Mail.new()
+  slow = mail.open()
+  quick = mail.open()
+  line = "x".repeat(1023)
+  for _ in 0..70 {
+    mail.send(slow, line)
+    mail.send(quick, line)
+    expect mail.collect(quick) == Outbox { text: "{line}\n" }
+  }
+
+  expected = "{line}\n".repeat(64) + "{book.fell_behind}\n"
+  expect mail.collect(slow) == Outbox { text: expected, is_last: true }
+}

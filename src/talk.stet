@@ -1,0 +1,81 @@
+// Carries lines between each connection and the party.
+import net
+import shared_state { SharedState, Visitor }
+import tasks
+import server/listener
+import ./book
+import ./mail { ClientId }
+import ./party { Party }
+
+const max_line_size = 512
+const party_changed = tasks.Notify.new()
+
+pub const options: listener.Options = listener.Options {
+  max_connections: 100,
+  idle_timeout: 5m,  // This is the time to think of a name. A guest may be silent for good.
+  read_timeout: 5m,
+  shutdown_timeout: 4s,
+  files_per_connection: 0,
+  memory_per_connection: 256 << 10,
+}
+
+pub shared port Bank = SharedState<Party>
+
+pub fn share(take party: Party) -> SharedState<Party> { shared_state.new(party, visit_tables) }
+
+fn visit_tables(edit party: Party, edit visitor: Visitor) { party.mail.visit_tables(edit visitor) }
+
+// However a connection ends, even in a panic, its Visit is dropped and the party is told.
+unique type Visit { client: ClientId } cleanup leave(client)
+
+fn leave(client: ClientId) { change(party => party.disconnect(client)) }
+
+// Changes the party, and wakes the tasks that may now have something to do.
+fn change(f: pure fn(edit Party)) {
+  shared_state.change(Bank, (party, tx) => {
+    f(edit party)
+    tx.wake_all(party_changed)
+  })
+}
+
+pub fn handle_connection(edit connection: listener.Connection) {
+  visit = Visit { client: shared_state.change(Bank, (party, _) => party.connect()) }
+  loop {
+    outbox = shared_state.change(Bank, (party, _) => party.mail.collect(visit.client))
+    connection.send(outbox.text)
+    if outbox.is_last { return }
+
+    if shared_state.read(Bank, party => party.is_guest(visit.client)) {
+      connection.idle_timeout = forever
+    }
+
+    line = next_line(edit connection, visit.client) else continue
+    change(party => party.hear(visit.client, line))
+  }
+}
+
+// Returns none as soon as there's something to send to the client.
+fn next_line(edit connection: listener.Connection, client: ClientId) -> List<u8>? {
+  connection.mark_idle()
+  connection.read_line_or(
+    max_line_size,
+    party_changed,
+    () => shared_state.read(Bank, party => party.mail.is_waiting(client)),
+  ) catch :too_long {
+    connection.skip_line()
+    change(party => party.refuse(client, :too_long))
+    none
+  }
+}
+
+// The listener calls this whenever a connection ends, unless handle_connection returned normally.
+pub fn send_goodbye(socket: net.Conn, reason: listener.EndReason) {
+  text = match reason {
+    :full => book.full
+    :draining => book.closing
+    :idle => book.too_slow
+    :too_long | :stopped(_) | :closed | :aborted => return
+  }
+
+  _ = Net.write(socket, "{text}\n")
+}
