@@ -1,0 +1,94 @@
+// One game, from ten to midnight until midnight. Its secrets are private to this module, and leave
+// it only by `hand`, `slip` and `answers`.
+import ./board { Board, rounds }
+import ./door { Door, Move, Seat, max_robbers, min_robbers, sum_of_pushes }
+
+// What really happened in a round.
+pub data Working { moves: List<Move>, before: Door, after: Door }
+
+// What one robber knows of their own affairs, now and in the round that has just been played.
+pub data Hand { bags: Int, choice: Move? }
+pub data Slip { move: Move, had: Int, has: Int }
+
+pub type Game {
+  pub readonly board: Board,
+  door: Door,
+  choices: List<Move?>,
+  workings: List<Working> = [],
+}
+  claim @board.names.size == @door.held.size and @choices.size == @door.held.size
+  claim @workings.size == @board.reports.size and @workings.size <= rounds
+  // The board tells the truth.
+  claim @board.posted == @door.posted and @board.at_gap == @door.at_gap
+
+pub fn Game.new(names: [Text]) -> Game {
+  require min_robbers <= names.size <= max_robbers
+
+  Game {
+    board: Board.new(names),
+    door: Door.new(names.size),
+    choices: List.filled(names.size, none),
+  }
+}
+
+// Makes, changes or withdraws a robber's secret choice.
+pub fn Game.choose(edit self, seat: Seat, choice: Move?) {
+  require seat < @board.names.size
+  claim @hand(seat).choice == choice
+
+  // Nothing that anybody else can see changes.
+  claim identical(self, Game { ..old self, choices: @choices })
+  claim every other in 0..@choices.size {
+    if other != seat { @hand(other) == (old self).hand(other) }
+  }
+
+  @choices[seat] = choice
+}
+
+pub fn Game.play_round(edit self) {
+  require not @board.is_over()
+  spec moves_made = (old @choices).map(choice => choice else :hug)
+
+  // Each robber does what they chose, or hugs if they didn't, and that's what is written down.
+  claim @door == turned(old @door, moves_made)
+  claim @workings
+    == old @workings + [Working { moves: moves_made, before: old @door, after: @door }]
+
+  // No choice carries over to the next round.
+  claim every choice in @choices { choice is none }
+
+  // The board learns only how far the door turned, and whether a bag was posted.
+  claim @board == (old @board).after(sum_of_pushes(moves_made), @door.posted != old @door.posted)
+
+  moves = @choices.map(choice => choice else :hug)
+  after = turned(@door, moves)
+  did_post = after.posted[after.at_gap] > @door.posted[after.at_gap]
+  @workings.push(Working { moves, before: @door, after })
+  @board = @board.after(sum_of_pushes(moves), did_post)
+  @door = after
+  @choices = List.filled(moves.size, none)
+}
+
+fn turned(before: Door, moves: [Move]) -> Door {
+  var after = copy before
+  after.turn(moves)
+  after
+}
+
+pub fn Game.hand(self, seat: Seat) -> Hand {
+  Hand { bags: @door.held[seat], choice: @choices[seat] }
+}
+
+// Returns none before the first round has been played.
+pub fn Game.slip(self, seat: Seat) -> Slip? {
+  working = try @workings.last()
+  Slip { move: working.moves[seat], had: working.before.held[seat], has: working.after.held[seat] }
+}
+
+// The back of the book stays shut until midnight, and then has every round in it.
+pub fn Game.answers(self) -> List<Working>? {
+  claim (result is none) == (@board.reports.size < rounds)
+  claim if result is some(workings) { workings == @workings and workings.size == rounds }
+
+  if @board.is_over() { @workings } else { none }
+}
