@@ -1,5 +1,6 @@
-// The voice of the textbook: everything that the server says.
+// What the textbook says to its guests, apart from the pages that narrate a game.
 import ./command { max_name_length }
+import ./prose { list }
 
 pub const welcome = """
   SHOW YOUR WORKING, ROBBERS
@@ -39,9 +40,3 @@ pub fn arrival(name: Str, present: [Text]) -> Text { "{name} is here. Present: {
 pub fn departure(name: Str) -> Text { "{name} has left." }
 
 pub fn remark(name: Str, words: Str) -> Text { "<{name}> {words}" }
-
-// Returns "Ann", "Ann and Bob" or "Ann, Bob and Cy".
-pub fn list(items: [Text]) -> Text {
-  if items.size < 2 { return items.join("") }
-  "{items[..items.size - 1].join(", ")} and {items[items.size - 1]}"
-}

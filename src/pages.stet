@@ -1,0 +1,149 @@
+// The pages that narrate a game. Each is written from the board, and at most from the reader's own
+// hand or slip, so it has nobody else's secrets to give away.
+import ./board { Board, Report, rounds }
+import ./door { Move, Seat, bags_each, stops_at }
+import ./game { Hand, Slip }
+import ./prose { bags, count, paragraph, signed }
+
+pub fn opening(board: Board) -> Text {
+  paragraph(
+    "{prose.list(board.names)} leave the vault with {bags(bags_each)} each. A revolving door "
+      + "has {count(board.names.size, "compartment")}. You may assume that they are stuck."
+  )
+}
+
+// `reader` is none for a guest who is only watching.
+pub fn round(board: Board, reader: Seat?) -> Text {
+  minute = 60 - rounds + board.reports.size
+  [
+    prose.heading("EXERCISE {board.round()} of {rounds}", "11:{minute} pm"),
+    figure(board, reader),
+    paragraph(
+      "A turn of +1 moves everybody down a line, and the last to the top.",
+      "Fig. {board.round()}. ",
+    ),
+    audit(board),
+  ].join("\n")
+}
+
+// Draws the door cut open and laid flat, with the street gap in the middle.
+fn figure(board: Board, reader: Seat?) -> Text {
+  robbers = board.names.size
+  var rows: List<List<Text>> = [["turn needed", "", "robber", "posted"]]
+  for line in 0..robbers {
+    needed = robbers / 2 - line
+    seat = (board.at_gap - needed).floor_mod(robbers)
+    posted = board.posted[seat]
+    rows.push([
+      if needed == 0 { "STREET GAP" } else { signed(needed) },
+      if needed == 0 { "<" } else { "|" },
+      "{board.names[seat]}{if reader is some(own) and own == seat { " (you)" } else { "" }}",
+      "{posted} {"$".repeat(posted)}",
+    ])
+  }
+
+  prose.columns(rows, [:right])
+}
+
+fn audit(board: Board) -> Text {
+  total = bags_each * board.names.size
+  posted = board.posted.sum()
+  "Check:  {posted} posted + {total - posted} in the door = {total} bags."
+}
+
+pub fn prompt(hand: Hand) -> Text {
+  choice =
+    hand.choice else return paragraph("You have {bags(hand.bags)}. Type forward, backward or hug.")
+
+  paragraph("You have {bags(hand.bags)}, and mean to {deed(choice)}.")
+}
+
+pub fn choice_noted(move: Move) -> Text { "Noted in secret: you will {deed(move)}." }
+
+pub table deed(move: Move) -> Str {
+  :forward  => "push forward"
+  :backward => "push backward"
+  :hug      => "hug"
+}
+
+pub fn outcome(board: Board, report: Report) -> Text {
+  robber = board.names[report.at_gap]
+  arrives = if report.turn % board.names.size == 0 { "is still" } else { "stops" }
+  posts = if report.did_post { "posts a bag" } else { "has nothing to post" }
+  paragraph(
+    "Pencils down. The door {movement(report.turn, board.names.size)}. "
+      + "{robber} {arrives} at the street gap, and {posts}."
+  )
+}
+
+fn movement(turn: Int, robbers: Int) -> Text {
+  if turn == 0 { return "does not move" }
+  way = if turn > 0 { "forward" } else { "backward" }
+  distance = if turn.abs() == robbers { "a full circle" } else { count(turn.abs(), "place") }
+  "turns {distance} {way} ({signed(turn)})"
+}
+
+// Tells one robber, and nobody else, what became of their own bags.
+pub fn private_working(board: Board, report: Report, seat: Seat, slip: Slip) -> Text {
+  robbers = board.names.size
+  name = board.names[seat]
+  follower = board.names[stops_at(seat, -report.turn, robbers)]
+  forerunner = board.names[stops_at(seat, report.turn, robbers)]
+  is_back = report.turn % robbers == 0
+  dropped = if slip.move is :hug { 0 } else { slip.had }
+  posted = if report.did_post and report.at_gap == seat { 1 } else { 0 }
+  found = slip.has + posted - (slip.had - dropped)
+  them = if slip.had == 1 { "it" } else { "them" }
+
+  var story: List<Text> = ["{name} has {bags(slip.had)}."], sum = "{slip.had}"
+  story.push(match (slip.move, slip.had) {
+    (:hug, 0) => "{name} hugs the place where they would be."
+    (:hug, _) => "{name} hugs {them}."
+    (_, 0) => "{name} has both hands free to {deed(slip.move)}."
+    else => "{name} puts {them} down to {deed(slip.move)}."
+  })
+
+  if dropped > 0 {
+    story.push(if is_back { "{name} picks {them} up again." } else { "{follower} is delighted." })
+    sum.add(" - {dropped}")
+  }
+
+  if found > 0 {
+    if not is_back {
+      story.push("{name} finds {bags(found)} where {forerunner} was standing.")
+    }
+
+    sum.add(" + {found}")
+  }
+
+  if posted > 0 {
+    story.push("{name} posts one.")
+    sum.add(" - 1")
+  }
+
+  if dropped + found + posted == 0 { sum.add(" + 0") }
+  story.push("How many bags has {name} now?")
+  "{paragraph(story.join(" "), "Private: ")}\n         {sum} = {slip.has}"
+}
+
+pub fn midnight(board: Board, winners: [Int]) -> Text {
+  names = prose.list(winners.map(seat => board.names[seat]))
+  most = bags(board.posted[winners[0]])
+  verdict = if winners.size == 1 {
+    "{names} has posted {most}, and wins."
+  } else {
+    "{names} have posted {most} each, and share the win. Sharing is covered in Book Two."
+  }
+
+  left = bags_each * board.names.size - board.posted.sum()
+  [
+    prose.heading("HAPPY NEW YEAR", "midnight"),
+    figure(board, none),
+    "\n{audit(board)}",
+    paragraph(
+      "{verdict} The police find {count(board.names.size, "robber")} and {bags(left)} in a door. "
+        + "This is called the remainder."
+    ),
+    paragraph("Type start to rob it again."),
+  ].join("\n")
+}
