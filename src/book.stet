@@ -13,9 +13,21 @@ pub const welcome = """
   """
 
 pub const help = """
+
+  THE RULES
+    Each round, you secretly push forward, push backward or hug your loot.
+    The door turns by the sum of the pushes, and takes everybody with it.
+    Whoever is then at the street gap posts one bag to their driver.
+    Pushing takes both hands, so a pusher's bags stay on the floor for
+    whoever stops there. At midnight, most bags posted wins.
+    (Hint: it is best if somebody else pushes.)
+
   WHAT TO TYPE
-    say WORDS            talk to everybody
-    help, quit
+    start                     begin, once all your friends are here
+    forward, backward, hug    choose in secret (or just f, b or h)
+    say WORDS                 talk to everybody
+    look, help, quit
+
   """
 
 pub const goodbye = "You may close your book."
@@ -24,7 +36,17 @@ pub const too_slow = "You have been thinking for a long time. Come back when you
 pub const full = "The bank is full. Please rob it later."
 pub const closing = "The bank is closing. Please leave your pencils on the desk."
 
-pub type Refusal = unreadable | too_long | name_first | bad_name | name_taken | unknown_command
+pub type Refusal =
+  | unreadable
+  | too_long
+  | name_first
+  | bad_name
+  | name_taken
+  | unknown_command
+  | too_few
+  | not_started
+  | already_started
+  | only_watching
 
 pub table refusal(reason: Refusal) -> Text {
   :unreadable      => "The book cannot read that. Use ordinary letters."
@@ -33,9 +55,15 @@ pub table refusal(reason: Refusal) -> Text {
   :bad_name        => "A name is one word of up to {max_name_length} letters. Write your name here:"
   :name_taken      => "That name is taken. Write another here:"
   :unknown_command => "That is not in the book, and nobody else saw it. To talk, begin with 'say'. Or try 'help'."
+  :too_few         => "It takes three robbers to jam a door."
+  :not_started     => "Nobody is stuck yet. Type start when everybody is here."
+  :already_started => "The robbery is already going as well as can be expected."
+  :only_watching   => "You are on the pavement, and can only watch and talk until the next game."
 }
 
 pub fn arrival(name: Str, present: [Text]) -> Text { "{name} is here. Present: {list(present)}." }
+
+pub fn lobby(present: [Text]) -> Text { "Present: {list(present)}. Type start to begin." }
 
 pub fn departure(name: Str) -> Text { "{name} has left." }
 

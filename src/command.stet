@@ -1,9 +1,10 @@
 // Reads the lines that players type.
 import unicode
+import ./door { Move }
 
 pub const max_name_length = 16
 
-pub type Command = say(Text) | help | quit
+pub type Command = say(Text) | start | choose(Move) | look | help | quit
 
 // Returns the line with single spaces between its words, or none if it isn't safe to show to other
 // players. With a control character, a remark could pass for someone else's, or for the book's.
@@ -14,11 +15,23 @@ pub fn tidy(line: [u8]) -> Text? {
 
 // Chat needs `say`, so that a mistyped secret is never read out to the party.
 pub fn parse(line: Str) -> Command? {
+  if parse_move(line) is some(move) { return :choose(move) }
   (verb, rest) = line.cut(' ')
   match (verb.lower_ascii()[..], rest) {
     ("say", some(words)) => :say(words)
+    ("start", none) => :start
+    ("look", none) => :look
     ("help" | "?", none) => :help
     ("quit", none) => :quit
+    else => none
+  }
+}
+
+fn parse_move(words: Str) -> Move? {
+  match words.lower_ascii().trim_prefix("push ") {
+    "forward" | "forwards" | "f" => :forward
+    "backward" | "backwards" | "back" | "b" => :backward
+    "hug" | "h" => :hug
     else => none
   }
 }

@@ -3,7 +3,10 @@ expect tidy(each("say \u{1b}[2J", "say a\u{8}b", "say \u{202e}olleh")) is none
 expect tidy([0xff, 0xfe]) is none
 
 expect parse("SAY Trust Me") == :say("Trust Me")
-expect parse(each("say", "hello", "quit pushing")) is none
+expect parse(each("forward", "F", "push forwards")) == :choose(:forward)
+expect parse(each("backward", "b", "Push back")) == :choose(:backward)
+expect parse(each("hug", "h")) == :choose(:hug)
+expect parse(each("push", "forward march", "say", "hello", "quit pushing")) is none
 
 expect parse_name(each("Maureen", "Zoë", "O'Hara", "Mary-Jane", "R2D2", "Abcdefghijklmnop"))
   is not none

@@ -16,7 +16,7 @@ data Options is cli.Cli {
 // The exit code is 2 for a bad option, and 1 for any other failure.
 fn main() {
   Options { listen: address } = cli.read<Options>("robbers")
-  with Bank = talk.share(Party.new()) {
+  with Bank = talk.share(Party.new(Random.below(Int.max_value()))) {
     has_listened = listener.serve(
       address.host,
       address.port,

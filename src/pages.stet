@@ -58,6 +58,13 @@ pub fn prompt(hand: Hand) -> Text {
   paragraph("You have {bags(hand.bags)}, and mean to {deed(choice)}.")
 }
 
+pub const watching = "\nYou are watching from the pavement. You may heckle."
+
+pub fn decided(name: Str, undecided: [Text]) -> Text {
+  if undecided.is_empty() { return "{name} has decided." }
+  "{name} has decided. Still thinking: {prose.list(undecided)}."
+}
+
 pub fn choice_noted(move: Move) -> Text { "Noted in secret: you will {deed(move)}." }
 
 pub table deed(move: Move) -> Str {

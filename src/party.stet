@@ -1,28 +1,31 @@
-// The guests, what they type and what each of them is told. Nothing here waits or uses a socket.
+// The whole of the server's state, and what each line that's typed does to it. Nothing here waits
+// or uses a socket.
+import random { Rng }
 import ./book { Refusal }
 import ./command { Command }
-import ./mail { ClientId, Mail }
+import ./door { max_robbers, min_robbers }
+import ./heist { Heist }
+import ./mail { ClientId }
+import ./room { Guest, Room }
 
-type Guest { name: Text, client: ClientId }
+// `heist` is none between games.
+pub type Party { pub room: Room, heist: Heist? = none, rng: Rng }
 
-pub type Party { pub mail: Mail, guests: List<Guest> = [] }
-
-pub fn Party.new() -> Party { Party { mail: Mail.new() } }
+pub fn Party.new(seed: Int) -> Party { Party { room: Room.new(), rng: random.new(seed) } }
 
 pub fn Party.connect(edit self) -> ClientId {
-  client = @mail.open()
-  @mail.send(client, book.welcome)
+  client = @room.mail.open()
+  @room.mail.send(client, book.welcome)
   client
 }
 
 pub fn Party.disconnect(edit self, client: ClientId) {
-  @mail.close(client)
-  at = @guests.find_where(guest => guest.client == client) else return
-  @tell_everyone(book.departure(@guests.remove(at).name))
-}
-
-pub fn Party.is_guest(self, client: ClientId) -> Bool {
-  @guests.any(guest => guest.client == client)
+  @room.mail.close(client)
+  guest = @room.guest_on(client) else return
+  @room.remove(client)
+  @room.tell_everyone(book.departure(guest.name))
+  if edit @heist is some(heist) { heist.leave(guest) }
+  @advance()
 }
 
 // Acts on a line that a client typed. A line that's refused changes nothing.
@@ -30,43 +33,68 @@ pub fn Party.hear(edit self, client: ClientId, typed: [u8]) {
   line = command.tidy(typed) else return @refuse(client, :unreadable)
   if line.is_empty() { return }
   {
-    match @guests.first_where(guest => guest.client == client) {
+    match @room.guest_on(client) {
       some(guest) => @obey(guest, command.parse(line) else fail Refusal.unknown_command)
       none => @greet(client, line)
     }
   } catch reason {
     @refuse(client, reason)
   }
+
+  @advance()
 }
 
 pub fn Party.refuse(edit self, client: ClientId, reason: Refusal) {
-  @mail.send(client, book.refusal(reason))
+  @room.mail.send(client, book.refusal(reason))
+}
+
+fn Party.advance(edit self) {
+  edit heist = @heist else return
+  heist.advance(edit @room)
+  if heist.is_over() { @heist = none }
 }
 
 // Acts on a line from a client that has no name yet.
 fn Party.greet(edit self, client: ClientId, line: Str) {
   match command.parse(line) {
     none => @admit(client, command.parse_name(line) else fail Refusal.bad_name)
-    some(:quit) => @mail.send_last(client, book.goodbye)
+    some(:quit) => @room.mail.send_last(client, book.goodbye)
     some(_) => fail Refusal.name_first
   }
 }
 
 fn Party.admit(edit self, client: ClientId, name: Str) {
-  if @guests.any(guest => command.is_same_name(guest.name, name)) { fail Refusal.name_taken }
-  @guests.push(Guest { name, client })
-  @mail.send(client, book.help)
-  @tell_everyone(book.arrival(name, @guests.map(guest => guest.name)))
+  if @room.guest_named(name) is not none { fail Refusal.name_taken }
+  if @heist?.seat_of(name) is not none { fail Refusal.name_taken }
+  guest = Guest { name, client }
+  @room.add(guest)
+  @room.tell(guest, book.help)
+  @room.tell_everyone(book.arrival(name, @room.names()))
+  if @heist is some(heist) { heist.show(edit @room, guest) }
 }
 
 fn Party.obey(edit self, guest: Guest, order: Command) {
   match order {
-    :say(words) => @tell_everyone(book.remark(guest.name, words))
-    :help => @mail.send(guest.client, book.help)
-    :quit => @mail.send_last(guest.client, book.goodbye)
+    :say(words) => @room.tell_everyone(book.remark(guest.name, words))
+    :start => @start()
+    :choose(move) => {
+      edit heist = @heist else fail Refusal.not_started
+      heist.choose(edit @room, guest, move)
+    }
+    :look => match @heist {
+      some(heist) => heist.show(edit @room, guest)
+      none => @room.tell(guest, book.lobby(@room.names()))
+    }
+    :help => @room.tell(guest, book.help)
+    :quit => @room.mail.send_last(guest.client, book.goodbye)
   }
 }
 
-fn Party.tell_everyone(edit self, text: Str) {
-  for guest in @guests { @mail.send(guest.client, text) }
+// A game that all of its robbers have left can be replaced, so that nobody has to sit through it.
+fn Party.start(edit self) {
+  if @heist is some(heist) and not heist.is_deserted(@room) { fail Refusal.already_started }
+  if @room.guests.size < min_robbers { fail Refusal.too_few }
+  var names = @room.call_up(min(@room.guests.size, max_robbers))
+  @rng.shuffle(edit names)
+  @heist = Heist.begin(edit @room, names)
 }

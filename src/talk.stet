@@ -23,7 +23,9 @@ pub shared port Bank = SharedState<Party>
 
 pub fn share(take party: Party) -> SharedState<Party> { shared_state.new(party, visit_tables) }
 
-fn visit_tables(edit party: Party, edit visitor: Visitor) { party.mail.visit_tables(edit visitor) }
+fn visit_tables(edit party: Party, edit visitor: Visitor) {
+  party.room.mail.visit_tables(edit visitor)
+}
 
 // However a connection ends, even in a panic, its Visit is dropped and the party is told.
 unique type Visit { client: ClientId } cleanup leave(client)
@@ -41,11 +43,11 @@ fn change(f: pure fn(edit Party)) {
 pub fn handle_connection(edit connection: listener.Connection) {
   visit = Visit { client: shared_state.change(Bank, (party, _) => party.connect()) }
   loop {
-    outbox = shared_state.change(Bank, (party, _) => party.mail.collect(visit.client))
+    outbox = shared_state.change(Bank, (party, _) => party.room.mail.collect(visit.client))
     connection.send(outbox.text)
     if outbox.is_last { return }
 
-    if shared_state.read(Bank, party => party.is_guest(visit.client)) {
+    if shared_state.read(Bank, party => party.room.guest_on(visit.client) is not none) {
       connection.idle_timeout = forever
     }
 
@@ -60,7 +62,7 @@ fn next_line(edit connection: listener.Connection, client: ClientId) -> List<u8>
   connection.read_line_or(
     max_line_size,
     party_changed,
-    () => shared_state.read(Bank, party => party.mail.is_waiting(client)),
+    () => shared_state.read(Bank, party => party.room.mail.is_waiting(client)),
   ) catch :too_long {
     connection.skip_line()
     change(party => party.refuse(client, :too_long))

@@ -1,0 +1,124 @@
+// These tests type lines at a party, and read what each guest is told.
+
+const friends: List<Text> = ["Ann", "Bob", "Cy", "Di", "Ed", "Flo", "Gus", "Hal", "Ivy"]
+
+type Evening { party: Party, clients: Map<Text, ClientId> = Map() }
+
+fn gather(guests: Size) -> Evening {
+  var evening = Evening { party: Party.new(1) }
+  for name in friends[..guests] { evening.arrive(name, name) }
+  evening.skip()
+  evening
+}
+
+// Returns a game that has just begun.
+fn rob(guests: Size) -> Evening {
+  var evening = gather(guests)
+  evening.types("Ann", "start")
+  evening.skip()
+  evening
+}
+
+fn Evening.arrive(edit self, who: Str, first_line: Str) {
+  @clients[who] = @party.connect()
+  _ = @reads(who)
+  @types(who, first_line)
+}
+
+fn Evening.client(self, who: Str) -> ClientId { @clients.get(who) else panic("{who} isn't here") }
+
+fn Evening.types(edit self, who: Str, line: Str) { @party.hear(@client(who), line) }
+
+fn Evening.leaves(edit self, who: Str) {
+  @party.disconnect(@client(who))
+  @clients.swap_remove(who)
+}
+
+// Returns what a guest has been told since they last read, on one line.
+fn Evening.reads(edit self, who: Str) -> Text {
+  @party.room.mail.collect(@client(who)).text.words().list().join(" ")
+}
+
+fn Evening.skip(edit self) {
+  for who in @clients.keys() { _ = @reads(who) }
+}
+
+fn Evening.everybody_types(edit self, line: Str) {
+  for who in @clients.keys() { @types(who, line) }
+}
+
+test "a game needs three robbers, and can't be started twice" {
+  var evening = gather(2)
+  evening.types("Ann", "hug")
+  expect evening.reads("Ann") == book.refusal(:not_started)
+  evening.types("Ann", "start")
+  expect evening.reads("Ann") == book.refusal(:too_few)
+
+  evening = rob(3)
+  evening.types("Bob", "start")
+  expect evening.reads("Bob") == book.refusal(:already_started)
+}
+
+test "a round ends once everybody has chosen, and a choice can be changed until then" {
+  var evening = rob(3)
+  evening.types("Ann", "backward")
+  evening.types("Ann", "forward")
+  evening.types("Bob", "hug")
+  expect evening.reads("Cy")
+    == "Ann has decided. Still thinking: Bob and Cy. " + "Bob has decided. Still thinking: Cy."
+
+  evening.types("Cy", "forward")
+  expect evening.reads("Ann").contains("Ann puts them down to push forward.")
+  page = evening.reads("Bob")
+  expect page.contains("The door turns two places forward (+2).")
+  expect page.contains("Private: Bob has four bags. Bob hugs them. Bob finds four bags")
+  expect page.count("Private:") == 1 and page.contains("EXERCISE 2 of 10 11:51 pm")
+}
+
+test "the winner is named after ten rounds, and then the party can play again" {
+  var evening = rob(3)
+  first = friends.first_where(name => evening.party.heist?.seat_of(name) == 0) else panic("no gap")
+  for _ in 0..10 {
+    expect not evening.reads("Bob").contains("HAPPY NEW YEAR")
+    evening.everybody_types("hug")
+  }
+
+  page = evening.reads("Bob")
+  expect page.contains("{first} has posted four bags, and wins.")
+  expect page.contains("4 posted + 8 in the door = 12 bags.")
+  evening.types("Bob", "start")
+  expect evening.reads("Cy").contains("EXERCISE 1 of 10")
+}
+
+test "a robber who disconnects hugs, isn't waited for, and can't be impersonated" {
+  var evening = rob(3)
+  evening.types("Ann", "forward")
+  evening.types("Bob", "hug")
+  evening.leaves("Ann")
+  evening.arrive("stranger", "ann")
+  expect evening.reads("stranger") == book.refusal(:name_taken)
+
+  evening.leaves("Cy")
+  expect evening.reads("Bob").contains("The door does not move.")
+}
+
+test "a ninth guest watches, and is in the next game" {
+  var evening = rob(9)
+  evening.types("Ivy", "forward")
+  expect evening.reads("Ivy") == book.refusal(:only_watching)
+  for _ in 0..10 { evening.everybody_types("hug") }
+  page = evening.reads("Ivy")
+  expect page.contains("HAPPY NEW YEAR") and not page.contains("Private:")
+
+  evening.types("Ann", "start")
+  expect evening.reads("Ivy").contains("Ivy (you)")
+}
+
+test "a latecomer watches, and may start afresh once all the robbers have left" {
+  var evening = rob(3)
+  for name in ["Di", "Ed", "Flo"] { evening.arrive(name, name) }
+  expect evening.reads("Di").contains("You are watching from the pavement.")
+  for name in ["Ann", "Bob", "Cy"] { evening.leaves(name) }
+  evening.types("Di", "start")
+  expect evening.reads("Di").contains("Di (you)")
+}

@@ -1,0 +1,41 @@
+// The guests who are connected and have given a name, and the means to tell them things.
+import ./command { is_same_name }
+import ./mail { ClientId, Mail }
+
+pub data Guest { name: Text, client: ClientId }
+
+// The guests are in the order in which they'll be offered a compartment.
+pub type Room { pub mail: Mail, pub readonly guests: List<Guest> = [] }
+
+pub fn Room.new() -> Room { Room { mail: Mail.new() } }
+
+pub fn Room.guest_on(self, client: ClientId) -> Guest? {
+  @guests.first_where(guest => guest.client == client)
+}
+
+pub fn Room.guest_named(self, name: Str) -> Guest? {
+  @guests.first_where(guest => is_same_name(guest.name, name))
+}
+
+pub fn Room.names(self) -> List<Text> { @guests.map(guest => guest.name) }
+
+pub fn Room.add(edit self, take guest: Guest) {
+  require @guest_named(guest.name) is none and @guest_on(guest.client) is none
+
+  @guests.push(guest)
+}
+
+pub fn Room.remove(edit self, client: ClientId) { @guests.retain(guest => guest.client != client) }
+
+// Returns the names of the first `n` guests, and sends them to the back of the queue.
+pub fn Room.call_up(edit self, n: Size) -> List<Text> {
+  names = @guests[..n].map(guest => guest.name)
+  @guests = @guests[n..] + @guests[..n]
+  names
+}
+
+pub fn Room.tell(edit self, guest: Guest, text: Str) { @mail.send(guest.client, text) }
+
+pub fn Room.tell_everyone(edit self, text: Str) {
+  for guest in @guests { @mail.send(guest.client, text) }
+}
