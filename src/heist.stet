@@ -6,13 +6,25 @@ import ./game { Game }
 import ./pages
 import ./room { Guest, Room }
 
-pub type Heist { game: Game }
+const reminder_time = 10s  // The undecided are reminded when this much of a round is left.
+
+pub type Heist {
+  game: Game,
+  thinking_time: Duration,
+  deadline: MonotonicTime,
+  is_reminder_due: Bool = false,
+}
 
 // `names` are the robbers, by seat.
-pub fn Heist.begin(edit room: Room, names: [Text]) -> Heist {
-  heist = Heist { game: Game.new(names) }
+pub fn Heist.begin(
+  edit room: Room,
+  names: [Text],
+  thinking_time: Duration,
+  now: MonotonicTime,
+) -> Heist {
+  var heist = Heist { game: Game.new(names), thinking_time, deadline: now }
   room.tell_everyone(pages.opening(heist.game.board))
-  heist.open_round(edit room)
+  heist.open_round(edit room, now)
   heist
 }
 
@@ -23,10 +35,13 @@ pub fn Heist.seat_of(self, name: Str) -> Seat? {
   Seat(try @game.board.names.find_where(seated => command.is_same_name(seated, name)))
 }
 
-pub fn Heist.show(self, edit room: Room, guest: Guest) {
+pub fn Heist.show(self, edit room: Room, guest: Guest, now: MonotonicTime) {
   seat = @seat_of(guest.name)
   room.tell(guest, pages.round(@game.board, seat))
-  room.tell(guest, if seat is some(own) { pages.prompt(@game.hand(own)) } else { pages.watching })
+  room.tell(guest, match seat {
+    some(own) => pages.prompt(@game.hand(own), @deadline - now)
+    none => pages.watching
+  })
 }
 
 pub fn Heist.choose(edit self, edit room: Room, guest: Guest, move: Move) {
@@ -44,9 +59,22 @@ pub fn Heist.leave(edit self, guest: Guest) {
   if @seat_of(guest.name) is some(seat) { @game.choose(seat, none) }
 }
 
-// Ends the round if it's time to.
-pub fn Heist.advance(edit self, edit room: Room) {
-  if not @is_deserted(room) and @undecided(room).is_empty() { @close_round(edit room) }
+// When `advance` next has something to do, if nobody types anything.
+pub fn Heist.alarm(self) -> MonotonicTime {
+  if @is_reminder_due { @deadline - reminder_time } else { @deadline }
+}
+
+// Ends the round, or hurries the undecided along, if it's time to.
+pub fn Heist.advance(edit self, edit room: Room, now: MonotonicTime) {
+  have_all_decided = not @is_deserted(room) and @undecided(room).is_empty()
+  if have_all_decided or now >= @deadline {
+    @close_round(edit room, now)
+  } else if now >= @alarm() {
+    @is_reminder_due = false
+    for guest in room.guests.filter(guest => @is_undecided(guest)) {
+      room.tell(guest, pages.reminder(@deadline - now))
+    }
+  }
 }
 
 pub fn Heist.is_deserted(self, room: Room) -> Bool {
@@ -62,11 +90,13 @@ fn Heist.undecided(self, room: Room) -> List<Text> {
   room.guests.filter(guest => @is_undecided(guest)).map(guest => guest.name)
 }
 
-fn Heist.open_round(self, edit room: Room) {
-  for guest in copy room.guests { @show(edit room, guest) }
+fn Heist.open_round(edit self, edit room: Room, now: MonotonicTime) {
+  @deadline = now + @thinking_time
+  @is_reminder_due = @thinking_time > reminder_time
+  for guest in copy room.guests { @show(edit room, guest, now) }
 }
 
-fn Heist.close_round(edit self, edit room: Room) {
+fn Heist.close_round(edit self, edit room: Room, now: MonotonicTime) {
   @game.play_round()
   board = @game.board
   report = board.reports.last() else panic("a round has just been played")
@@ -77,6 +107,6 @@ fn Heist.close_round(edit self, edit room: Room) {
     room.tell(guest, pages.private_working(board, report, seat, slip))
   }
 
-  answers = @game.answers() else return @open_round(edit room)
+  answers = @game.answers() else return @open_round(edit room, now)
   room.tell_everyone(pages.midnight(board, answers[answers.size - 1].after.leaders()))
 }

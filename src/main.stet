@@ -1,4 +1,4 @@
-// robbers --listen HOST:PORT
+// robbers --listen HOST:PORT [--thinking-time 60s]
 //
 // Hosts one party of Show Your Working, Robbers, for players with a line-by-line TCP client.
 
@@ -9,14 +9,17 @@ import server/listener
 import ./party { Party }
 import ./talk { Bank }
 
+type ThinkingTime = Duration where 1s <= it <= 24h, "has to be from 1s to 24h"
+
 data Options is cli.Cli {
-  listen: net.Address,  // where players connect
+  listen: net.Address,                // where players connect
+  thinking_time: ThinkingTime = 60s,  // the longest that a round can last
 }
 
 // The exit code is 2 for a bad option, and 1 for any other failure.
 fn main() {
-  Options { listen: address } = cli.read<Options>("robbers")
-  with Bank = talk.share(Party.new(Random.below(Int.max_value()))) {
+  Options { listen: address, thinking_time } = cli.read<Options>("robbers")
+  with Bank = talk.share(Party.new(thinking_time, Random.below(Int.max_value()))) {
     has_listened = listener.serve(
       address.host,
       address.port,
@@ -24,6 +27,7 @@ fn main() {
       port => Console.line("listening on {address.line_with_port(port)}"),
       connection => talk.handle_connection(edit connection),
       talk.send_goodbye,
+      background: talk.keep_time,
     )
     if not has_listened { tasks.quit(1) }
   }

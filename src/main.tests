@@ -74,9 +74,56 @@ test "a guest may be silent for good, but a client without a name may not" with 
   })
 }
 
-test "a shutdown says goodbye, and doesn't wait for an idle guest" with scenarios {
+test "a silent robber is reminded, and hugs when the minute is up" with scenarios {
   with_server(() => {
-    arrive(["Ann"])
+    arrive(["Ann", "Bob", "Cy"])
+    _ = send("Ann", "start\nforward\n")
+    _ = send("Bob", "hug\n")
+    _ = receive("Cy")
+    wait(48s)
+    expect receive("Cy") == ""
+    wait(1s)
+    expect receive("Cy") == "Ten seconds left. A blank answer will be marked as a hug.\n"
+    wait(8s)
+    expect receive("Cy") == ""
+    wait(1s)
+    page = receive("Cy")
+    expect page.contains("The door turns one place forward") and page.contains("Cy hugs them.")
+    expect not receive("Bob").contains("Ten seconds left.")
+  })
+}
+
+test "a game reaches midnight in ten minutes, even if every robber has gone" with scenarios {
+  with_server(() => {
+    arrive(["Ann", "Bob", "Cy"])
+    _ = send("Ann", "start\n")
+    arrive(["Di"])
+    for name in ["Ann", "Bob", "Cy"] { close(name) }
+    wait(9m)
+    expect not receive("Di").contains("HAPPY NEW YEAR")
+    wait(1m)
+    expect receive("Di").contains("HAPPY NEW YEAR")
+  })
+}
+
+test "robbers who choose at once are all counted, in one round" with scenarios {
+  with_server(() => {
+    names = ["Ann", "Bob", "Cy"]
+    arrive(names)
+    _ = send("Ann", "start\n")
+    moves = ["forward\n", "forward\n", "backward\n"]
+    replies = simulate(only: [], () => tasks.map_index(3, i => send(names[i], moves[i])))
+    for i, name in names {
+      page = replies[i] + receive(name)
+      expect page.count("Pencils down.") == 1 and page.contains("turns one place forward")
+    }
+  })
+}
+
+test "a shutdown says goodbye, and doesn't wait for the game to end" with scenarios {
+  with_server(() => {
+    arrive(["Ann", "Bob", "Cy"])
+    _ = send("Ann", "start\n")
     since = checkpoint()
     send_sigterm()
     expect receive("Ann") == "{book.closing}\n"

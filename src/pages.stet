@@ -51,12 +51,20 @@ fn audit(board: Board) -> Text {
   "Check:  {posted} posted + {total - posted} in the door = {total} bags."
 }
 
-pub fn prompt(hand: Hand) -> Text {
-  choice =
-    hand.choice else return paragraph("You have {bags(hand.bags)}. Type forward, backward or hug.")
+pub fn prompt(hand: Hand, time_left: Duration) -> Text {
+  plan = match hand.choice {
+    some(move) => "You mean to {deed(move)}."
+    none => "Type forward, backward or hug."
+  }
 
-  paragraph("You have {bags(hand.bags)}, and mean to {deed(choice)}.")
+  paragraph("You have {bags(hand.bags)} and {seconds(time_left)}. {plan}")
 }
+
+pub fn reminder(time_left: Duration) -> Text {
+  "{prose.capital(seconds(time_left))} left. A blank answer will be marked as a hug."
+}
+
+fn seconds(time: Duration) -> Text { count(time.ms().ceil_div(1000), "second") }
 
 pub const watching = "\nYou are watching from the pavement. You may heckle."
 

@@ -9,9 +9,11 @@ import ./mail { ClientId }
 import ./room { Guest, Room }
 
 // `heist` is none between games.
-pub type Party { pub room: Room, heist: Heist? = none, rng: Rng }
+pub type Party { pub room: Room, heist: Heist? = none, thinking_time: Duration, rng: Rng }
 
-pub fn Party.new(seed: Int) -> Party { Party { room: Room.new(), rng: random.new(seed) } }
+pub fn Party.new(thinking_time: Duration, seed: Int) -> Party {
+  Party { room: Room.new(), thinking_time, rng: random.new(seed) }
+}
 
 pub fn Party.connect(edit self) -> ClientId {
   client = @room.mail.open()
@@ -19,70 +21,73 @@ pub fn Party.connect(edit self) -> ClientId {
   client
 }
 
-pub fn Party.disconnect(edit self, client: ClientId) {
+pub fn Party.disconnect(edit self, client: ClientId, now: MonotonicTime) {
   @room.mail.close(client)
   guest = @room.guest_on(client) else return
   @room.remove(client)
   @room.tell_everyone(book.departure(guest.name))
   if edit @heist is some(heist) { heist.leave(guest) }
-  @advance()
+  @advance(now)
 }
 
 // Acts on a line that a client typed. A line that's refused changes nothing.
-pub fn Party.hear(edit self, client: ClientId, typed: [u8]) {
+pub fn Party.hear(edit self, client: ClientId, typed: [u8], now: MonotonicTime) {
   line = command.tidy(typed) else return @refuse(client, :unreadable)
   if line.is_empty() { return }
   {
     match @room.guest_on(client) {
-      some(guest) => @obey(guest, command.parse(line) else fail Refusal.unknown_command)
-      none => @greet(client, line)
+      some(guest) => @obey(guest, command.parse(line) else fail Refusal.unknown_command, now)
+      none => @greet(client, line, now)
     }
   } catch reason {
     @refuse(client, reason)
   }
 
-  @advance()
+  @advance(now)
 }
 
 pub fn Party.refuse(edit self, client: ClientId, reason: Refusal) {
   @room.mail.send(client, book.refusal(reason))
 }
 
-fn Party.advance(edit self) {
+// When `advance` next has to be called. It's none between games.
+pub fn Party.alarm(self) -> MonotonicTime? { @heist?.alarm() }
+
+pub fn Party.advance(edit self, now: MonotonicTime) {
   edit heist = @heist else return
-  heist.advance(edit @room)
+  heist.advance(edit @room, now)
   if heist.is_over() { @heist = none }
 }
 
 // Acts on a line from a client that has no name yet.
-fn Party.greet(edit self, client: ClientId, line: Str) {
+fn Party.greet(edit self, client: ClientId, line: Str, now: MonotonicTime) {
   match command.parse(line) {
-    none => @admit(client, command.parse_name(line) else fail Refusal.bad_name)
+    none => @admit(client, command.parse_name(line) else fail Refusal.bad_name, now)
     some(:quit) => @room.mail.send_last(client, book.goodbye)
     some(_) => fail Refusal.name_first
   }
 }
 
-fn Party.admit(edit self, client: ClientId, name: Str) {
+fn Party.admit(edit self, client: ClientId, name: Str, now: MonotonicTime) {
   if @room.guest_named(name) is not none { fail Refusal.name_taken }
   if @heist?.seat_of(name) is not none { fail Refusal.name_taken }
   guest = Guest { name, client }
   @room.add(guest)
   @room.tell(guest, book.help)
   @room.tell_everyone(book.arrival(name, @room.names()))
-  if @heist is some(heist) { heist.show(edit @room, guest) }
+  if @heist is some(heist) { heist.show(edit @room, guest, now) }
 }
 
-fn Party.obey(edit self, guest: Guest, order: Command) {
+fn Party.obey(edit self, guest: Guest, order: Command, now: MonotonicTime) {
   match order {
     :say(words) => @room.tell_everyone(book.remark(guest.name, words))
-    :start => @start()
+    :start => @start(now)
     :choose(move) => {
       edit heist = @heist else fail Refusal.not_started
       heist.choose(edit @room, guest, move)
     }
     :look => match @heist {
-      some(heist) => heist.show(edit @room, guest)
+      some(heist) => heist.show(edit @room, guest, now)
       none => @room.tell(guest, book.lobby(@room.names()))
     }
     :help => @room.tell(guest, book.help)
@@ -91,10 +96,10 @@ fn Party.obey(edit self, guest: Guest, order: Command) {
 }
 
 // A game that all of its robbers have left can be replaced, so that nobody has to sit through it.
-fn Party.start(edit self) {
+fn Party.start(edit self, now: MonotonicTime) {
   if @heist is some(heist) and not heist.is_deserted(@room) { fail Refusal.already_started }
   if @room.guests.size < min_robbers { fail Refusal.too_few }
   var names = @room.call_up(min(@room.guests.size, max_robbers))
   @rng.shuffle(edit names)
-  @heist = Heist.begin(edit @room, names)
+  @heist = Heist.begin(edit @room, names, @thinking_time, now)
 }

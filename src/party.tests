@@ -5,7 +5,7 @@ const friends: List<Text> = ["Ann", "Bob", "Cy", "Di", "Ed", "Flo", "Gus", "Hal"
 type Evening { party: Party, clients: Map<Text, ClientId> = Map() }
 
 fn gather(guests: Size) -> Evening {
-  var evening = Evening { party: Party.new(1) }
+  var evening = Evening { party: Party.new(60s, 1) }
   for name in friends[..guests] { evening.arrive(name, name) }
   evening.skip()
   evening
@@ -27,10 +27,12 @@ fn Evening.arrive(edit self, who: Str, first_line: Str) {
 
 fn Evening.client(self, who: Str) -> ClientId { @clients.get(who) else panic("{who} isn't here") }
 
-fn Evening.types(edit self, who: Str, line: Str) { @party.hear(@client(who), line) }
+fn Evening.types(edit self, who: Str, line: Str) {
+  @party.hear(@client(who), line, Clock.monotonic())
+}
 
 fn Evening.leaves(edit self, who: Str) {
-  @party.disconnect(@client(who))
+  @party.disconnect(@client(who), Clock.monotonic())
   @clients.swap_remove(who)
 }
 

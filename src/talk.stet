@@ -30,15 +30,27 @@ fn visit_tables(edit party: Party, edit visitor: Visitor) {
 // However a connection ends, even in a panic, its Visit is dropped and the party is told.
 unique type Visit { client: ClientId } cleanup leave(client)
 
-fn leave(client: ClientId) { change(party => party.disconnect(client)) }
+fn leave(client: ClientId) { change(party => party.disconnect(client, Clock.monotonic())) }
 
 // Changes the party, and wakes the tasks that may now have something to do.
-fn change(f: pure fn(edit Party)) {
+fn change(f: fn(edit Party)) {
   shared_state.change(Bank, (party, tx) => {
     f(edit party)
     tx.wake_all(party_changed)
   })
 }
+
+// Ends each round on time, however quiet the players are.
+pub fn keep_time() {
+  while not tasks.is_canceled() {
+    alarm = next_alarm()
+    time_left = if alarm is some(at) { at - Clock.monotonic() } else { forever }
+    _ = party_changed.wait_until(time_left, () => next_alarm() != alarm)
+    change(party => party.advance(Clock.monotonic()))
+  }
+}
+
+fn next_alarm() -> MonotonicTime? { shared_state.read(Bank, party => party.alarm()) }
 
 pub fn handle_connection(edit connection: listener.Connection) {
   visit = Visit { client: shared_state.change(Bank, (party, _) => party.connect()) }
@@ -52,7 +64,7 @@ pub fn handle_connection(edit connection: listener.Connection) {
     }
 
     line = next_line(edit connection, visit.client) else continue
-    change(party => party.hear(visit.client, line))
+    change(party => party.hear(visit.client, line, Clock.monotonic()))
   }
 }
 
