@@ -25,7 +25,9 @@ pub const help = """
   WHAT TO TYPE
     start                     begin, once all your friends are here
     forward, backward, hug    choose in secret (or just f, b or h)
+    promise forward           tell everybody what you will do (or won't)
     say WORDS                 talk to everybody
+    whisper NAME WORDS        talk to one person
     look, help, quit
 
   """
@@ -47,6 +49,7 @@ pub type Refusal =
   | not_started
   | already_started
   | only_watching
+  | nobody_there
 
 pub table refusal(reason: Refusal) -> Text {
   :unreadable      => "The book cannot read that. Use ordinary letters."
@@ -59,6 +62,7 @@ pub table refusal(reason: Refusal) -> Text {
   :not_started     => "Nobody is stuck yet. Type start when everybody is here."
   :already_started => "The robbery is already going as well as can be expected."
   :only_watching   => "You are on the pavement, and can only watch and talk until the next game."
+  :nobody_there    => "Nobody of that name is listening."
 }
 
 pub fn arrival(name: Str, present: [Text]) -> Text { "{name} is here. Present: {list(present)}." }
@@ -68,3 +72,5 @@ pub fn lobby(present: [Text]) -> Text { "Present: {list(present)}. Type start to
 pub fn departure(name: Str) -> Text { "{name} has left." }
 
 pub fn remark(name: Str, words: Str) -> Text { "<{name}> {words}" }
+
+pub fn whisper(from: Str, to: Str, words: Str) -> Text { "<{from} whispers to {to}> {words}" }

@@ -4,7 +4,15 @@ import ./door { Move }
 
 pub const max_name_length = 16
 
-pub type Command = say(Text) | start | choose(Move) | look | help | quit
+pub type Command =
+  | say(Text)
+  | whisper(name: Text, words: Text)
+  | start
+  | choose(Move)
+  | promise(Move)
+  | look
+  | help
+  | quit
 
 // Returns the line with single spaces between its words, or none if it isn't safe to show to other
 // players. With a control character, a remark could pass for someone else's, or for the book's.
@@ -19,6 +27,11 @@ pub fn parse(line: Str) -> Command? {
   (verb, rest) = line.cut(' ')
   match (verb.lower_ascii()[..], rest) {
     ("say", some(words)) => :say(words)
+    ("whisper", some(addressed)) => {
+      (name, words) = addressed.cut(' ')
+      :whisper(name, try words)
+    }
+    ("promise", some(words)) => :promise(try parse_move(words.trim_prefix("to ")))
     ("start", none) => :start
     ("look", none) => :look
     ("help" | "?", none) => :help

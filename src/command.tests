@@ -6,6 +6,9 @@ expect parse("SAY Trust Me") == :say("Trust Me")
 expect parse(each("forward", "F", "push forwards")) == :choose(:forward)
 expect parse(each("backward", "b", "Push back")) == :choose(:backward)
 expect parse(each("hug", "h")) == :choose(:hug)
+expect parse(each("promise f", "promise to push forward")) == :promise(:forward)
+expect parse("whisper Bob you first") == :whisper("Bob", "you first")
+expect parse(each("promise", "promise the moon", "whisper Bob")) is none
 expect parse(each("push", "forward march", "say", "hello", "quit pushing")) is none
 
 expect parse_name(each("Maureen", "Zoë", "O'Hara", "Mary-Jane", "R2D2", "Abcdefghijklmnop"))

@@ -17,6 +17,7 @@ pub type Game {
   workings: List<Working> = [],
 }
   claim @board.names.size == @door.held.size and @choices.size == @door.held.size
+  claim @board.promises.size == @door.held.size
   claim @workings.size == @board.reports.size and @workings.size <= rounds
   // The board tells the truth.
   claim @board.posted == @door.posted and @board.at_gap == @door.at_gap
@@ -43,6 +44,18 @@ pub fn Game.choose(edit self, seat: Seat, choice: Move?) {
   }
 
   @choices[seat] = choice
+}
+
+// Makes or changes a public promise, which binds nobody.
+pub fn Game.promise(edit self, seat: Seat, move: Move) {
+  require seat < @board.names.size
+  claim @board.promises[seat] == move
+  claim identical(self, Game {
+    ..old self,
+    board: Board { ..old @board, promises: @board.promises },
+  })
+
+  @board.promises[seat] = move
 }
 
 pub fn Game.play_round(edit self) {

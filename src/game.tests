@@ -8,10 +8,13 @@ test "the last choice counts, and a robber who has none hugs" {
   game.choose(3, :forward)
   game.choose(1, :forward)
   game.choose(1, none)
+  game.promise(0, :backward)
   expect game.slip(3) is none
 
   game.play_round()
-  expect game.board.reports == [Report { turn: 1, at_gap: 3, did_post: false }]
+  expect game.board.reports
+    == [Report { promises: [:backward, none, none, none], turn: 1, at_gap: 3, did_post: false }]
+  expect game.board.promises.all(promise => promise is none)
   expect game.slip(1) == Slip { move: :hug, had: 4, has: 4 }
   expect game.slip(2) == Slip { move: :hug, had: 4, has: 8 }
   expect game.slip(3) == Slip { move: :forward, had: 4, has: 0 }

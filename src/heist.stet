@@ -54,6 +54,13 @@ pub fn Heist.choose(edit self, edit room: Room, guest: Guest, move: Move) {
   }
 }
 
+pub fn Heist.promise(edit self, edit room: Room, guest: Guest, move: Move) {
+  seat = @seat_of(guest.name) else fail Refusal.only_watching
+  @game.promise(seat, move)
+  room.tell_everyone(pages.promise(guest.name, move))
+  if @is_undecided(guest) { room.tell(guest, pages.promise_is_not_choice) }
+}
+
 // A robber who has left hugs their loot, whatever they had chosen.
 pub fn Heist.leave(edit self, guest: Guest) {
   if @seat_of(guest.name) is some(seat) { @game.choose(seat, none) }

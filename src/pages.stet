@@ -29,7 +29,8 @@ pub fn round(board: Board, reader: Seat?) -> Text {
 // Draws the door cut open and laid flat, with the street gap in the middle.
 fn figure(board: Board, reader: Seat?) -> Text {
   robbers = board.names.size
-  var rows: List<List<Text>> = [["turn needed", "", "robber", "posted"]]
+  promises = if board.promises.any(promise => promise is not none) { "promises" } else { "" }
+  var rows: List<List<Text>> = [["turn needed", "", "robber", "posted", promises]]
   for line in 0..robbers {
     needed = robbers / 2 - line
     seat = (board.at_gap - needed).floor_mod(robbers)
@@ -39,6 +40,7 @@ fn figure(board: Board, reader: Seat?) -> Text {
       if needed == 0 { "<" } else { "|" },
       "{board.names[seat]}{if reader is some(own) and own == seat { " (you)" } else { "" }}",
       "{posted} {"$".repeat(posted)}",
+      board.promises[seat]?.name else "",
     ])
   }
 
@@ -73,7 +75,11 @@ pub fn decided(name: Str, undecided: [Text]) -> Text {
   "{name} has decided. Still thinking: {prose.list(undecided)}."
 }
 
+pub fn promise(name: Str, move: Move) -> Text { "{name} promises to {deed(move)}." }
+
 pub fn choice_noted(move: Move) -> Text { "Noted in secret: you will {deed(move)}." }
+
+pub const promise_is_not_choice = "(A promise is only words. You have still to choose.)"
 
 pub table deed(move: Move) -> Str {
   :forward  => "push forward"

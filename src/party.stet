@@ -81,10 +81,15 @@ fn Party.admit(edit self, client: ClientId, name: Str, now: MonotonicTime) {
 fn Party.obey(edit self, guest: Guest, order: Command, now: MonotonicTime) {
   match order {
     :say(words) => @room.tell_everyone(book.remark(guest.name, words))
+    :whisper(name, words) => @whisper(guest, name, words)
     :start => @start(now)
     :choose(move) => {
       edit heist = @heist else fail Refusal.not_started
       heist.choose(edit @room, guest, move)
+    }
+    :promise(move) => {
+      edit heist = @heist else fail Refusal.not_started
+      heist.promise(edit @room, guest, move)
     }
     :look => match @heist {
       some(heist) => heist.show(edit @room, guest, now)
@@ -93,6 +98,13 @@ fn Party.obey(edit self, guest: Guest, order: Command, now: MonotonicTime) {
     :help => @room.tell(guest, book.help)
     :quit => @room.mail.send_last(guest.client, book.goodbye)
   }
+}
+
+fn Party.whisper(edit self, guest: Guest, name: Str, words: Str) {
+  hearer = @room.guest_named(name) else fail Refusal.nobody_there
+  line = book.whisper(guest.name, hearer.name, words)
+  @room.tell(guest, line)
+  if hearer != guest { @room.tell(hearer, line) }
 }
 
 // A game that all of its robbers have left can be replaced, so that nobody has to sit through it.

@@ -1,5 +1,7 @@
 // These tests type lines at a party, and read what each guest is told.
 
+import ./pages
+
 const friends: List<Text> = ["Ann", "Bob", "Cy", "Di", "Ed", "Flo", "Gus", "Hal", "Ivy"]
 
 type Evening { party: Party, clients: Map<Text, ClientId> = Map() }
@@ -123,4 +125,26 @@ test "a latecomer watches, and may start afresh once all the robbers have left" 
   for name in ["Ann", "Bob", "Cy"] { evening.leaves(name) }
   evening.types("Di", "start")
   expect evening.reads("Di").contains("Di (you)")
+}
+
+test "a promise is heard by everybody, and isn't a choice" {
+  var evening = rob(3)
+  evening.types("Ann", "promise forward")
+  expect evening.reads("Ann") == "Ann promises to push forward. {pages.promise_is_not_choice}"
+  expect evening.reads("Bob") == "Ann promises to push forward."
+  evening.types("Cy", "look")
+  expect evening.reads("Cy").contains("Ann 0 forward")
+
+  evening.everybody_types("hug")
+  expect evening.reads("Bob").contains("The door does not move.")
+}
+
+test "a whisper reaches one person" {
+  var evening = rob(3)
+  evening.types("Ann", "whisper bob Cy must not win")
+  expect evening.reads("Ann") == "<Ann whispers to Bob> Cy must not win"
+  expect evening.reads("Bob") == "<Ann whispers to Bob> Cy must not win"
+  evening.types("Ann", "whisper Bobb Cy must not win")
+  expect evening.reads("Ann") == book.refusal(:nobody_there)
+  expect evening.reads("Bob") == "" and evening.reads("Cy") == ""
 }
