@@ -1,4 +1,5 @@
 // Runs a game for the guests in the room: it decides when a round ends, and who is told what.
+import ./answers
 import ./book { Refusal }
 import ./command
 import ./door { Move, Seat }
@@ -9,7 +10,7 @@ import ./room { Guest, Room }
 const reminder_time = 10s  // The undecided are reminded when this much of a round is left.
 
 pub type Heist {
-  game: Game,
+  pub readonly game: Game,
   thinking_time: Duration,
   deadline: MonotonicTime,
   is_reminder_due: Bool = false,
@@ -114,6 +115,7 @@ fn Heist.close_round(edit self, edit room: Room, now: MonotonicTime) {
     room.tell(guest, pages.private_working(board, report, seat, slip))
   }
 
-  answers = @game.answers() else return @open_round(edit room, now)
-  room.tell_everyone(pages.midnight(board, answers[answers.size - 1].after.leaders()))
+  workings = @game.answers() else return @open_round(edit room, now)
+  room.tell_everyone(pages.midnight(board, workings[workings.size - 1].after.leaders()))
+  room.tell_everyone(answers.page(board, workings))
 }

@@ -165,6 +165,5 @@ pub fn midnight(board: Board, winners: [Int]) -> Text {
       "{verdict} The police find {count(board.names.size, "robber")} and {bags(left)} in a door. "
         + "This is called the remainder."
     ),
-    paragraph("Type start to rob it again."),
   ].join("\n")
 }

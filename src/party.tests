@@ -1,5 +1,7 @@
 // These tests type lines at a party, and read what each guest is told.
 
+import ./door { Move }
+import ./game { Game }
 import ./pages
 
 const friends: List<Text> = ["Ann", "Bob", "Cy", "Di", "Ed", "Flo", "Gus", "Hal", "Ivy"]
@@ -41,6 +43,12 @@ fn Evening.leaves(edit self, who: Str) {
 // Returns what a guest has been told since they last read, on one line.
 fn Evening.reads(edit self, who: Str) -> Text {
   @party.room.mail.collect(@client(who)).text.words().list().join(" ")
+}
+
+fn Evening.game(self) -> Game { @party.heist?.game else panic("no game is being played") }
+
+fn Evening.bags_of(self, who: Str) -> Int {
+  @game().hand(@party.heist?.seat_of(who) else panic("{who} isn't playing")).bags
 }
 
 fn Evening.skip(edit self) {
@@ -147,4 +155,51 @@ test "a whisper reaches one person" {
   evening.types("Ann", "whisper Bobb Cy must not win")
   expect evening.reads("Ann") == book.refusal(:nobody_there)
   expect evening.reads("Bob") == "" and evening.reads("Cy") == ""
+}
+
+type Round { one: [Move; 5], other: [Move; 5] }
+
+// Two parties choose differently. So long as the door turns and the bags are posted alike, a guest
+// on the pavement can't tell them apart, and nor can Ann if her own fortunes are the same.
+test "before midnight, nobody is told anything that depends on another's choice" (
+  rounds: List<Round>,
+) {
+  var one = rob(5), other = rob(5), is_ann_alike = true
+  one.arrive("Ivy", "Ivy")
+  other.arrive("Ivy", "Ivy")
+  for round in rounds.first_items(9) {
+    // The second party makes the same pushes, dealt out differently, so the door turns alike.
+    order = [1, 2, 3, 4].sorted_by(at => Int(round.other[at]))
+    for at, name in friends[..5] {
+      expect one.reads("Ivy") == other.reads("Ivy")
+      if is_ann_alike { expect one.reads("Ann") == other.reads("Ann") }
+      one.types(name, round.one[at].name)
+      other.types(name, round.one[if at == 0 { 0 } else { order[at - 1] }].name)
+      for watcher in ["Ann", "Ivy"] {
+        one.types(watcher, "look")
+        other.types(watcher, "look")
+      }
+    }
+
+    if one.game().board.posted != other.game().board.posted { return }
+    if one.bags_of("Ann") != other.bags_of("Ann") { is_ann_alike = false }
+  }
+
+  expect one.reads("Ivy") == other.reads("Ivy")
+  if is_ann_alike { expect one.reads("Ann") == other.reads("Ann") }
+}
+
+test "at midnight, everybody is told who pushed" {
+  var evening = rob(3)
+  evening.types("Bob", "promise hug")
+  for _ in 0..10 {
+    expect not evening.reads("Cy").contains("ANSWERS")
+    evening.types("Ann", "forward")
+    evening.types("Bob", "backward")
+    evening.types("Cy", "hug")
+  }
+
+  page = evening.reads(each("Ann", "Bob", "Cy"))
+  expect page.contains("Ann F F F F F F F F F F") and page.contains("Bob B! B B B B B B B B B")
+  expect page.contains("Cy . . . . . . . . . .")
 }
