@@ -1,16 +1,18 @@
 // The back of the book, where everybody learns who really pushed.
-import ./board { Board, Report }
+import ./board { Board }
 import ./door { Move, bags_each }
+import ./exercises { Exercise }
 import ./game { Working }
 import ./prose { paragraph, signed }
 
-pub fn is_fib(report: Report, working: Working, seat: Int) -> Bool {
-  report.promises[seat] is some(promised) and promised != working.moves[seat]
-}
+pub fn page(board: Board, workings: [Working], questions: [Exercise]) -> Text {
+  solutions = List.filled_by(questions.size, at => {
+    paragraph(questions[at].answer(workings[at]), "{at + 1}. ".pad_start(4))
+  })
 
-pub fn page(board: Board, workings: [Working]) -> Text {
   [
     prose.heading("ANSWERS"),
+    solutions.join(""),
     who_pushed(board, workings),
     "\n    F pushed forward   B pushed backward   . hugged   ! broke a promise",
     school_reports(board, workings),
@@ -28,7 +30,7 @@ fn who_pushed(board: Board, workings: [Working]) -> Text {
   var rows: List<List<Text>> = [row("exercise", List.filled_by(workings.size, at => "{at + 1}"))]
   for seat, name in board.names {
     rows.push(row(name, List.filled_by(workings.size, at => {
-      mark = if is_fib(board.reports[at], workings[at], seat) { "!" } else { "" }
+      mark = if workings[at].breaks_promise(board.reports[at], seat) { "!" } else { "" }
       "{letter(workings[at].moves[seat])}{mark}"
     })))
   }
@@ -47,7 +49,7 @@ fn school_reports(board: Board, workings: [Working]) -> Text {
   for seat in List.filled_by(board.names.size, at => at).sorted_by(at => -last.posted[at]) {
     var fibs = 0
     for at, working in workings {
-      if is_fib(board.reports[at], working, seat) { fibs += 1 }
+      if working.breaks_promise(board.reports[at], seat) { fibs += 1 }
     }
 
     marks = Marks {

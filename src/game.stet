@@ -1,10 +1,14 @@
 // One game, from ten to midnight until midnight. Its secrets are private to this module, and leave
 // it only by `hand`, `slip` and `answers`.
-import ./board { Board, rounds }
+import ./board { Board, Report, rounds }
 import ./door { Door, Move, Seat, max_robbers, min_robbers, sum_of_pushes }
 
 // What really happened in a round.
 pub data Working { moves: List<Move>, before: Door, after: Door }
+
+pub fn Working.breaks_promise(self, report: Report, seat: Int) -> Bool {
+  report.promises[seat] is some(promised) and promised != @moves[seat]
+}
 
 // What one robber knows of their own affairs, now and in the round that has just been played.
 pub data Hand { bags: Int, choice: Move? }

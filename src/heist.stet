@@ -1,16 +1,21 @@
 // Runs a game for the guests in the room: it decides when a round ends, and who is told what.
+import random { Rng }
 import ./answers
 import ./book { Refusal }
 import ./command
 import ./door { Move, Seat }
+import ./exercises { Exercise }
 import ./game { Game }
 import ./pages
+import ./prose
 import ./room { Guest, Room }
 
 const reminder_time = 10s  // The undecided are reminded when this much of a round is left.
 
 pub type Heist {
   pub readonly game: Game,
+  questions: List<Exercise> = [],  // There's one for each round that has been played.
+  rng: Rng,
   thinking_time: Duration,
   deadline: MonotonicTime,
   is_reminder_due: Bool = false,
@@ -20,10 +25,11 @@ pub type Heist {
 pub fn Heist.begin(
   edit room: Room,
   names: [Text],
+  seed: u64,
   thinking_time: Duration,
   now: MonotonicTime,
 ) -> Heist {
-  var heist = Heist { game: Game.new(names), thinking_time, deadline: now }
+  var heist = Heist { game: Game.new(names), rng: random.new(seed), thinking_time, deadline: now }
   room.tell_everyone(pages.opening(heist.game.board))
   heist.open_round(edit room, now)
   heist
@@ -115,7 +121,11 @@ fn Heist.close_round(edit self, edit room: Room, now: MonotonicTime) {
     room.tell(guest, pages.private_working(board, report, seat, slip))
   }
 
+  exercise = exercises.set(board, @questions, edit @rng)
+  room.tell_everyone(prose.paragraph(exercise.question(), "Question {board.reports.size}. "))
+  @questions.push(exercise)
+
   workings = @game.answers() else return @open_round(edit room, now)
   room.tell_everyone(pages.midnight(board, workings[workings.size - 1].after.leaders()))
-  room.tell_everyone(answers.page(board, workings))
+  room.tell_everyone(answers.page(board, workings, @questions))
 }

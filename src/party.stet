@@ -113,5 +113,5 @@ fn Party.start(edit self, now: MonotonicTime) {
   if @room.guests.size < min_robbers { fail Refusal.too_few }
   var names = @room.call_up(min(@room.guests.size, max_robbers))
   @rng.shuffle(edit names)
-  @heist = Heist.begin(edit @room, names, @thinking_time, now)
+  @heist = Heist.begin(edit @room, names, @rng.next(), @thinking_time, now)
 }

@@ -201,5 +201,6 @@ test "at midnight, everybody is told who pushed" {
 
   page = evening.reads(each("Ann", "Bob", "Cy"))
   expect page.contains("Ann F F F F F F F F F F") and page.contains("Bob B! B B B B B B B B B")
+  expect page.contains("Question 10. ") and page.contains("ANSWERS 1. ")
   expect page.contains("Cy . . . . . . . . . .")
 }
