@@ -24,10 +24,11 @@ pub const help = """
 
   WHAT TO TYPE
     start                     begin, once all your friends are here
+    start 5                   the same, with stand-ins to make five robbers
     forward, backward, hug    choose in secret (or just f, b or h)
     promise forward           tell everybody what you will do (or won't)
     say WORDS                 talk to everybody
-    whisper NAME WORDS        talk to one person
+    whisper NAME WORDS        talk to one person, or ask a stand-in to push
     look, help, quit
 
   """
@@ -45,7 +46,7 @@ pub type Refusal =
   | bad_name
   | name_taken
   | unknown_command
-  | too_few
+  | bad_door_size
   | not_started
   | already_started
   | only_watching
@@ -58,7 +59,7 @@ pub table refusal(reason: Refusal) -> Text {
   :bad_name        => "A name is one word of up to {max_name_length} letters. Write your name here:"
   :name_taken      => "That name is taken. Write another here:"
   :unknown_command => "That is not in the book, and nobody else saw it. To talk, begin with 'say'. Or try 'help'."
-  :too_few         => "It takes three robbers to jam a door."
+  :bad_door_size   => "A door holds three to eight robbers, and nobody is left out who would fit."
   :not_started     => "Nobody is stuck yet. Type start when everybody is here."
   :already_started => "The robbery is already going as well as can be expected."
   :only_watching   => "You are on the pavement, and can only watch and talk until the next game."

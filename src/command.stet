@@ -3,11 +3,12 @@ import unicode
 import ./door { Move }
 
 pub const max_name_length = 16
+const punctuation = ascii_set(".,!?")
 
 pub type Command =
   | say(Text)
   | whisper(name: Text, words: Text)
-  | start
+  | start(compartments: Int?)
   | choose(Move)
   | promise(Move)
   | look
@@ -32,12 +33,18 @@ pub fn parse(line: Str) -> Command? {
       :whisper(name, try words)
     }
     ("promise", some(words)) => :promise(try parse_move(words.trim_prefix("to ")))
-    ("start", none) => :start
+    ("start", none) => :start(none)
+    ("start", some(number)) => :start(try number.to_int())
     ("look", none) => :look
     ("help" | "?", none) => :help
     ("quit", none) => :quit
     else => none
   }
+}
+
+// Returns the last move that a whisper mentions.
+pub fn move_in(words: Str) -> Move? {
+  words.words().filter_map(word => parse_move(word.trim_chars(punctuation))).last()
 }
 
 fn parse_move(words: Str) -> Move? {

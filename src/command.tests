@@ -8,7 +8,9 @@ expect parse(each("backward", "b", "Push back")) == :choose(:backward)
 expect parse(each("hug", "h")) == :choose(:hug)
 expect parse(each("promise f", "promise to push forward")) == :promise(:forward)
 expect parse("whisper Bob you first") == :whisper("Bob", "you first")
-expect parse(each("promise", "promise the moon", "whisper Bob")) is none
+expect parse("start") == :start(none) and parse("start 5") == :start(5)
+expect move_in("don't hug, push backward!") == :backward and move_in("hello") is none
+expect parse(each("start again", "promise", "promise the moon", "whisper Bob")) is none
 expect parse(each("push", "forward march", "say", "hello", "quit pushing")) is none
 
 expect parse_name(each("Maureen", "Zoë", "O'Hara", "Mary-Jane", "R2D2", "Abcdefghijklmnop"))

@@ -3,17 +3,19 @@ import random { Rng }
 import ./answers
 import ./book { Refusal }
 import ./command
-import ./door { Move, Seat }
+import ./door { Headcount, Move, Seat }
 import ./exercises { Exercise }
 import ./game { Game }
 import ./pages
 import ./prose
 import ./room { Guest, Room }
+import ./stand_in { Character, StandIn }
 
 const reminder_time = 10s  // The undecided are reminded when this much of a round is left.
 
 pub type Heist {
   pub readonly game: Game,
+  stand_ins: List<StandIn>,
   questions: List<Exercise> = [],  // There's one for each round that has been played.
   rng: Rng,
   thinking_time: Duration,
@@ -21,16 +23,33 @@ pub type Heist {
   is_reminder_due: Bool = false,
 }
 
-// `names` are the robbers, by seat.
+// Seats as many guests as fit, and fills the rest of the door with stand-ins.
 pub fn Heist.begin(
   edit room: Room,
-  names: [Text],
+  robbers: Headcount,
   seed: u64,
   thinking_time: Duration,
   now: MonotonicTime,
 ) -> Heist {
-  var heist = Heist { game: Game.new(names), rng: random.new(seed), thinking_time, deadline: now }
+  var rng = random.new(seed), names = room.call_up(min(room.guests.size, robbers))
+  available = Character.all.filter(character => room.guest_named(character.title) is none)
+  cast = rng.sample(available, robbers - names.size)
+  for character in cast { names.push(character.title) }
+  rng.shuffle(edit names)
+
+  stand_ins = cast.map(character => {
+    StandIn.new(character, Seat(names.find(character.title) else panic("it was just seated")))
+  })
+
+  var heist = Heist { game: Game.new(names), stand_ins, rng, thinking_time, deadline: now }
   room.tell_everyone(pages.opening(heist.game.board))
+  if not cast.is_empty() {
+    room.tell_everyone(pages.stand_ins(cast.map(character => character.title)))
+    for character in cast {
+      room.tell_everyone(book.remark(character.title, character.motto))
+    }
+  }
+
   heist.open_round(edit room, now)
   heist
 }
@@ -66,6 +85,25 @@ pub fn Heist.promise(edit self, edit room: Room, guest: Guest, move: Move) {
   @game.promise(seat, move)
   room.tell_everyone(pages.promise(guest.name, move))
   if @is_undecided(guest) { room.tell(guest, pages.promise_is_not_choice) }
+}
+
+// A stand-in who is asked for a move may promise it.
+pub fn Heist.whisper_to_stand_in(edit self, edit room: Room, guest: Guest, name: Str, words: Str) {
+  seat = @seat_of(name) else fail Refusal.nobody_there
+  if @seat_of(guest.name) is none { fail Refusal.only_watching }
+  edit hearer = @stand_ins.first_where(robber => robber.seat == seat) else fail Refusal.nobody_there
+  title = hearer.character.title
+  room.tell(guest, book.whisper(guest.name, title, words))
+
+  move = command.move_in(words)
+    else return room.tell(guest, book.whisper(title, guest.name, hearer.character.motto))
+
+  is_agreed = hearer.agrees(@game.board, edit @rng)
+  room.tell(guest, book.whisper(title, guest.name, pages.stand_in_reply(is_agreed)))
+  if is_agreed {
+    @game.promise(seat, move)
+    room.tell_everyone(pages.promise(title, move))
+  }
 }
 
 // A robber who has left hugs their loot, whatever they had chosen.
@@ -107,10 +145,18 @@ fn Heist.undecided(self, room: Room) -> List<Text> {
 fn Heist.open_round(edit self, edit room: Room, now: MonotonicTime) {
   @deadline = now + @thinking_time
   @is_reminder_due = @thinking_time > reminder_time
+  for robber in @stand_ins {
+    @game.promise(robber.seat, robber.promise(@game.board, @game.hand(robber.seat).bags, edit @rng))
+  }
+
   for guest in copy room.guests { @show(edit room, guest, now) }
 }
 
 fn Heist.close_round(edit self, edit room: Room, now: MonotonicTime) {
+  for robber in @stand_ins {
+    @game.choose(robber.seat, robber.choice(@game.board, @game.hand(robber.seat).bags, edit @rng))
+  }
+
   @game.play_round()
   board = @game.board
   report = board.reports.last() else panic("a round has just been played")

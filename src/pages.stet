@@ -12,6 +12,14 @@ pub fn opening(board: Board) -> Text {
   )
 }
 
+pub fn stand_ins(names: [Text]) -> Text {
+  "{paragraph("The book has supplied {prose.list(names)} to make up the numbers.")}\n"
+}
+
+pub fn stand_in_reply(is_agreed: Bool) -> Str {
+  if is_agreed { "Anything for a friend." } else { "I have said all that I am going to say." }
+}
+
 // `reader` is none for a guest who is only watching.
 pub fn round(board: Board, reader: Seat?) -> Text {
   minute = 60 - rounds + board.reports.size

@@ -3,7 +3,7 @@
 import random { Rng }
 import ./book { Refusal }
 import ./command { Command }
-import ./door { max_robbers, min_robbers }
+import ./door { Headcount, max_robbers, min_robbers }
 import ./heist { Heist }
 import ./mail { ClientId }
 import ./room { Guest, Room }
@@ -82,7 +82,7 @@ fn Party.obey(edit self, guest: Guest, order: Command, now: MonotonicTime) {
   match order {
     :say(words) => @room.tell_everyone(book.remark(guest.name, words))
     :whisper(name, words) => @whisper(guest, name, words)
-    :start => @start(now)
+    :start(compartments) => @start(compartments, now)
     :choose(move) => {
       edit heist = @heist else fail Refusal.not_started
       heist.choose(edit @room, guest, move)
@@ -101,17 +101,21 @@ fn Party.obey(edit self, guest: Guest, order: Command, now: MonotonicTime) {
 }
 
 fn Party.whisper(edit self, guest: Guest, name: Str, words: Str) {
-  hearer = @room.guest_named(name) else fail Refusal.nobody_there
+  hearer = @room.guest_named(name) else {
+    edit heist = @heist else fail Refusal.nobody_there
+    return heist.whisper_to_stand_in(edit @room, guest, name, words)
+  }
+
   line = book.whisper(guest.name, hearer.name, words)
   @room.tell(guest, line)
   if hearer != guest { @room.tell(hearer, line) }
 }
 
 // A game that all of its robbers have left can be replaced, so that nobody has to sit through it.
-fn Party.start(edit self, now: MonotonicTime) {
+fn Party.start(edit self, compartments: Int?, now: MonotonicTime) {
   if @heist is some(heist) and not heist.is_deserted(@room) { fail Refusal.already_started }
-  if @room.guests.size < min_robbers { fail Refusal.too_few }
-  var names = @room.call_up(min(@room.guests.size, max_robbers))
-  @rng.shuffle(edit names)
-  @heist = Heist.begin(edit @room, names, @rng.next(), @thinking_time, now)
+  fewest = @room.guests.size.clamp(min_robbers, max_robbers)
+  robbers = Headcount.of(compartments else fewest) else fail Refusal.bad_door_size
+  if robbers < fewest { fail Refusal.bad_door_size }
+  @heist = Heist.begin(edit @room, robbers, @rng.next(), @thinking_time, now)
 }

@@ -8,8 +8,8 @@ const friends: List<Text> = ["Ann", "Bob", "Cy", "Di", "Ed", "Flo", "Gus", "Hal"
 
 type Evening { party: Party, clients: Map<Text, ClientId> = Map() }
 
-fn gather(guests: Size) -> Evening {
-  var evening = Evening { party: Party.new(60s, 1) }
+fn gather(guests: Size, seed: Int = 1) -> Evening {
+  var evening = Evening { party: Party.new(60s, seed) }
   for name in friends[..guests] { evening.arrive(name, name) }
   evening.skip()
   evening
@@ -59,12 +59,16 @@ fn Evening.everybody_types(edit self, line: Str) {
   for who in @clients.keys() { @types(who, line) }
 }
 
-test "a game needs three robbers, and can't be started twice" {
+test "a game has three to eight robbers, leaves nobody out, and can't be started twice" {
   var evening = gather(2)
   evening.types("Ann", "hug")
   expect evening.reads("Ann") == book.refusal(:not_started)
-  evening.types("Ann", "start")
-  expect evening.reads("Ann") == book.refusal(:too_few)
+  evening.types("Ann", each("start 2", "start 9", "start -3"))
+  expect evening.reads("Ann") == book.refusal(:bad_door_size)
+
+  evening = gather(4)
+  evening.types("Ann", "start 3")
+  expect evening.reads("Ann") == book.refusal(:bad_door_size)
 
   evening = rob(3)
   evening.types("Bob", "start")
@@ -203,4 +207,49 @@ test "at midnight, everybody is told who pushed" {
   expect page.contains("Ann F F F F F F F F F F") and page.contains("Bob B! B B B B B B B B B")
   expect page.contains("Question 10. ") and page.contains("ANSWERS 1. ")
   expect page.contains("Cy . . . . . . . . . .")
+}
+
+test "stand-ins fill the door, under names that no guest has" {
+  expect rob(each(1, 2)).game().board.names.size == 3
+
+  var evening = gather(1, seed: each(0..5))
+  evening.arrive("colin", "colin")
+  evening.types("Ann", "start 8")
+  names = evening.game().board.names
+  expect Set.of(names.map(name => name.lower_ascii())).size == 8
+  expect names.has("Ann") and names.has("colin")
+}
+
+test "a stand-in can be talked into a promise, but only by a robber" {
+  var evening = gather(0)
+  for name in ["Maureen", "Derek", "Brenda", "Nigel", "Pauline", "Keith", "Sandra"] {
+    evening.arrive(name, name)
+  }
+
+  evening.types("Maureen", "start 8")
+  evening.arrive("Ivy", "Ivy")
+  evening.skip()
+  evening.types("Ivy", "whisper Colin hug")
+  expect evening.reads("Ivy") == book.refusal(:only_watching)
+  evening.types("Maureen", "whisper colin hello")
+  expect evening.reads("Maureen").ends_with("<Colin whispers to Maureen> I am your friend.")
+  evening.types("Maureen", "whisper colin push backward, please")
+  expect evening.reads("Maureen").contains("<Colin whispers to Maureen> Anything for a friend.")
+  expect evening.reads("Derek") == "Colin promises to push backward."
+}
+
+test "stand-ins keep the door moving, and a guest who only hugs neither always wins nor never does" {
+  robbers = each(3, 5, 8)
+  var turns = 0, wins = 0
+  for seed in 0..40 {
+    var evening = gather(1, seed)
+    evening.types("Ann", "start {robbers}")
+    for _ in 0..10 { evening.types("Ann", "hug") }
+    page = evening.reads("Ann")
+    turns += page.count("Pencils down. The door turns")
+    (_, verdict) = page.cut_text("HAPPY NEW YEAR")
+    if (verdict else "").contains("Ann has posted") { wins += 1 }
+  }
+
+  expect turns > 200 and 0 < wins < 30
 }
