@@ -105,7 +105,7 @@ pub fn Exercise.answer(self, working: Working) -> Text {
     :promises => {
       fibbers = @who(seat => working.breaks_promise(@report, seat))
       if fibbers.is_empty() { return "No promises were broken. This is not a misprint." }
-      "{list(fibbers)} broke {count(fibbers.size, "promise")}."
+      "{list(fibbers)} {if fibbers.size == 1 { "broke" } else { "each broke" }} a promise."
     }
     :honest_face => if move == @promise() {
       "{name} really did {deed(move)}. Do not expect this in the examination."

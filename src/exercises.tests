@@ -19,7 +19,7 @@ fn answer_to(topic: Topic, moves: [Move], subject: Seat = 0) -> Text {
 test "the answers are true when Maureen pushes and Colin doesn't" {
   (topic, expected) = each(
     (Topic.friendship, "Maureen had no bags. Colin, the friend, had seven bags."),
-    (Topic.promises, "Colin broke one promise."),
+    (Topic.promises, "Colin broke a promise."),
     (Topic.honest_face, "Maureen really did push backward."),
     (Topic.teamwork, "Maureen helped. Nobody pushed the other way."),
     (Topic.sharing, "Colin had the most equal share, of seven bags."),

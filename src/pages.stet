@@ -27,7 +27,7 @@ pub fn round(board: Board, reader: Seat?) -> Text {
     prose.heading("EXERCISE {board.round()} of {rounds}", "11:{minute} pm"),
     figure(board, reader),
     paragraph(
-      "A turn of +1 moves everybody down a line, and the last to the top.",
+      "A turn of +1 moves everybody down a line, and round again.",
       "Fig. {board.round()}. ",
     ),
     audit(board),

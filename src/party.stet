@@ -72,7 +72,7 @@ fn Party.admit(edit self, client: ClientId, name: Str, now: MonotonicTime) {
   if @room.guest_named(name) is not none { fail Refusal.name_taken }
   if @heist?.seat_of(name) is not none { fail Refusal.name_taken }
   guest = Guest { name, client }
-  @room.add(guest)
+  @room.add(guest)  // allow(slow-guard): there are at most a hundred guests.
   @room.tell(guest, book.help)
   @room.tell_everyone(book.arrival(name, @room.names()))
   if @heist is some(heist) { heist.show(edit @room, guest, now) }

@@ -238,18 +238,19 @@ test "a stand-in can be talked into a promise, but only by a robber" {
   expect evening.reads("Derek") == "Colin promises to push backward."
 }
 
-test "stand-ins keep the door moving, and a guest who only hugs neither always wins nor never does" {
+test "stand-ins keep the door turning and the bags leaving, and only hugging sometimes wins" {
   robbers = each(3, 5, 8)
-  var turns = 0, wins = 0
+  var turns = 0, posts = 0, wins = 0
   for seed in 0..40 {
     var evening = gather(1, seed)
     evening.types("Ann", "start {robbers}")
     for _ in 0..10 { evening.types("Ann", "hug") }
     page = evening.reads("Ann")
     turns += page.count("Pencils down. The door turns")
+    posts += page.count("and posts a bag.")
     (_, verdict) = page.cut_text("HAPPY NEW YEAR")
     if (verdict else "").contains("Ann has posted") { wins += 1 }
   }
 
-  expect turns > 200 and 0 < wins < 30
+  expect turns > 200 and posts > 180 and 0 < wins < 30
 }

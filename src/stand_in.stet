@@ -28,7 +28,11 @@ pub fn StandIn.new(character: Character, seat: Seat) -> StandIn { StandIn { char
 pub fn StandIn.promise(self, board: Board, bags: Int, edit rng: Rng) -> Move {
   best = best_move(board, @seat, bags, edit rng)
   is_posting = board.at_gap == @seat and bags > 0
-  if best is not :hug or is_posting or not rng.chance(@character.eagerness) { return best }
+  if best is not :hug or is_posting { return best }
+
+  // One volunteer is enough. If everybody pushed, nobody would have a bag to post.
+  has_volunteer = board.promises.any(promise => promise is some(:forward | :backward))
+  if has_volunteer or not rng.chance(@character.eagerness) { return :hug }
   if rng.chance(0.5) { :forward } else { :backward }
 }
 
