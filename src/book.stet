@@ -34,6 +34,7 @@ pub const help = """
   """
 
 pub const goodbye = "You may close your book."
+pub const replaced = "You have rejoined from somewhere else. A robber can only be in one place."
 pub const fell_behind = "You have fallen too far behind with your reading. Goodbye."
 pub const too_slow = "You have been thinking for a long time. Come back when you are ready."
 pub const full = "The bank is full. Please rob it later."
@@ -51,6 +52,9 @@ pub type Refusal =
   | already_started
   | only_watching
   | nobody_there
+  | seat_kept
+  | bad_ticket
+  | already_here
 
 pub table refusal(reason: Refusal) -> Text {
   :unreadable      => "The book cannot read that. Use ordinary letters."
@@ -64,11 +68,18 @@ pub table refusal(reason: Refusal) -> Text {
   :already_started => "The robbery is already going as well as can be expected."
   :only_watching   => "You are on the pavement, and can only watch and talk until the next game."
   :nobody_there    => "Nobody of that name is listening."
+  :seat_kept       => "That name is in the door. If it is you, type your rejoin line. If not, write another:"
+  :bad_ticket      => "That ticket is not for this game. Write your name here:"
+  :already_here    => "You are already here."
 }
 
 pub fn arrival(name: Str, present: [Text]) -> Text { "{name} is here. Present: {list(present)}." }
 
 pub fn lobby(present: [Text]) -> Text { "Present: {list(present)}. Type start to begin." }
+
+pub fn ticket(secret: Str) -> Text {
+  "\nIf you are cut off, connect again and type:\n    rejoin {secret}"
+}
 
 pub fn departure(name: Str) -> Text { "{name} has left." }
 

@@ -11,6 +11,7 @@ pub type Command =
   | start(compartments: Int?)
   | choose(Move)
   | promise(Move)
+  | rejoin(ticket: Text)
   | look
   | help
   | quit
@@ -35,6 +36,7 @@ pub fn parse(line: Str) -> Command? {
     ("promise", some(words)) => :promise(try parse_move(words.trim_prefix("to ")))
     ("start", none) => :start(none)
     ("start", some(number)) => :start(try number.to_int())
+    ("rejoin", some(ticket)) => :rejoin(ticket)
     ("look", none) => :look
     ("help" | "?", none) => :help
     ("quit", none) => :quit

@@ -1,5 +1,7 @@
 // Runs a game for the guests in the room: it decides when a round ends, and who is told what.
+import codec
 import random { Rng }
+import sha256
 import ./answers
 import ./book { Refusal }
 import ./command
@@ -13,9 +15,13 @@ import ./stand_in { Character, StandIn }
 
 const reminder_time = 10s  // The undecided are reminded when this much of a round is left.
 
+// A secret that lets a robber who was cut off back into their compartment.
+data Ticket { name: Text, secret: Text }
+
 pub type Heist {
   pub readonly game: Game,
   stand_ins: List<StandIn>,
+  tickets: List<Ticket>,
   questions: List<Exercise> = [],  // There's one for each round that has been played.
   rng: Rng,
   thinking_time: Duration,
@@ -32,6 +38,7 @@ pub fn Heist.begin(
   now: MonotonicTime,
 ) -> Heist {
   var rng = random.new(seed), names = room.call_up(min(room.guests.size, robbers))
+  tickets = names.map(name => Ticket { name, secret: codec.hex(Random.bytes(16)) })
   available = Character.all.filter(character => room.guest_named(character.title) is none)
   cast = rng.sample(available, robbers - names.size)
   for character in cast { names.push(character.title) }
@@ -41,13 +48,18 @@ pub fn Heist.begin(
     StandIn.new(character, Seat(names.find(character.title) else panic("it was just seated")))
   })
 
-  var heist = Heist { game: Game.new(names), stand_ins, rng, thinking_time, deadline: now }
+  var heist = Heist { game: Game.new(names), stand_ins, tickets, rng, thinking_time, deadline: now }
   room.tell_everyone(pages.opening(heist.game.board))
   if not cast.is_empty() {
     room.tell_everyone(pages.stand_ins(cast.map(character => character.title)))
     for character in cast {
       room.tell_everyone(book.remark(character.title, character.motto))
     }
+  }
+
+  for ticket in tickets {
+    guest = room.guest_named(ticket.name) else panic("a ticket is made for a guest")
+    room.tell(guest, book.ticket(ticket.secret))
   }
 
   heist.open_round(edit room, now)
@@ -59,6 +71,10 @@ pub fn Heist.is_over(self) -> Bool { @game.board.is_over() }
 // Returns none for a guest who is only watching.
 pub fn Heist.seat_of(self, name: Str) -> Seat? {
   Seat(try @game.board.names.find_where(seated => command.is_same_name(seated, name)))
+}
+
+pub fn Heist.holder_of(self, secret: Str) -> Text? {
+  @tickets.first_where(ticket => sha256.constant_time_eq(ticket.secret, secret))?.name
 }
 
 pub fn Heist.show(self, edit room: Room, guest: Guest, now: MonotonicTime) {

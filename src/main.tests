@@ -120,6 +120,19 @@ test "robbers who choose at once are all counted, in one round" with scenarios {
   })
 }
 
+test "of the connections that use one ticket at once, one is left open" with scenarios {
+  with_server(() => {
+    arrive(["Ann"])
+    page = send("Ann", "start\n")
+    line =
+      page.lines().first_where(text => text.contains("rejoin ")) else panic("no ticket was given")
+    replies =
+      simulate(only: [], () => tasks.map_index(3, i => write_bytes("phone-{i}", "{line}\n", 1s)))
+    expect replies.count(reply => reply.is_closed()) == 2
+    expect receive("Ann") == "{book.replaced}\n"
+  })
+}
+
 test "a shutdown says goodbye, and doesn't wait for the game to end" with scenarios {
   with_server(() => {
     arrive(["Ann", "Bob", "Cy"])

@@ -62,19 +62,34 @@ pub fn Party.advance(edit self, now: MonotonicTime) {
 // Acts on a line from a client that has no name yet.
 fn Party.greet(edit self, client: ClientId, line: Str, now: MonotonicTime) {
   match command.parse(line) {
-    none => @admit(client, command.parse_name(line) else fail Refusal.bad_name, now)
+    none => @sign_in(client, command.parse_name(line) else fail Refusal.bad_name, now)
+    some(:rejoin(ticket)) => @rejoin(client, ticket, now)
     some(:quit) => @room.mail.send_last(client, book.goodbye)
     some(_) => fail Refusal.name_first
   }
 }
 
-fn Party.admit(edit self, client: ClientId, name: Str, now: MonotonicTime) {
+fn Party.sign_in(edit self, client: ClientId, name: Str, now: MonotonicTime) {
+  if @heist?.seat_of(name) is not none { fail Refusal.seat_kept }
   if @room.guest_named(name) is not none { fail Refusal.name_taken }
-  if @heist?.seat_of(name) is not none { fail Refusal.name_taken }
-  guest = Guest { name, client }
+  @room.mail.send(client, book.help)
+  @admit(Guest { name, client }, now)
+}
+
+// The robber's old connection may have died without a word, so the ticket takes over from it.
+fn Party.rejoin(edit self, client: ClientId, ticket: Str, now: MonotonicTime) {
+  name = @heist?.holder_of(ticket) else fail Refusal.bad_ticket
+  if @room.guest_named(name) is some(former) {
+    @room.remove(former.client)
+    @room.mail.send_last(former.client, book.replaced)
+  }
+
+  @admit(Guest { name, client }, now)
+}
+
+fn Party.admit(edit self, guest: Guest, now: MonotonicTime) {
   @room.add(guest)  // allow(slow-guard): there are at most a hundred guests.
-  @room.tell(guest, book.help)
-  @room.tell_everyone(book.arrival(name, @room.names()))
+  @room.tell_everyone(book.arrival(guest.name, @room.names()))
   if @heist is some(heist) { heist.show(edit @room, guest, now) }
 }
 
@@ -91,6 +106,7 @@ fn Party.obey(edit self, guest: Guest, order: Command, now: MonotonicTime) {
       edit heist = @heist else fail Refusal.not_started
       heist.promise(edit @room, guest, move)
     }
+    :rejoin(_) => fail Refusal.already_here
     :look => match @heist {
       some(heist) => heist.show(edit @room, guest, now)
       none => @room.tell(guest, book.lobby(@room.names()))

@@ -112,7 +112,7 @@ test "a robber who disconnects hugs, isn't waited for, and can't be impersonated
   evening.types("Bob", "hug")
   evening.leaves("Ann")
   evening.arrive("stranger", "ann")
-  expect evening.reads("stranger") == book.refusal(:name_taken)
+  expect evening.reads("stranger") == book.refusal(:seat_kept)
 
   evening.leaves("Cy")
   expect evening.reads("Bob").contains("The door does not move.")
@@ -253,4 +253,49 @@ test "stand-ins keep the door turning and the bags leaving, and only hugging som
   }
 
   expect turns > 200 and posts > 180 and 0 < wins < 30
+}
+
+fn rejoin_line(page: Str) -> Text {
+  (_, rest) = page.cut_text("rejoin ")
+  "rejoin {(rest else panic("no ticket was given")).first_bytes(32)}"
+}
+
+test "a robber who was cut off gets back in with their own ticket, for that game only" {
+  var evening = gather(3)
+  evening.types("Ann", "start")
+  line = rejoin_line(evening.reads("Ann"))
+  expect not evening.reads("Bob").contains(line)
+  evening.types("Bob", line)
+  expect evening.reads("Bob") == book.refusal(:already_here)
+
+  evening.leaves("Ann")
+  evening.arrive("Ann", each("rejoin {"0".repeat(32)}", line[..line.size - 1] + ""))
+  expect evening.reads("Ann") == book.refusal(:bad_ticket)
+  evening.types("Ann", line)
+  expect evening.reads("Ann").contains("Ann (you)")
+  for _ in 0..10 {
+    evening.types("Ann", "forward")
+    evening.types("Bob", "hug")
+    evening.types("Cy", "hug")
+  }
+
+  expect evening.reads("Bob").contains("Ann F F F F F F F F F F")
+  evening.types("Ann", "start")
+  evening.arrive("stranger", line)
+  expect evening.reads("stranger") == book.refusal(:bad_ticket)
+}
+
+test "a ticket takes over from a connection that hasn't closed" {
+  var evening = gather(3)
+  evening.types("Ann", "start")
+  line = rejoin_line(evening.reads("Ann"))
+  evening.arrive("phone", line)
+  evening.types("phone", "forward")
+
+  evening.types("Ann", "backward")
+  expect evening.party.room.mail.collect(evening.client("Ann")).is_last
+  evening.leaves("Ann")
+  evening.types("Bob", "hug")
+  evening.types("Cy", "hug")
+  expect evening.reads("phone").contains("Ann puts them down to push forward.")
 }
