@@ -1,20 +1,27 @@
 // What each connection has yet to be sent. The party only ever adds to an outbox, so a client that
 // reads slowly can't hold up the others.
-import shared_state { Table, Visitor }
+import shared_state { Queue, Table, Visitor }
 import ./book
 
-const max_outbox_size = 64 << 10  // A client that falls further behind than this is disconnected.
+const max_outbox_size = 256 << 10  // A client that falls further behind than this is dropped.
 
 pub type ClientId = distinct Int
 
 // If `is_last` is set, the connection ends once the text has been sent.
-pub data Outbox { text: Text = "", is_last: Bool = false }
+pub data Delivery { text: Text, is_last: Bool = false }
+
+// A change copies each row that it edits, apart from a Queue, so a backlog has to be kept in one.
+type Outbox { texts: Queue<Text> = Queue(), size: Int = 0, is_last: Bool = false }
+
+fn Outbox.visit_tables(edit self, edit visitor: Visitor) { @texts.visit(edit visitor) }
 
 pub type Mail { outboxes: Table<ClientId, Outbox> = Table(), opened: Int = 0 }
 
 pub fn Mail.new() -> Mail { Mail {} }
 
-pub fn Mail.visit_tables(edit self, edit visitor: Visitor) { @outboxes.visit(edit visitor) }
+pub fn Mail.visit_tables(edit self, edit visitor: Visitor) {
+  @outboxes.visit_with_rows(edit visitor, Outbox.visit_tables)
+}
 
 pub fn Mail.open(edit self) -> ClientId {
   @opened += 1
@@ -29,9 +36,9 @@ pub fn Mail.close(edit self, client: ClientId) { @outboxes.remove(client) }
 pub fn Mail.send(edit self, client: ClientId, text: Str) {
   edit outbox = @outboxes.at_to_edit(client)
   if outbox.is_last { return }
-  outbox.is_last = outbox.text.size + text.size > max_outbox_size
-  outbox.text.add(if outbox.is_last { book.fell_behind } else { text })
-  outbox.text.push('\n')
+  outbox.size += text.size + 1
+  outbox.is_last = outbox.size > max_outbox_size
+  outbox.texts.push_back(if outbox.is_last { book.fell_behind } else { text })
 }
 
 pub fn Mail.send_last(edit self, client: ClientId, text: Str) {
@@ -39,9 +46,12 @@ pub fn Mail.send_last(edit self, client: ClientId, text: Str) {
   @outboxes.at_to_edit(client).is_last = true
 }
 
-pub fn Mail.is_waiting(self, client: ClientId) -> Bool { @outboxes.at(client).text != "" }
+pub fn Mail.is_waiting(self, client: ClientId) -> Bool { @outboxes.at(client).size > 0 }
 
-pub fn Mail.collect(edit self, client: ClientId) -> Outbox {
+pub fn Mail.collect(edit self, client: ClientId) -> Delivery {
   edit outbox = @outboxes.at_to_edit(client)
-  Outbox { text: replace(edit outbox.text, ""), is_last: outbox.is_last }
+  var text = ""
+  while outbox.texts.pop_front() is some(next) { text.add("{next}\n") }
+  outbox.size = 0
+  Delivery { text, is_last: outbox.is_last }
 }

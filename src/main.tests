@@ -56,6 +56,21 @@ test "a bad line is refused in private, and the connection carries on" with scen
   })
 }
 
+test "a flood is slowed to five lines a second, and others can get a word in" with scenarios {
+  with_server(() => {
+    arrive(["Ann", "Bob"])
+    wait(1s)
+    began = checkpoint().at
+    _ = send("Ann", "say mine\n".repeat(100))
+    heard = send("Bob", "say excuse me\n")
+    expect heard.contains("<Bob> excuse me")
+    expect 20 <= heard.count("<Ann> mine") <= 20 + (checkpoint().at - began) / 200
+
+    wait(16s)
+    expect (heard + receive("Bob")).count("<Ann> mine") == 100
+  })
+}
+
 test "of the clients that ask for a name at once, one gets it" with scenarios {
   with_server(() => {
     replies = simulate(only: [], () => tasks.map_index(3, i => send("client-{i}", "Ann\n")))

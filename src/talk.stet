@@ -1,5 +1,6 @@
 // Carries lines between each connection and the party.
 import net
+import rate_limit { Bucket, BucketLimit }
 import shared_state { SharedState, Visitor }
 import tasks
 import server/listener
@@ -8,6 +9,9 @@ import ./mail { ClientId }
 import ./party { Party }
 
 const max_line_size = 512
+
+// Nobody types this fast. A client that does is slowed down, so that it can't drown the party.
+const pace = BucketLimit { n: 5, per: 1s, burst: 20 }
 const party_changed = tasks.Notify.new()
 
 pub const options: listener.Options = listener.Options {
@@ -54,32 +58,44 @@ fn next_alarm() -> MonotonicTime? { shared_state.read(Bank, party => party.alarm
 
 pub fn handle_connection(edit connection: listener.Connection) {
   visit = Visit { client: shared_state.change(Bank, (party, _) => party.connect()) }
+  var allowance = Bucket.full(pace, Clock.monotonic())
   loop {
-    outbox = shared_state.change(Bank, (party, _) => party.room.mail.collect(visit.client))
-    connection.send(outbox.text)
-    if outbox.is_last { return }
+    delivery = shared_state.change(Bank, (party, _) => party.room.mail.collect(visit.client))
+    connection.send(delivery.text)
+    if delivery.is_last { return }
 
     if shared_state.read(Bank, party => party.room.guest_on(visit.client) is not none) {
       connection.idle_timeout = forever
     }
 
-    line = next_line(edit connection, visit.client) else continue
-    change(party => party.hear(visit.client, line, Clock.monotonic()))
+    input = next_input(edit connection, visit.client) else continue
+    while allowance.try_take(pace, Clock.monotonic()) is :wait(delay) {
+      connection.flush()
+      if tasks.sleep(delay) is not :woke { fail listener.EndReason.draining }
+    }
+
+    change(party => match input {
+      :line(line) => party.hear(visit.client, line, Clock.monotonic())
+      :too_long => party.refuse(visit.client, :too_long)
+    })
   }
 }
 
+type Input = line(List<u8>) | too_long
+
 // Returns none as soon as there's something to send to the client.
-fn next_line(edit connection: listener.Connection, client: ClientId) -> List<u8>? {
+fn next_input(edit connection: listener.Connection, client: ClientId) -> Input? {
   connection.mark_idle()
-  connection.read_line_or(
+  line = connection.read_line_or(
     max_line_size,
     party_changed,
     () => shared_state.read(Bank, party => party.room.mail.is_waiting(client)),
   ) catch :too_long {
     connection.skip_line()
-    change(party => party.refuse(client, :too_long))
-    none
+    return :too_long
   }
+
+  :line(try line)
 }
 
 // The listener calls this whenever a connection ends, unless handle_connection returned normally.
