@@ -3,7 +3,7 @@
 import shared_state { Queue, Table, Visitor }
 import ./book
 
-const max_outbox_size = 256 << 10  // A client that falls further behind than this is dropped.
+const max_outbox_size = 512 << 10  // A client that falls further behind than this is dropped.
 
 pub type ClientId = distinct Int
 

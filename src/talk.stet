@@ -10,8 +10,11 @@ import ./party { Party }
 
 const max_line_size = 512
 
-// Nobody types this fast. A client that does is slowed down, so that it can't drown the party.
+// Nobody types this fast. A client that does is slowed down, so that it can't drown the party. A
+// line costs a token for each `bytes_per_token`, so that even if every guest spends a whole burst
+// at once, it fits in an outbox.
 const pace = BucketLimit { n: 5, per: 1s, burst: 20 }
+const bytes_per_token = 64
 const party_changed = tasks.Notify.new()
 
 pub const options: listener.Options = listener.Options {
@@ -69,15 +72,20 @@ pub fn handle_connection(edit connection: listener.Connection) {
     }
 
     input = next_input(edit connection, visit.client) else continue
-    while allowance.try_take(pace, Clock.monotonic()) is :wait(delay) {
-      connection.flush()
-      if tasks.sleep(delay) is not :woke { fail listener.EndReason.draining }
-    }
+    size = if input is :line(line) { line.size } else { max_line_size }
+    for _ in 0..=size / bytes_per_token { take_token(edit connection, edit allowance) }
 
     change(party => match input {
       :line(line) => party.hear(visit.client, line, Clock.monotonic())
       :too_long => party.refuse(visit.client, :too_long)
     })
+  }
+}
+
+fn take_token(edit connection: listener.Connection, edit allowance: Bucket) {
+  while allowance.try_take(pace, Clock.monotonic()) is :wait(delay) {
+    connection.flush()
+    if tasks.sleep(delay) is not :woke { fail listener.EndReason.draining }
   }
 }
 

@@ -1,8 +1,13 @@
 #!/usr/bin/env python3
 """Tries the built server over real sockets. It's in PROGRAM, and PORT is a free port."""
+import contextlib
 import os
+import random
+import re
 import socket
 import subprocess
+import time
+from concurrent.futures import ThreadPoolExecutor
 
 PORT = int(os.environ["PORT"])
 
@@ -26,31 +31,92 @@ class Client:
         raise AssertionError(f"the connection closed before {wanted!r}, after:\n{text}")
 
 
+@contextlib.contextmanager
+def server(*options):
+    command = [os.environ["PROGRAM"], "--listen", f"127.0.0.1:{PORT}", *options]
+    process = subprocess.Popen(command, stdout=subprocess.PIPE, text=True)
+    try:
+        assert process.stdout.readline().startswith("listening on")
+        yield
+        process.terminate()
+        assert process.wait(10) == 0
+    finally:
+        process.kill()
+
+
+def arrive(name):
+    client = Client(name)
+    client.read_to(f"{name} is here.")
+    return client
+
+
+def play_a_full_door():
+    """Eight robbers play at random, and all that they're told is checked by acting the game out."""
+    names = ["Ann", "Bob", "Cy", "Di", "Ed", "Flo", "Gus", "Abcdefghijklmnop"]
+    clients = {name: arrive(name) for name in names}
+    clients["Ann"].send("start")
+    pages = {name: client.read_to("You have four bags") for name, client in clients.items()}
+
+    # The figure lists the places in the forward direction.
+    figure = re.findall(r"  ([|<])  (\w+)", pages["Ann"])
+    places = [name for _, name in figure]
+    gap = [mark for mark, _ in figure].index("<")
+    held, posted = dict.fromkeys(names, 4), dict.fromkeys(names, 0)
+    history = {name: [] for name in names}
+    dice = random.Random(1)
+    for _ in range(10):
+        moves = {name: dice.choice("FB...") for name in names}
+        floor = [0 if moves[name] == "." else held[name] for name in places]
+        for name, move in moves.items():
+            clients[name].send({"F": "forward", "B": "backward", ".": "hug"}[move])
+            history[name].append(move)
+            if move != ".":
+                held[name] = 0
+                places = places[-1:] + places[:-1] if move == "F" else places[1:] + places[:1]
+        for name, bags in zip(places, floor):
+            held[name] += bags
+        if held[places[gap]] > 0:
+            held[places[gap]] -= 1
+            posted[places[gap]] += 1
+
+        for name, client in clients.items():
+            page = client.read_to("Question ")
+            assert re.findall(r"Private: (\w+)", page) == [name], page
+            assert re.findall(r"\d = (\d+)\n", page) == [str(held[name])], page
+
+    winners = {name for name in names if posted[name] == max(posted.values())}
+    for client in clients.values():
+        page = client.read_to("Type start to rob it again.")
+        verdict = re.search(r"= 32 bags\.\n\n(.*?)\s(has|have)\sposted", page, re.DOTALL).group(1)
+        assert set(re.findall(r"\w+", verdict)) - {"and"} == winners, page
+        for name in names:
+            assert re.search(rf"{name} +{' +'.join(map(re.escape, history[name]))}\n", page), page
+            assert re.search(rf"{name} +{posted[name]} +{held[name]}  ", page), page
+
+
 def fill_the_bank():
-    guests = []
-    for number in range(100):
-        guests.append(Client(f"Guest{number}"))
-        guests[-1].read_to(f"Guest{number} is here.")
+    """A game runs on time for a hundred guests. Half shout the longest lines, and half don't read."""
+    guests = [arrive(f"Guest{number}") for number in range(100)]
     Client("Latecomer").read_to("The bank is full.")
 
+    began = time.monotonic()
+    guests[0].send("start")
     longest = "a" * (512 - len("say "))
-    guests[0].send(f"say {longest}")
-    for guest in guests:
-        guest.read_to(f"<Guest0> {longest}")
-    return guests
+
+    def shout_and_listen(guest):
+        guest.send("\r\n".join([f"say {longest}"] * 20))
+        page = guest.read_to("Type start to rob it again.")
+        assert 10 <= time.monotonic() - began < 25
+        for _ in range(50 * 20 - page.count(longest)):
+            page += guest.read_to(longest)
+        return page
+
+    with ThreadPoolExecutor(50) as pool:
+        for page in pool.map(shout_and_listen, guests[::2]):
+            assert page.count(f"> {longest}\n") == 50 * 20
 
 
-def main():
-    command = [os.environ["PROGRAM"], "--listen", f"127.0.0.1:{PORT}"]
-    server = subprocess.Popen(command, stdout=subprocess.PIPE, text=True)
-    try:
-        assert server.stdout.readline().startswith("listening on")
-        guests = fill_the_bank()
-        server.terminate()
-        guests[0].read_to("The bank is closing.")
-        assert server.wait(10) == 0
-    finally:
-        server.kill()
-
-
-main()
+with server():
+    play_a_full_door()
+with server("--thinking-time", "1s"):
+    fill_the_bank()
