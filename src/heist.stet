@@ -124,6 +124,8 @@ pub fn Heist.whisper_to_stand_in(edit self, edit room: Room, guest: Guest, name:
 
 // A robber who has left hugs their loot, whatever they had chosen.
 pub fn Heist.leave(edit self, guest: Guest) {
+  claim if @seat_of(guest.name) is some(seat) { @game.hand(seat).choice is none }
+
   if @seat_of(guest.name) is some(seat) { @game.choose(seat, none) }
 }
 
@@ -134,6 +136,9 @@ pub fn Heist.alarm(self) -> MonotonicTime {
 
 // Ends the round, or hurries the undecided along, if it's time to.
 pub fn Heist.advance(edit self, edit room: Room, now: MonotonicTime) {
+  // Once time is up, the round is played, whoever is or isn't there.
+  claim if now >= old @deadline { @game.board.round() == (old @game).board.round() + 1 }
+
   have_all_decided = not @is_deserted(room) and @undecided(room).is_empty()
   if have_all_decided or now >= @deadline {
     @close_round(edit room, now)
