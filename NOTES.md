@@ -18,3 +18,27 @@
 5. If I'm silent or disconnected I hug my loot, and the party carries on without me.
 6. At midnight, whoever has posted the most bags wins.
 7. Nobody else can choose for me, speak as me or read my whispers.
+
+## Other rules
+- A server holds one party, and plays one game at a time. Any guest may start it.
+- Compartments are dealt at random, so who begins at the street gap is luck.
+- Pushers get their own bags back if the door doesn't move, or goes a full circle.
+- Posting is automatic, and a bag that's found at the gap can be posted at once.
+- Robbers who tie for most bags share the win, even with none.
+- Everybody is told when a robber has decided. A move that arrives after a round ends counts for the
+  next, where it can still be changed.
+- A promise lasts for its round, and the last one made is the one that's marked in the answers.
+- The undecided are reminded ten seconds before a round ends, if rounds are longer than that.
+- Latecomers, and guests after the eighth, watch and talk. They're seated first in the next game.
+- If every robber has left, rounds carry on by the clock, and any guest may start a new game in its
+  place. The old game's answers are then never shown.
+- A name is one word of up to 16 characters that starts with a letter and isn't a command. Case
+  doesn't tell names apart. A robber's name is kept for them until the game ends.
+- A ticket lasts for one game, and using it closes the robber's earlier connection.
+- A line that isn't a command is refused in private, so a mistyped move is never read out. So is one
+  that has over 512 bytes, or a control character.
+- A stand-in knows only what a player in its seat would. It considers one request a round.
+- There are at most 100 connections. One is closed after five silent minutes without a name or
+  partway through a line, or if it stops reading.
+- After a burst of 20, a client is slowed to five lines a second, and each 64 bytes of a line count
+  as another.

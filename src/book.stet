@@ -59,7 +59,7 @@ pub type Refusal =
 pub table refusal(reason: Refusal) -> Text {
   :unreadable      => "The book cannot read that. Use ordinary letters."
   :too_long        => "That line is too long. Be brief."
-  :name_first      => "Always put your name at the top before you begin. Write it here:"
+  :name_first      => "That is a command. Always put your name at the top first. Write it here:"
   :bad_name        => "A name is one word of up to {max_name_length} letters. Write your name here:"
   :name_taken      => "That name is taken. Write another here:"
   :unknown_command => "That is not in the book, and nobody else saw it. To talk, begin with 'say'. Or try 'help'."
