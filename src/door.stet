@@ -106,6 +106,7 @@ fn after_swapping(held: [Int], moves: [Move], places: Int) -> List<Int> {
 
   var after = copy held
   for pusher, move in moves {
+    // Bags only change hands, and so far just those of the pushers before this one have.
     invariant after.size == held.size and after.sum() == held.sum()
     invariant every seat in 0..held.size {
       other = if seat + places < held.size { seat + places } else { seat + places - held.size }

@@ -28,6 +28,7 @@ pub type Game {
 
 pub fn Game.new(names: [Text]) -> Game {
   require min_robbers <= names.size <= max_robbers
+  claim result.workings.is_empty() and result.choices.all(choice => choice is none)
 
   Game {
     board: Board.new(names),
@@ -39,7 +40,7 @@ pub fn Game.new(names: [Text]) -> Game {
 // Makes, changes or withdraws a robber's secret choice.
 pub fn Game.choose(edit self, seat: Seat, choice: Move?) {
   require seat < @board.names.size
-  claim @hand(seat).choice == choice
+  claim @choices[seat] == choice and @hand(seat).choice == choice
 
   // Nothing that anybody else can see changes.
   claim identical(self, Game { ..old self, choices: @choices })
