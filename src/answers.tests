@@ -1,4 +1,9 @@
+import random
+import ./acting { Play, Scene, line_up, play_both }
+import ./door { Headcount }
 import ./game { Game }
+
+const gang: List<Text> = ["Maureen", "Colin", "Cy", "Di", "Ed", "Flo", "Gus", "Hal"]
 
 test "the answers show every move, mark the broken promises and rank the robbers" {
   var game = Game.new(["Maureen", "Colin", "Di"])
@@ -27,4 +32,54 @@ test "the answers show every move, mark the broken promises and rank the robbers
         Maureen       0        0  Shares nicely with others.
         Di            0        4  The driver has gone home.
     """
+}
+
+fn one_line(page: Str) -> Text { page.words().list().join(" ") }
+
+fn true_cell(scene: Scene, seat: Int) -> Text {
+  move = match scene.moves[seat] {
+    :forward => "F"
+    :backward => "B"
+    :hug => "."
+  }
+
+  "{move}{if scene.did_lie(seat) { "!" } else { "" }}"
+}
+
+test "the whole page is true of robbers who act the game out" (
+  robbers: Headcount,
+  plays: [Play; 10],
+  seed: Int,
+) {
+  var game = Game.new(gang[..robbers]), places = line_up(robbers), rng = random.new(seed)
+  var scenes = List<Scene>(), questions = List<Exercise>()
+  for play in plays {
+    scenes.push(play_both(edit game, edit places, play))
+    questions.push(exercises.set(game.board, questions, edit rng))
+  }
+
+  workings = game.answers() else panic("the answers are shut")
+  text = page(game.board, workings, questions)
+  lines = text.lines().map(one_line)
+
+  // exercises.tests shows that an answer is true of the round that it's given.
+  for at, question in questions {
+    expect one_line(text).contains(" {at + 1}. {question.answer(workings[at])} ")
+  }
+
+  expect lines.has("the door {scenes.map(scene => signed(scene.turn())).join(" ")}")
+  for robber in places {
+    name = gang[robber.seat]
+    expect lines.has("{name} {scenes.map(scene => true_cell(scene, robber.seat)).join(" ")}")
+
+    report = lines.first_where(line => line.starts_with("{name} {robber.posted} {robber.held} "))
+      else panic("{name}'s marks are wrong")
+    is_winner = places.all(other => other.posted <= robber.posted)
+    lies = scenes.count(scene => scene.did_lie(robber.seat))
+    only_hugged = scenes.all(scene => scene.moves[robber.seat] is :hug)
+    expect report.contains("Top of the class") == is_winner
+    expect report.contains("See me.") == (is_winner and lies > 0)
+    expect report.contains("talent for fiction") == (not is_winner and lies >= 3)
+    expect only_hugged or not (report.contains("by hugging") or report.contains("let go"))
+  }
 }

@@ -1,3 +1,7 @@
+import ./acting { Play, line_up, play_both }
+import ./door { Headcount }
+import ./game { Game }
+
 const gang: List<Text> = ["Maureen", "Colin", "Zoë", "Di"]
 
 // Undoes the wrapping.
@@ -44,4 +48,56 @@ test "a robber is told where their bags went, and whose they found" {
 test "a tie shares the win" {
   board = Board.new(gang).after(0, true).after(1, true)
   expect prose_of(midnight(board, [0, 3])).contains("Maureen and Di have posted one bag each")
+}
+
+test "each outcome, private working and verdict is true of robbers who act the game out" (
+  robbers: Headcount,
+  plays: [Play; 10],
+) {
+  others: List<Text> = ["Ed", "Flo", "Gus", "Hal"]
+  names = copy (gang + others)[..robbers]
+  var game = Game.new(names), places = line_up(robbers)
+  for at, play in plays {
+    scene = play_both(edit game, edit places, play)
+    report = game.board.reports[at]
+    at_gap = scene.after[0].seat
+    has_moved = scene.before[0].seat != at_gap
+    expect prose_of(outcome(game.board, report)).ends_with(
+      "{names[at_gap]} {if has_moved { "stops" } else { "is still" }} at the street gap, and "
+        + if scene.did_post(at_gap) { "posts a bag." } else { "has nothing to post." }
+    )
+
+    for seat, name in names {
+      slip = game.slip(Seat(seat)) else panic("a round has been played")
+      page = prose_of(private_working(game.board, report, Seat(seat), slip))
+      expect page.starts_with("Private: {name} has {bags(scene.had(seat))}.")
+      expect page.contains("{names[scene.follower(seat)]} is delighted.")
+        == (has_moved and scene.put_down(seat) > 0)
+      for other in 0..robbers {
+        found = scene.put_down(other)
+        expect page.contains("finds {bags(found)} where {names[other]} was standing.")
+          == (has_moved and found > 0 and scene.follower(other) == seat)
+      }
+
+      expect page.contains("posts one.") == scene.did_post(seat)
+      expect page.ends_with(" = {scene.has(seat)}") and worked_out(page) == scene.has(seat)
+    }
+  }
+
+  most = places.map(robber => robber.posted).max() else panic("the door is empty")
+  winners = places.filter(robber => robber.posted == most).map(robber => robber.seat).sorted()
+  leaders = (game.answers() else panic("the answers are shut"))[9].after.leaders()
+  page = prose_of(midnight(game.board, leaders))
+  expect page.contains(
+    "bags. {prose.list(winners.map(seat => names[seat]))} "
+      + "{if winners.size == 1 { "has" } else { "have" }} posted {bags(most)}"
+  )
+  expect page.contains("and {bags(places.sum(robber => robber.held))} in a door.")
+}
+
+// Does the sum that a private working ends with.
+fn worked_out(page: Str) -> Int {
+  (sum, _) = (page.cut_text("now? ").1 else panic("there's no sum")).cut_text(" = ")
+  terms = sum.replace("+ ", "+").replace("- ", "-")
+  terms.words().list().sum(term => term.to_int() else panic("{term} isn't a number"))
 }
