@@ -6,6 +6,9 @@ import ./pages
 
 const friends: List<Text> = ["Ann", "Bob", "Cy", "Di", "Ed", "Flo", "Gus", "Hal", "Ivy"]
 
+// Lets the tests in other files see the secrets.
+pub fn game_of(party: Party) -> Game? { party.heist?.game }
+
 type Evening { party: Party, clients: Map<Text, ClientId> = Map() }
 
 fn gather(guests: Size, seed: Int = 1) -> Evening {
@@ -45,7 +48,7 @@ fn Evening.reads(edit self, who: Str) -> Text {
   @party.room.mail.collect(@client(who)).text.words().list().join(" ")
 }
 
-fn Evening.game(self) -> Game { @party.heist?.game else panic("no game is being played") }
+fn Evening.game(self) -> Game { game_of(@party) else panic("no game is being played") }
 
 fn Evening.bags_of(self, who: Str) -> Int {
   @game().hand(@party.heist?.seat_of(who) else panic("{who} isn't playing")).bags

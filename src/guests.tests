@@ -1,0 +1,154 @@
+// Whatever anybody types, nobody else chooses, promises or speaks for me or reads my whispers, and
+// each round ends on time. A model of who is on each phone says what should happen.
+import ./crowd { Crowd, Script, Step, names, phones }
+import ./door { Move, Seat }
+import ./pages { deed }
+import ./party { game_of }
+
+// `row` is what the answers should show of this robber so far.
+data Robber { ticket_phone: Int, choice: Move? = none, promise: Move? = none, row: Text = "" }
+
+// `robbers` leaves out the stand-ins.
+type Model {
+  guests: List<Text?> = List.filled(phones, none),
+  seated: List<Text> = [],
+  robbers: Map<Text, Robber> = Map(),
+  played: Int = 0,
+  deadline: MonotonicTime? = none,
+}
+
+fn Model.phone_of(self, name: Str) -> Int? {
+  @guests.find_where(guest => guest is some(own) and own.equals_no_case_ascii(name))
+}
+
+fn Model.is_seated(self, name: Str) -> Bool { @seated.any(own => own.equals_no_case_ascii(name)) }
+
+fn Model.connected(self) -> List<Robber> {
+  @guests.filter_map(guest => copy @robbers.get(try guest))
+}
+
+// Who is seated is luck, so the model takes that from the crowd.
+fn Model.play(edit self, step: Step, crowd: Crowd) {
+  name = copy @guests[step.phone] else {
+    match step.deed {
+      :sign_in(at) if @phone_of(names[at]) is none and not @is_seated(names[at]) =>
+        @guests[step.phone] = names[at]
+      :rejoin(phone) => for owner, robber in @robbers {
+        if robber.ticket_phone != phone { continue }
+        if @phone_of(owner) is some(former) { @guests[former] = none }
+        @guests[step.phone] = owner
+      }
+      else => {}
+    }
+
+    return
+  }
+
+  match step.deed {
+    :choose(move) => if edit @robbers.get(name) is some(robber) { robber.choice = move }
+    :promise(move) => if edit @robbers.get(name) is some(robber) { robber.promise = move }
+    :quit | :hang_up => {
+      @guests[step.phone] = none
+      if edit @robbers.get(name) is some(robber) { robber.choice = none }
+    }
+    :start if @connected().is_empty() => {
+      seated = game_of(crowd.party)?.board.names else panic("the game didn't start")
+      self = Model { guests: @guests, seated, deadline: crowd.now + 60s }
+      for own in seated {
+        if @phone_of(own) is some(ticket_phone) { @robbers[own] = Robber { ticket_phone } }
+      }
+    }
+    else => {}
+  }
+}
+
+// Returns whether a round has ended.
+fn Model.advance(edit self, now: MonotonicTime) -> Bool {
+  deadline = @deadline else return false
+  is_waiting = @connected().is_empty() or @connected().any(robber => robber.choice is none)
+  if is_waiting and now < deadline { return false }
+
+  for _, edit robber in @robbers {
+    move = robber.choice.take() else :hug
+    robber.row.add(match move {
+      :forward => " F"
+      :backward => " B"
+      :hug => " ."
+    })
+
+    if robber.promise.take() is some(promised) and promised != move { robber.row.add("!") }
+  }
+
+  @played += 1
+  @deadline = now + 60s
+  true
+}
+
+// Returns the remark or whisper that `reader` should be sent for a step.
+fn Model.chat(self, step: Step, reader: Str) -> Text? {
+  speaker = try @guests[step.phone]
+  match step.deed {
+    :say(move) => "<{speaker}> psst {move.name}"
+    :whisper(to, move) => {
+      hearer = match @phone_of(names[to]) {
+        some(phone) => try @guests[phone]
+        none => try @seated.first_where(own => {
+          own.equals_no_case_ascii(names[to]) and not @robbers.has(own) and @robbers.has(speaker)
+        })
+      }
+
+      if reader != speaker and reader != hearer { return none }
+      "<{speaker} whispers to {hearer}> psst {move.name}"
+    }
+    else => none
+  }
+}
+
+fn Model.expect_page(self, step: Step, phone: Int, page: Str, has_round_ended: Bool) {
+  lines = page.lines().map(line => line.words().list().join(" "))
+  name = @guests[phone] else {
+    // It may be refused, or be told goodbye.
+    expect lines.size <= if phone == step.phone or step.deed is :rejoin(_) { 1 } else { 0 }
+    return
+  }
+
+  expect lines.filter(line => line.contains("psst")).join("\n") == (@chat(step, name) else "")
+  if phone != step.phone {
+    expect not page.contains("Noted in secret")
+    expect page.count("whispers to") <= page.count("psst")
+  }
+
+  if step.deed is :promise(move) and @guests[step.phone] is some(speaker) {
+    expect lines.filter(line => line.contains(" promises to ")).join("\n")
+      == if @robbers.has(speaker) { "{speaker} promises to {deed(move)}." } else { "" }
+  }
+
+  expect page.count("Pencils down.") == Int(has_round_ended)
+  expect page.count("Private:") == Int(has_round_ended and @robbers.has(name))
+  expect page.count("Private:") == page.count("Private: {name} has")
+  expect page.count("(you)") == page.count("{name} (you)")
+  expect page.contains("ANSWERS") == (@played == 10)
+  if @played == 10 {
+    expect @robbers.all((own, robber) => lines.has("{own}{robber.row}"))
+  }
+}
+
+test "each line acts for its typist alone, and no round runs late" (script: Script) {
+  var crowd = Crowd.new(script, Clock.monotonic()), model = Model {}
+  for step in script.steps() {
+    sent = crowd.play(step)
+    if model.deadline is some(deadline) { expect crowd.now <= deadline }
+    model.play(step, crowd)
+    has_round_ended = model.advance(crowd.now)
+    for phone, page in sent { model.expect_page(step, phone, page, has_round_ended) }
+    if model.played == 10 { model = Model { guests: model.guests } }
+
+    expect (crowd.party.alarm() is none) == (model.deadline is none)
+    game = game_of(crowd.party) else continue
+    for seat, name in game.board.names {
+      robber = model.robbers.get(name) else continue
+      expect game.hand(Seat(seat)).choice == robber.choice
+      expect game.board.promises[seat] == robber.promise
+    }
+  }
+}
