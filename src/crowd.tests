@@ -52,6 +52,11 @@ data Round { before: Steps, choices: [Move?; 9], redials: Phone?, after: Steps }
 
 pub type Script { guests: Guests, robbers: Headcount, seed: Int, rounds: [Round; 10] }
 
+pub fn all_hug(guests: Guests, robbers: Headcount) -> Script {
+  round = Round { before: [], choices: [:hug; 9], redials: none, after: [] }
+  Script { guests, robbers, seed: 1, rounds: [round; 10] }
+}
+
 // The guests arrive and start a game. By the last step it has reached midnight, or been replaced.
 pub fn Script.steps(self) -> List<Step> {
   var steps = List.filled_by(@guests, at => Step { phone: Phone(at), deed: :sign_in(Name(at)) })
@@ -104,6 +109,8 @@ pub fn Crowd.new(script: Script, now: MonotonicTime) -> Crowd {
   _ = crowd.read_all()
   crowd
 }
+
+pub fn Crowd.name_on(self, phone: Int) -> Text? { @party.room.guest_on(@clients[phone])?.name }
 
 // Takes a step, and returns what each phone is sent.
 pub fn Crowd.play(edit self, step: Step) -> List<Text> {

@@ -127,6 +127,7 @@ fn Model.expect_page(self, step: Step, phone: Int, page: Str, has_round_ended: B
   expect page.count("Private:") == Int(has_round_ended and @robbers.has(name))
   expect page.count("Private:") == page.count("Private: {name} has")
   expect page.count("(you)") == page.count("{name} (you)")
+  expect page.count("  rejoin ") <= Int(step.deed is :start and @robbers.has(name))
   expect page.contains("ANSWERS") == (@played == 10)
   if @played == 10 {
     expect @robbers.all((own, robber) => lines.has("{own}{robber.row}"))
