@@ -1,17 +1,21 @@
-// Plays drawn steps at a party, as talk.stet would. There are ten phones, and one that hangs up or
-// is cut off dials again at once, without a name.
+// Plays drawn steps at a party, as talk.stet would. A phone that hangs up or is cut off dials
+// again at once, without a name.
+import random { Rng }
+import ./board { rounds }
 import ./door { Headcount, Move }
 import ./mail { ClientId }
 import ./party { Party }
 
-pub const phones = 10
+pub const phones = 11
+const passer_by = 10  // This phone arrives just too late to play, and keeps looking at the door.
 
-// The last two names may clash with a guest's and with a stand-in's.
+// The last few names may clash with a guest's or a stand-in's.
 pub const names: List<Text> = [
-  "Ann", "Bob", "Cy", "Di", "Ed", "Flo", "Gus", "Hal", "Ivy", "ANN", "colin",
+  "Ann", "Bob", "Cy", "Di", "Ed", "Flo", "Gus", "Hal", "Ivy", "Zed", "ANN", "colin", "derek",
+  "keith",
 ]
 
-// These are never a command or a name, though some are nearly a move.
+// These are all refused or ignored, though some are nearly a move.
 pub const nonsense: List<Text> = [
   "",
   "push forwrad",
@@ -23,7 +27,7 @@ pub const nonsense: List<Text> = [
 ]
 
 pub type Phone = Int where 0 <= it < phones
-pub type Name = Int where 0 <= it < 11
+pub type Name = Int where 0 <= it < 14
 pub type Nonsense = Int where 0 <= it < 7
 pub type Seconds = Int where 1 <= it <= 60
 pub type Guests = Int where 1 <= it <= 9
@@ -45,46 +49,58 @@ pub type Deed =
 
 pub data Step { phone: Phone, deed: Deed }
 
-type Steps = List<Step> where it.size <= 6
+// The steps come from a seed, since lists that are drawn for a test are mostly short and dull.
+pub data Script { guests: Guests, robbers: Headcount, seed: Int }
 
-// Steps that are drawn freely would seldom finish a round, or get a robber back in.
-data Round { before: Steps, choices: [Move?; 9], redials: Phone?, after: Steps }
-
-pub type Script { guests: Guests, robbers: Headcount, seed: Int, rounds: [Round; 10] }
-
-pub fn all_hug(guests: Guests, robbers: Headcount) -> Script {
-  round = Round { before: [], choices: [:hug; 9], redials: none, after: [] }
-  Script { guests, robbers, seed: 1, rounds: [round; 10] }
+// The guests arrive and start a game.
+pub fn Script.opening(self) -> List<Step> {
+  List.filled_by(@guests, at => Step { phone: Phone(at), deed: :sign_in(Name(at)) })
+    + [Step { phone: 0, deed: :start }]
 }
 
-// The guests arrive and start a game. By the last step it has reached midnight, or been replaced.
+// By the last step, the game has reached midnight or been replaced.
 pub fn Script.steps(self) -> List<Step> {
-  var steps = List.filled_by(@guests, at => Step { phone: Phone(at), deed: :sign_in(Name(at)) })
-  steps.push(Step { phone: 0, deed: :start })
-  time_runs_out = List.filled(2, Step { phone: 0, deed: :wait(60) })
-  for round in @rounds {
-    steps.extend(round.before.map(step => @among_few(step)))
-    for phone, choice in round.choices[..@guests] {
-      if choice is some(move) {
-        steps.push(Step { phone: Phone(phone), deed: :choose(move) })
+  var steps = @opening(), rng = random.new(@seed +% 10 * @guests +% @robbers)
+  steps.push(Step { phone: passer_by, deed: :sign_in(9) })
+  for _ in 0..rounds {
+    for _ in 0..4 * @guests + 6 {
+      // Only one spare phone is used, so that most steps are a robber's.
+      phone = Phone(rng.below(@guests + 1))
+      deed = @any_deed(edit rng)
+      steps.push(Step { phone, deed })
+      if rng.chance(0.2) { steps.push(Step { phone: passer_by, deed: :look }) }
+      if deed is :quit | :hang_up and rng.chance(0.8) {
+        steps.push(Step { phone, deed: :rejoin(phone) })
       }
     }
 
-    if round.redials is some(phone) {
-      steps.extend([Step { phone, deed: :hang_up }, Step { phone, deed: :rejoin(phone) }])
-    }
-
-    steps.extend(round.after.map(step => @among_few(step)))
-    if round.choices[..@guests].has(none) { steps.extend(time_runs_out) }
+    steps.push(Step { phone: 0, deed: :wait(60) })
+    steps.push(Step { phone: 0, deed: :wait(60) })
   }
 
-  for _ in @rounds { steps.extend(time_runs_out) }
   steps
 }
 
-// Keeps to the guests' phones and one more, so that most steps are a robber's.
-fn Script.among_few(self, step: Step) -> Step {
-  Step { ..step, phone: Phone(step.phone % (@guests + 1)) }
+pub fn any_move(edit rng: Rng) -> Move { Move.all[rng.below(3)] }
+
+fn Script.any_deed(self, edit rng: Rng) -> Deed {
+  move = any_move(edit rng)
+  name = Name(rng.below(if rng.chance(0.5) { @guests } else { names.size }))
+  match rng.below(24) {
+    0..=6 => :choose(move)
+    7..=9 => :promise(move)
+    10..=12 => :whisper(name, move)
+    13 | 14 => :rejoin(Phone(rng.below(@guests + 1)))
+    15 => :sign_in(name)
+    16 => :say(move)
+    17 => :mistype(Nonsense(rng.below(nonsense.size)))
+    18 => :start
+    19 => :look
+    20 => :help
+    21 => :quit
+    22 => :hang_up
+    else => :wait(Seconds(1 + rng.below(20)))
+  }
 }
 
 pub type Crowd {

@@ -6,8 +6,10 @@
 // were.
 import random { Rng }
 import ./acting { act_out, line_up }
-import ./crowd { Crowd, Deed, Name, Nonsense, Script, Step, all_hug, names, nonsense, phones }
-import ./door { Move, Seat }
+import ./crowd {
+  Crowd, Deed, Guests, Name, Nonsense, Phone, Script, Step, any_move, names, nonsense, phones,
+}
+import ./door { Headcount, Move, Seat }
 import ./party { game_of }
 
 // What happened at one step. `readers` has each phone's name, before the step or else after it.
@@ -89,8 +91,6 @@ fn other_moves(rounds: [List<Made>], plotters: [Int], edit rng: Rng) -> List<Lis
   other
 }
 
-fn any_move(edit rng: Rng) -> Move { Move.all[rng.below(3)] }
-
 // Returns what a plotter does in place of `deed`. `made` is their move, if this choice is to stand.
 fn other_deed(deed: Deed, made: Move?, plotters: [Text], edit rng: Rng) -> Deed {
   match deed {
@@ -103,8 +103,8 @@ fn other_deed(deed: Deed, made: Move?, plotters: [Text], edit rng: Rng) -> Deed 
 }
 
 // Returns both parties' recordings.
-fn expect_secrecy(script: Script, reader: Name) -> (Recording, Recording) {
-  one = record(script, script.steps())
+fn expect_secrecy(script: Script, first_steps: [Step], reader: Int) -> (Recording, Recording) {
+  one = record(script, first_steps)
   plotters = names[..script.guests].filter(name => one.seated.has(name) and name != names[reader])
   var rng = random.new(script.seed), steps = List<Step>()
   rounds = other_moves(one.rounds, plotters.filter_map(name => one.seated.find(name)), edit rng)
@@ -137,13 +137,22 @@ test "until midnight, nothing that's sent depends on another robber's secrets" (
   script: Script,
   reader: Name,
 ) {
-  _ = expect_secrecy(script, reader)
+  _ = expect_secrecy(script, script.steps(), reader % (script.guests + 1))
+}
+
+test "that holds for every size of door, with any number of stand-ins" {
+  script = Script { guests: Guests(each(1..=9)), robbers: Headcount(each(3..=8)), seed: 2027 }
+  _ = expect_secrecy(script, script.steps(), reader: each(0, 9))
 }
 
 test "two robbers who cancel out look just like two who hug, right into the tenth round" {
-  (guests, robbers) = each((3, 3), (4, 4), (8, 8), (9, 8))
-  (one, other) = expect_secrecy(all_hug(guests, robbers), reader: 0)
-  expect one.rounds.size == 9 and one.beats.last()?.step.deed == :choose(:hug)
-  expect one.rounds.all(round => round.all(made => made.move is :hug))
+  robbers = Headcount(each(3..=8))
+  script = Script { guests: robbers, robbers, seed: 1 }
+  hugs =
+    List.filled_by(10 * robbers, at => Step { phone: Phone(at % robbers), deed: :choose(:hug) })
+  (one, other) = expect_secrecy(script, script.opening() + hugs, reader: 0)
+
+  // Every step is compared but the very last, which brings midnight.
+  expect one.beats.size == script.opening().size + hugs.size - 1
   expect other.rounds.any(round => round.any(made => made.move is :forward))
 }
