@@ -44,6 +44,9 @@ pub fn parse(line: Str) -> Command? {
   }
 }
 
+// What a guest means by the bytes that they typed.
+pub spec fn meaning(typed: [u8]) -> Command? { parse(try tidy(typed)) }
+
 // Returns the last move that a whisper mentions.
 pub fn move_in(words: Str) -> Move? {
   words.words().filter_map(word => parse_move(word.trim_chars(punctuation))).last()

@@ -24,8 +24,8 @@ pub type Heist {
   tickets: List<Ticket>,
   questions: List<Exercise> = [],  // There's one for each round that has been played.
   rng: Rng,
-  thinking_time: Duration,
-  deadline: MonotonicTime,
+  pub readonly thinking_time: Duration,
+  pub readonly deadline: MonotonicTime,
   is_reminder_due: Bool = false,
 }
 
@@ -37,6 +37,9 @@ pub fn Heist.begin(
   thinking_time: Duration,
   now: MonotonicTime,
 ) -> Heist {
+  claim result.game.board.round() == 1
+  claim result.thinking_time == thinking_time and result.deadline == now + thinking_time
+
   var rng = random.new(seed), names = room.call_up(min(room.guests.size, robbers))
   tickets = names.map(name => Ticket { name, secret: codec.hex(Random.bytes(16)) })
   available = Character.all.filter(character => room.guest_named(character.title) is none)
@@ -131,6 +134,8 @@ pub fn Heist.leave(edit self, guest: Guest) {
 
 // When `advance` next has something to do, if nobody types anything.
 pub fn Heist.alarm(self) -> MonotonicTime {
+  claim result <= @deadline
+
   if @is_reminder_due { @deadline - reminder_time } else { @deadline }
 }
 
@@ -138,6 +143,17 @@ pub fn Heist.alarm(self) -> MonotonicTime {
 pub fn Heist.advance(edit self, edit room: Room, now: MonotonicTime) {
   // Once time is up, the round is played, whoever is or isn't there.
   claim if now >= old @deadline { @game.board.round() == (old @game).board.round() + 1 }
+  claim @keeps_time(old self, now)
+
+  // Until then, it's played just when some robber is connected, and all who are have chosen.
+  spec is_anybody_here = any guest in old room.guests { (old self).seat_of(guest.name) is not none }
+  spec have_all_chosen = every guest in old room.guests {
+    if (old self).seat_of(guest.name) is some(seat) { (old @game).hand(seat).choice is not none }
+  }
+
+  claim if now < old @deadline {
+    (@game.board.round() > (old @game).board.round()) == (is_anybody_here and have_all_chosen)
+  }
 
   have_all_decided = not @is_deserted(room) and @undecided(room).is_empty()
   if have_all_decided or now >= @deadline {
@@ -148,6 +164,17 @@ pub fn Heist.advance(edit self, edit room: Room, now: MonotonicTime) {
       room.tell(guest, pages.reminder(@deadline - now))
     }
   }
+}
+
+// Either it's the same round with the same deadline, or the next has begun, with its usual time.
+pub spec fn Heist.keeps_time(self, before: Heist, now: MonotonicTime) -> Bool {
+  played = @game.board.reports.size - before.game.board.reports.size
+  @thinking_time == before.thinking_time
+    and if played == 0 {
+      @deadline == before.deadline and now < @deadline
+    } else {
+      played == 1 and (@is_over() or @deadline == now + @thinking_time)
+    }
 }
 
 pub fn Heist.is_deserted(self, room: Room) -> Bool {

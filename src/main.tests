@@ -108,6 +108,25 @@ test "a silent robber is reminded, and hugs when the minute is up" with scenario
   })
 }
 
+test "guests who keep busy until the last moment don't put off the end of the round"
+    with scenarios {
+  with_server(() => {
+    arrive(["Ann", "Bob", "Cy"])
+    began = checkpoint().at
+    _ = send("Ann", "start\n")
+    while checkpoint().at - began < 55_000 {
+      _ = send("Ann", "forward\nhug\npromise hug\nstart\nlook\nsay {"a".repeat(600)}\n")
+      _ = send("Di", "Di\n")
+      close("Di")
+      wait(2s)
+    }
+
+    expect not receive("Cy").contains("Pencils down.")
+    wait(Duration.from_ms(began + 60_000 - checkpoint().at))
+    expect receive("Cy").contains("Pencils down.")
+  })
+}
+
 test "a game reaches midnight in ten minutes, even if every robber has gone" with scenarios {
   with_server(() => {
     arrive(["Ann", "Bob", "Cy"])

@@ -1,6 +1,9 @@
 // The whole of the server's state, and what each line that's typed does to it. Nothing here waits
 // or uses a socket.
+part terms
+
 import random { Rng }
+import ./board
 import ./book { Refusal }
 import ./command { Command }
 import ./door { Headcount, max_robbers, min_robbers }
@@ -10,6 +13,12 @@ import ./room { Guest, Room }
 
 // `heist` is none between games.
 pub type Party { pub room: Room, heist: Heist? = none, thinking_time: Duration, rng: Rng }
+  claim if @heist is some(heist) {
+    heist.thinking_time == @thinking_time and not heist.is_over()
+  }
+  claim every method { @thinking_time == old @thinking_time }
+  // These three say what they do to a game. Nothing else touches one.
+  claim every pub method except [hear, disconnect, advance] { identical(@heist, old @heist) }
 
 pub fn Party.new(thinking_time: Duration, seed: Int) -> Party {
   Party { room: Room.new(), thinking_time, rng: random.new(seed) }
@@ -22,16 +31,33 @@ pub fn Party.connect(edit self) -> ClientId {
 }
 
 pub fn Party.disconnect(edit self, client: ClientId, now: MonotonicTime) {
+  claim keeps_time(old @heist, @heist, now)
+
+  @see_out(client)
+  @advance(now)
+}
+
+fn Party.see_out(edit self, client: ClientId) {
   @room.mail.close(client)
   guest = @room.guest_on(client) else return
   @room.remove(client)
   @room.tell_everyone(book.departure(guest.name))
   if edit @heist is some(heist) { heist.leave(guest) }
-  @advance(now)
 }
 
 // Acts on a line that a client typed. A line that's refused changes nothing.
 pub fn Party.hear(edit self, client: ClientId, typed: [u8], now: MonotonicTime) {
+  claim keeps_time(old @heist, @heist, now)
+    or ((old self).may_start(typed) and @heist?.deadline == now + @thinking_time)
+
+  @act_on(client, typed, now)
+  @advance(now)
+}
+
+fn Party.act_on(edit self, client: ClientId, typed: [u8], now: MonotonicTime) {
+  claim is_same_round(old @heist, @heist)
+    or ((old self).may_start(typed) and @has_just_started(now))
+
   line = command.tidy(typed) else return @refuse(client, :unreadable)
   if line.is_empty() { return }
   {
@@ -42,8 +68,6 @@ pub fn Party.hear(edit self, client: ClientId, typed: [u8], now: MonotonicTime) 
   } catch reason {
     @refuse(client, reason)
   }
-
-  @advance(now)
 }
 
 pub fn Party.refuse(edit self, client: ClientId, reason: Refusal) {
@@ -51,9 +75,19 @@ pub fn Party.refuse(edit self, client: ClientId, reason: Refusal) {
 }
 
 // When `advance` next has to be called. It's none between games.
-pub fn Party.alarm(self) -> MonotonicTime? { @heist?.alarm() }
+pub fn Party.alarm(self) -> MonotonicTime? {
+  claim if @heist is some(heist) {
+    result is some(at) and at <= heist.deadline
+  } else {
+    result is none
+  }
+
+  @heist?.alarm()
+}
 
 pub fn Party.advance(edit self, now: MonotonicTime) {
+  claim keeps_time(old @heist, @heist, now)
+
   edit heist = @heist else return
   heist.advance(edit @room, now)
   if heist.is_over() { @heist = none }
@@ -94,6 +128,9 @@ fn Party.admit(edit self, guest: Guest, now: MonotonicTime) {
 }
 
 fn Party.obey(edit self, guest: Guest, order: Command, now: MonotonicTime) {
+  claim is_same_round(old @heist, @heist)
+    or (order is :start(_) and (old self).is_idle() and @has_just_started(now))
+
   match order {
     :say(words) => @room.tell_everyone(book.remark(guest.name, words))
     :whisper(name, words) => @whisper(guest, name, words)

@@ -121,6 +121,13 @@ test "a robber who disconnects hugs, isn't waited for, and can't be impersonated
   expect evening.reads("Bob").contains("The door does not move.")
 }
 
+test "any line that comes after the deadline ends the round, even a blank or unreadable one" {
+  var evening = rob(3)
+  line = each("", "\u{1b}", "forwrad", "look", "start", "promise hug")
+  evening.party.hear(evening.client("Ann"), line, Clock.monotonic() + 60s)
+  expect evening.reads("Bob").count("Pencils down.") == 1
+}
+
 test "a ninth guest watches, and is in the next game" {
   var evening = rob(9)
   evening.types("Ivy", "forward")

@@ -1,0 +1,32 @@
+// The terms that the party's claims are written in.
+part of party
+
+// A round's deadline never moves, and once it has passed the game moves on by one round. That round
+// gets the usual time from now. A game ends only from its last round.
+spec fn keeps_time(before: Heist?, after: Heist?, now: MonotonicTime) -> Bool {
+  was = before else return after is none
+  heist = after else return was.game.board.round() == board.rounds
+  heist.keeps_time(was, now)
+}
+
+spec fn is_same_round(before: Heist?, after: Heist?) -> Bool {
+  was = before else return after is none
+  after is some(heist)
+    and heist.deadline == was.deadline
+    and heist.game.board.reports.size == was.game.board.reports.size
+}
+
+spec fn Party.is_idle(self) -> Bool {
+  if @heist is some(heist) { heist.is_deserted(@room) } else { true }
+}
+
+// The line asks for a new game, and no robber is here to play the old one.
+spec fn Party.may_start(self, typed: [u8]) -> Bool {
+  command.meaning(typed) is some(:start(_)) and @is_idle()
+}
+
+spec fn Party.has_just_started(self, now: MonotonicTime) -> Bool {
+  @heist is some(heist)
+    and heist.game.board.reports.is_empty()
+    and heist.deadline == now + @thinking_time
+}
