@@ -60,6 +60,10 @@ pub fn Game.promise(edit self, seat: Seat, move: Move) {
     board: Board { ..old @board, promises: @board.promises },
   })
 
+  claim every other in 0..@choices.size {
+    if other != seat { @board.promises[other] == (old @board).promises[other] }
+  }
+
   @board.promises[seat] = move
 }
 
@@ -85,6 +89,35 @@ pub fn Game.play_round(edit self) {
   @board = @board.after(sum_of_pushes(moves), did_post)
   @door = after
   @choices = List.filled(moves.size, none)
+}
+
+// Only this round's choices and promises may differ.
+pub spec fn Game.has_same_past(self, before: Game) -> Bool {
+  @board.names == before.board.names
+    and @board.reports == before.board.reports
+    and @door == before.door
+    and @workings == before.workings
+}
+
+pub spec fn Game.is_untouched(self, before: Game, seat: Int) -> Bool {
+  @choices.get(seat) == before.choices.get(seat)
+    and @board.promises.get(seat) == before.board.promises.get(seat)
+}
+
+// Nobody has interfered with a robber since `before`. Their choice and promise still stand, or else
+// a round has been played and written down with just those, and they have yet to make new ones.
+pub spec fn Game.respects(self, before: Game, seat: Int) -> Bool {
+  choice = before.choices.get(seat) else return true
+  promise = before.board.promises[seat]
+  if @board.names != before.board.names { return false }
+  played = before.workings.size
+  if @workings.size == played { return @is_untouched(before, seat) }
+
+  @workings.size == played + 1
+    and @workings[played].moves.get(seat) == (choice else :hug)
+    and @board.reports[played].promises.get(seat) == some(promise)
+    and @choices[seat] is none
+    and @board.promises[seat] is none
 }
 
 fn turned(before: Door, moves: [Move]) -> Door {

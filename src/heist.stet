@@ -65,7 +65,8 @@ pub fn Heist.begin(
     room.tell(guest, book.ticket(ticket.secret))
   }
 
-  heist.open_round(edit room, now)
+  heist.open_round(now)
+  heist.show_everyone(edit room, now)
   heist
 }
 
@@ -73,6 +74,11 @@ pub fn Heist.is_over(self) -> Bool { @game.board.is_over() }
 
 // Returns none for a guest who is only watching.
 pub fn Heist.seat_of(self, name: Str) -> Seat? {
+  claim (result is none) == @game.board.names.all(seated => not command.is_same_name(seated, name))
+  claim if result is some(seat) {
+    seat < @game.board.names.size and command.is_same_name(@game.board.names[seat], name)
+  }
+
   Seat(try @game.board.names.find_where(seated => command.is_same_name(seated, name)))
 }
 
@@ -144,6 +150,7 @@ pub fn Heist.advance(edit self, edit room: Room, now: MonotonicTime) {
   // Once time is up, the round is played, whoever is or isn't there.
   claim if now >= old @deadline { @game.board.round() == (old @game).board.round() + 1 }
   claim @keeps_time(old self, now)
+  claim @respects_all_but(old self, none)
 
   // Until then, it's played just when some robber is connected, and all who are have chosen.
   spec is_anybody_here = any guest in old room.guests { (old self).seat_of(guest.name) is not none }
@@ -157,7 +164,8 @@ pub fn Heist.advance(edit self, edit room: Room, now: MonotonicTime) {
 
   have_all_decided = not @is_deserted(room) and @undecided(room).is_empty()
   if have_all_decided or now >= @deadline {
-    @close_round(edit room, now)
+    @close_round(now)
+    @narrate(edit room, now)
   } else if now >= @alarm() {
     @is_reminder_due = false
     for guest in room.guests.filter(guest => @is_undecided(guest)) {
@@ -177,6 +185,18 @@ pub spec fn Heist.keeps_time(self, before: Heist, now: MonotonicTime) -> Bool {
     }
 }
 
+pub spec fn Heist.is_stand_in(self, seat: Int) -> Bool {
+  any robber in @stand_ins { robber.seat == seat }
+}
+
+// The same stand-ins are in the door, and nobody has interfered with any other robber but `actor`.
+pub spec fn Heist.respects_all_but(self, before: Heist, actor: Seat?) -> Bool {
+  every seat: Seat {
+    @is_stand_in(seat) == before.is_stand_in(seat)
+      and (actor == seat or @is_stand_in(seat) or @game.respects(before.game, seat))
+  }
+}
+
 pub fn Heist.is_deserted(self, room: Room) -> Bool {
   room.guests.all(guest => @seat_of(guest.name) is none)
 }
@@ -190,22 +210,55 @@ fn Heist.undecided(self, room: Room) -> List<Text> {
   room.guests.filter(guest => @is_undecided(guest)).map(guest => guest.name)
 }
 
-fn Heist.open_round(edit self, edit room: Room, now: MonotonicTime) {
+fn Heist.open_round(edit self, now: MonotonicTime) {
   @deadline = now + @thinking_time
   @is_reminder_due = @thinking_time > reminder_time
-  for robber in @stand_ins {
-    @game.promise(robber.seat, robber.promise(@game.board, @game.hand(robber.seat).bags, edit @rng))
-  }
-
-  for guest in copy room.guests { @show(edit room, guest, now) }
+  make_promises(@stand_ins, edit @game, edit @rng)
 }
 
-fn Heist.close_round(edit self, edit room: Room, now: MonotonicTime) {
-  for robber in @stand_ins {
-    @game.choose(robber.seat, robber.choice(@game.board, @game.hand(robber.seat).bags, edit @rng))
+fn Heist.close_round(edit self, now: MonotonicTime) {
+  claim @respects_all_but(old self, none)
+
+  make_choices(@stand_ins, edit @game, edit @rng)
+  @game.play_round()
+  @questions.push(exercises.set(@game.board, @questions, edit @rng))
+  if not @is_over() { @open_round(now) }
+}
+
+fn make_promises(robbers: [StandIn], edit game: Game, edit rng: Rng) {
+  claim game.has_same_past(old game)
+  claim every seat: Seat {
+    robbers.any(robber => robber.seat == seat) or game.is_untouched(old game, seat)
   }
 
-  @game.play_round()
+  for robber in robbers {
+    invariant game.has_same_past(old game)
+    invariant every seat: Seat {
+      robbers.any(other => other.seat == seat) or game.is_untouched(old game, seat)
+    }
+
+    game.promise(robber.seat, robber.promise(game.board, game.hand(robber.seat).bags, edit rng))
+  }
+}
+
+fn make_choices(robbers: [StandIn], edit game: Game, edit rng: Rng) {
+  claim game.has_same_past(old game)
+  claim every seat: Seat {
+    robbers.any(robber => robber.seat == seat) or game.is_untouched(old game, seat)
+  }
+
+  for robber in robbers {
+    invariant game.has_same_past(old game)
+    invariant every seat: Seat {
+      robbers.any(other => other.seat == seat) or game.is_untouched(old game, seat)
+    }
+
+    game.choose(robber.seat, robber.choice(game.board, game.hand(robber.seat).bags, edit rng))
+  }
+}
+
+// Tells everybody about the round that has just been played, and shows the next one or the answers.
+fn Heist.narrate(self, edit room: Room, now: MonotonicTime) {
   board = @game.board
   report = board.reports.last() else panic("a round has just been played")
   room.tell_everyone(pages.outcome(board, report))
@@ -215,11 +268,14 @@ fn Heist.close_round(edit self, edit room: Room, now: MonotonicTime) {
     room.tell(guest, pages.private_working(board, report, seat, slip))
   }
 
-  exercise = exercises.set(board, @questions, edit @rng)
+  exercise = @questions.last() else panic("a round has just been played")
   room.tell_everyone(prose.paragraph(exercise.question(), "Question {board.reports.size}. "))
-  @questions.push(exercise)
 
-  workings = @game.answers() else return @open_round(edit room, now)
+  workings = @game.answers() else return @show_everyone(edit room, now)
   room.tell_everyone(pages.midnight(board, workings[workings.size - 1].after.leaders()))
   room.tell_everyone(answers.page(board, workings, @questions))
+}
+
+fn Heist.show_everyone(self, edit room: Room, now: MonotonicTime) {
+  for guest in copy room.guests { @show(edit room, guest, now) }
 }

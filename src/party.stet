@@ -32,6 +32,7 @@ pub fn Party.connect(edit self) -> ClientId {
 
 pub fn Party.disconnect(edit self, client: ClientId, now: MonotonicTime) {
   claim keeps_time(old @heist, @heist, now)
+  claim respects_all_but(old @heist, @heist, (old self).seat_on(client))
 
   @see_out(client)
   @advance(now)
@@ -49,6 +50,8 @@ fn Party.see_out(edit self, client: ClientId) {
 pub fn Party.hear(edit self, client: ClientId, typed: [u8], now: MonotonicTime) {
   claim keeps_time(old @heist, @heist, now)
     or ((old self).may_start(typed) and @heist?.deadline == now + @thinking_time)
+  claim (old self).may_start(typed)
+    or respects_all_but(old @heist, @heist, (old self).seat_on(client))
 
   @act_on(client, typed, now)
   @advance(now)
@@ -57,6 +60,17 @@ pub fn Party.hear(edit self, client: ClientId, typed: [u8], now: MonotonicTime) 
 fn Party.act_on(edit self, client: ClientId, typed: [u8], now: MonotonicTime) {
   claim is_same_round(old @heist, @heist)
     or ((old self).may_start(typed) and @has_just_started(now))
+  claim (old self).may_start(typed)
+    or respects_all_but(old @heist, @heist, (old self).seat_on(client))
+
+  // A robber's own choice or promise is always taken.
+  claim if (old self).seat_on(client) is some(seat) {
+    match command.meaning(typed) {
+      some(:choose(move)) => @heist?.game.hand(seat).choice == move
+      some(:promise(move)) => @heist?.game.board.promises[seat] == move
+      else => true
+    }
+  }
 
   line = command.tidy(typed) else return @refuse(client, :unreadable)
   if line.is_empty() { return }
@@ -87,6 +101,7 @@ pub fn Party.alarm(self) -> MonotonicTime? {
 
 pub fn Party.advance(edit self, now: MonotonicTime) {
   claim keeps_time(old @heist, @heist, now)
+  claim respects_all_but(old @heist, @heist, none)
 
   edit heist = @heist else return
   heist.advance(edit @room, now)
@@ -130,6 +145,8 @@ fn Party.admit(edit self, guest: Guest, now: MonotonicTime) {
 fn Party.obey(edit self, guest: Guest, order: Command, now: MonotonicTime) {
   claim is_same_round(old @heist, @heist)
     or (order is :start(_) and (old self).is_idle() and @has_just_started(now))
+  claim (order is :start(_) and (old self).is_idle())
+    or respects_all_but(old @heist, @heist, (old @heist)?.seat_of(guest.name))
 
   match order {
     :say(words) => @room.tell_everyone(book.remark(guest.name, words))

@@ -10,6 +10,9 @@ pub type Room { pub mail: Mail, pub readonly guests: List<Guest> = [] }
 pub fn Room.new() -> Room { Room { mail: Mail.new() } }
 
 pub fn Room.guest_on(self, client: ClientId) -> Guest? {
+  claim (result is none) == @guests.all(guest => guest.client != client)
+  claim if result is some(guest) { @guests.has(guest) and guest.client == client }
+
   @guests.first_where(guest => guest.client == client)
 }
 

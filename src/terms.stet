@@ -16,6 +16,21 @@ spec fn is_same_round(before: Heist?, after: Heist?) -> Bool {
     and heist.game.board.reports.size == was.game.board.reports.size
 }
 
+// The seat of the robber who is on a connection, if one is.
+spec fn Party.seat_on(self, client: ClientId) -> door.Seat? {
+  (try @heist).seat_of((try @room.guest_on(client)).name)
+}
+
+// A game that has just reached midnight is gone, so only `Heist.advance` claims this of its last
+// round.
+spec fn respects_all_but(before: Heist?, after: Heist?, actor: door.Seat?) -> Bool {
+  if before is some(was) and after is some(heist) {
+    heist.respects_all_but(was, actor)
+  } else {
+    true
+  }
+}
+
 spec fn Party.is_idle(self) -> Bool {
   if @heist is some(heist) { heist.is_deserted(@room) } else { true }
 }
