@@ -161,13 +161,13 @@ pub fn Crowd.play(edit self, step: Step) -> List<Text> {
 fn Crowd.redial(edit self, phone: Int) {
   @party.disconnect(@clients[phone], @now)
   @clients[phone] = @party.connect()
-  _ = @party.room.mail.collect(@clients[phone])
+  _ = @party.collect(@clients[phone])
 }
 
 fn Crowd.read_all(edit self) -> List<Text> {
   var pages: List<Text> = List.filled(phones, "")
   while @clients.find_where(client => @party.room.mail.is_waiting(client)) is some(phone) {
-    delivery = @party.room.mail.collect(@clients[phone])
+    delivery = @party.collect(@clients[phone])
     pages[phone].add(delivery.text)
     if delivery.text.cut_text("    rejoin ").1 is some(rest) { @tickets[phone] = rest.cut('\n').0 }
     if delivery.is_last { @redial(phone) }

@@ -91,6 +91,8 @@ pub fn Game.play_round(edit self) {
   @choices = List.filled(moves.size, none)
 }
 
+pub spec fn Game.choice_at(self, seat: Int) -> Move? { try @choices.get(seat) }
+
 // Only this round's choices and promises may differ.
 pub spec fn Game.has_same_past(self, before: Game) -> Bool {
   @board.names == before.board.names

@@ -28,6 +28,24 @@ pub type Heist {
   pub readonly deadline: MonotonicTime,
   is_reminder_due: Bool = false,
 }
+  claim every robber in @stand_ins { @game.board.names.get(robber.seat) == robber.character.title }
+  claim every ticket in @tickets { not is_title_in(@stand_ins, ticket.name) }
+  claim every method { @has_same_cast(old self) }
+
+spec fn is_title_in(robbers: [StandIn], name: Str) -> Bool {
+  any robber in robbers { command.is_same_name(robber.character.title, name) }
+}
+
+pub spec fn Heist.has_stand_in_named(self, name: Str) -> Bool { is_title_in(@stand_ins, name) }
+
+pub spec fn Heist.has_same_cast(self, other: Heist) -> Bool {
+  @game.board.names == other.game.board.names
+    and @tickets == other.tickets
+    and @stand_ins.size == other.stand_ins.size
+    and every at, robber in @stand_ins {
+      robber.seat == other.stand_ins[at].seat and robber.character == other.stand_ins[at].character
+    }
+}
 
 // Seats as many guests as fit, and fills the rest of the door with stand-ins.
 pub fn Heist.begin(
@@ -39,35 +57,63 @@ pub fn Heist.begin(
 ) -> Heist {
   claim result.game.board.round() == 1
   claim result.thinking_time == thinking_time and result.deadline == now + thinking_time
+  claim every guest: Guest { room.guests.has(guest) == (old room.guests).has(guest) }
+  claim every guest in room.guests { not result.has_stand_in_named(guest.name) }
 
-  var rng = random.new(seed), names = room.call_up(min(room.guests.size, robbers))
-  tickets = names.map(name => Ticket { name, secret: codec.hex(Random.bytes(16)) })
+  var rng = random.new(seed)
+  names = room.call_up(min(room.guests.size, robbers))
   available = Character.all.filter(character => room.guest_named(character.title) is none)
   cast = rng.sample(available, robbers - names.size)
-  for character in cast { names.push(character.title) }
-  rng.shuffle(edit names)
+  prove every character in cast { room.guest_named(character.title) is none }
 
+  var heist = Heist.new(names, cast, rng, thinking_time, now)
+  heist.open_round(now)
+  heist.introduce(edit room)
+  heist.show_everyone(edit room, now)
+  heist
+}
+
+fn Heist.new(
+  guests: [Text],
+  cast: [Character],
+  take rng: Rng,
+  thinking_time: Duration,
+  now: MonotonicTime,
+) -> Heist {
+  proved require every name in guests {
+    every character in cast { not command.is_same_name(character.title, name) }
+  }
+
+  claim result.game.board.round() == 1 and result.thinking_time == thinking_time
+  claim every robber in result.stand_ins { cast.has(robber.character) }
+
+  tickets = guests.map(name => Ticket { name, secret: codec.hex(Random.bytes(16)) })
+  var names = guests + cast.map(character => copy character.title)
+  rng.shuffle(edit names)
   stand_ins = cast.map(character => {
     StandIn.new(character, Seat(names.find(character.title) else panic("it was just seated")))
   })
 
-  var heist = Heist { game: Game.new(names), stand_ins, tickets, rng, thinking_time, deadline: now }
-  room.tell_everyone(pages.opening(heist.game.board))
-  if not cast.is_empty() {
-    room.tell_everyone(pages.stand_ins(cast.map(character => character.title)))
-    for character in cast {
-      room.tell_everyone(book.remark(character.title, character.motto))
+  prove every ticket in tickets { guests.has(ticket.name) }
+  prove every robber in stand_ins { cast.has(robber.character) }
+  Heist { game: Game.new(names), stand_ins, tickets, rng, thinking_time, deadline: now }
+}
+
+fn Heist.introduce(self, edit room: Room) {
+  claim room.guests == old room.guests
+
+  room.tell_everyone(pages.opening(@game.board))
+  if not @stand_ins.is_empty() {
+    room.tell_everyone(pages.stand_ins(@stand_ins.map(robber => robber.character.title)))
+    for robber in @stand_ins {
+      room.tell_everyone(book.remark(robber.character.title, robber.character.motto))
     }
   }
 
-  for ticket in tickets {
+  for ticket in @tickets {
     guest = room.guest_named(ticket.name) else panic("a ticket is made for a guest")
     room.tell(guest, book.ticket(ticket.secret))
   }
-
-  heist.open_round(now)
-  heist.show_everyone(edit room, now)
-  heist
 }
 
 pub fn Heist.is_over(self) -> Bool { @game.board.is_over() }
@@ -83,6 +129,12 @@ pub fn Heist.seat_of(self, name: Str) -> Seat? {
 }
 
 pub fn Heist.holder_of(self, secret: Str) -> Text? {
+  claim (result is none) == @tickets.all(ticket => ticket.secret != secret)
+  claim if result is some(name) {
+    @tickets.any(ticket => ticket.name == name and ticket.secret == secret)
+      and not @has_stand_in_named(name)
+  }
+
   @tickets.first_where(ticket => sha256.constant_time_eq(ticket.secret, secret))?.name
 }
 

@@ -3,18 +3,23 @@
 part terms
 
 import random { Rng }
+import shared_state { Visitor }
 import ./board
 import ./book { Refusal }
 import ./command { Command }
 import ./door { Headcount, max_robbers, min_robbers }
 import ./heist { Heist }
-import ./mail { ClientId }
+import ./mail { ClientId, Delivery }
 import ./room { Guest, Room }
 
 // `heist` is none between games.
-pub type Party { pub room: Room, heist: Heist? = none, thinking_time: Duration, rng: Rng }
+pub type Party { pub readonly room: Room, heist: Heist? = none, thinking_time: Duration, rng: Rng }
   claim if @heist is some(heist) {
     heist.thinking_time == @thinking_time and not heist.is_over()
+  }
+  // No guest is ever in a stand-in's seat, where moves would be made for them.
+  claim if @heist is some(heist) {
+    every guest in @room.guests { not heist.has_stand_in_named(guest.name) }
   }
   claim every method { @thinking_time == old @thinking_time }
   // These three say what they do to a game. Nothing else touches one.
@@ -24,15 +29,23 @@ pub fn Party.new(thinking_time: Duration, seed: Int) -> Party {
   Party { room: Room.new(), thinking_time, rng: random.new(seed) }
 }
 
+pub fn Party.visit_tables(edit self, edit visitor: Visitor) {
+  @room.mail.visit_tables(edit visitor)
+}
+
 pub fn Party.connect(edit self) -> ClientId {
   client = @room.mail.open()
   @room.mail.send(client, book.welcome)
   client
 }
 
+// Returns all that's waiting to be sent to a client.
+pub fn Party.collect(edit self, client: ClientId) -> Delivery { @room.mail.collect(client) }
+
 pub fn Party.disconnect(edit self, client: ClientId, now: MonotonicTime) {
   claim keeps_time(old @heist, @heist, now)
   claim respects_all_but(old @heist, @heist, (old self).seat_on(client))
+  claim @room.guests == (old @room.guests).filter(guest => guest.client != client)
 
   @see_out(client)
   @advance(now)
@@ -52,6 +65,7 @@ pub fn Party.hear(edit self, client: ClientId, typed: [u8], now: MonotonicTime) 
     or ((old self).may_start(typed) and @heist?.deadline == now + @thinking_time)
   claim (old self).may_start(typed)
     or respects_all_but(old @heist, @heist, (old self).seat_on(client))
+  claim @keeps_names(old self, client, command.meaning(typed))
 
   @act_on(client, typed, now)
   @advance(now)
@@ -62,15 +76,8 @@ fn Party.act_on(edit self, client: ClientId, typed: [u8], now: MonotonicTime) {
     or ((old self).may_start(typed) and @has_just_started(now))
   claim (old self).may_start(typed)
     or respects_all_but(old @heist, @heist, (old self).seat_on(client))
-
-  // A robber's own choice or promise is always taken.
-  claim if (old self).seat_on(client) is some(seat) {
-    match command.meaning(typed) {
-      some(:choose(move)) => @heist?.game.hand(seat).choice == move
-      some(:promise(move)) => @heist?.game.board.promises[seat] == move
-      else => true
-    }
-  }
+  claim @keeps_names(old self, client, command.meaning(typed))
+  claim @has_noted((old self).seat_on(client), command.meaning(typed))
 
   line = command.tidy(typed) else return @refuse(client, :unreadable)
   if line.is_empty() { return }
@@ -102,6 +109,7 @@ pub fn Party.alarm(self) -> MonotonicTime? {
 pub fn Party.advance(edit self, now: MonotonicTime) {
   claim keeps_time(old @heist, @heist, now)
   claim respects_all_but(old @heist, @heist, none)
+  claim @room.guests == old @room.guests
 
   edit heist = @heist else return
   heist.advance(edit @room, now)
@@ -110,6 +118,9 @@ pub fn Party.advance(edit self, now: MonotonicTime) {
 
 // Acts on a line from a client that has no name yet.
 fn Party.greet(edit self, client: ClientId, line: Str, now: MonotonicTime) {
+  proved require @room.guest_on(client) is none
+  claim identical(@heist, old @heist) and @keeps_names(old self, client, command.parse(line))
+
   match command.parse(line) {
     none => @sign_in(client, command.parse_name(line) else fail Refusal.bad_name, now)
     some(:rejoin(ticket)) => @rejoin(client, ticket, now)
@@ -137,6 +148,9 @@ fn Party.rejoin(edit self, client: ClientId, ticket: Str, now: MonotonicTime) {
 }
 
 fn Party.admit(edit self, guest: Guest, now: MonotonicTime) {
+  proved require if @heist is some(heist) { not heist.has_stand_in_named(guest.name) }
+  claim identical(@heist, old @heist) and @room.guests == old @room.guests + [guest]
+
   @room.add(guest)  // allow(slow-guard): there are at most a hundred guests.
   @room.tell_everyone(book.arrival(guest.name, @room.names()))
   if @heist is some(heist) { heist.show(edit @room, guest, now) }
@@ -147,6 +161,8 @@ fn Party.obey(edit self, guest: Guest, order: Command, now: MonotonicTime) {
     or (order is :start(_) and (old self).is_idle() and @has_just_started(now))
   claim (order is :start(_) and (old self).is_idle())
     or respects_all_but(old @heist, @heist, (old @heist)?.seat_of(guest.name))
+  claim every other: Guest { @room.guests.has(other) == (old @room).guests.has(other) }
+  claim @has_noted((old @heist)?.seat_of(guest.name), order)
 
   match order {
     :say(words) => @room.tell_everyone(book.remark(guest.name, words))

@@ -45,7 +45,7 @@ fn Evening.leaves(edit self, who: Str) {
 
 // Returns what a guest has been told since they last read, on one line.
 fn Evening.reads(edit self, who: Str) -> Text {
-  @party.room.mail.collect(@client(who)).text.words().list().join(" ")
+  @party.collect(@client(who)).text.words().list().join(" ")
 }
 
 fn Evening.game(self) -> Game { game_of(@party) else panic("no game is being played") }
@@ -303,7 +303,7 @@ test "a ticket takes over from a connection that hasn't closed" {
   evening.types("phone", "forward")
 
   evening.types("Ann", "backward")
-  expect evening.party.room.mail.collect(evening.client("Ann")).is_last
+  expect evening.party.collect(evening.client("Ann")).is_last
   evening.leaves("Ann")
   evening.types("Bob", "hug")
   evening.types("Cy", "hug")

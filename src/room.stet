@@ -6,6 +6,12 @@ pub data Guest { name: Text, client: ClientId }
 
 // The guests are in the order in which they'll be offered a compartment.
 pub type Room { pub mail: Mail, pub readonly guests: List<Guest> = [] }
+  // No two guests share a connection or a name.
+  claim every one in @guests {
+    every other in @guests {
+      one == other or (one.client != other.client and not is_same_name(one.name, other.name))
+    }
+  }
 
 pub fn Room.new() -> Room { Room { mail: Mail.new() } }
 
@@ -17,6 +23,9 @@ pub fn Room.guest_on(self, client: ClientId) -> Guest? {
 }
 
 pub fn Room.guest_named(self, name: Str) -> Guest? {
+  claim (result is none) == @guests.all(guest => not is_same_name(guest.name, name))
+  claim if result is some(guest) { @guests.has(guest) and is_same_name(guest.name, name) }
+
   @guests.first_where(guest => is_same_name(guest.name, name))
 }
 
@@ -32,6 +41,9 @@ pub fn Room.remove(edit self, client: ClientId) { @guests.retain(guest => guest.
 
 // Returns the names of the first `n` guests, and sends them to the back of the queue.
 pub fn Room.call_up(edit self, n: Size) -> List<Text> {
+  claim every guest: Guest { @guests.has(guest) == (old @guests).has(guest) }
+  claim every name in result { @guests.any(guest => guest.name == name) }
+
   names = @guests[..n].map(guest => guest.name)
   @guests = @guests[n..] + @guests[..n]
   names

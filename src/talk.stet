@@ -1,7 +1,7 @@
 // Carries lines between each connection and the party.
 import net
 import rate_limit { Bucket, BucketLimit }
-import shared_state { SharedState, Visitor }
+import shared_state { SharedState }
 import tasks
 import server/listener
 import ./book
@@ -28,10 +28,8 @@ pub const options: listener.Options = listener.Options {
 
 pub shared port Bank = SharedState<Party>
 
-pub fn share(take party: Party) -> SharedState<Party> { shared_state.new(party, visit_tables) }
-
-fn visit_tables(edit party: Party, edit visitor: Visitor) {
-  party.room.mail.visit_tables(edit visitor)
+pub fn share(take party: Party) -> SharedState<Party> {
+  shared_state.new(party, Party.visit_tables)
 }
 
 // However a connection ends, even in a panic, its Visit is dropped and the party is told.
@@ -63,7 +61,7 @@ pub fn handle_connection(edit connection: listener.Connection) {
   visit = Visit { client: shared_state.change(Bank, (party, _) => party.connect()) }
   var allowance = Bucket.full(pace, Clock.monotonic())
   loop {
-    delivery = shared_state.change(Bank, (party, _) => party.room.mail.collect(visit.client))
+    delivery = shared_state.change(Bank, (party, _) => party.collect(visit.client))
     connection.send(delivery.text)
     if delivery.is_last { return }
 

@@ -31,6 +31,39 @@ spec fn respects_all_but(before: Heist?, after: Heist?, actor: door.Seat?) -> Bo
   }
 }
 
+// A robber's own choice or promise has been taken.
+spec fn Party.has_noted(self, actor: door.Seat?, order: Command?) -> Bool {
+  seat = actor else return true
+  match order {
+    some(:choose(move)) => @heist is some(heist) and heist.game.choice_at(seat) == move
+    some(:promise(move)) =>
+      @heist is some(heist) and heist.game.board.promises.get(seat) == some(some(move))
+    else => true
+  }
+}
+
+// Nobody has changed their name. Only `client` can have gained one, and it takes a robber's ticket
+// to get that robber's name, or to have them cut off.
+spec fn Party.keeps_names(self, before: Party, client: ClientId, order: Command?) -> Bool {
+  (every guest in before.room.guests {
+    @room.guests.has(guest) or before.is_shown_ticket(guest.name, order)
+  })
+    and every guest in @room.guests {
+      before.room.guests.has(guest)
+        or (guest.client == client
+          and before.room.guest_on(client) is none
+          and (before.heist?.seat_of(guest.name) is none
+            or before.is_shown_ticket(guest.name, order)))
+    }
+}
+
+spec fn Party.is_shown_ticket(self, name: Str, order: Command?) -> Bool {
+  order is some(:rejoin(secret))
+    and @heist is some(heist)
+    and heist.holder_of(secret) is some(holder)
+    and (name == holder or command.is_same_name(name, holder))
+}
+
 spec fn Party.is_idle(self) -> Bool {
   if @heist is some(heist) { heist.is_deserted(@room) } else { true }
 }
