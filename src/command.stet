@@ -19,6 +19,10 @@ pub type Command =
 // Returns the line with single spaces between its words, or none if it isn't safe to show to other
 // players. With a control character, a remark could pass for someone else's, or for the book's.
 pub fn tidy(line: [u8]) -> Text? {
+  claim if result is some(text) {
+    every c in text.chars { not c.is_unsafe_to_print() }
+  }
+
   text = (try line.utf8()).words().list().join(" ")
   if text.char_list().any(c => c.is_unsafe_to_print()) { none } else { text }
 }

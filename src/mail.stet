@@ -15,7 +15,18 @@ type Outbox { texts: Queue<Text> = Queue(), size: Int = 0, is_last: Bool = false
 
 fn Outbox.visit_tables(edit self, edit visitor: Visitor) { @texts.visit(edit visitor) }
 
-pub type Mail { outboxes: Table<ClientId, Outbox> = Table(), opened: Int = 0 }
+spec data Letter { to: ClientId, text: List<u8> }
+
+pub type Mail {
+  outboxes: Table<ClientId, Outbox> = Table(),
+  opened: Int = 0,
+  sent: ProofOnly<List<Letter>> = proof_only([]),
+}
+
+// Every text that has ever been addressed to a client, in order.
+pub spec fn Mail.sent_to(self, client: ClientId) -> [List<u8>] {
+  @sent.filter(letter => letter.to == client).map(letter => letter.text)
+}
 
 pub fn Mail.new() -> Mail { Mail {} }
 
@@ -34,6 +45,16 @@ pub fn Mail.close(edit self, client: ClientId) { @outboxes.remove(client) }
 
 // Sends `text` and a line ending.
 pub fn Mail.send(edit self, client: ClientId, text: Str) {
+  claim every reader: ClientId {
+    @sent_to(reader)
+      == (old self).sent_to(reader) + if reader == client { [text.bytes] } else { [] }
+  }
+
+  claim every other: ClientId {
+    other == client or identical(@outboxes.get(other), (old @outboxes).get(other))
+  }
+
+  @sent = proof_only(@sent + [Letter { to: client, text: text.bytes }])
   edit outbox = @outboxes.at_to_edit(client)
   if outbox.is_last { return }
   outbox.size += text.size + 1

@@ -78,6 +78,9 @@ fn Party.act_on(edit self, client: ClientId, typed: [u8], now: MonotonicTime) {
     or respects_all_but(old @heist, @heist, (old self).seat_on(client))
   claim @keeps_names(old self, client, command.meaning(typed))
   claim @has_noted((old self).seat_on(client), command.meaning(typed))
+  claim if (old @room).guest_on(client) is some(guest) and command.meaning(typed) is some(order) {
+    @has_passed_on(old self, guest, order)
+  }
 
   line = command.tidy(typed) else return @refuse(client, :unreadable)
   if line.is_empty() { return }
@@ -163,6 +166,11 @@ fn Party.obey(edit self, guest: Guest, order: Command, now: MonotonicTime) {
     or respects_all_but(old @heist, @heist, (old @heist)?.seat_of(guest.name))
   claim every other: Guest { @room.guests.has(other) == (old @room).guests.has(other) }
   claim @has_noted((old @heist)?.seat_of(guest.name), order)
+  claim @has_passed_on(old self, guest, order)
+  claim if order is :say(_)
+      or (order is :whisper(name, _) and (old @room).guest_named(name) is not none) {
+    succeeds
+  }
 
   match order {
     :say(words) => @room.tell_everyone(book.remark(guest.name, words))
@@ -194,7 +202,7 @@ fn Party.whisper(edit self, guest: Guest, name: Str, words: Str) {
 
   line = book.whisper(guest.name, hearer.name, words)
   @room.tell(guest, line)
-  if hearer != guest { @room.tell(hearer, line) }
+  if hearer.client != guest.client { @room.tell(hearer, line) }
 }
 
 // A game that all of its robbers have left can be replaced, so that nobody has to sit through it.

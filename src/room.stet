@@ -7,9 +7,10 @@ pub data Guest { name: Text, client: ClientId }
 // The guests are in the order in which they'll be offered a compartment.
 pub type Room { pub mail: Mail, pub readonly guests: List<Guest> = [] }
   // No two guests share a connection or a name.
-  claim every one in @guests {
-    every other in @guests {
-      one == other or (one.client != other.client and not is_same_name(one.name, other.name))
+  claim every later, guest in @guests {
+    every earlier in 0..later {
+      @guests[earlier].client != guest.client
+        and not is_same_name(@guests[earlier].name, guest.name)
     }
   }
 
@@ -52,5 +53,22 @@ pub fn Room.call_up(edit self, n: Size) -> List<Text> {
 pub fn Room.tell(edit self, guest: Guest, text: Str) { @mail.send(guest.client, text) }
 
 pub fn Room.tell_everyone(edit self, text: Str) {
-  for guest in @guests { @mail.send(guest.client, text) }
+  claim @guests == old @guests
+  claim every reader: ClientId {
+    @mail.sent_to(reader)
+      == (old @mail).sent_to(reader) + if @has_guest_on(reader) { [text.bytes] } else { [] }
+  }
+
+  for at, guest in @guests {
+    invariant every reader: ClientId {
+      is_told = any done in 0..at { @guests[done].client == reader }
+      @mail.sent_to(reader) == (old @mail).sent_to(reader) + if is_told { [text.bytes] } else { [] }
+    }
+
+    @mail.send(guest.client, text)
+  }
+}
+
+pub spec fn Room.has_guest_on(self, client: ClientId) -> Bool {
+  any guest in @guests { guest.client == client }
 }

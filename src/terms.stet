@@ -42,6 +42,30 @@ spec fn Party.has_noted(self, actor: door.Seat?, order: Command?) -> Bool {
   }
 }
 
+// A remark has gone to every guest, under the speaker's name. A whisper to a guest has gone to the
+// two of them. In either case, nothing else has been sent to anybody.
+spec fn Party.has_passed_on(self, before: Party, speaker: Guest, order: Command) -> Bool {
+  every reader: ClientId {
+    was = before.room.mail.sent_to(reader)
+    now = @room.mail.sent_to(reader)
+    match order {
+      :say(words) => now
+        == if before.room.has_guest_on(reader) {
+          was + ["<{speaker.name}> {words}".bytes]
+        } else {
+          was
+        }
+      :whisper(name, words) if before.room.guest_named(name) is some(hearer) => now
+        == if reader == speaker.client or reader == hearer.client {
+          was + ["<{speaker.name} whispers to {hearer.name}> {words}".bytes]
+        } else {
+          was
+        }
+      else => true
+    }
+  }
+}
+
 // Nobody has changed their name. Only `client` can have gained one, and it takes a robber's ticket
 // to get that robber's name, or to have them cut off.
 spec fn Party.keeps_names(self, before: Party, client: ClientId, order: Command?) -> Bool {
