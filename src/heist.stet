@@ -69,7 +69,7 @@ pub fn Heist.begin(
   var heist = Heist.new(names, cast, rng, thinking_time, now)
   heist.open_round(now)
   heist.introduce(edit room)
-  heist.show_everyone(edit room, now)
+  room.tell_each(guest => heist.view(guest, now))
   heist
 }
 
@@ -138,13 +138,15 @@ pub fn Heist.holder_of(self, secret: Str) -> Text? {
   @tickets.first_where(ticket => sha256.constant_time_eq(ticket.secret, secret))?.name
 }
 
-pub fn Heist.show(self, edit room: Room, guest: Guest, now: MonotonicTime) {
+// The door as a guest sees it.
+pub fn Heist.view(self, guest: Guest, now: MonotonicTime) -> Text {
   seat = @seat_of(guest.name)
-  room.tell(guest, pages.round(@game.board, seat))
-  room.tell(guest, match seat {
+  advice = match seat {
     some(own) => pages.prompt(@game.hand(own), @deadline - now)
     none => pages.watching
-  })
+  }
+
+  "{pages.round(@game.board, seat)}\n{advice}"
 }
 
 pub fn Heist.choose(edit self, edit room: Room, guest: Guest, move: Move) {
@@ -220,9 +222,11 @@ pub fn Heist.advance(edit self, edit room: Room, now: MonotonicTime) {
     @narrate(edit room, now)
   } else if now >= @alarm() {
     @is_reminder_due = false
-    for guest in room.guests.filter(guest => @is_undecided(guest)) {
-      room.tell(guest, pages.reminder(@deadline - now))
-    }
+    room.tell_each(guest => if @is_undecided(guest) {
+      pages.reminder(@deadline - now)
+    } else {
+      none
+    })
   }
 }
 
@@ -314,20 +318,16 @@ fn Heist.narrate(self, edit room: Room, now: MonotonicTime) {
   board = @game.board
   report = board.reports.last() else panic("a round has just been played")
   room.tell_everyone(pages.outcome(board, report))
-  for guest in copy room.guests {
-    seat = @seat_of(guest.name) else continue
+  room.tell_each(guest => {
+    seat = try @seat_of(guest.name)
     slip = @game.slip(seat) else panic("a round has just been played")
-    room.tell(guest, pages.private_working(board, report, seat, slip))
-  }
+    pages.private_working(board, report, seat, slip)
+  })
 
   exercise = @questions.last() else panic("a round has just been played")
   room.tell_everyone(prose.paragraph(exercise.question(), "Question {board.reports.size}. "))
 
-  workings = @game.answers() else return @show_everyone(edit room, now)
+  workings = @game.answers() else return room.tell_each(guest => @view(guest, now))
   room.tell_everyone(pages.midnight(board, workings[workings.size - 1].after.leaders()))
   room.tell_everyone(answers.page(board, workings, @questions))
-}
-
-fn Heist.show_everyone(self, edit room: Room, now: MonotonicTime) {
-  for guest in copy room.guests { @show(edit room, guest, now) }
 }

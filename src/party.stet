@@ -156,7 +156,7 @@ fn Party.admit(edit self, guest: Guest, now: MonotonicTime) {
 
   @room.add(guest)  // allow(slow-guard): there are at most a hundred guests.
   @room.tell_everyone(book.arrival(guest.name, @room.names()))
-  if @heist is some(heist) { heist.show(edit @room, guest, now) }
+  if @heist is some(heist) { @room.tell(guest, heist.view(guest, now)) }
 }
 
 fn Party.obey(edit self, guest: Guest, order: Command, now: MonotonicTime) {
@@ -186,7 +186,7 @@ fn Party.obey(edit self, guest: Guest, order: Command, now: MonotonicTime) {
     }
     :rejoin(_) => fail Refusal.already_here
     :look => match @heist {
-      some(heist) => heist.show(edit @room, guest, now)
+      some(heist) => @room.tell(guest, heist.view(guest, now))
       none => @room.tell(guest, book.lobby(@room.names()))
     }
     :help => @room.tell(guest, book.help)

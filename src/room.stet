@@ -69,6 +69,36 @@ pub fn Room.tell_everyone(edit self, text: Str) {
   }
 }
 
+// Sends each guest their own page, if they have one.
+pub fn Room.tell_each(edit self, page_for: fn(Guest) -> Text?) {
+  claim @guests == old @guests
+  claim every guest in @guests {
+    @mail.sent_to(guest.client) == with_page((old @mail).sent_to(guest.client), page_for(guest))
+  }
+
+  claim every reader: ClientId {
+    @has_guest_on(reader) or @mail.sent_to(reader) == (old @mail).sent_to(reader)
+  }
+
+  for at, guest in @guests {
+    invariant every done in 0..at {
+      told = @guests[done]
+      @mail.sent_to(told.client) == with_page((old @mail).sent_to(told.client), page_for(told))
+    }
+
+    invariant every reader: ClientId {
+      is_told = any done in 0..at { @guests[done].client == reader }
+      is_told or @mail.sent_to(reader) == (old @mail).sent_to(reader)
+    }
+
+    if page_for(guest) is some(page) { @mail.send(guest.client, page) }
+  }
+}
+
+spec fn with_page(sent: [List<u8>], page: Text?) -> [List<u8>] {
+  if page is some(text) { sent + [text.bytes] } else { sent }
+}
+
 pub spec fn Room.has_guest_on(self, client: ClientId) -> Bool {
   any guest in @guests { guest.client == client }
 }
