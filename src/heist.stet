@@ -24,6 +24,8 @@ pub type Heist {
   tickets: List<Ticket>,
   questions: List<Exercise> = [],  // There's one for each round that has been played.
   rng: Rng,
+  // How often a stand-in draws on this depends on its bags, so nothing public may share it.
+  secret_rng: Rng,
   pub readonly thinking_time: Duration,
   pub readonly deadline: MonotonicTime,
   is_reminder_due: Bool = false,
@@ -96,7 +98,8 @@ fn Heist.new(
 
   prove every ticket in tickets { guests.has(ticket.name) }
   prove every robber in stand_ins { cast.has(robber.character) }
-  Heist { game: Game.new(names), stand_ins, tickets, rng, thinking_time, deadline: now }
+  secret_rng = random.new(rng.next())
+  Heist { game: Game.new(names), stand_ins, tickets, rng, secret_rng, thinking_time, deadline: now }
 }
 
 fn Heist.introduce(self, edit room: Room) {
@@ -269,13 +272,13 @@ fn Heist.undecided(self, room: Room) -> List<Text> {
 fn Heist.open_round(edit self, now: MonotonicTime) {
   @deadline = now + @thinking_time
   @is_reminder_due = @thinking_time > reminder_time
-  make_promises(@stand_ins, edit @game, edit @rng)
+  make_promises(@stand_ins, edit @game, edit @secret_rng)
 }
 
 fn Heist.close_round(edit self, now: MonotonicTime) {
   claim @respects_all_but(old self, none)
 
-  make_choices(@stand_ins, edit @game, edit @rng)
+  make_choices(@stand_ins, edit @game, edit @secret_rng)
   @game.play_round()
   @questions.push(exercises.set(@game.board, @questions, edit @rng))
   if not @is_over() { @open_round(now) }
