@@ -93,6 +93,17 @@ pub fn Game.play_round(edit self) {
 
 pub spec fn Game.choice_at(self, seat: Int) -> Move? { try @choices.get(seat) }
 
+// The boards are the same, and the same robbers have decided.
+pub spec fn Game.looks_like(self, other: Game) -> Bool {
+  @board == other.board
+    and every seat in 0..@choices.size { (@choices[seat] is none) == (other.choices[seat] is none) }
+}
+
+pub spec fn Game.has_same_hand(self, other: Game, seat: Int) -> Bool {
+  @choices.get(seat) == other.choices.get(seat)
+    and @door.held.get(seat) == other.door.held.get(seat)
+}
+
 // Only this round's choices and promises may differ.
 pub spec fn Game.has_same_past(self, before: Game) -> Bool {
   @board.names == before.board.names

@@ -1,16 +1,20 @@
 // Runs a game for the guests in the room: it decides when a round ends, and who is told what.
+part privacy
+
 import codec
 import random { Rng }
 import sha256
 import ./answers
+import ./board { Report }
 import ./book { Refusal }
 import ./command
 import ./door { Headcount, Move, Seat }
 import ./exercises { Exercise }
 import ./game { Game }
+import ./mail { ClientId }
 import ./pages
 import ./prose
-import ./room { Guest, Room }
+import ./room { Guest, Room, with_page }
 import ./stand_in { Character, StandIn }
 
 const reminder_time = 10s  // The undecided are reminded when this much of a round is left.
@@ -19,7 +23,7 @@ const reminder_time = 10s  // The undecided are reminded when this much of a rou
 data Ticket { name: Text, secret: Text }
 
 pub type Heist {
-  pub readonly game: Game,
+  game: Game,
   stand_ins: List<StandIn>,
   tickets: List<Ticket>,
   questions: List<Exercise> = [],  // There's one for each round that has been played.
@@ -33,6 +37,9 @@ pub type Heist {
   claim every robber in @stand_ins { @game.board.names.get(robber.seat) == robber.character.title }
   claim every ticket in @tickets { not is_title_in(@stand_ins, ticket.name) }
   claim every method { @has_same_cast(old self) }
+
+// Other modules' claims may read the game, though their code may not.
+pub spec fn Heist.whole_game(self) -> Game { @game }
 
 spec fn is_title_in(robbers: [StandIn], name: Str) -> Bool {
   any robber in robbers { command.is_same_name(robber.character.title, name) }
@@ -141,8 +148,12 @@ pub fn Heist.holder_of(self, secret: Str) -> Text? {
   @tickets.first_where(ticket => sha256.constant_time_eq(ticket.secret, secret))?.name
 }
 
+pub fn Heist.show(self, edit room: Room, guest: Guest, now: MonotonicTime) {
+  room.tell(guest, @view(guest, now))
+}
+
 // The door as a guest sees it.
-pub fn Heist.view(self, guest: Guest, now: MonotonicTime) -> Text {
+fn Heist.view(self, guest: Guest, now: MonotonicTime) -> Text {
   seat = @seat_of(guest.name)
   advice = match seat {
     some(own) => pages.prompt(@game.hand(own), @deadline - now)
@@ -158,7 +169,7 @@ pub fn Heist.choose(edit self, edit room: Room, guest: Guest, move: Move) {
   @game.choose(seat, move)
   room.tell(guest, pages.choice_noted(move))
   if was_undecided {
-    room.tell_everyone(pages.decided(guest.name, @undecided(room)))
+    room.tell_everyone(pages.decided(guest.name, @undecided(room.guests)))
   }
 }
 
@@ -219,9 +230,10 @@ pub fn Heist.advance(edit self, edit room: Room, now: MonotonicTime) {
     (@game.board.round() > (old @game).board.round()) == (is_anybody_here and have_all_chosen)
   }
 
-  have_all_decided = not @is_deserted(room) and @undecided(room).is_empty()
+  have_all_decided = not @is_deserted(room.guests) and @undecided(room.guests).is_empty()
   if have_all_decided or now >= @deadline {
     @close_round(now)
+    @questions.push(exercises.set(@game.board, @questions, edit @rng))
     @narrate(edit room, now)
   } else if now >= @alarm() {
     @is_reminder_due = false
@@ -256,8 +268,8 @@ pub spec fn Heist.respects_all_but(self, before: Heist, actor: Seat?) -> Bool {
   }
 }
 
-pub fn Heist.is_deserted(self, room: Room) -> Bool {
-  room.guests.all(guest => @seat_of(guest.name) is none)
+pub fn Heist.is_deserted(self, guests: [Guest]) -> Bool {
+  guests.all(guest => @seat_of(guest.name) is none)
 }
 
 fn Heist.is_undecided(self, guest: Guest) -> Bool {
@@ -265,8 +277,8 @@ fn Heist.is_undecided(self, guest: Guest) -> Bool {
 }
 
 // Only robbers who are connected are waited for.
-fn Heist.undecided(self, room: Room) -> List<Text> {
-  room.guests.filter(guest => @is_undecided(guest)).map(guest => guest.name)
+fn Heist.undecided(self, guests: [Guest]) -> List<Text> {
+  guests.filter(guest => @is_undecided(guest)).map(guest => guest.name)
 }
 
 fn Heist.open_round(edit self, now: MonotonicTime) {
@@ -277,21 +289,26 @@ fn Heist.open_round(edit self, now: MonotonicTime) {
 
 fn Heist.close_round(edit self, now: MonotonicTime) {
   claim @respects_all_but(old self, none)
+  claim @game.board.round() == (old @game).board.round() + 1
+  claim every seat: Seat { @game.choice_at(seat) is none }
+  claim @is_over() or @is_reminder_due == (@thinking_time > reminder_time)
+  claim identical(@rng, old @rng) and identical(@questions, old @questions)
 
   make_choices(@stand_ins, edit @game, edit @secret_rng)
   @game.play_round()
-  @questions.push(exercises.set(@game.board, @questions, edit @rng))
   if not @is_over() { @open_round(now) }
 }
 
 fn make_promises(robbers: [StandIn], edit game: Game, edit rng: Rng) {
   claim game.has_same_past(old game)
+  claim every seat: Seat { game.choice_at(seat) == (old game).choice_at(seat) }
   claim every seat: Seat {
     robbers.any(robber => robber.seat == seat) or game.is_untouched(old game, seat)
   }
 
   for robber in robbers {
     invariant game.has_same_past(old game)
+    invariant every seat: Seat { game.choice_at(seat) == (old game).choice_at(seat) }
     invariant every seat: Seat {
       robbers.any(other => other.seat == seat) or game.is_untouched(old game, seat)
     }
@@ -318,19 +335,42 @@ fn make_choices(robbers: [StandIn], edit game: Game, edit rng: Rng) {
 
 // Tells everybody about the round that has just been played, and shows the next one or the answers.
 fn Heist.narrate(self, edit room: Room, now: MonotonicTime) {
-  board = @game.board
-  report = board.reports.last() else panic("a round has just been played")
-  room.tell_everyone(pages.outcome(board, report))
-  room.tell_each(guest => {
-    seat = try @seat_of(guest.name)
-    slip = @game.slip(seat) else panic("a round has just been played")
-    pages.private_working(board, report, seat, slip)
-  })
+  claim room.guests == old room.guests
+  claim every reader: ClientId {
+    room.has_guest_on(reader) or room.mail.sent_to(reader) == (old room).mail.sent_to(reader)
+  }
 
-  exercise = @questions.last() else panic("a round has just been played")
-  room.tell_everyone(prose.paragraph(exercise.question(), "Question {board.reports.size}. "))
+  claim @is_over() or every guest in room.guests {
+    outcome = (old room).mail.sent_to(guest.client) + [@outcome().bytes]
+    room.mail.sent_to(guest.client)
+      == with_page(outcome, @private_working(guest))
+        + [@question().bytes]
+        + [@view(guest, now).bytes]
+  }
+
+  room.tell_everyone(@outcome())
+  room.tell_each(guest => @private_working(guest))
+  room.tell_everyone(@question())
 
   workings = @game.answers() else return room.tell_each(guest => @view(guest, now))
-  room.tell_everyone(pages.midnight(board, workings[workings.size - 1].after.leaders()))
-  room.tell_everyone(answers.page(board, workings, @questions))
+  room.tell_everyone(pages.midnight(@game.board, workings[workings.size - 1].after.leaders()))
+  room.tell_everyone(answers.page(@game.board, workings, @questions))
+}
+
+fn Heist.last_report(self) -> Report {
+  @game.board.reports.last() else panic("a round has just been played")
+}
+
+fn Heist.outcome(self) -> Text { pages.outcome(@game.board, @last_report()) }
+
+// Returns none for a guest who is only watching.
+fn Heist.private_working(self, guest: Guest) -> Text? {
+  seat = try @seat_of(guest.name)
+  slip = @game.slip(seat) else panic("a round has just been played")
+  pages.private_working(@game.board, @last_report(), seat, slip)
+}
+
+fn Heist.question(self) -> Text {
+  exercise = @questions.last() else panic("a round has just been played")
+  prose.paragraph(exercise.question(), "Question {@game.board.reports.size}. ")
 }

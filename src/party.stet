@@ -156,7 +156,7 @@ fn Party.admit(edit self, guest: Guest, now: MonotonicTime) {
 
   @room.add(guest)  // allow(slow-guard): there are at most a hundred guests.
   @room.tell_everyone(book.arrival(guest.name, @room.names()))
-  if @heist is some(heist) { @room.tell(guest, heist.view(guest, now)) }
+  if @heist is some(heist) { heist.show(edit @room, guest, now) }
 }
 
 fn Party.obey(edit self, guest: Guest, order: Command, now: MonotonicTime) {
@@ -186,7 +186,7 @@ fn Party.obey(edit self, guest: Guest, order: Command, now: MonotonicTime) {
     }
     :rejoin(_) => fail Refusal.already_here
     :look => match @heist {
-      some(heist) => @room.tell(guest, heist.view(guest, now))
+      some(heist) => heist.show(edit @room, guest, now)
       none => @room.tell(guest, book.lobby(@room.names()))
     }
     :help => @room.tell(guest, book.help)
@@ -207,7 +207,7 @@ fn Party.whisper(edit self, guest: Guest, name: Str, words: Str) {
 
 // A game that all of its robbers have left can be replaced, so that nobody has to sit through it.
 fn Party.start(edit self, compartments: Int?, now: MonotonicTime) {
-  if @heist is some(heist) and not heist.is_deserted(@room) { fail Refusal.already_started }
+  if @heist is some(heist) and not heist.is_deserted(@room.guests) { fail Refusal.already_started }
   fewest = @room.guests.size.clamp(min_robbers, max_robbers)
   robbers = Headcount.of(compartments else fewest) else fail Refusal.bad_door_size
   if robbers < fewest { fail Refusal.bad_door_size }

@@ -7,7 +7,7 @@ import ./pages
 const friends: List<Text> = ["Ann", "Bob", "Cy", "Di", "Ed", "Flo", "Gus", "Hal", "Ivy"]
 
 // Lets the tests in other files see the secrets.
-pub fn game_of(party: Party) -> Game? { party.heist?.game }
+pub fn game_of(party: Party) -> Game? { heist.game_in(try party.heist) }
 
 type Evening { party: Party, clients: Map<Text, ClientId> = Map() }
 

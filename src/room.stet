@@ -95,7 +95,7 @@ pub fn Room.tell_each(edit self, page_for: fn(Guest) -> Text?) {
   }
 }
 
-spec fn with_page(sent: [List<u8>], page: Text?) -> [List<u8>] {
+pub spec fn with_page(sent: [List<u8>], page: Text?) -> [List<u8>] {
   if page is some(text) { sent + [text.bytes] } else { sent }
 }
 

@@ -5,7 +5,7 @@ part of party
 // gets the usual time from now. A game ends only from its last round.
 spec fn keeps_time(before: Heist?, after: Heist?, now: MonotonicTime) -> Bool {
   was = before else return after is none
-  heist = after else return was.game.board.round() == board.rounds
+  heist = after else return was.whole_game().board.round() == board.rounds
   heist.keeps_time(was, now)
 }
 
@@ -13,7 +13,7 @@ spec fn is_same_round(before: Heist?, after: Heist?) -> Bool {
   was = before else return after is none
   after is some(heist)
     and heist.deadline == was.deadline
-    and heist.game.board.reports.size == was.game.board.reports.size
+    and heist.whole_game().board.reports.size == was.whole_game().board.reports.size
 }
 
 // The seat of the robber who is on a connection, if one is.
@@ -35,9 +35,9 @@ spec fn respects_all_but(before: Heist?, after: Heist?, actor: door.Seat?) -> Bo
 spec fn Party.has_noted(self, actor: door.Seat?, order: Command?) -> Bool {
   seat = actor else return true
   match order {
-    some(:choose(move)) => @heist is some(heist) and heist.game.choice_at(seat) == move
+    some(:choose(move)) => @heist is some(heist) and heist.whole_game().choice_at(seat) == move
     some(:promise(move)) =>
-      @heist is some(heist) and heist.game.board.promises.get(seat) == some(some(move))
+      @heist is some(heist) and heist.whole_game().board.promises.get(seat) == some(some(move))
     else => true
   }
 }
@@ -89,7 +89,7 @@ spec fn Party.is_shown_ticket(self, name: Str, order: Command?) -> Bool {
 }
 
 spec fn Party.is_idle(self) -> Bool {
-  if @heist is some(heist) { heist.is_deserted(@room) } else { true }
+  if @heist is some(heist) { heist.is_deserted(@room.guests) } else { true }
 }
 
 // The line asks for a new game, and no robber is here to play the old one.
@@ -99,6 +99,6 @@ spec fn Party.may_start(self, typed: [u8]) -> Bool {
 
 spec fn Party.has_just_started(self, now: MonotonicTime) -> Bool {
   @heist is some(heist)
-    and heist.game.board.reports.is_empty()
+    and heist.whole_game().board.reports.is_empty()
     and heist.deadline == now + @thinking_time
 }
