@@ -6,8 +6,23 @@ import cli
 import net
 import tasks
 import server/listener
+import ./game
+import ./heist
+import ./mail
 import ./party { Party }
 import ./talk { Bank }
+
+// No new code can read a secret or somebody's mail without being listed here. If it's to be listed,
+// have privacy.stet cover it.
+claim never uses game.Game.hand except [
+  heist.Heist.view,
+  heist.Heist.is_undecided,
+  heist.make_promises,
+  heist.make_choices,
+]
+
+claim never uses game.Game.slip except [heist.Heist.private_working]
+claim never uses mail.Mail.collect except [Party.collect]
 
 type ThinkingTime = Duration where 1s <= it <= 24h, "has to be from 1s to 24h"
 

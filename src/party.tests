@@ -309,3 +309,14 @@ test "a ticket takes over from a connection that hasn't closed" {
   evening.types("Cy", "hug")
   expect evening.reads("phone").contains("Ann puts them down to push forward.")
 }
+
+test "a ticket can't be worked out from the party's seed" {
+  var lines = Set<Text>()
+  for _ in 0..2 {
+    var evening = gather(3, seed: 1)
+    evening.types("Ann", "start")
+    for name in friends[..3] { lines.add(rejoin_line(evening.reads(name))) }
+  }
+
+  expect lines.size == 6
+}

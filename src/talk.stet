@@ -58,6 +58,10 @@ pub fn keep_time() {
 fn next_alarm() -> MonotonicTime? { shared_state.read(Bank, party => party.alarm()) }
 
 pub fn handle_connection(edit connection: listener.Connection) {
+  // A connection only types and reads as the client that it was given.
+  claim before Party.hear(_, client) { Party.connect returned client }
+  claim before Party.collect(_, client) { Party.connect returned client }
+
   visit = Visit { client: shared_state.change(Bank, (party, _) => party.connect()) }
   var allowance = Bucket.full(pace, Clock.monotonic())
   loop {
