@@ -67,6 +67,8 @@ pub fn Mail.send_last(edit self, client: ClientId, text: Str) {
   @outboxes.at_to_edit(client).is_last = true
 }
 
+pub fn Mail.is_closing(self, client: ClientId) -> Bool { @outboxes.at(client).is_last }
+
 pub fn Mail.is_waiting(self, client: ClientId) -> Bool { @outboxes.at(client).size > 0 }
 
 pub fn Mail.collect(edit self, client: ClientId) -> Delivery {

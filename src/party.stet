@@ -124,6 +124,8 @@ fn Party.greet(edit self, client: ClientId, line: Str, now: MonotonicTime) {
   proved require @room.guest_on(client) is none
   claim identical(@heist, old @heist) and @keeps_names(old self, client, command.parse(line))
 
+  // A robber's old connection may have one more line on its way, which wasn't meant as a name.
+  if @room.mail.is_closing(client) { return }
   match command.parse(line) {
     none => @sign_in(client, command.parse_name(line) else fail Refusal.bad_name, now)
     some(:rejoin(ticket)) => @rejoin(client, ticket, now)

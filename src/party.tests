@@ -320,3 +320,15 @@ test "a ticket can't be worked out from the party's seed" {
 
   expect lines.size == 6
 }
+
+// talk.stet may be holding a line back, to slow its typist down, when the ticket is used.
+test "a line that's still on its way from a replaced connection is ignored" {
+  var evening = gather(3)
+  evening.types("Ann", "start")
+  line = rejoin_line(evening.reads("Ann"))
+  evening.arrive("phone", line)
+  evening.skip()
+
+  evening.types("Ann", each("forwrad", line))
+  expect evening.reads("Bob") == "" and evening.reads("phone") == ""
+}
