@@ -1,5 +1,5 @@
 // Runs a game for the guests in the room: it decides when a round ends, and who is told what.
-part privacy
+part heist_terms, privacy
 
 import codec
 import random { Rng }
@@ -34,27 +34,10 @@ pub type Heist {
   pub readonly deadline: MonotonicTime,
   is_reminder_due: Bool = false,
 }
+  // No ticket is for a stand-in's seat, and nobody changes seats or tickets during a game.
   claim every robber in @stand_ins { @game.board.names.get(robber.seat) == robber.character.title }
   claim every ticket in @tickets { not is_title_in(@stand_ins, ticket.name) }
   claim every method { @has_same_cast(old self) }
-
-// Other modules' claims may read the game, though their code may not.
-pub spec fn Heist.whole_game(self) -> Game { @game }
-
-spec fn is_title_in(robbers: [StandIn], name: Str) -> Bool {
-  any robber in robbers { command.is_same_name(robber.character.title, name) }
-}
-
-pub spec fn Heist.has_stand_in_named(self, name: Str) -> Bool { is_title_in(@stand_ins, name) }
-
-pub spec fn Heist.has_same_cast(self, other: Heist) -> Bool {
-  @game.board.names == other.game.board.names
-    and @tickets == other.tickets
-    and @stand_ins.size == other.stand_ins.size
-    and every at, robber in @stand_ins {
-      robber.seat == other.stand_ins[at].seat and robber.character == other.stand_ins[at].character
-    }
-}
 
 // Seats as many guests as fit, and fills the rest of the door with stand-ins.
 pub fn Heist.begin(
@@ -242,29 +225,6 @@ pub fn Heist.advance(edit self, edit room: Room, now: MonotonicTime) {
     } else {
       none
     })
-  }
-}
-
-// Either it's the same round with the same deadline, or the next has begun, with its usual time.
-pub spec fn Heist.keeps_time(self, before: Heist, now: MonotonicTime) -> Bool {
-  played = @game.board.reports.size - before.game.board.reports.size
-  @thinking_time == before.thinking_time
-    and if played == 0 {
-      @deadline == before.deadline and now < @deadline
-    } else {
-      played == 1 and (@is_over() or @deadline == now + @thinking_time)
-    }
-}
-
-pub spec fn Heist.is_stand_in(self, seat: Int) -> Bool {
-  any robber in @stand_ins { robber.seat == seat }
-}
-
-// The same stand-ins are in the door, and nobody has interfered with any other robber but `actor`.
-pub spec fn Heist.respects_all_but(self, before: Heist, actor: Seat?) -> Bool {
-  every seat: Seat {
-    @is_stand_in(seat) == before.is_stand_in(seat)
-      and (actor == seat or @is_stand_in(seat) or @game.respects(before.game, seat))
   }
 }
 

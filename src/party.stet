@@ -1,13 +1,13 @@
 // The whole of the server's state, and what each line that's typed does to it. Nothing here waits
 // or uses a socket.
-part terms
+part party_terms
 
 import random { Rng }
 import shared_state { Visitor }
 import ./board
 import ./book { Refusal }
 import ./command { Command }
-import ./door { Headcount, max_robbers, min_robbers }
+import ./door { Headcount, Seat, max_robbers, min_robbers }
 import ./heist { Heist }
 import ./mail { ClientId, Delivery }
 import ./room { Guest, Room }
@@ -71,6 +71,7 @@ pub fn Party.hear(edit self, client: ClientId, typed: [u8], now: MonotonicTime) 
   @advance(now)
 }
 
+// The part of `hear` that comes before the clock is checked.
 fn Party.act_on(edit self, client: ClientId, typed: [u8], now: MonotonicTime) {
   claim is_same_round(old @heist, @heist)
     or ((old self).may_start(typed) and @has_just_started(now))

@@ -110,6 +110,7 @@ pub fn promising_keeps_secrets(
     == refusal(() => other.heist.promise(edit other.room, guest, move))
 }
 
+// Of a whisper to a stand-in, others can learn only which move was asked for.
 pub fn asking_keeps_secrets(
   edit one: World,
   edit other: World,
@@ -155,6 +156,7 @@ spec fn World.had_same_round(self, other: World, reader: ClientId) -> Bool {
   }
 }
 
+// This covers the reminder, and the end of every round but the last, which brings the answers.
 pub fn time_keeps_secrets(edit one: World, edit other: World, reader: ClientId, now: MonotonicTime)
     fails nothing {
   proved require one.looks_like(other, reader)

@@ -17,13 +17,13 @@ spec fn is_same_round(before: Heist?, after: Heist?) -> Bool {
 }
 
 // The seat of the robber who is on a connection, if one is.
-spec fn Party.seat_on(self, client: ClientId) -> door.Seat? {
+spec fn Party.seat_on(self, client: ClientId) -> Seat? {
   (try @heist).seat_of((try @room.guest_on(client)).name)
 }
 
 // A game that has just reached midnight is gone, so only `Heist.advance` claims this of its last
 // round.
-spec fn respects_all_but(before: Heist?, after: Heist?, actor: door.Seat?) -> Bool {
+spec fn respects_all_but(before: Heist?, after: Heist?, actor: Seat?) -> Bool {
   if before is some(was) and after is some(heist) {
     heist.respects_all_but(was, actor)
   } else {
@@ -32,7 +32,7 @@ spec fn respects_all_but(before: Heist?, after: Heist?, actor: door.Seat?) -> Bo
 }
 
 // A robber's own choice or promise has been taken.
-spec fn Party.has_noted(self, actor: door.Seat?, order: Command?) -> Bool {
+spec fn Party.has_noted(self, actor: Seat?, order: Command?) -> Bool {
   seat = actor else return true
   match order {
     some(:choose(move)) => @heist is some(heist) and heist.whole_game().choice_at(seat) == move
@@ -47,20 +47,16 @@ spec fn Party.has_noted(self, actor: door.Seat?, order: Command?) -> Bool {
 spec fn Party.has_passed_on(self, before: Party, speaker: Guest, order: Command) -> Bool {
   every reader: ClientId {
     was = before.room.mail.sent_to(reader)
-    now = @room.mail.sent_to(reader)
+    sent = @room.mail.sent_to(reader)
     match order {
-      :say(words) => now
-        == if before.room.has_guest_on(reader) {
-          was + ["<{speaker.name}> {words}".bytes]
-        } else {
-          was
-        }
-      :whisper(name, words) if before.room.guest_named(name) is some(hearer) => now
-        == if reader == speaker.client or reader == hearer.client {
-          was + ["<{speaker.name} whispers to {hearer.name}> {words}".bytes]
-        } else {
-          was
-        }
+      :say(words) => {
+        line = "<{speaker.name}> {words}".bytes
+        sent == if before.room.has_guest_on(reader) { was + [line] } else { was }
+      }
+      :whisper(name, words) if before.room.guest_named(name) is some(hearer) => {
+        line = "<{speaker.name} whispers to {hearer.name}> {words}".bytes
+        sent == if reader == speaker.client or reader == hearer.client { was + [line] } else { was }
+      }
       else => true
     }
   }
