@@ -52,6 +52,10 @@ pub fn Party.disconnect(edit self, client: ClientId, now: MonotonicTime) {
 }
 
 fn Party.see_out(edit self, client: ClientId) {
+  claim if (old self).seat_on(client) is some(seat) {
+    @heist is some(heist) and heist.whole_game().choice_at(seat) is none
+  }
+
   @room.mail.close(client)
   guest = @room.guest_on(client) else return
   @room.remove(client)
@@ -114,6 +118,15 @@ pub fn Party.advance(edit self, now: MonotonicTime) {
   claim keeps_time(old @heist, @heist, now)
   claim respects_all_but(old @heist, @heist, none)
   claim @room.guests == old @room.guests
+
+  // Even the last round isn't cut short while a robber who is here has yet to choose.
+  claim if old @heist is some(was) and now < was.deadline {
+    every guest in @room.guests {
+      if was.seat_of(guest.name) is some(seat) and was.whole_game().hand(seat).choice is none {
+        is_same_round(old @heist, @heist)
+      }
+    }
+  }
 
   edit heist = @heist else return
   heist.advance(edit @room, now)
