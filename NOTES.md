@@ -8,6 +8,9 @@
   again. Otherwise nobody would have a reason to push.
 - **Does a choice stand if its maker then disconnects?** Here, no. SPEC.md says that a disconnected
   player hugs their loot, so the choice is withdrawn.
+- **Is a name that only looks like mine "speaking as me"?** Here, no. `Al` and `AI` are different
+  guests, and so are `Ann` and an `Ann` with a Cyrillic A. Neither can move for the other or get their
+  whispers, but their remarks could be mistaken for each other's.
 
 ## What must always hold
 1. No bag appears or vanishes. Each is in a robber's arms or with a getaway driver.
@@ -15,7 +18,8 @@
    one bag, to their own driver.
 3. If I push, my bags go to whoever stops where I stood. If I hug, nobody gets any of mine.
 4. Nobody is told what I chose until midnight. Then everybody is told the truth.
-5. If I'm silent or disconnected I hug my loot, and the party carries on without me.
+5. If I'm silent or disconnected I hug my loot, and the party carries on without me. Nothing that
+   a guest does puts off the end of a round.
 6. At midnight, whoever has posted the most bags wins.
 7. Nobody else can choose for me, speak as me or read my whispers.
 
@@ -34,7 +38,8 @@
   place. The old game's answers are then never shown.
 - A name is one word of up to 16 characters that starts with a letter and isn't a command. Case
   doesn't tell names apart. A robber's name is kept for them until the game ends.
-- A ticket lasts for one game, and using it closes the robber's earlier connection.
+- A ticket lasts for one game, and using it closes the robber's earlier connection. Any line that's
+  still on its way from there is ignored.
 - A line that isn't a command is refused in private, so a mistyped move is never read out. So is one
   that has over 512 bytes, or a control character.
 - A stand-in knows only what a player in its seat would. It considers one request a round.

@@ -59,14 +59,44 @@ Proved, for every game:
   the board learns only how far the door turned and whether a bag was posted. The answers can't be
   had before midnight.
 - The leaders are exactly those who have posted the most.
-- When the clock is checked after a round's deadline, the round is played.
+- Each round's deadline is the thinking time after it opens, and no line, arrival or departure moves
+  it. Only a game that every robber has left can be replaced by a new one.
+- When the clock is checked, which any line or departure also does, a round whose deadline has passed
+  is played. Before that, it's played just when some robber is connected and all who are have chosen.
+- No line or departure changes another robber's choice or promise, or what is recorded of them,
+  except that a stand-in can be asked for a promise. No guest is ever in a stand-in's seat. A
+  robber's own choice or promise is always taken.
+- A connection types and reads only as itself, and no two guests share a name. During a game, it
+  takes a robber's ticket to get their name or to take over from their connection.
+- A remark is addressed to every guest under its typist's name, and a whisper between guests to just
+  those two. A line with a control character is never accepted.
+- Once a game has begun and until midnight, what the game says or refuses to a guest doesn't depend on
+  anybody else's choice, bags or ticket. It can depend on who has decided, the board (with the
+  stand-ins' promises), the move that a stand-in was asked for, and the guest's own choice and bags.
+  src/privacy.stet has this proof.
+
+Where the proofs stop:
+- They cover the calls that return. That nothing panics is only tested, and they say nothing of how
+  long a reply takes.
+- They follow a text as far as who it's addressed to. Carrying it through that outbox to the socket,
+  and giving each connection a number of its own, are only tested.
+- Secrecy is proved of the game's own code, which alone can read the choices and bags. The party's code
+  around it, which greets guests and passes commands and refusals on, is only tested for leaks. So
+  are a game's opening pages, and that each ticket is fresh and goes only to its owner.
+- They take as given which command a line means, and which names are the same. Both are only tested.
 
 Only tested:
-- That each line is taken as its typist's, and that each private page, whisper and ticket goes only to
-  its owner. One test plays two parties that choose differently, and compares what guests are told.
-- The wording and arithmetic of the pages, including the answers and the naming of the winners.
-- Setting the deadline and checking it on time, noticing a disconnection, and rejoining.
-- The stand-ins, and coping with floods, slow readers and a hundred connections.
+- The wording and arithmetic of the pages. Every question and answer, the private workings, the table
+  of moves and the winners are checked on drawn games, against a model that acts the game out.
+- That the server's timer wakes at the deadline, that a disconnection is noticed, and that a right
+  ticket does get its robber back in.
+- The stand-ins, including that they go by no bags but their own.
+- Coping with floods, slow readers and a hundred connections.
+
+Two tests play busy, drawn evenings through the whole party, with doors of every size, stand-ins,
+refusals, disconnections and rejoins. src/guests.tests checks each step against a model of who may do
+what. src/secrecy.tests plays the evening again with other secrets, including how many robbers push,
+and compares every byte that everybody else is sent before midnight.
 
 ## Where things are
 In src/, each of these builds on those before it:
@@ -78,3 +108,5 @@ In src/, each of these builds on those before it:
 | stand_in | the robbers who make up the numbers |
 | command, mail, room, heist, party | what's typed, and who is told what |
 | talk, main | the connections and the clock |
+
+heist_terms and party_terms define the words that those modules' claims use.
