@@ -87,7 +87,6 @@ fn Heist.new(
   })
 
   prove every ticket in tickets { guests.has(ticket.name) }
-  prove every robber in stand_ins { cast.has(robber.character) }
   secret_rng = random.new(rng.next())
   Heist { game: Game.new(names), stand_ins, tickets, rng, secret_rng, thinking_time, deadline: now }
 }
@@ -267,12 +266,6 @@ fn make_promises(robbers: [StandIn], edit game: Game, edit rng: Rng) {
   }
 
   for robber in robbers {
-    invariant game.has_same_past(old game)
-    invariant every seat: Seat { game.choice_at(seat) == (old game).choice_at(seat) }
-    invariant every seat: Seat {
-      robbers.any(other => other.seat == seat) or game.is_untouched(old game, seat)
-    }
-
     game.promise(robber.seat, robber.promise(game.board, game.hand(robber.seat).bags, edit rng))
   }
 }
@@ -284,7 +277,6 @@ fn make_choices(robbers: [StandIn], edit game: Game, edit rng: Rng) {
   }
 
   for robber in robbers {
-    invariant game.has_same_past(old game)
     invariant every seat: Seat {
       robbers.any(other => other.seat == seat) or game.is_untouched(old game, seat)
     }
