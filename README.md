@@ -69,7 +69,7 @@ Proved, for every game:
 - A connection types and reads only as itself, and no two guests share a name. During a game, it
   takes a robber's ticket to get their name or to take over from their connection.
 - A remark is addressed to every guest under its typist's name, and a whisper between guests to just
-  those two. A line with a control character is never accepted.
+  those two. No control character is left in a line that's accepted.
 - Once a game has begun and until midnight, what the game says or refuses to a guest doesn't depend on
   anybody else's choice, bags or ticket. It can depend on who has decided, the board (with the
   stand-ins' promises), the move that a stand-in was asked for, and the guest's own choice and bags.
@@ -77,7 +77,7 @@ Proved, for every game:
 
 Where the proofs stop:
 - They cover the calls that return. That nothing panics is only tested, and they say nothing of how
-  long a reply takes.
+  long a reply takes, or of guessing the dice that the stand-ins throw.
 - They follow a text as far as who it's addressed to. Carrying it through that outbox to the socket,
   and giving each connection a number of its own, are only tested.
 - Secrecy is proved of the game's own code, which alone can read the choices and bags. The party's code
