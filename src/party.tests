@@ -140,6 +140,14 @@ test "a ninth guest watches, and is in the next game" {
   expect evening.reads("Ivy").contains("Ivy (you)")
 }
 
+test "a latecomer to a full door is in the next game" {
+  var evening = rob(8)
+  evening.arrive("Ivy", "Ivy")
+  for _ in 0..10 { evening.everybody_types("hug") }
+  evening.types("Ann", "start")
+  expect evening.game().board.names.has("Ivy")
+}
+
 test "a latecomer watches, and may start afresh once all the robbers have left" {
   var evening = rob(3)
   for name in ["Di", "Ed", "Flo"] { evening.arrive(name, name) }
