@@ -148,6 +148,39 @@ test "a latecomer to a full door is in the next game" {
   expect evening.game().board.names.has("Ivy")
 }
 
+test "whoever comes and goes, those who sat a game out are seated first, in turn" (seed: Int) {
+  var evening = gather(0), rng = random.new(seed)
+  var waiting = List<Text>(), last_robbers = List<Text>()
+  for _ in 0..5 {
+    // Guests come and go between games and during them. Some are robbers who come back.
+    var robbers = List<Text>()
+    for step in 0..40 {
+      if step == 20 and evening.clients.keys().first() is some(host) {
+        evening.types(host, "start")
+        robbers = evening.game().board.names
+        expect waiting.first_items(8).all(name => robbers.has(name))
+        expect robbers.count(name => evening.clients.has(name)) == min(evening.clients.size, 8)
+        waiting.retain(name => not robbers.has(name))
+        waiting.extend(evening.party.room.names()
+          .filter(name => { last_robbers.has(name) and not robbers.has(name) }))
+        last_robbers = robbers
+      }
+
+      name = "Guest{rng.below(24)}"
+      if not evening.clients.has(name) {
+        if robbers.has(name) { continue }
+        evening.arrive(name, name)
+        if not last_robbers.has(name) { waiting.push(name) }
+      } else if rng.chance(0.5) {
+        evening.leaves(name)
+        waiting.retain(other => other != name)
+      }
+    }
+
+    while evening.party.alarm() is some(at) { evening.party.advance(at) }
+  }
+}
+
 test "a latecomer watches, and may start afresh once all the robbers have left" {
   var evening = rob(3)
   for name in ["Di", "Ed", "Flo"] { evening.arrive(name, name) }
