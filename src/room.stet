@@ -4,8 +4,13 @@ import ./mail { ClientId, Mail }
 
 pub data Guest { name: Text, client: ClientId }
 
-// The guests are in the order in which they'll be offered a compartment.
-pub type Room { pub mail: Mail, pub readonly guests: List<Guest> = [] }
+// The guests are queuing for a compartment. `last_called` goes by name, so that a robber can't get
+// ahead in the queue by connecting again.
+pub type Room {
+  pub mail: Mail,
+  pub readonly guests: List<Guest> = [],
+  last_called: List<Text> = [],
+}
   // No two guests share a connection or a name.
   claim every later, guest in @guests {
     every earlier in 0..later {
@@ -40,14 +45,22 @@ pub fn Room.add(edit self, take guest: Guest) {
 
 pub fn Room.remove(edit self, client: ClientId) { @guests.retain(guest => guest.client != client) }
 
-// Returns the names of the first `n` guests, and sends them to the back of the queue.
+// Returns the names of the next `n` guests to play. Those who were called last time give way to
+// everybody else, including any who have arrived since.
 pub fn Room.call_up(edit self, n: Size) -> List<Text> {
   claim every guest: Guest { @guests.has(guest) == (old @guests).has(guest) }
   claim every name in result { @guests.any(guest => guest.name == name) }
+  claim result.size == n
 
-  names = @guests[..n].map(guest => guest.name)
-  @guests = @guests[n..] + @guests[..n]
-  names
+  queue =
+    @guests.filter(guest => not @was_called(guest)) + @guests.filter(guest => @was_called(guest))
+  @guests = queue
+  @last_called = @guests[..n].map(guest => guest.name)
+  @last_called
+}
+
+fn Room.was_called(self, guest: Guest) -> Bool {
+  @last_called.any(name => is_same_name(name, guest.name))
 }
 
 pub fn Room.tell(edit self, guest: Guest, text: Str) { @mail.send(guest.client, text) }
