@@ -108,6 +108,17 @@ test "a silent robber is reminded, and hugs when the minute is up" with scenario
   })
 }
 
+test "a robber who hangs up with lines still to be heard hugs their loot" with scenarios {
+  with_server(() => {
+    arrive(["Ann", "Bob", "Cy"])
+    _ = send("Ann", "start\nforward\n{"\n".repeat(200)}")
+    _ = send("Bob", "hug\n")
+    _ = receive("Ann")
+    close("Ann")
+    expect send("Cy", "hug\n").contains("The door does not move.")
+  })
+}
+
 test "guests who keep busy until the last moment don't put off the end of the round"
     with scenarios {
   with_server(() => {
