@@ -119,6 +119,17 @@ test "a robber who hangs up with lines still to be heard hugs their loot" with s
   })
 }
 
+test "a hang-up is noticed at once, whatever was sent before it" with scenarios {
+  text = each("\n", "look\n", "forwrad\n", "{" ".repeat(500)}\n", "{"a".repeat(600)}\n", "a")
+  times = each(1, 100, 1000)
+  with_server(() => {
+    arrive(["Ann", "Bob"])
+    _ = send("Ann", text.repeat(min(times, 60_000 / text.size)))
+    close("Ann")
+    expect receive("Bob") == "Ann has left.\n"
+  })
+}
+
 test "guests who keep busy until the last moment don't put off the end of the round"
     with scenarios {
   with_server(() => {
