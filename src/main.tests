@@ -190,9 +190,10 @@ test "of the connections that use one ticket at once, one is left open" with sce
 }
 
 test "a shutdown says goodbye, and doesn't wait for the game to end" with scenarios {
+  backlog = "\n".repeat(each(0, 200))
   with_server(() => {
     arrive(["Ann", "Bob", "Cy"])
-    _ = send("Ann", "start\n")
+    _ = send("Ann", "start\n{backlog}")
     since = checkpoint()
     send_sigterm()
     expect receive("Ann") == "{book.closing}\n"

@@ -87,7 +87,11 @@ pub fn handle_connection(edit connection: listener.Connection) {
 fn take_token(edit connection: listener.Connection, edit allowance: Bucket) {
   while allowance.try_take(pace, Clock.monotonic()) is :wait(delay) {
     connection.flush()
-    if tasks.sleep(delay) is not :woke { fail listener.EndReason.draining }
+    if listener.is_draining() { fail listener.EndReason.draining }
+
+    // A sleep wouldn't notice a hang-up, which has to count at once, however many lines are left.
+    waited = connection.wait_for(party_changed, delay, () => false)
+    if waited is :peer_closed { fail listener.EndReason.closed }
   }
 }
 
