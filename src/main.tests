@@ -56,6 +56,16 @@ test "a bad line is refused in private, and the connection carries on" with scen
   })
 }
 
+test "a robber who is partway through an overlong line is still told about the game"
+    with scenarios {
+  with_server(() => {
+    arrive(["Ann", "Bob"])
+    _ = send("Ann", "say {"a".repeat(600)}")
+    _ = send("Bob", "start\n")
+    expect receive("Ann").contains("EXERCISE 1 of 10")
+  })
+}
+
 test "a flood is slowed to five lines a second, and others can get a word in" with scenarios {
   with_server(() => {
     arrive(["Ann", "Bob"])
