@@ -66,6 +66,34 @@ test "a robber who is partway through an overlong line is still told about the g
   })
 }
 
+test "wherever a line pauses, its typist hears the others, and it counts as one line"
+    with scenarios {
+  size = each(20, 511, 512, 513, 514, 1030, 5000)
+  line = "say{" ".repeat(size - "sayhelp".size)}help\r\n"
+  pause = each(1, size / 2, size - "help".size, size, size + 1)
+  with_server(() => {
+    arrive(["Ann", "Bob"])
+    expect send("Ann", line[..pause]) == ""
+    _ = send("Bob", "say hurry up\n")
+    expect receive("Ann") == "<Bob> hurry up\n"
+    expect send("Ann", line[pause..])
+      == if size <= 512 { "<Ann> help\n" } else { "{book.refusal(:too_long)}\n" }
+    expect send("Ann", "say sorry\n") == "<Ann> sorry\n"
+  })
+}
+
+test "a guest who stops partway through a line is closed after five minutes" with scenarios {
+  size = each(1, 512, 513, 514, 5000)
+  with_server(() => {
+    arrive(["Ann"])
+    _ = send("Ann", "a".repeat(size))
+    wait(290s)
+    expect receive("Ann") == ""
+    wait(20s)
+    expect receive("Ann") == "{book.too_slow}\n"
+  })
+}
+
 test "a flood is slowed to five lines a second, and others can get a word in" with scenarios {
   with_server(() => {
     arrive(["Ann", "Bob"])

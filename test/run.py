@@ -116,7 +116,20 @@ def fill_the_bank():
             assert page.count(f"> {longest}\n") == 50 * 20
 
 
+def send_an_endless_line():
+    """The server takes it slowly, so the sender is soon held up by the sockets' buffers."""
+    guest = arrive("Ann")
+    guest.socket.settimeout(2)
+    try:
+        guest.socket.sendall(b"a" * (200 << 20))
+    except socket.timeout:
+        return
+    raise AssertionError("the server read 200 MB of one line in two seconds")
+
+
 with server():
     play_a_full_door()
+with server():
+    send_an_endless_line()
 with server("--thinking-time", "1s"):
     fill_the_bank()
