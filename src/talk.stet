@@ -63,7 +63,7 @@ pub fn handle_connection(edit connection: listener.Connection) {
   claim before Party.collect(_, client) { Party.connect returned client }
 
   visit = Visit { client: shared_state.change(Bank, (party, _) => party.connect()) }
-  var allowance = Bucket.full(pace, Clock.monotonic())
+  var allowance = Bucket.full(pace, Clock.monotonic()), is_too_long = false
   loop {
     delivery = shared_state.change(Bank, (party, _) => party.collect(visit.client))
     connection.send(delivery.text)
@@ -74,13 +74,20 @@ pub fn handle_connection(edit connection: listener.Connection) {
     }
 
     input = next_input(edit connection, visit.client) else continue
-    size = if input is :line(line) { line.size } else { max_line_size }
+    :line(line) = input else {
+      is_too_long = true
+      take_token(edit connection, edit allowance)
+      continue
+    }
+
+    size = if is_too_long { max_line_size } else { line.size }
     for _ in 0..=size / bytes_per_token { take_token(edit connection, edit allowance) }
 
-    change(party => match input {
-      :line(line) => party.hear(visit.client, line, Clock.monotonic())
-      :too_long => party.refuse(visit.client, :too_long)
-    })
+    if replace(edit is_too_long, false) {
+      change(party => party.refuse(visit.client, :too_long))
+    } else {
+      change(party => party.hear(visit.client, line, Clock.monotonic()))
+    }
   }
 }
 
@@ -95,7 +102,8 @@ fn take_token(edit connection: listener.Connection, edit allowance: Bucket) {
   }
 }
 
-type Input = line(List<u8>) | too_long
+// A line that's too long is dropped a piece at a time, and the next `line` is the end of it.
+type Input = line(List<u8>) | dropped_piece
 
 // Returns none as soon as there's something to send to the client.
 fn next_input(edit connection: listener.Connection, client: ClientId) -> Input? {
@@ -105,8 +113,9 @@ fn next_input(edit connection: listener.Connection, client: ClientId) -> Input? 
     party_changed,
     () => shared_state.read(Bank, party => party.room.mail.is_waiting(client)),
   ) catch :too_long {
-    connection.skip_line()
-    return :too_long
+    // The byte that's left keeps the connection partway through a line, under `read_timeout`.
+    connection.skip(connection.buffered().find_or_end('\n') - 1)
+    return :dropped_piece
   }
 
   :line(try line)
