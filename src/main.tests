@@ -109,6 +109,19 @@ test "a flood is slowed to five lines a second, and others can get a word in" wi
   })
 }
 
+test "a client can't get round the limit by connecting again" with scenarios {
+  with_server(() => {
+    arrive(["Ann"])
+    began = checkpoint().at
+    for _ in 0..10 {
+      _ = send("Mal", "Mal\n{"say mine\n".repeat(19)}")
+      close("Mal")
+    }
+
+    expect 19 <= receive("Ann").count("<Mal> mine") <= 20 + (checkpoint().at - began) / 200
+  })
+}
+
 test "of the clients that ask for a name at once, one gets it" with scenarios {
   with_server(() => {
     replies = simulate(only: [], () => tasks.map_index(3, i => send("client-{i}", "Ann\n")))
