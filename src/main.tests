@@ -122,6 +122,27 @@ test "a client can't get round the limit by connecting again" with scenarios {
   })
 }
 
+test "however clients come and go, they're heard no faster than as many who stay" with scenarios {
+  clients = each(1, 3)
+  remarks = each(0, 5, 30)
+  ending = each("", "quit\n")
+  with_server(() => {
+    arrive(["Ann"])
+    began = checkpoint().at
+    _ = tasks.map_index(
+      clients,
+      i => for _ in 0..40 {
+        _ = send("phone-{i}", "Mal{i}\n{"say mine\n".repeat(remarks)}{ending}")
+        close("phone-{i}")
+      },
+    )
+
+    most = clients * (20 + (checkpoint().at - began) / 200)
+    heard = receive("Ann")
+    expect 20 <= heard.count(" is here.") + heard.count("> mine") <= most
+  })
+}
+
 test "of the clients that ask for a name at once, one gets it" with scenarios {
   with_server(() => {
     replies = simulate(only: [], () => tasks.map_index(3, i => send("client-{i}", "Ann\n")))
