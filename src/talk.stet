@@ -1,20 +1,14 @@
 // Carries lines between each connection and the party.
 import net
-import rate_limit { Bucket, BucketLimit }
 import shared_state { SharedState }
 import tasks
 import server/listener
 import ./book
 import ./mail { ClientId }
+import ./pace { Pace, bytes_per_token }
 import ./party { Party }
 
 const max_line_size = 512
-
-// Nobody types this fast. A client that does is slowed down, so that it can't drown the party. A
-// line costs a token for each `bytes_per_token`, so that even if every guest spends a whole burst
-// at once, it fits in an outbox.
-const pace = BucketLimit { n: 5, per: 1s, burst: 20 }
-const bytes_per_token = 64
 const party_changed = tasks.Notify.new()
 
 pub const options: listener.Options = listener.Options {
@@ -35,7 +29,10 @@ pub fn share(take party: Party) -> SharedState<Party> {
 // However a connection ends, even in a panic, its Visit is dropped and the party is told.
 unique type Visit { client: ClientId } cleanup leave(client)
 
-fn leave(client: ClientId) { change(party => party.disconnect(client, Clock.monotonic())) }
+fn leave(client: ClientId) {
+  Pace.release(client)
+  change(party => party.disconnect(client, Clock.monotonic()))
+}
 
 // Changes the party, and wakes the tasks that may now have something to do.
 fn change(f: fn(edit Party)) {
@@ -63,7 +60,7 @@ pub fn handle_connection(edit connection: listener.Connection) {
   claim before Party.collect(_, client) { Party.connect returned client }
 
   visit = Visit { client: shared_state.change(Bank, (party, _) => party.connect()) }
-  var allowance = Bucket.full(pace, Clock.monotonic()), is_too_long = false
+  var is_too_long = false
   loop {
     delivery = shared_state.change(Bank, (party, _) => party.collect(visit.client))
     connection.send(delivery.text)
@@ -76,12 +73,12 @@ pub fn handle_connection(edit connection: listener.Connection) {
     input = next_input(edit connection, visit.client) else continue
     :line(line) = input else {
       is_too_long = true
-      take_token(edit connection, edit allowance)
+      take_token(edit connection, visit.client)
       continue
     }
 
     size = if is_too_long { max_line_size } else { line.size }
-    for _ in 0..=size / bytes_per_token { take_token(edit connection, edit allowance) }
+    for _ in 0..=size / bytes_per_token { take_token(edit connection, visit.client) }
 
     if replace(edit is_too_long, false) {
       change(party => party.refuse(visit.client, :too_long))
@@ -91,8 +88,8 @@ pub fn handle_connection(edit connection: listener.Connection) {
   }
 }
 
-fn take_token(edit connection: listener.Connection, edit allowance: Bucket) {
-  while allowance.try_take(pace, Clock.monotonic()) is :wait(delay) {
+fn take_token(edit connection: listener.Connection, client: ClientId) {
+  while Pace.try_take(client, Clock.monotonic()) is :wait(delay) {
     connection.flush()
     if listener.is_draining() { fail listener.EndReason.draining }
 
