@@ -336,6 +336,16 @@ test "a robber who was cut off gets back in with their own ticket, for that game
   expect evening.reads("stranger") == book.refusal(:bad_ticket)
 }
 
+test "a robber who leaves the ticket off their rejoin line can try again" {
+  var evening = gather(3)
+  evening.types("Ann", "start")
+  line = rejoin_line(evening.reads("Ann"))
+  evening.leaves("Ann")
+  evening.arrive("Ann", "rejoin")
+  evening.types("Ann", line)
+  expect evening.reads("Ann").contains("Ann (you)")
+}
+
 test "a ticket takes over from a connection that hasn't closed" {
   var evening = gather(3)
   evening.types("Ann", "start")
