@@ -346,6 +346,23 @@ test "a robber who leaves the ticket off their rejoin line can try again" {
   expect evening.reads("Ann").contains("Ann (you)")
 }
 
+// The words come from the help, so that a new command is covered too.
+test "no word that begins a command is taken as a name" {
+  (_, rest) = book.help.cut_text("WHAT TO TYPE\n")
+  usages = (rest else panic("the help lists no commands")).lines()
+    .flat_map(line => { line.trim().cut_text("  ").0.split_text(", ").list() })
+
+  var evening = gather(1)
+  for usage in usages + ["rejoin TICKET", "push forward", "back", "f", "b", "h"] {
+    if usage.is_empty() or usage == "quit" { continue }
+    word = usage.cut(' ').0
+    for typed in [word.lower_ascii(), word.upper_ascii()] {
+      evening.arrive("stranger", typed)
+      expect evening.reads("stranger") == book.refusal(:name_first)
+    }
+  }
+}
+
 test "a ticket takes over from a connection that hasn't closed" {
   var evening = gather(3)
   evening.types("Ann", "start")
