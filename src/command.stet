@@ -48,6 +48,11 @@ pub fn parse(line: Str) -> Command? {
   }
 }
 
+// Returns whether a line is the first word of a command that needs more.
+pub fn is_unfinished(line: Str) -> Bool {
+  line.lower_ascii()[..] is "say" | "whisper" | "promise" | "push" | "rejoin"
+}
+
 // What a guest means by the bytes that they typed.
 pub spec fn meaning(typed: [u8]) -> Command? { parse(try tidy(typed)) }
 

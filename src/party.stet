@@ -141,6 +141,7 @@ fn Party.greet(edit self, client: ClientId, line: Str, now: MonotonicTime) {
   // A robber's old connection may have one more line on its way, which wasn't meant as a name.
   if @room.mail.is_closing(client) { return }
   match command.parse(line) {
+    none if command.is_unfinished(line) => fail Refusal.name_first
     none => @sign_in(client, command.parse_name(line) else fail Refusal.bad_name, now)
     some(:rejoin(ticket)) => @rejoin(client, ticket, now)
     some(:quit) => @room.mail.send_last(client, book.goodbye)
