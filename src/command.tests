@@ -16,5 +16,6 @@ expect parse(each("push", "forward march", "say", "hello", "quit pushing")) is n
 expect parse_name(each("Maureen", "Zoë", "O'Hara", "Mary-Jane", "R2D2", "Abcdefghijklmnop"))
   is not none
 
+expect parse_name(each("राम", "முருகன்", "สมศักดิ์", "Ọ̀ṣun")) is not none
 expect parse_name(each("", "Big Ron", "Ann:", "7", "-", "Abcdefghijklmnopq", "Ann\u{3164}")) is none
 expect is_same_name("ZOË", "zoë")
