@@ -1,3 +1,5 @@
+import unicode
+
 expect tidy("  say \t hello   there ") == "say hello there"
 expect tidy(each("say \u{1b}[2J", "say a\u{8}b", "say \u{202e}olleh")) is none
 expect tidy([0xff, 0xfe]) is none
@@ -19,3 +21,15 @@ expect parse_name(each("Maureen", "Zoë", "O'Hara", "Mary-Jane", "R2D2", "Abcdef
 expect parse_name(each("राम", "முருகன்", "สมศักดิ์", "Ọ̀ṣun")) is not none
 expect parse_name(each("", "Big Ron", "Ann:", "7", "-", "Abcdefghijklmnopq", "Ann\u{3164}")) is none
 expect is_same_name("ZOË", "zoë")
+
+test "a name may have any visible letter or accent in it, but has to start with a letter" {
+  for code in 0x80..=0x10ffff {
+    c = Char.of(u32(code)) else continue
+    kind = unicode.category(c).label
+    is_visible = not unicode.is_default_ignorable(c)
+    is_letter = kind.starts_with("L") and is_visible
+    is_accent = (kind == "Mn" or kind == "Mc") and is_visible
+    expect (parse_name("{c}a") is not none) == is_letter
+    expect (parse_name("a{c}") is not none) == (is_letter or is_accent)
+  }
+}
