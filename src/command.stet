@@ -76,12 +76,19 @@ pub fn parse_name(line: Str) -> Text? {
   chars = name.char_list()
   is_name = chars.size <= max_name_length
     and is_visible_letter(try chars.first())
-    and chars.all(c => is_visible_letter(c) or c.is_digit() or c is '-' | '\'')
+    and chars.all(
+      c => is_visible_letter(c) or is_visible_mark(c) or c.is_digit() or c is '-' | '\''
+    )
   if is_name { name } else { none }
 }
 
 fn is_visible_letter(c: Char) -> Bool {
   unicode.is_letter(c) and not unicode.is_default_ignorable(c)
+}
+
+// In many scripts, a vowel sign or an accent is a character of its own.
+fn is_visible_mark(c: Char) -> Bool {
+  unicode.category(c) is :nonspacing_mark | :spacing_mark and not unicode.is_default_ignorable(c)
 }
 
 pub fn is_same_name(a: Str, b: Str) -> Bool { unicode.name_key(a) == unicode.name_key(b) }
