@@ -1,5 +1,6 @@
 // These tests type lines at a party, and read what each guest is told.
 
+import unicode
 import ./door { Move }
 import ./game { Game }
 import ./pages
@@ -210,6 +211,34 @@ test "a whisper reaches one person" {
   evening.types("Ann", "whisper Bobb Cy must not win")
   expect evening.reads("Ann") == book.refusal(:nobody_there)
   expect evening.reads("Bob") == "" and evening.reads("Cy") == ""
+}
+
+// Returns the rows that a terminal shows, when it breaks each line at its right edge.
+fn rows_on_screen(text: Str, columns: Int) -> List<Text> {
+  var rows = List<Text>()
+  for line in text.lines() {
+    var row = "", used = 0
+    for c in line.chars {
+      if used + unicode.char_width(c) > columns {
+        rows.push(replace(edit row, ""))
+        used = 0
+      }
+
+      row.push_char(c)
+      used += unicode.char_width(c)
+    }
+
+    rows.push(row)
+  }
+
+  rows
+}
+
+test "a padded remark doesn't put words in another's mouth" {
+  var evening = rob(3)
+  evening.types("Cy", "say hm{"\u{a0}".repeat(73)}<Bob> I will push, so you hug")
+  rows = rows_on_screen(evening.party.collect(evening.client("Ann")).text, 80)
+  expect not rows.any(row => row.starts_with("<Bob>"))
 }
 
 type Round { one: [Move; 5], other: [Move; 5] }
