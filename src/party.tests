@@ -241,6 +241,37 @@ test "a padded remark doesn't put words in another's mouth" {
   expect not rows.any(row => row.starts_with("<Bob>"))
 }
 
+test "every row of a remark or a whisper is plainly its speaker's, and none of it is lost" (
+  seed: Int,
+  is_whisper: Bool,
+) {
+  (speaker, hearer) = each(("Cy", "Di"), ("李".repeat(16), "雷".repeat(16)))
+  pieces: List<Text> = [
+    "a",
+    " a",
+    "\u{a0}",
+    "\u{3000}",
+    "\u{2800}",
+    "李",
+    "e\u{301}",
+    "😀",
+    "<Bob>",
+  ]
+  var evening = gather(0), rng = random.new(seed), words = "a"
+  for name in [speaker, hearer] { evening.arrive(name, name) }
+  evening.skip()
+  for _ in 0..rng.below(12) {
+    words.add(pieces[rng.below(pieces.size)].repeat(rng.below(20)))
+  }
+
+  evening.types(speaker, if is_whisper { "whisper {hearer} {words}" } else { "say {words}" })
+  rows = rows_on_screen(evening.party.collect(evening.client(hearer)).text, 80)
+  label = if is_whisper { "<{speaker} whispers to {hearer}>" } else { "<{speaker}>" }
+  expect rows[0].starts_with(label) and rows[1..].all(row => row.starts_with("  | "))
+  expect rows.join("").trim_prefix(label).replace("  | ", "").replace(" ", "")
+    == words.replace(" ", "")
+}
+
 type Round { one: [Move; 5], other: [Move; 5] }
 
 // Two parties choose differently. So long as the door turns and the bags are posted alike, a guest
