@@ -1,6 +1,6 @@
 // What the textbook says to its guests, apart from the pages that narrate a game.
 import ./command { max_name_length }
-import ./prose { list }
+import ./prose { list, speech }
 
 pub const welcome = """
   SHOW YOUR WORKING, ROBBERS
@@ -83,6 +83,8 @@ pub fn ticket(secret: Str) -> Text {
 
 pub fn departure(name: Str) -> Text { "{name} has left." }
 
-pub fn remark(name: Str, words: Str) -> Text { "<{name}> {words}" }
+pub fn remark(name: Str, words: Str) -> Text { speech("<{name}>", words) }
 
-pub fn whisper(from: Str, to: Str, words: Str) -> Text { "<{from} whispers to {to}> {words}" }
+pub fn whisper(from: Str, to: Str, words: Str) -> Text {
+  speech("<{from} whispers to {to}>", words)
+}

@@ -10,6 +10,7 @@ import ./command { Command }
 import ./door { Headcount, Seat, max_robbers, min_robbers }
 import ./heist { Heist }
 import ./mail { ClientId, Delivery }
+import ./prose { speech }
 import ./room { Guest, Room }
 
 // `heist` is none between games.

@@ -50,11 +50,11 @@ spec fn Party.has_passed_on(self, before: Party, speaker: Guest, order: Command)
     sent = @room.mail.sent_to(reader)
     match order {
       :say(words) => {
-        line = "<{speaker.name}> {words}".bytes
+        line = speech("<{speaker.name}>", words).bytes
         sent == if before.room.has_guest_on(reader) { was + [line] } else { was }
       }
       :whisper(name, words) if before.room.guest_named(name) is some(hearer) => {
-        line = "<{speaker.name} whispers to {hearer.name}> {words}".bytes
+        line = speech("<{speaker.name} whispers to {hearer.name}>", words).bytes
         sent == if reader == speaker.client or reader == hearer.client { was + [line] } else { was }
       }
       else => true

@@ -3,6 +3,7 @@ import unicode
 import unicode/wrapping
 
 const page_width = 72
+const margin = "  | "
 
 const small_numbers: List<Text> = [
   "no", "one", "two", "three", "four", "five", "six", "seven", "eight", "nine", "ten",
@@ -35,6 +36,41 @@ pub fn paragraph(text: Str, label: Str = "") -> Text {
   lines = wrapping.at_spaces(text, width, word => F64(unicode.display_width(word)))
   "\n{label}{lines.join("\n{" ".repeat(label.size)}")}"
 }
+
+// Puts a guest's words beside their label, or in a margin below it if they'd run off the page. If a
+// terminal were left to break the line, the rest could pass for somebody else's, or for the book's.
+pub fn speech(label: Str, words: Str) -> Text {
+  claim result.starts_with(label)
+
+  "{label}{if most_columns("{label} {words}") <= page_width { " {words}" } else { in_margin(words) }}"
+}
+
+fn in_margin(words: Str) -> Text {
+  width = page_width - margin.size
+  pieces = words.words().list().flat_map(word => cut_to_fit(word, width))
+  rows = wrapping.at_spaces(pieces.join(" "), F64(width), piece => F64(most_columns(piece)))
+  rows.map(row => "\n{margin}{row}").join("")
+}
+
+fn cut_to_fit(word: Str, width: Int) -> List<Text> {
+  var pieces = List<Text>(), piece = "", used = 0
+  for c in word.chars {
+    if used + columns_for(c) > width {
+      pieces.push(replace(edit piece, ""))
+      used = 0
+    }
+
+    piece.push_char(c)
+    used += columns_for(c)
+  }
+
+  pieces + [piece]
+}
+
+fn most_columns(text: Str) -> Int { text.char_list().sum(columns_for) }
+
+// Terminals differ on which characters take no room, so none is counted as free.
+fn columns_for(c: Char) -> Int { max(unicode.char_width(c), 1) }
 
 pub fn heading(left: Str, right: Str = "") -> Text {
   title = "{left.pad_end(page_width - right.size)}{right}"

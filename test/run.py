@@ -102,18 +102,19 @@ def fill_the_bank():
     began = time.monotonic()
     guests[0].send("start")
     longest = "a" * (512 - len("say "))
+    rows = [f"  | {longest[at:at + 68]}\n" for at in range(0, len(longest), 68)]
 
     def shout_and_listen(guest):
         guest.send("\r\n".join([f"say {longest}"] * 20))
         page = guest.read_to("Type start to rob it again.")
         assert 10 <= time.monotonic() - began < 25
-        for _ in range(50 * 20 - page.count(longest)):
-            page += guest.read_to(longest)
+        for _ in range(50 * 20 - page.count(rows[-1])):
+            page += guest.read_to(rows[-1])
         return page
 
     with ThreadPoolExecutor(50) as pool:
         for page in pool.map(shout_and_listen, guests[::2]):
-            assert page.count(f"> {longest}\n") == 50 * 20
+            assert page.count(">\n" + "".join(rows)) == 50 * 20
 
 
 def send_an_endless_line():
