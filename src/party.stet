@@ -83,7 +83,7 @@ fn Party.act_on(edit self, client: ClientId, typed: [u8], now: MonotonicTime) {
   claim (old self).may_start(typed)
     or respects_all_but(old @heist, @heist, (old self).seat_on(client))
   claim @keeps_names(old self, client, command.meaning(typed))
-  claim @has_noted((old self).seat_on(client), command.meaning(typed))
+  claim @has_noted(old self, (old self).seat_on(client), command.meaning(typed))
   claim if (old @room).guest_on(client) is some(guest) and command.meaning(typed) is some(order) {
     @has_passed_on(old self, guest, order)
   }
@@ -178,12 +178,13 @@ fn Party.admit(edit self, guest: Guest, now: MonotonicTime) {
 }
 
 fn Party.obey(edit self, guest: Guest, order: Command, now: MonotonicTime) {
+  proved require @room.guests.has(guest)
   claim is_same_round(old @heist, @heist)
     or (order is :start(_) and (old self).is_idle() and @has_just_started(now))
   claim (order is :start(_) and (old self).is_idle())
     or respects_all_but(old @heist, @heist, (old @heist)?.seat_of(guest.name))
   claim every other: Guest { @room.guests.has(other) == (old @room).guests.has(other) }
-  claim @has_noted((old @heist)?.seat_of(guest.name), order)
+  claim @has_noted(old self, (old @heist)?.seat_of(guest.name), order)
   claim @has_passed_on(old self, guest, order)
   claim if order is :say(_)
       or (order is :whisper(name, _) and (old @room).guest_named(name) is not none) {

@@ -31,15 +31,19 @@ spec fn respects_all_but(before: Heist?, after: Heist?, actor: Seat?) -> Bool {
   }
 }
 
-// A robber's own choice or promise has been taken.
-spec fn Party.has_noted(self, actor: Seat?, order: Command?) -> Bool {
+// A robber's own choice or promise has been taken, and no other line of theirs has changed either.
+spec fn Party.has_noted(self, before: Party, actor: Seat?, order: Command?) -> Bool {
   seat = actor else return true
-  match order {
-    some(:choose(move)) => @heist is some(heist) and heist.whole_game().choice_at(seat) == move
-    some(:promise(move)) =>
-      @heist is some(heist) and heist.whole_game().board.promises.get(seat) == some(some(move))
-    else => true
+  was = before.heist?.whole_game() else return false
+  game = @heist?.whole_game() else return false
+  choice = if order is some(:choose(move)) { some(move) } else { was.choice_at(seat) }
+  promise = if order is some(:promise(move)) {
+    some(some(move))
+  } else {
+    was.board.promises.get(seat)
   }
+
+  game.choice_at(seat) == choice and game.board.promises.get(seat) == promise
 }
 
 // A remark has gone to every guest, under the speaker's name. A whisper to a guest has gone to the
