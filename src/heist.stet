@@ -201,6 +201,7 @@ pub fn Heist.advance(edit self, edit room: Room, now: MonotonicTime) {
   claim if now >= old @deadline { @game.board.round() == (old @game).board.round() + 1 }
   claim @keeps_time(old self, now)
   claim @respects_all_but(old self, none)
+  claim @is_waiting_for_somebody(room.guests)
 
   // Until then, it's played just when some robber is connected, and all who are have chosen.
   spec is_anybody_here = any guest in old room.guests { (old self).seat_of(guest.name) is not none }

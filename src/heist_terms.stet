@@ -30,6 +30,12 @@ pub spec fn Heist.keeps_time(self, before: Heist, now: MonotonicTime) -> Bool {
     }
 }
 
+pub spec fn Heist.is_waiting_for_somebody(self, guests: [Guest]) -> Bool {
+  (every guest in guests { @seat_of(guest.name) is none }) or any guest in guests {
+    @seat_of(guest.name) is some(seat) and @game.choice_at(seat) is none
+  }
+}
+
 pub spec fn Heist.is_stand_in(self, seat: Int) -> Bool {
   any robber in @stand_ins { robber.seat == seat }
 }

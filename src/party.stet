@@ -47,6 +47,7 @@ pub fn Party.disconnect(edit self, client: ClientId, now: MonotonicTime) {
   claim keeps_time(old @heist, @heist, now)
   claim respects_all_but(old @heist, @heist, (old self).seat_on(client))
   claim @room.guests == (old @room.guests).filter(guest => guest.client != client)
+  claim @is_waiting_for_somebody()
 
   @see_out(client)
   @advance(now)
@@ -71,6 +72,7 @@ pub fn Party.hear(edit self, client: ClientId, typed: [u8], now: MonotonicTime) 
   claim (old self).may_start(typed)
     or respects_all_but(old @heist, @heist, (old self).seat_on(client))
   claim @keeps_names(old self, client, command.meaning(typed))
+  claim @is_waiting_for_somebody()
 
   @act_on(client, typed, now)
   @advance(now)
@@ -119,6 +121,7 @@ pub fn Party.advance(edit self, now: MonotonicTime) {
   claim keeps_time(old @heist, @heist, now)
   claim respects_all_but(old @heist, @heist, none)
   claim @room.guests == old @room.guests
+  claim @is_waiting_for_somebody()
 
   // Even the last round isn't cut short while a robber who is here has yet to choose.
   claim if old @heist is some(was) and now < was.deadline {

@@ -16,6 +16,12 @@ spec fn is_same_round(before: Heist?, after: Heist?) -> Bool {
     and heist.whole_game().board.reports.size == was.whole_game().board.reports.size
 }
 
+// A round is only left open for a reason: no robber is here, or one who is has yet to choose.
+spec fn Party.is_waiting_for_somebody(self) -> Bool {
+  heist = @heist else return true
+  heist.is_waiting_for_somebody(@room.guests)
+}
+
 // The seat of the robber who is on a connection, if one is.
 spec fn Party.seat_on(self, client: ClientId) -> Seat? {
   (try @heist).seat_of((try @room.guest_on(client)).name)
