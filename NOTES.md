@@ -10,7 +10,14 @@
   player hugs their loot, so the choice is withdrawn.
 - **Is a name that only looks like mine "speaking as me"?** Here, no. `Al` and `AI` are different
   guests, and so are `Ann` and an `Ann` with a Cyrillic A. Neither can move for the other or get their
-  whispers, but their remarks could be mistaken for each other's.
+  whispers, but their remarks could be mistaken for each other's. The alternatives are to allow only
+  A to Z in names, or to show each guest's number beside their name.
+- **Should the party keep strangers out?** Here, anybody who can reach the port is a guest. Somebody
+  with dozens of connections can fill the bank, so that a robber who was cut off can't rejoin, or
+  send each guest hundreds of KB a second, so that one on a slow link is dropped and hugs. The
+  alternative is a password for the party.
+- **Should a robber who is cut off at midnight get the answers later?** Here, no. They're sent once,
+  to whoever is connected. The alternative is for `look` to show them until the next game.
 
 ## What must always hold
 1. No bag appears or vanishes. Each is in a robber's arms or with a getaway driver.
@@ -30,14 +37,18 @@
 - Posting is automatic, and a bag that's found at the gap can be posted at once.
 - Robbers who tie for most bags share the win, even with none.
 - Everybody is told when a robber has decided. A move that arrives after a round ends counts for the
-  next, where it can still be changed.
+  next, where it can be changed until that one ends.
 - A promise lasts for its round, and the last one made is the one that's marked in the answers.
 - The undecided are reminded ten seconds before a round ends, if rounds are longer than that.
-- Latecomers, and guests after the eighth, watch and talk. They're seated first in the next game.
+- Latecomers, and guests after the eighth, watch and talk. They're seated ahead of the last game's
+  robbers, in the order in which they began to wait.
 - If every robber has left, rounds carry on by the clock, and any guest may start a new game in its
   place. The old game's answers are then never shown.
-- A name is one word of up to 16 characters that starts with a letter and isn't a command. Case
-  doesn't tell names apart. A robber's name is kept for them until the game ends.
+- A name is up to 16 letters, accents, digits, `-` and `'`. It starts with a letter, and isn't a
+  command or the first word of one. Case doesn't tell names apart. A robber's name is kept for them
+  until the game ends.
+- A remark or a whisper that's wider than 72 columns goes in a margin below its speaker's name. So no
+  part of it can pass for another's on a terminal of 80 columns or more.
 - A ticket lasts for one game, and using it closes the robber's earlier connection. Any line that's
   still on its way from there is ignored.
 - A line that isn't a command is refused in private, so a mistyped move is never read out. So is one
@@ -46,4 +57,5 @@
 - There are at most 100 connections. One is closed after five silent minutes without a name or
   partway through a line, or if it stops reading.
 - After a burst of 20, a client is slowed to five lines a second, and each 64 bytes of a line count
-  as another.
+  as another. Connecting again earns no new burst. Lines that are still waiting their turn are
+  dropped if the client hangs up.

@@ -54,15 +54,16 @@ Proved, for every game:
   nobody else posts.
 - A pusher's bags go to whoever stops on them. Hugging never loses a bag, and a posted bag is safe.
 - Each robber does what they last chose that round, or else hugs, and that's what is recorded for the
-  answers. Leaving withdraws a choice.
+  answers. Leaving withdraws a choice, and none of their other commands touches it.
 - A choice changes nothing on the public board or in another robber's hand. When a round is played,
   the board learns only how far the door turned and whether a bag was posted. The answers can't be
   had before midnight.
 - The leaders are exactly those who have posted the most.
 - Each round's deadline is the thinking time after it opens, and no line, arrival or departure moves
   it. Only a game that every robber has left can be replaced by a new one.
-- When the clock is checked, which any line or departure also does, a round whose deadline has passed
-  is played. Before that, it's played just when some robber is connected and all who are have chosen.
+- When the clock is checked, a round whose deadline has passed is played. Before that, it's played
+  just when some robber is connected and all who are have chosen. Any departure checks the clock, and
+  so does any line that isn't too long.
 - No line or departure changes another robber's choice or promise, or what is recorded of them,
   except that a stand-in can be asked for a promise. No guest is ever in a stand-in's seat. A
   robber's own choice or promise is always taken.
@@ -83,13 +84,15 @@ Where the proofs stop:
 - Secrecy is proved of the game's own code, which alone can read the choices and bags. The party's code
   around it, which greets guests and passes commands and refusals on, is only tested for leaks. So
   are a game's opening pages, and that each ticket is fresh and goes only to its owner.
-- They take as given which command a line means, and which names are the same. Both are only tested.
+- They take as given which command a line means, which names are the same, and how a remark's words
+  are laid out after its typist's name. Those are only tested.
 
 Only tested:
 - The wording and arithmetic of the pages. Every question and answer, the private workings, the table
   of moves and the winners are checked on drawn games, against a model that acts the game out.
 - That the server's timer wakes at the deadline, that a disconnection is noticed, and that a right
   ticket does get its robber back in.
+- Whose turn it is for a seat.
 - The stand-ins, including that they go by no bags but their own.
 - Coping with floods, slow readers and a hundred connections.
 
@@ -107,6 +110,6 @@ In src/, each of these builds on those before it:
 | prose, book, pages, exercises, answers | what the textbook says |
 | stand_in | the robbers who make up the numbers |
 | command, mail, room, heist, party | what's typed, and who is told what |
-| talk, main | the connections and the clock |
+| pace, talk, main | the connections and the clock |
 
 heist_terms and party_terms define the words that those modules' claims use.
