@@ -1,23 +1,7 @@
 # Notes
 
 ## Open questions
-- **Are the robbers' bags a secret?** SPEC.md keeps choices secret, and a public count of bags would
-  give every pusher away. So a robber is told only their own count. Everybody sees how far the door
-  turned and who posted, and is welcome to draw conclusions.
-- **Has a robber "stopped at the street gap" if the door didn't move?** Here, yes, and they post
-  again. Otherwise nobody would have a reason to push.
-- **Does a choice stand if its maker then disconnects?** Here, no. SPEC.md says that a disconnected
-  player hugs their loot, so the choice is withdrawn.
-- **Is a name that only looks like mine "speaking as me"?** Here, no. `Al` and `AI` are different
-  guests, and so are `Ann` and an `Ann` with a Cyrillic A. Neither can move for the other or get their
-  whispers, but their remarks could be mistaken for each other's. The alternatives are to allow only
-  A to Z in names, or to show each guest's number beside their name.
-- **Should the party keep strangers out?** Here, anybody who can reach the port is a guest. Somebody
-  with dozens of connections can fill the bank, so that a robber who was cut off can't rejoin, or
-  send each guest hundreds of KB a second, so that one on a slow link is dropped and hugs. The
-  alternative is a password for the party.
-- **Should a robber who is cut off at midnight get the answers later?** Here, no. They're sent once,
-  to whoever is connected. The alternative is for `look` to show them until the next game.
+There are none.
 
 ## What must always hold
 1. No bag appears or vanishes. Each is in a robber's arms or with a getaway driver.
@@ -29,10 +13,17 @@
    a guest does puts off the end of a round.
 6. At midnight, whoever has posted the most bags wins.
 7. Nobody else can choose for me, speak as me or read my whispers.
+8. `answers` tells nobody anything about a game that hasn't reached midnight.
+9. Asking for the answers changes nothing in a game, and nobody else sees it.
+10. What I say or whisper arrives whole: all of its words, in order, and no others.
 
 ## Other rules
 - A server holds one party, and plays one game at a time. Any guest may start it.
 - Compartments are dealt at random, so who begins at the street gap is luck.
+- A robber is told only their own count of bags, since a public one would give every pusher away.
+  Everybody sees how far the door turned and who posted.
+- The robber at the street gap posts again if the door doesn't move.
+- Leaving withdraws a choice.
 - Pushers get their own bags back if the door doesn't move, or goes a full circle.
 - Posting is automatic, and a bag that's found at the gap can be posted at once.
 - Robbers who tie for most bags share the win, even with none.
@@ -44,9 +35,15 @@
   robbers, in the order in which they began to wait.
 - If every robber has left, rounds carry on by the clock, and any guest may start a new game in its
   place. The old game's answers are then never shown.
+- `answers` sends its typist the HAPPY NEW YEAR and ANSWERS pages of the last game that reached
+  midnight, word for word, without "Type start to rob it again." Any guest may ask, between games or
+  during one. A game that ran out by the clock with nobody connected counts.
+- Until a game has reached midnight, `answers` is refused in private. After that, a guest who gives a
+  name or rejoins is told to type it.
 - A name is up to 16 letters, accents, digits, `-` and `'`. It starts with a letter, and isn't a
   command or the first word of one. Case doesn't tell names apart. A robber's name is kept for them
   until the game ends.
+- Names that only look alike are different guests, and there is no password.
 - A remark or a whisper that's wider than 72 columns goes in a margin below its speaker's name. So no
   part of it can pass for another's on a terminal of 80 columns or more.
 - A ticket lasts for one game, and using it closes the robber's earlier connection. Any line that's
