@@ -32,6 +32,7 @@ promises, and secretly push forward (+1), push backward (-1) or hug your loot.
 | `say WORDS` | talk to everybody |
 | `whisper NAME WORDS` | talk to one person. A stand-in who is asked for a move may promise it |
 | `rejoin TICKET` | get back in, in place of giving a name. You get a ticket as a game starts |
+| `answers` | read who won and who lied in the last game that reached midnight, even during the next |
 | `look`, `help`, `quit` | see the door, see the rules, or leave |
 
 The book keeps you informed:

@@ -16,7 +16,6 @@ pub fn page(board: Board, workings: [Working], questions: [Exercise]) -> Text {
     who_pushed(board, workings),
     "\n    F pushed forward   B pushed backward   . hugged   ! broke a promise",
     school_reports(board, workings),
-    paragraph("Type start to rob it again."),
   ].join("\n")
 }
 

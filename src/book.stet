@@ -29,6 +29,7 @@ pub const help = """
     promise forward           tell everybody what you will do (or won't)
     say WORDS                 talk to everybody
     whisper NAME WORDS        talk to one person, or ask a stand-in to push
+    answers                   see how the last game ended
     look, help, quit
 
   """
@@ -55,6 +56,7 @@ pub type Refusal =
   | seat_kept
   | bad_ticket
   | already_here
+  | no_answers_yet
 
 pub table refusal(reason: Refusal) -> Text {
   :unreadable      => "The book cannot read that. Use ordinary letters."
@@ -71,6 +73,7 @@ pub table refusal(reason: Refusal) -> Text {
   :seat_kept       => "That name is in the door. If it is you, type your rejoin line. If not, write another:"
   :bad_ticket      => "That ticket is not for this game. Write your name here:"
   :already_here    => "You are already here."
+  :no_answers_yet  => "The answers are at the back of the book, and we have not got there yet."
 }
 
 pub fn arrival(name: Str, present: [Text]) -> Text { "{name} is here. Present: {list(present)}." }
@@ -80,6 +83,8 @@ pub fn lobby(present: [Text]) -> Text { "Present: {list(present)}. Type start to
 pub fn ticket(secret: Str) -> Text {
   "\nIf you are cut off, connect again and type:\n    rejoin {secret}"
 }
+
+pub fn reprint(ending: Str) -> Text { "From the last game that reached midnight:\n{ending}" }
 
 pub fn departure(name: Str) -> Text { "{name} has left." }
 

@@ -13,6 +13,7 @@ pub type Command =
   | promise(Move)
   | rejoin(ticket: Text)
   | look
+  | answers
   | help
   | quit
 
@@ -42,6 +43,7 @@ pub fn parse(line: Str) -> Command? {
     ("start", some(number)) => :start(try number.to_int())
     ("rejoin", some(ticket)) => :rejoin(ticket)
     ("look", none) => :look
+    ("answers", none) => :answers
     ("help" | "?", none) => :help
     ("quit", none) => :quit
     else => none

@@ -305,9 +305,16 @@ fn Heist.narrate(self, edit room: Room, now: MonotonicTime) {
   room.tell_each(guest => @private_working(guest))
   room.tell_everyone(@question())
 
-  workings = @game.answers() else return room.tell_each(guest => @view(guest, now))
-  room.tell_everyone(pages.midnight(@game.board, workings[workings.size - 1].after.leaders()))
-  room.tell_everyone(answers.page(@game.board, workings, @questions))
+  ending = @ending() else return room.tell_each(guest => @view(guest, now))
+  room.tell_everyone(ending)
+  room.tell_everyone(pages.play_again)
+}
+
+// The pages that name the winner and give the answers. It's none until midnight.
+pub fn Heist.ending(self) -> Text? {
+  workings = try @game.answers()
+  verdict = pages.midnight(@game.board, workings[workings.size - 1].after.leaders())
+  "{verdict}\n{answers.page(@game.board, workings, @questions)}"
 }
 
 fn Heist.last_report(self) -> Report {

@@ -155,6 +155,8 @@ pub fn private_working(board: Board, report: Report, seat: Seat, slip: Slip) -> 
   "{paragraph(story.join(" "), "Private: ")}\n         {sum} = {slip.has}"
 }
 
+pub const play_again = "\nType start to rob it again."
+
 pub fn midnight(board: Board, winners: [Int]) -> Text {
   names = prose.list(winners.map(seat => board.names[seat]))
   most = bags(board.posted[winners[0]])

@@ -13,8 +13,14 @@ import ./mail { ClientId, Delivery }
 import ./prose { speech }
 import ./room { Guest, Room }
 
-// `heist` is none between games.
-pub type Party { pub readonly room: Room, heist: Heist? = none, thinking_time: Duration, rng: Rng }
+pub type Party {
+  pub readonly room: Room,
+  heist: Heist? = none,  // It's none between games.
+  // How the last game to reach midnight ended. It's frozen so that each change needn't copy it.
+  last_ending: Frozen<Text>? = none,
+  thinking_time: Duration,
+  rng: Rng,
+}
   claim if @heist is some(heist) {
     heist.thinking_time == @thinking_time and not heist.is_over()
   }
@@ -134,7 +140,10 @@ pub fn Party.advance(edit self, now: MonotonicTime) {
 
   edit heist = @heist else return
   heist.advance(edit @room, now)
-  if heist.is_over() { @heist = none }
+  if heist.ending() is some(ending) {
+    @last_ending = Frozen.of(ending)
+    @heist = none
+  }
 }
 
 // Acts on a line from a client that has no name yet.
@@ -211,6 +220,7 @@ fn Party.obey(edit self, guest: Guest, order: Command, now: MonotonicTime) {
       some(heist) => heist.show(edit @room, guest, now)
       none => @room.tell(guest, book.lobby(@room.names()))
     }
+    :answers => @room.tell(guest, book.reprint(@last_ending else fail Refusal.no_answers_yet))
     :help => @room.tell(guest, book.help)
     :quit => @room.mail.send_last(guest.client, book.goodbye)
   }
