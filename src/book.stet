@@ -34,6 +34,7 @@ pub const help = """
 
   """
 
+pub const answers_are_ready = "Type answers to see how the last game ended."
 pub const goodbye = "You may close your book."
 pub const replaced = "You have rejoined from somewhere else. A robber can only be in one place."
 pub const fell_behind = "You have fallen too far behind with your reading. Goodbye."

@@ -186,6 +186,7 @@ fn Party.admit(edit self, guest: Guest, now: MonotonicTime) {
 
   @room.add(guest)  // allow(slow-guard): there are at most a hundred guests.
   @room.tell_everyone(book.arrival(guest.name, @room.names()))
+  if @last_ending is not none { @room.tell(guest, book.answers_are_ready) }
   if @heist is some(heist) { heist.show(edit @room, guest, now) }
 }
 

@@ -559,3 +559,21 @@ test "answers is in the help, and isn't a name" {
   evening.arrive("stranger", "answers")
   expect evening.reads("stranger") == book.refusal(:name_first)
 }
+
+test "once a game has ended, whoever gives a name or rejoins is told to type answers" {
+  hint = "Type answers to see how the last game ended."
+  has_one_ended = each(false, true)
+  var evening = gather(3)
+  if has_one_ended {
+    evening.types("Ann", "start")
+    _ = evening.bob_misses_midnight()
+    expect evening.reads("Bob").ends_with(hint)
+  }
+
+  evening.skip()
+  evening.types("Ann", "start")
+  line = each("Di", rejoin_line(evening.reads("Ann")))
+  evening.arrive("phone", line)
+  expect evening.reads("phone").count(hint) == Int(has_one_ended)
+  expect not evening.reads("Bob").contains(hint)
+}
