@@ -7,7 +7,7 @@ import ./mail { ClientId }
 import ./party { Party }
 
 pub const phones = 11
-const passer_by = 10  // This phone arrives just too late to play, and keeps looking at the door.
+pub const passer_by = 10  // This phone arrives just too late to play, and keeps looking.
 
 // The last few names may clash with a guest's or a stand-in's.
 pub const names: List<Text> = [
@@ -42,6 +42,7 @@ pub type Deed =
   | rejoin(ticket_of: Phone)
   | start
   | look
+  | answers
   | help
   | quit
   | hang_up
@@ -86,7 +87,7 @@ pub fn any_move(edit rng: Rng) -> Move { Move.all[rng.below(3)] }
 fn Script.any_deed(self, edit rng: Rng) -> Deed {
   move = any_move(edit rng)
   name = Name(rng.below(if rng.chance(0.5) { @guests } else { names.size }))
-  match rng.below(24) {
+  match rng.below(25) {
     0..=6 => :choose(move)
     7..=9 => :promise(move)
     10..=12 => :whisper(name, move)
@@ -99,6 +100,7 @@ fn Script.any_deed(self, edit rng: Rng) -> Deed {
     20 => :help
     21 => :quit
     22 => :hang_up
+    23 => :answers
     else => :wait(Seconds(1 + rng.below(20)))
   }
 }
@@ -140,6 +142,7 @@ pub fn Crowd.play(edit self, step: Step) -> List<Text> {
     :rejoin(owner) => "rejoin {@tickets[owner]}"
     :start => if @party.room.guests.size < @robbers { "start {@robbers}" } else { "start" }
     :look => "look"
+    :answers => "answers"
     :help => "help"
     :quit => "quit"
     :hang_up => {

@@ -1,9 +1,10 @@
 // Whatever anybody types, nobody else chooses, promises or speaks for me or reads my whispers, and
 // each round ends on time. A model of who is on each phone says what should happen.
-import ./crowd { Crowd, Script, Step, names, phones }
+import ./book
+import ./crowd { Crowd, Script, Step, names, passer_by, phones }
 import ./door { Move, Seat }
 import ./pages { deed }
-import ./party { game_of }
+import ./party { game_of, reprint_of }
 
 // `row` is what the answers should show of this robber so far.
 data Robber { ticket_phone: Int, choice: Move? = none, promise: Move? = none, row: Text = "" }
@@ -15,6 +16,7 @@ type Model {
   robbers: Map<Text, Robber> = Map(),
   played: Int = 0,
   deadline: MonotonicTime? = none,
+  reprint: Text? = none,  // what `answers` should send
 }
 
 fn Model.phone_of(self, name: Str) -> Int? {
@@ -53,7 +55,7 @@ fn Model.play(edit self, step: Step, crowd: Crowd) {
     }
     :start if @connected().is_empty() => {
       seated = game_of(crowd.party)?.board.names else panic("the game didn't start")
-      self = Model { guests: @guests, seated, deadline: crowd.now + 60s }
+      self = Model { guests: @guests, seated, deadline: crowd.now + 60s, reprint: @reprint }
       for own in seated {
         if @phone_of(own) is some(ticket_phone) { @robbers[own] = Robber { ticket_phone } }
       }
@@ -112,6 +114,14 @@ fn Model.expect_page(self, step: Step, phone: Int, page: Str, has_round_ended: B
     return
   }
 
+  if step.deed is :answers {
+    reply = @reprint else "{book.refusal(:no_answers_yet)}\n"
+    expect page == if phone == step.phone { reply } else { "" }
+    return
+  }
+
+  has_arrived = phone == step.phone and page.contains("{name} is here.")
+  expect page.count(book.answers_are_ready) == Int(has_arrived and @reprint is not none)
   expect lines.filter(line => line.contains("psst")).join("\n") == (@chat(step, name) else "")
   if phone != step.phone {
     expect not page.contains("Noted in secret")
@@ -142,7 +152,9 @@ test "each line acts for its typist alone, and no round runs late" (script: Scri
     model.play(step, crowd)
     has_round_ended = model.advance(crowd.now)
     for phone, page in sent { model.expect_page(step, phone, page, has_round_ended) }
-    if model.played == 10 { model = Model { guests: model.guests } }
+    if model.played == 10 {
+      model = Model { guests: model.guests, reprint: reprint_of(sent[passer_by]) }
+    }
 
     expect (crowd.party.alarm() is none) == (model.deadline is none)
     game = game_of(crowd.party) else continue

@@ -2,6 +2,7 @@
 // race can be repeated.
 import server/scenarios { checkpoint, close, send_sigterm, wait, write_bytes }
 import ./book
+import ./party { reprint_of }
 
 fn with_server(scenario: fn()) {
   scenarios.run(main, settings: ["--listen", "127.0.0.1:8090"], scenario)
@@ -270,5 +271,29 @@ test "a shutdown says goodbye, and doesn't wait for the game to end" with scenar
     send_sigterm()
     expect receive("Ann") == "{book.closing}\n"
     expect since.exit_codes() == [0]
+  })
+}
+
+test "a robber whose connection drops in the last round comes back and reads the answers"
+    with scenarios {
+  with_server(() => {
+    names = ["Ann", "Bob", "Cy"]
+    arrive(names)
+    _ = send("Ann", "start\n")
+    for _ in 0..9 {
+      for name in names { _ = send(name, "hug\n") }
+    }
+
+    for name in ["Ann", "Cy"] { _ = send(name, "forward\n") }
+    _ = receive("Bob")
+    close("Bob")
+    reprint = reprint_of(receive("Ann"))
+    expect send("phone", "Bob\n").ends_with("Type answers to see how the last game ended.\n")
+
+    // They all ask at once, and each gets one copy.
+    askers = ["Ann", "phone", "Cy"]
+    for name in askers { _ = receive(name) }
+    replies = simulate(only: [], () => tasks.map_index(3, i => send(askers[i], "ANSWERS\n")))
+    expect replies.all(reply => reply == reprint)
   })
 }

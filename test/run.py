@@ -117,6 +117,32 @@ def fill_the_bank():
             assert page.count(">\n" + "".join(rows)) == 50 * 20
 
 
+def ask_for_the_answers():
+    """A hundred guests with the longest names each spend a whole burst on the largest door's."""
+    guests = [arrive("\U00020000" * 15 + chr(0x20000 + number)) for number in range(100)]
+    guests[0].send("start")
+    for guest in guests[:8]:
+        guest.read_to("You have four bags")
+    for _ in range(10):
+        for guest in guests[:8]:
+            guest.send("forward")
+        for guest in guests[:8]:
+            guest.read_to("Question ")
+
+    last_line = "Type start to rob it again."
+    page = guests[-1].read_to(last_line)
+    ending = page[page.index(f"\n{'=' * 72}\nHAPPY NEW YEAR"):page.index(f"\n{last_line}")]
+    reprint = f"From the last game that reached midnight:\n{ending}"
+
+    def ask(guest):
+        guest.send("\r\n".join(["answers"] * 20 + ["look"]))
+        return guest.read_to("Type start to begin.")
+
+    with ThreadPoolExecutor(100) as pool:
+        for page in pool.map(ask, guests):
+            assert page.count(reprint) == 20, page
+
+
 def send_an_endless_line():
     """The server takes it slowly, so the sender is soon held up by the sockets' buffers."""
     guest = arrive("Ann")
@@ -130,6 +156,8 @@ def send_an_endless_line():
 
 with server():
     play_a_full_door()
+with server():
+    ask_for_the_answers()
 with server():
     send_an_endless_line()
 with server("--thinking-time", "1s"):
