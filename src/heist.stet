@@ -5,7 +5,7 @@ import codec
 import random { Rng }
 import sha256
 import ./answers
-import ./board { Report }
+import ./board { Report, rounds }
 import ./book { Refusal }
 import ./command
 import ./door { Headcount, Move, Seat }
@@ -202,6 +202,7 @@ pub fn Heist.advance(edit self, edit room: Room, now: MonotonicTime) {
   claim @keeps_time(old self, now)
   claim @respects_all_but(old self, none)
   claim @is_waiting_for_somebody(room.guests)
+  claim if not (old self).is_over() and @ending() is some(ending) { has_read_out(room, ending) }
 
   // Until then, it's played just when some robber is connected, and all who are have chosen.
   spec is_anybody_here = any guest in old room.guests { (old self).seat_of(guest.name) is not none }
@@ -301,6 +302,8 @@ fn Heist.narrate(self, edit room: Room, now: MonotonicTime) {
         + [@view(guest, now).bytes]
   }
 
+  claim if @ending() is some(ending) { has_read_out(room, ending) }
+
   room.tell_everyone(@outcome())
   room.tell_each(guest => @private_working(guest))
   room.tell_everyone(@question())
@@ -312,6 +315,8 @@ fn Heist.narrate(self, edit room: Room, now: MonotonicTime) {
 
 // The pages that name the winner and give the answers. It's none until midnight.
 pub fn Heist.ending(self) -> Text? {
+  claim (result is none) == (@game.board.reports.size < rounds)
+
   workings = try @game.answers()
   verdict = pages.midnight(@game.board, workings[workings.size - 1].after.leaders())
   "{verdict}\n{answers.page(@game.board, workings, @questions)}"

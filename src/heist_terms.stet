@@ -47,3 +47,13 @@ pub spec fn Heist.respects_all_but(self, before: Heist, actor: Seat?) -> Bool {
       and (actor == seat or @is_stand_in(seat) or @game.respects(before.game, seat))
   }
 }
+
+// Every guest has just been sent this ending, and then the invitation to play again.
+pub spec fn has_read_out(room: Room, ending: Str) -> Bool {
+  every guest in room.guests {
+    sent = room.mail.sent_to(guest.client)
+    sent.size >= 2
+      and sent[sent.size - 2] == ending.bytes
+      and sent[sent.size - 1] == pages.play_again.bytes
+  }
+}

@@ -8,7 +8,7 @@ import ./board
 import ./book { Refusal }
 import ./command { Command }
 import ./door { Headcount, Seat, max_robbers, min_robbers }
-import ./heist { Heist }
+import ./heist { Heist, has_read_out }
 import ./mail { ClientId, Delivery }
 import ./prose { speech }
 import ./room { Guest, Room }
@@ -31,6 +31,7 @@ pub type Party {
   claim every method { @thinking_time == old @thinking_time }
   // These three say what they do to a game. Nothing else touches one.
   claim every pub method except [hear, disconnect, advance] { identical(@heist, old @heist) }
+  claim every pub method { @keeps_last_ending(old self) }
 
 pub fn Party.new(thinking_time: Duration, seed: Int) -> Party {
   Party { room: Room.new(), thinking_time, rng: random.new(seed) }
@@ -94,7 +95,10 @@ fn Party.act_on(edit self, client: ClientId, typed: [u8], now: MonotonicTime) {
   claim @has_noted(old self, (old self).seat_on(client), command.meaning(typed))
   claim if (old @room).guest_on(client) is some(guest) and command.meaning(typed) is some(order) {
     @has_passed_on(old self, guest, order)
+      and if order is :answers { @has_only_reprinted(old self, client) }
   }
+
+  claim @last_ending == old @last_ending
 
   line = command.tidy(typed) else return @refuse(client, :unreadable)
   if line.is_empty() { return }
@@ -199,6 +203,15 @@ fn Party.obey(edit self, guest: Guest, order: Command, now: MonotonicTime) {
   claim every other: Guest { @room.guests.has(other) == (old @room).guests.has(other) }
   claim @has_noted(old self, (old @heist)?.seat_of(guest.name), order)
   claim @has_passed_on(old self, guest, order)
+  claim @last_ending == old @last_ending
+  claim if order is :answers {
+    if @last_ending is none {
+      fails Refusal.no_answers_yet and identical(self, old self)
+    } else {
+      succeeds and @has_only_reprinted(old self, guest.client)
+    }
+  }
+
   claim if order is :say(_)
       or (order is :whisper(name, _) and (old @room).guest_named(name) is not none) {
     succeeds

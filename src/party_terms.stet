@@ -108,3 +108,32 @@ spec fn Party.has_just_started(self, now: MonotonicTime) -> Bool {
     and heist.whole_game().board.reports.is_empty()
     and heist.deadline == now + @thinking_time
 }
+
+// The ending that's kept changes just when a game's last round is played, and is then the one that
+// every guest has been sent. So a game that's still going, or that was replaced, adds nothing to
+// it.
+spec fn Party.keeps_last_ending(self, before: Party) -> Bool {
+  if before.heist is some(was) and @heist is none {
+    was.whole_game().board.round() == board.rounds
+      and @last_ending is some(ending)
+      and has_read_out(@room, ending)
+  } else {
+    @last_ending == before.last_ending
+  }
+}
+
+// `asker` has been sent the ending that's kept, or told that there's none. Nothing else has
+// changed.
+spec fn Party.has_only_reprinted(self, before: Party, asker: ClientId) -> Bool {
+  reply = match before.last_ending {
+    some(ending) => "From the last game that reached midnight:\n{ending}".bytes
+    none => book.refusal(:no_answers_yet).bytes
+  }
+
+  identical(self, Party { ..before, room: @room })
+    and @room.guests == before.room.guests
+    and every reader: ClientId {
+      was = before.room.mail.sent_to(reader)
+      @room.mail.sent_to(reader) == if reader == asker { was + [reply] } else { was }
+    }
+}
