@@ -577,3 +577,10 @@ test "once a game has ended, whoever gives a name or rejoins is told to type ans
   expect evening.reads("phone").count(hint) == Int(has_one_ended)
   expect not evening.reads("Bob").contains(hint)
 }
+
+test "a long remark arrives with every word, in order" {
+  var evening = rob(3)
+  oath = "I swear on my mother's life that I am not going to push backward"
+  evening.types("Ann", "say {oath} this time, honestly")
+  expect evening.page("Bob") == "<Ann>\n  | {oath}\n  | this time, honestly\n"
+}

@@ -1,3 +1,6 @@
+import random
+import unicode/wrapping
+
 expect [list(["A"]), list(["A", "B"]), list(["A", "B", "C"])] == ["A", "A and B", "A, B and C"]
 expect [bags(0), bags(1), bags(10), bags(11)] == ["no bags", "one bag", "ten bags", "11 bags"]
 
@@ -10,3 +13,28 @@ expect paragraph("{"a".repeat(67)} b c", "1. ") == "\n1. {"a".repeat(67)} b\n   
 expect speech("<Ann>", "a".repeat(66)) == "<Ann> {"a".repeat(66)}"
 expect speech("<Ann>", "{"a".repeat(65)} b cd") == "<Ann>\n  | {"a".repeat(65)} b\n  | cd"
 expect speech("<Ann>", "a".repeat(70)) == "<Ann>\n  | {"a".repeat(68)}\n  | aa"
+
+// Cuts and wraps the words in two plain passes, the second of them the library's.
+fn plain_margin(words: Str) -> Text {
+  var pieces = List<Text>()
+  for word in words.words() {
+    pieces.push("")
+    for c in word.chars {
+      if most_columns("{pieces[pieces.size - 1]}{c}") > 68 { pieces.push("") }
+      pieces[pieces.size - 1].push_char(c)
+    }
+  }
+
+  rows = wrapping.at_spaces(pieces.join(" "), 68.0, piece => F64(most_columns(piece)))
+  rows.map(row => "\n  | {row}").join("")
+}
+
+test "the margin's rows are filled as the book's own paragraphs are" (seed: Int) {
+  parts: List<Text> = ["a", " a", " not ", " |", "\u{a0}", "\u{3000}", "李", "e\u{301}", "😀"]
+  var rng = random.new(seed), words = "a"
+  for _ in 0..rng.below(16) {
+    words.add(parts[rng.below(parts.size)].repeat(rng.below(40)))
+  }
+
+  expect in_margin(words) == plain_margin(words)
+}
