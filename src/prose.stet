@@ -1,9 +1,13 @@
 // Small pieces of English, and the layout of a page.
+part prose_terms
+
 import unicode
 import unicode/wrapping
+import ./words { all_are_words, is_word, one_word, words_around_space }
 
 const page_width = 72
 const margin = "  | "
+const row_width = page_width - margin.size
 
 const small_numbers: List<Text> = [
   "no", "one", "two", "three", "four", "five", "six", "seven", "eight", "nine", "ten",
@@ -41,21 +45,98 @@ pub fn paragraph(text: Str, label: Str = "") -> Text {
 // terminal were left to break the line, the rest could pass for somebody else's, or for the book's.
 pub fn speech(label: Str, words: Str) -> Text {
   claim result.starts_with(label)
+  claim result.bytes[label.size..] == " " + words.bytes
+    or is_margin_of(result.bytes[label.size..], words.bytes.word_list())
 
   "{label}{if most_columns("{label} {words}") <= page_width { " {words}" } else { in_margin(words) }}"
 }
 
 fn in_margin(words: Str) -> Text {
-  width = page_width - margin.size
-  pieces = words.words().list().flat_map(word => cut_to_fit(word, width))
-  rows = wrapping.at_spaces(pieces.join(" "), F64(width), piece => F64(most_columns(piece)))
-  rows.map(row => "\n{margin}{row}").join("")
+  claim is_margin_of(result, words.bytes.word_list())
+
+  rows = fill_rows(cut_words(words))
+  var text = ""
+  for at, row in rows {
+    invariant text.bytes.parts('\n') == [""] + rows[..at].map(done => "  | " + done.bytes)
+
+    proof parts_join(text.bytes, '\n', "  | " + row.bytes)
+    text.add("\n{margin}{row}")
+  }
+
+  spec lines = text.bytes.parts('\n')[1..]
+  prove lines.size == rows.size
+  prove every at in 0..rows.size { lines[at] == "  | " + rows[at].bytes }
+  prove every at in 0..rows.size { words_in_row(lines[at]) == rows[at].bytes.word_list() }
+  proof flat_map_same(lines, words_in_row, rows, row => row.bytes.word_list())
+
+  text
 }
 
-fn cut_to_fit(word: Str, width: Int) -> List<Text> {
+// Puts as many pieces in each row as fit.
+fn fill_rows(pieces: [Text]) -> List<Text> {
+  proved require every piece in pieces { is_word(piece) }
+  claim result.flat_map(row => row.bytes.word_list()) == bytes_of(pieces)
+  claim every row in result { not row.bytes.has('\n') }
+
+  var rows = List<Text>(), used = 0
+  for at, piece in pieces {
+    invariant rows.flat_map(row => row.bytes.word_list()) == bytes_of(pieces[..at])
+    invariant every row in rows { not row.bytes.has('\n') }
+
+    proof one_word(piece)
+    used += 1 + most_columns(piece)
+    if used <= row_width and rows.pop() is some(row) {
+      proof words_around_space(row, piece)
+      rows.push("{row} {piece}")
+    } else {
+      rows.push(piece)
+      used = most_columns(piece)
+    }
+  }
+
+  rows
+}
+
+fn cut_words(words: Str) -> List<Text> {
+  claim spells(bytes_of(result), words.bytes.word_list())
+  claim every piece in result { is_word(piece) }
+
+  proof all_are_words(words)
+  whole = words.words().list()
+  var pieces = List<Text>()
+  for at, word in whole {
+    invariant spells(bytes_of(pieces), words.bytes.word_list()[..at])
+    invariant every piece in pieces { is_word(piece) }
+
+    cut = cut_to_fit(word)
+    proof spells_one_more(bytes_of(pieces), words.bytes.word_list()[..at], bytes_of(cut), word)
+    prove words.bytes.word_list()[..at + 1] == words.bytes.word_list()[..at] + [word.bytes]
+    prove bytes_of(pieces + cut) == bytes_of(pieces) + bytes_of(cut)
+    pieces.append(cut)
+  }
+
+  pieces
+}
+
+fn cut_to_fit(word: Str) -> List<Text> {
+  proved require is_word(word)
+  claim is_cut_from(bytes_of(result), word)
+  claim every piece in result { is_word(piece) }
+
   var pieces = List<Text>(), piece = "", used = 0
   for c in word.chars {
-    if used + columns_for(c) > width {
+    invariant bytes_of(pieces).join("") + piece.bytes + _rest.bytes == word.bytes
+    invariant every done in pieces { is_word(done) }
+    invariant every byte in piece.bytes { not byte.is_space() }
+    invariant every byte in _rest.bytes { not byte.is_space() }
+    invariant piece.size > 0 or (used == 0 and _rest.size > 0)
+    invariant if pieces.is_empty() {
+      used + width_of(_rest) == width_of(word)
+    } else {
+      width_of(word) > 68
+    }
+
+    if used + columns_for(c) > row_width {
       pieces.push(replace(edit piece, ""))
       used = 0
     }
