@@ -1,6 +1,7 @@
 // Reads the lines that players type.
 import unicode
 import ./door { Move }
+import ./words { all_are_words, first_word_is_cut_off, joined_words }
 
 pub const max_name_length = 16
 const punctuation = ascii_set(".,!?")
@@ -24,12 +25,31 @@ pub fn tidy(line: [u8]) -> Text? {
     every c in text.chars { not c.is_unsafe_to_print() }
   }
 
+  spec spaced = line.word_list().join(" ")
+  claim if result is some(text) {
+    text.bytes == spaced
+  } else {
+    line.utf8() is none
+      or (spaced.utf8() is some(text) and any c in text.chars { c.is_unsafe_to_print() })
+  }
+
   text = (try line.utf8()).words().list().join(" ")
   if text.char_list().any(c => c.is_unsafe_to_print()) { none } else { text }
 }
 
 // Chat needs `say`, so that a mistyped secret is never read out to the party.
 pub fn parse(line: Str) -> Command? {
+  spec parts = line.bytes.cut(' ')
+  claim (result is some(:say(_))) == (parts.0.lower_ascii() == "say" and parts.1 is not none)
+  claim if result is some(:say(words)) { parts.1 == some(words.bytes) }
+  claim (result is some(:whisper(_, _)))
+    == (parts.0.lower_ascii() == "whisper"
+      and parts.1 is some(more)
+      and more.cut(' ').1 is not none)
+  claim if result is some(:whisper(name, words)) {
+    parts.1 is some(more) and more.cut(' ').0 == name.bytes and more.cut(' ').1 == some(words.bytes)
+  }
+
   if parse_move(line) is some(move) { return :choose(move) }
   (verb, rest) = line.cut(' ')
   match (verb.lower_ascii()[..], rest) {
@@ -57,6 +77,30 @@ pub fn is_unfinished(line: Str) -> Bool {
 
 // What a guest means by the bytes that they typed.
 pub spec fn meaning(typed: [u8]) -> Command? { parse(try tidy(typed)) }
+
+// A readable line is a remark or a whisper just when it begins like one, and then that has all the
+// rest of the words that were typed.
+pub proof fn chat_is_read_whole(typed: [u8]) {
+  require tidy(typed) is not none
+
+  spec all = typed.word_list()
+  claim (meaning(typed) is some(:say(_))) == (all.size >= 2 and all[0].lower_ascii() == "say")
+  claim if meaning(typed) is some(:say(words)) { words.bytes.word_list() == all[1..] }
+  claim (meaning(typed) is some(:whisper(_, _)))
+    == (all.size >= 3 and all[0].lower_ascii() == "whisper")
+  claim if meaning(typed) is some(:whisper(name, words)) {
+    name.bytes == all[1] and words.bytes.word_list() == all[2..]
+  }
+
+  all_are_words(typed)
+  if all.size >= 1 { first_word_is_cut_off(all) }
+  if all.size >= 2 {
+    first_word_is_cut_off(all[1..])
+    joined_words(all[1..])
+    joined_words(all[2..])
+    prove all[1..][1..] == all[2..]
+  }
+}
 
 // Returns the last move that a whisper mentions.
 pub fn move_in(words: Str) -> Move? {

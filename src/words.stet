@@ -45,3 +45,32 @@ proof fn spaces_are_skipped(spaces: [u8], text: [u8]) {
     prove whole[spaces.size + end..] == text[end..]
   }
 }
+
+// Words that are joined by spaces can be read back, all together or one at a time.
+pub proof fn joined_words(words: [List<u8>]) {
+  require every word in words { is_word(word) }
+  decreases words.size
+  claim words.join(" ").word_list() == words
+  claim if words.size >= 2 { words.join(" ") == words[0] + " " + words[1..].join(" ") }
+
+  if words.last() is some(last) {
+    earlier = words[..words.size - 1]
+    joined_words(earlier)
+    one_word(last)
+    words_around_space(earlier.join(" "), last)
+    if words.size >= 2 { prove words[1..][..words.size - 2] == earlier[1..] }
+  }
+}
+
+pub proof fn first_word_is_cut_off(words: [List<u8>]) {
+  require words.size > 0, every word in words { is_word(word) }
+  claim words.join(" ").cut(' ').0 == words[0]
+  claim if words.size == 1 {
+    words.join(" ").cut(' ').1 is none
+  } else {
+    words.join(" ").cut(' ').1 == some(words[1..].join(" "))
+  }
+
+  joined_words(words)
+  cut_join(words[0], ' ', words[1..].join(" "))
+}
