@@ -164,6 +164,16 @@ pub fn Heist.promise(edit self, edit room: Room, guest: Guest, move: Move) {
 
 // A stand-in who is asked for a move may promise it.
 pub fn Heist.whisper_to_stand_in(edit self, edit room: Room, guest: Guest, name: Str, words: Str) {
+  // The stand-in listens to all of the words, and the whisperer is shown them first.
+  claim before command.move_in(heard) { heard == words }
+  spec shown_at = (old room).mail.sent_to(guest.client).size
+  claim if succeeds {
+    any robber in @stand_ins {
+      room.mail.sent_to(guest.client).get(shown_at)
+        == some(prose.speech("<{guest.name} whispers to {robber.character.title}>", words).bytes)
+    }
+  }
+
   seat = @seat_of(name) else fail Refusal.nobody_there
   if @seat_of(guest.name) is none { fail Refusal.only_watching }
   edit hearer = @stand_ins.first_where(robber => robber.seat == seat) else fail Refusal.nobody_there

@@ -81,6 +81,13 @@ pub fn Party.hear(edit self, client: ClientId, typed: [u8], now: MonotonicTime) 
   claim @keeps_names(old self, client, command.meaning(typed))
   claim @is_waiting_for_somebody()
 
+  // The line is acted on once, just as it was typed, and a stand-in hears all of a whisper too.
+  claim Party.act_on.calls.size == 1
+  claim before Party.act_on(_, typist, line) { typist == client and line == typed }
+  claim before Heist.whisper_to_stand_in(words: heard) {
+    command.meaning(typed) is some(:whisper(_, words)) and heard == words
+  }
+
   @act_on(client, typed, now)
   @advance(now)
 }

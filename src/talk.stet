@@ -59,6 +59,15 @@ pub fn handle_connection(edit connection: listener.Connection) {
   claim before Party.hear(_, client) { Party.connect returned client }
   claim before Party.collect(_, client) { Party.connect returned client }
 
+  // Lines and deliveries are passed on just as they came.
+  claim before Party.hear(typed: line) {
+    last listener.Connection.read_line_or returned some(read) and line == read
+  }
+
+  claim before listener.Connection.send(_, bytes) {
+    last Party.collect returned delivery and bytes == delivery.text.bytes
+  }
+
   visit = Visit { client: shared_state.change(Bank, (party, _) => party.connect()) }
   var is_too_long = false
   loop {
