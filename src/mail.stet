@@ -15,6 +15,19 @@ type Outbox { texts: Queue<Text> = Queue(), size: Int = 0, is_last: Bool = false
 
 fn Outbox.visit_tables(edit self, edit visitor: Visitor) { @texts.visit(edit visitor) }
 
+// A claim can't name the Queue's own calls, so it names these two.
+fn Outbox.push(edit self, text: Str) {
+  claim @texts.get(old @texts.size()) == text
+
+  @texts.push_back(text)
+}
+
+fn Outbox.pop(edit self) -> Text? {
+  claim result == (old @texts).first()
+
+  @texts.pop_front()
+}
+
 spec data Letter { to: ClientId, text: List<u8> }
 
 pub type Mail {
@@ -54,12 +67,17 @@ pub fn Mail.send(edit self, client: ClientId, text: Str) {
     other == client or identical(@outboxes.get(other), (old @outboxes).get(other))
   }
 
+  // Unless the client is being cut off, the text joins the queue once, as it is.
+  claim before Outbox.push(_, queued) { queued == text or queued == book.fell_behind }
+  claim Outbox.push.calls.size <= 1
+  claim @is_closing(client) or Outbox.push(text: text) called
+
   @sent = proof_only(@sent + [Letter { to: client, text: text.bytes }])
   edit outbox = @outboxes.at_to_edit(client)
   if outbox.is_last { return }
   outbox.size += text.size + 1
   outbox.is_last = outbox.size > max_outbox_size
-  outbox.texts.push_back(if outbox.is_last { book.fell_behind } else { text })
+  outbox.push(if outbox.is_last { book.fell_behind } else { text })
 }
 
 pub fn Mail.send_last(edit self, client: ClientId, text: Str) {
@@ -72,9 +90,15 @@ pub fn Mail.is_closing(self, client: ClientId) -> Bool { @outboxes.at(client).is
 pub fn Mail.is_waiting(self, client: ClientId) -> Bool { @outboxes.at(client).size > 0 }
 
 pub fn Mail.collect(edit self, client: ClientId) -> Delivery {
+  // The queue is emptied, and the delivery is all that came out of it.
+  claim last Outbox.pop returned none
+  claim result.text.bytes == Outbox.pop.calls.flat_map(call => {
+    if call.result is some(some(next)) { next.bytes + "\n" } else { [] }
+  })
+
   edit outbox = @outboxes.at_to_edit(client)
   var text = ""
-  while outbox.texts.pop_front() is some(next) { text.add("{next}\n") }
+  while outbox.pop() is some(next) { text.add("{next}\n") }
   outbox.size = 0
   Delivery { text, is_last: outbox.is_last }
 }

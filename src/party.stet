@@ -9,7 +9,7 @@ import ./book { Refusal }
 import ./command { Command }
 import ./door { Headcount, Seat, max_robbers, min_robbers }
 import ./heist { Heist, has_read_out }
-import ./mail { ClientId, Delivery }
+import ./mail { ClientId, Delivery, Mail }
 import ./prose { speech }
 import ./room { Guest, Room }
 
@@ -48,7 +48,12 @@ pub fn Party.connect(edit self) -> ClientId {
 }
 
 // Returns all that's waiting to be sent to a client.
-pub fn Party.collect(edit self, client: ClientId) -> Delivery { @room.mail.collect(client) }
+pub fn Party.collect(edit self, client: ClientId) -> Delivery {
+  claim Mail.collect.calls.size == 1
+  claim last Mail.collect(_, reader) returned delivery and reader == client and result == delivery
+
+  @room.mail.collect(client)
+}
 
 pub fn Party.disconnect(edit self, client: ClientId, now: MonotonicTime) {
   claim keeps_time(old @heist, @heist, now)

@@ -4,7 +4,7 @@ import shared_state { SharedState }
 import tasks
 import server/listener
 import ./book
-import ./mail { ClientId }
+import ./mail { ClientId, Delivery }
 import ./pace { Pace, bytes_per_token }
 import ./party { Party }
 
@@ -65,13 +65,24 @@ pub fn handle_connection(edit connection: listener.Connection) {
   }
 
   claim before listener.Connection.send(_, bytes) {
-    last Party.collect returned delivery and bytes == delivery.text.bytes
+    last next_delivery returned delivery and bytes == delivery.text.bytes
+  }
+
+  claim after next_delivery returned delivery {
+    listener.Connection.send(bytes: delivery.text.bytes) called
+  }
+
+  // Unless the connection breaks first, each line is heard, or else refused as too long.
+  claim if succeeds {
+    after listener.Connection.read_line_or returned some(line) {
+      Party.hear(typed: line) called or Party.refuse(reason: :too_long) called
+    }
   }
 
   visit = Visit { client: shared_state.change(Bank, (party, _) => party.connect()) }
   var is_too_long = false
   loop {
-    delivery = shared_state.change(Bank, (party, _) => party.collect(visit.client))
+    delivery = next_delivery(visit.client)
     connection.send(delivery.text)
     if delivery.is_last { return }
 
@@ -95,6 +106,12 @@ pub fn handle_connection(edit connection: listener.Connection) {
       change(party => party.hear(visit.client, line, Clock.monotonic()))
     }
   }
+}
+
+fn next_delivery(client: ClientId) -> Delivery {
+  claim last Party.collect returned delivery and result == delivery
+
+  shared_state.change(Bank, (party, _) => party.collect(client))
 }
 
 fn take_token(edit connection: listener.Connection, client: ClientId) {
