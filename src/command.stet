@@ -1,7 +1,7 @@
 // Reads the lines that players type.
 import unicode
 import ./door { Move }
-import ./words { all_are_words, first_word_is_cut_off, joined_words }
+import ./words { first_word_is_cut_off }
 
 pub const max_name_length = 16
 const punctuation = ascii_set(".,!?")
@@ -92,14 +92,8 @@ pub proof fn chat_is_read_whole(typed: [u8]) {
     name.bytes == all[1] and words.bytes.word_list() == all[2..]
   }
 
-  all_are_words(typed)
   if all.size >= 1 { first_word_is_cut_off(all) }
-  if all.size >= 2 {
-    first_word_is_cut_off(all[1..])
-    joined_words(all[1..])
-    joined_words(all[2..])
-    prove all[1..][1..] == all[2..]
-  }
+  if all.size >= 2 { first_word_is_cut_off(all[1..]) }
 }
 
 // Returns the last move that a whisper mentions.

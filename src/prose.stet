@@ -3,7 +3,7 @@ part prose_terms
 
 import unicode
 import unicode/wrapping
-import ./words { all_are_words, is_word, one_word, words_around_space }
+import ./words { is_word, one_word, words_around_space }
 
 const page_width = 72
 const margin = "  | "
@@ -57,6 +57,7 @@ fn in_margin(words: Str) -> Text {
   rows = fill_rows(cut_words(words))
   var text = ""
   for at, row in rows {
+    // Each row so far is a line of its own, behind the margin.
     invariant text.bytes.parts('\n') == [""] + rows[..at].map(done => "  | " + done.bytes)
 
     proof parts_join(text.bytes, '\n', "  | " + row.bytes)
@@ -64,9 +65,6 @@ fn in_margin(words: Str) -> Text {
   }
 
   spec lines = text.bytes.parts('\n')[1..]
-  prove lines.size == rows.size
-  prove every at in 0..rows.size { lines[at] == "  | " + rows[at].bytes }
-  prove every at in 0..rows.size { words_in_row(lines[at]) == rows[at].bytes.word_list() }
   proof flat_map_same(lines, words_in_row, rows, row => row.bytes.word_list())
 
   text
@@ -101,17 +99,12 @@ fn cut_words(words: Str) -> List<Text> {
   claim spells(bytes_of(result), words.bytes.word_list())
   claim every piece in result { is_word(piece) }
 
-  proof all_are_words(words)
-  whole = words.words().list()
   var pieces = List<Text>()
-  for at, word in whole {
+  for at, word in words.words().list() {
     invariant spells(bytes_of(pieces), words.bytes.word_list()[..at])
-    invariant every piece in pieces { is_word(piece) }
 
     cut = cut_to_fit(word)
     proof spells_one_more(bytes_of(pieces), words.bytes.word_list()[..at], bytes_of(cut), word)
-    prove words.bytes.word_list()[..at + 1] == words.bytes.word_list()[..at] + [word.bytes]
-    prove bytes_of(pieces + cut) == bytes_of(pieces) + bytes_of(cut)
     pieces.append(cut)
   }
 

@@ -36,7 +36,5 @@ proof fn spells_one_more(pieces: [List<u8>], words: [List<u8>], cut: [List<u8>],
   require spells(pieces, words), is_cut_from(cut, word), word.size > 0
   claim spells(pieces + cut, words + [word])
 
-  prove cut.size > 0
   prove (pieces + cut)[pieces.size..] == cut and (pieces + cut)[..pieces.size] == pieces
-  prove (words + [word])[..words.size] == words
 }
