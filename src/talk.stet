@@ -72,11 +72,9 @@ pub fn handle_connection(edit connection: listener.Connection) {
     listener.Connection.send(bytes: delivery.text.bytes) called
   }
 
-  // Unless the connection breaks first, each line is heard, or else refused as too long.
-  claim if succeeds {
-    after listener.Connection.read_line_or returned some(line) {
-      Party.hear(typed: line) called or Party.refuse(reason: :too_long) called
-    }
+  // Each line is heard, or refused as too long, unless the connection ends while it waits its turn.
+  claim after listener.Connection.read_line_or returned some(line) {
+    Party.hear(typed: line) called or Party.refuse(reason: :too_long) called or take_token failed _
   }
 
   visit = Visit { client: shared_state.change(Bank, (party, _) => party.connect()) }
