@@ -11,8 +11,8 @@ Then, in another terminal:
     nc 127.0.0.1 4000
 
 Type your name, and `start` when your friends are in. Stand-ins make up the numbers, so you can try
-it alone. For friends on other machines, listen on `0.0.0.0:4000`. Anybody who can reach the port can
-join, and the connection isn't encrypted. Nothing is saved.
+it alone. For friends on other machines, listen on `0.0.0.0:4000`, but read the limits below
+first. Nothing is saved, so the last game's answers go when the server stops.
 
 ## How to play
 It's ten to midnight, and each robber has four bags. There are ten rounds. In each, you talk, make
@@ -48,6 +48,21 @@ The book keeps you informed:
                 Keith's friend, and is now standing exactly where Keith was.
                 How many bags has Keith now?
 
+## Limits
+- **Names that only look alike are different guests,** such as `Al` and `AI`, or `Ann` and an `Ann`
+  with a Cyrillic A. Neither can move for the other or get whispers that are addressed to the other,
+  but their remarks could be mistaken for each other's.
+- **There is no password,** and the connection isn't encrypted. A stranger who can reach the port is a
+  guest like any other, so run the server on a network that you trust. They could:
+  - watch, read every remark and the last game's answers, and talk under a name that looks like yours.
+  - take a name that's free, start a game before you're ready, or queue for a seat in the next.
+  - take every free connection, so that a robber who was cut off can't rejoin.
+  - use dozens of connections to send each guest hundreds of KB a second, so that one on a slow link
+    is dropped, and hugs.
+
+  Without your ticket, they can't choose for you or take your seat. Somebody who can watch the network
+  itself can read tickets, choices and whispers.
+
 ## What's proved, and what's tested
 Proved, for every game:
 - No bag appears or vanishes, and nobody has fewer than none.
@@ -72,6 +87,17 @@ Proved, for every game:
   takes a robber's ticket to get their name or to take over from their connection.
 - A remark is addressed to every guest under its typist's name, and a whisper between guests to just
   those two. No control character is left in a line that's accepted.
+- What you say or whisper arrives whole. A readable line that begins `say` or `whisper NAME` is laid
+  out with all the rest of its words, in order, and no others. Only a word that's wider than a row
+  can be split. A whisper that's passed to a stand-in is whole too.
+- Each line that's read from a connection goes to the party unchanged, unless it's refused as too long
+  or the connection ends while it waits its turn. Each text goes into its outbox unchanged, unless that
+  connection is being closed, and all that comes out of the outbox is written to the connection.
+- An ending is kept for `answers` just when a game's last round is played, and it's the text that every
+  guest was then sent. Nothing else changes it, so a game that's still going, or was replaced, adds
+  nothing to it.
+- `answers` sends a guest that ending, or the refusal if there's none yet. It sends nothing to anybody
+  else and changes nothing in the game, though like any line it's followed by a check of the clock.
 - Once a game has begun and until midnight, what the game says or refuses to a guest doesn't depend on
   anybody else's choice, bags or ticket. It can depend on who has decided, the board (with the
   stand-ins' promises), the move that a stand-in was asked for, and the guest's own choice and bags.
@@ -80,20 +106,21 @@ Proved, for every game:
 Where the proofs stop:
 - They cover the calls that return. That nothing panics is only tested, and they say nothing of how
   long a reply takes, or of guessing the dice that the stand-ins throw.
-- They follow a text as far as who it's addressed to. Carrying it through that outbox to the socket,
-  and giving each connection a number of its own, are only tested.
+- That an outbox's queue gives back all that was put in it, in order, is only tested. So are waking a
+  connection when it has mail, giving each a number of its own, and refusing the whole of a line that's
+  too long.
 - Secrecy is proved of the game's own code, which alone can read the choices and bags. The party's code
   around it, which greets guests and passes commands and refusals on, is only tested for leaks. So
   are a game's opening pages, and that each ticket is fresh and goes only to its owner.
-- They take as given which command a line means, which names are the same, and how a remark's words
-  are laid out after its typist's name. Those are only tested.
+- They take as given which names are the same, how wide a character is, and which command a line means
+  if it isn't a remark or a whisper. Those are only tested, as is where a remark's rows break.
 
 Only tested:
 - The wording and arithmetic of the pages. Every question and answer, the private workings, the table
   of moves and the winners are checked on drawn games, against a model that acts the game out.
 - That the server's timer wakes at the deadline, that a disconnection is noticed, and that a right
   ticket does get its robber back in.
-- Whose turn it is for a seat.
+- Whose turn it is for a seat, and that a guest who arrives is told to type `answers`.
 - The stand-ins, including that they go by no bags but their own.
 - Coping with floods, slow readers and a hundred connections.
 
@@ -113,4 +140,5 @@ In src/, each of these builds on those before it:
 | command, mail, room, heist, party | what's typed, and who is told what |
 | pace, talk, main | the connections and the clock |
 
-heist_terms and party_terms define the words that those modules' claims use.
+heist_terms, party_terms and prose_terms define the words that those modules' claims use. words has
+lemmas about the words of a text.
