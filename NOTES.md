@@ -1,7 +1,9 @@
 # Notes
 
 ## Open questions
-There are none.
+- A watcher who leaves and comes back is a new guest, so they may accuse afresh in every exercise. That
+  lets a watcher change their mind, which a robber can't. Only the later accusations are marked. Is
+  that wanted?
 
 ## What must always hold
 1. No bag appears or vanishes. Each is in a robber's arms or with a getaway driver.
@@ -11,11 +13,15 @@ There are none.
 4. Nobody is told what I chose until midnight. Then everybody is told the truth.
 5. If I'm silent or disconnected I hug my loot, and the party carries on without me. Nothing that
    a guest does puts off the end of a round.
-6. At midnight, whoever has posted the most bags wins.
-7. Nobody else can choose for me, speak as me or read my whispers.
+6. At midnight, a robber who has posted the most bags wins. Marks only separate those who tie: they
+   never move a bag, and never beat one.
+7. Nobody else can choose for me, speak or accuse as me, or read my whispers.
 8. `answers` tells nobody anything about a game that hasn't reached midnight.
 9. Asking for the answers changes nothing in a game, and nobody else sees it.
 10. What I say or whisper arrives whole: all of its words, in order, and no others.
+11. Until midnight, nothing tells anybody whether an accusation is right.
+12. My marks come from my own accusations and what really happened, with one accusation at most for
+    each exercise.
 
 ## Other rules
 - A server holds one party, and plays one game at a time. Any guest may start it.
@@ -26,7 +32,8 @@ There are none.
 - Leaving withdraws a choice.
 - Pushers get their own bags back if the door doesn't move, or goes a full circle.
 - Posting is automatic, and a bag that's found at the gap can be posted at once.
-- Robbers who tie for most bags share the win, even with none.
+- Robbers who tie for most bags, even with none, are separated by marks. Those still level share the
+  win. Only winners are "Top of the class".
 - Everybody is told when a robber has decided. A move that arrives after a round ends counts for the
   next, where it can be changed until that one ends.
 - A promise lasts for its round, and the last one made is the one that's marked in the answers.
@@ -40,6 +47,19 @@ There are none.
   during one. A game that ran out by the clock with nobody connected counts.
 - Until a game has reached midnight, `answers` is refused in private. After that, a guest who gives a
   name or rejoins is told to type it.
+- An accusation is refused in private, and uses nothing up, if there's no game, the exercise hasn't
+  been played, nobody of that name is in the door, it's of oneself, it's the robber's story, or it's a
+  second one for that exercise. A malformed one is shown the right form.
+- A robber's accusations stand through leaving and rejoining. A watcher's are struck out, without a
+  word, if they leave before midnight. None carries into another game.
+- When the turn isn't the sum of the stories, one stand-in accuses as the next exercise opens, if any
+  has an accusation that the turn doesn't rule out. It picks one that comes closest to explaining the
+  turn, and goes only by what everybody was told, so not even by its own move.
+- After the first exercise of each game, the guests who are there are told once how to accuse.
+- `working` changes nothing and is seen only by its typist. It's refused between games, and before an
+  exercise has been played.
+- The ending says nothing of marks if no accusation stands at midnight, and nothing of a Teacher's Pet
+  if nobody has more than 0. It says "on marks" whenever they cost a robber a share of the win.
 - A name is up to 16 letters, accents, digits, `-` and `'`. It starts with a letter, and isn't a
   command or the first word of one. Case doesn't tell names apart. A robber's name is kept for them
   until the game ends.
