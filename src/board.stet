@@ -6,6 +6,9 @@ pub const rounds = 10  // There's one for each minute from ten to midnight.
 // How a round looked from outside.
 pub data Report { promises: List<Move?>, turn: Int, at_gap: Seat, did_post: Bool }
 
+// A robber's story is their last promise, or hugging if they made none.
+pub fn Report.stories(self) -> List<Move> { @promises.map(promise => promise else :hug) }
+
 // `names`, `posted` and `promises` are by seat.
 pub data Board {
   names: List<Text>,

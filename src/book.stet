@@ -22,6 +22,11 @@ pub const help = """
     whoever stops there. At midnight, most bags posted wins.
     (Hint: it is best if somebody else pushes.)
 
+  ACCUSING
+    A robber's story is their last promise, or hugging if they made none.
+    Anybody may accuse a robber of doing something else. You have one
+    accusation for each exercise, and it is written in ink.
+
   WHAT TO TYPE
     start                     begin, once all your friends are here
     start 5                   the same, with stand-ins to make five robbers
@@ -29,6 +34,8 @@ pub const help = """
     promise forward           tell everybody what you will do (or won't)
     say WORDS                 talk to everybody
     whisper NAME WORDS        talk to one person, or ask a stand-in to push
+    accuse NAME MOVE          say what a robber really did last exercise
+    accuse NAME MOVE in 3     the same, for any exercise already played
     answers                   see how the last game ended
     look, help, quit
 
@@ -58,23 +65,35 @@ pub type Refusal =
   | bad_ticket
   | already_here
   | no_answers_yet
+  | bad_accusation
+  | not_played
+  | not_in_door
+  | accusing_self
+  | own_story
+  | second_accusation
 
 pub table refusal(reason: Refusal) -> Text {
-  :unreadable      => "The book cannot read that. Use ordinary letters."
-  :too_long        => "That line is too long. Be brief."
-  :name_first      => "That is a command. Always put your name at the top first. Write it here:"
-  :bad_name        => "A name is one word of up to {max_name_length} letters. Write your name here:"
-  :name_taken      => "That name is taken. Write another here:"
-  :unknown_command => "That is not in the book, and nobody else saw it. To talk, begin with 'say'. Or try 'help'."
-  :bad_door_size   => "A door holds three to eight robbers, and nobody is left out who would fit."
-  :not_started     => "Nobody is stuck yet. Type start when everybody is here."
-  :already_started => "The robbery is already going as well as can be expected."
-  :only_watching   => "You are on the pavement, and can only watch and talk until the next game."
-  :nobody_there    => "Nobody of that name is listening."
-  :seat_kept       => "That name is in the door. If it is you, type your rejoin line. If not, write another:"
-  :bad_ticket      => "That ticket is not for this game. Write your name here:"
-  :already_here    => "You are already here."
-  :no_answers_yet  => "The answers are at the back of the book, and we have not got there yet."
+  :unreadable        => "The book cannot read that. Use ordinary letters."
+  :too_long          => "That line is too long. Be brief."
+  :name_first        => "That is a command. Always put your name at the top first. Write it here:"
+  :bad_name          => "A name is one word of up to {max_name_length} letters. Write your name here:"
+  :name_taken        => "That name is taken. Write another here:"
+  :unknown_command   => "That is not in the book, and nobody else saw it. To talk, begin with 'say'. Or try 'help'."
+  :bad_door_size     => "A door holds three to eight robbers, and nobody is left out who would fit."
+  :not_started       => "Nobody is stuck yet. Type start when everybody is here."
+  :already_started   => "The robbery is already going as well as can be expected."
+  :only_watching     => "You are on the pavement, and can only watch and talk until the next game."
+  :nobody_there      => "Nobody of that name is listening."
+  :seat_kept         => "That name is in the door. If it is you, type your rejoin line. If not, write another:"
+  :bad_ticket        => "That ticket is not for this game. Write your name here:"
+  :already_here      => "You are already here."
+  :no_answers_yet    => "The answers are at the back of the book, and we have not got there yet."
+  :bad_accusation    => "Set it out like this: accuse NAME MOVE, or accuse NAME MOVE in 3."
+  :not_played        => "That exercise has not been played. Nobody has done anything in it."
+  :not_in_door       => "Nobody of that name is in the door."
+  :accusing_self     => "You cannot accuse yourself. Confessions are covered in Book Two."
+  :own_story         => "That is their own story. Accuse them of something else."
+  :second_accusation => "You have used your one accusation for that exercise, and it is in ink."
 }
 
 pub fn arrival(name: Str, present: [Text]) -> Text { "{name} is here. Present: {list(present)}." }

@@ -16,6 +16,18 @@ expect move_in("don't hug, push backward!") == :backward and move_in("hello") is
 expect parse(each("start again", "promise", "promise the moon", "whisper Bob")) is none
 expect parse(each("push", "forward march", "say", "hello", "quit pushing")) is none
 
+expect parse(each("accuse Cy forward", "ACCUSE Cy F", "accuse Cy push forwards"))
+  == :accuse(Charge { name: "Cy", move: :forward, exercise: none })
+
+expect parse(each("accuse in back in 3", "accuse in Push Backward IN 3"))
+  == :accuse(Charge { name: "in", move: :backward, exercise: 3 })
+
+expect parse(each("accuse", "accuse Cy", "accuse hug", "accuse Cy lying", "accuse Cy in 3"))
+  == :accuse(none)
+
+expect parse(each("accuse Cy h 3", "accuse Cy h in", "accuse Cy h in x", "accuse Cy h in 3 in 4"))
+  == :accuse(none)
+
 expect parse_name(each("Maureen", "Zoë", "O'Hara", "Mary-Jane", "R2D2", "Abcdefghijklmnop"))
   is not none
 

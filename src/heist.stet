@@ -7,7 +7,8 @@ import sha256
 import ./answers
 import ./board { Report, rounds }
 import ./book { Refusal }
-import ./command
+import ./charges { Accusation, ChargeSheet }
+import ./command { Charge }
 import ./door { Headcount, Move, Seat }
 import ./exercises { Exercise }
 import ./game { Game }
@@ -27,6 +28,7 @@ pub type Heist {
   stand_ins: List<StandIn>,
   tickets: List<Ticket>,
   questions: List<Exercise> = [],  // There's one for each round that has been played.
+  charges: ChargeSheet = ChargeSheet.new(),
   rng: Rng,
   // How often a stand-in draws on this depends on its bags, so nothing public may share it.
   secret_rng: Rng,
@@ -162,6 +164,18 @@ pub fn Heist.promise(edit self, edit room: Room, guest: Guest, move: Move) {
   if @is_undecided(guest) { room.tell(guest, pages.promise_is_not_choice) }
 }
 
+pub fn Heist.accuse(edit self, edit room: Room, guest: Guest, charge: Charge) {
+  accusation = Accusation {
+    accuser: guest.name,
+    accused: @seat_of(charge.name) else fail Refusal.not_in_door,
+    move: charge.move,
+    exercise: charge.exercise else @game.board.reports.size,
+  }
+
+  @charges.add(@game.board, accusation)
+  room.tell_everyone(pages.accusation(@game.board, accusation))
+}
+
 // A stand-in who is asked for a move may promise it.
 pub fn Heist.whisper_to_stand_in(edit self, edit room: Room, guest: Guest, name: Str, words: Str) {
   // The stand-in listens to all of the words, and the whisperer is shown them first.
@@ -191,11 +205,15 @@ pub fn Heist.whisper_to_stand_in(edit self, edit room: Room, guest: Guest, name:
   }
 }
 
-// A robber who has left hugs their loot, whatever they had chosen.
+// A robber who has left hugs their loot, whatever they had chosen. A watcher's name is free for
+// anybody to take, so their accusations go with them.
 pub fn Heist.leave(edit self, guest: Guest) {
   claim if @seat_of(guest.name) is some(seat) { @game.hand(seat).choice is none }
 
-  if @seat_of(guest.name) is some(seat) { @game.choose(seat, none) }
+  match @seat_of(guest.name) {
+    some(seat) => @game.choose(seat, none)
+    none => @charges.strike_out(guest.name)
+  }
 }
 
 // When `advance` next has something to do, if nobody types anything.

@@ -1,6 +1,7 @@
 // The pages that narrate a game. Each is written from the board, and at most from the reader's own
 // hand or slip, so it has nobody else's secrets to give away.
 import ./board { Board, Report, rounds }
+import ./charges { Accusation }
 import ./door { Move, Seat, bags_each, stops_at }
 import ./game { Hand, Slip }
 import ./prose { bags, count, paragraph, signed }
@@ -93,6 +94,20 @@ pub table deed(move: Move) -> Str {
   :forward  => "push forward"
   :backward => "push backward"
   :hug      => "hug"
+}
+
+pub fn accusation(board: Board, made: Accusation) -> Text {
+  prose.sentence("{charge(board, made)} in exercise {made.exercise}.")
+}
+
+fn charge(board: Board, made: Accusation) -> Text {
+  "{made.accuser} accuses {board.names[made.accused]} of {doing(made.move)}"
+}
+
+table doing(move: Move) -> Str {
+  :forward  => "pushing forward"
+  :backward => "pushing backward"
+  :hug      => "hugging"
 }
 
 pub fn outcome(board: Board, report: Report) -> Text {

@@ -584,3 +584,120 @@ test "a long remark arrives with every word, in order" {
   evening.types("Ann", "say {oath} this time, honestly")
   expect evening.page("Bob") == "<Ann>\n  | {oath}\n  | this time, honestly\n"
 }
+
+// Returns a game in which Ann begins at the street gap, Bob at +1 and Cy at -1.
+fn mystery() -> Evening {
+  for seed in 0..100 {
+    var evening = gather(3, seed)
+    evening.types("Ann", "start")
+    if evening.game().board.names == ["Ann", "Cy", "Bob"] { return evening }
+  }
+
+  panic("no seed seats them like that")
+}
+
+// Plays the mystery until `exercise` opens, or to midnight if that's 11. Bob breaks a promise in
+// the first exercise, and only Cy ever pushes.
+fn Evening.play_until(edit self, exercise: Int) {
+  for round in @game().board.round()..exercise {
+    @skip()
+    if round == 1 { @types("Bob", "promise forward") }
+    for name in ["Ann", "Bob"] { @types(name, "hug") }
+    @types("Cy", match round {
+      1 | 9 => "forward"
+      5 => "backward"
+      else => "hug"
+    })
+  }
+}
+
+fn Evening.expect_refusal(edit self, who: Str, line: Str, reason: Refusal) {
+  expect @asks(who, line) == "{book.refusal(reason)}\n"
+}
+
+// Types `line`, and returns what every guest is then sent.
+fn Evening.announces(edit self, who: Str, line: Str) -> Text {
+  @skip()
+  @types(who, line)
+  news = @page(who)
+  for other in @clients.keys() { expect other == who or @page(other) == news }
+  news
+}
+
+test "everybody hears an accusation, which isn't a choice and doesn't move the deadline" {
+  var evening = mystery()
+  evening.play_until(2)
+  deadline = evening.party.heist?.deadline
+  _ = tasks.sleep(5s)
+  expect evening.announces("Ann", "ACCUSE cy f")
+    == "Ann accuses Cy of pushing forward in exercise 1.\n"
+  expect evening.announces("Bob", "accuse Ann backward")
+    == "Bob accuses Ann of pushing backward in exercise 1.\n"
+  expect evening.game().hand(each(0, 1, 2)).choice is none
+  expect evening.party.heist?.deadline == deadline
+}
+
+test "an accusation is refused in private, with its reason, and nothing is used up" {
+  var evening = mystery()
+  evening.play_until(2)
+  for (line, reason) in [
+    ("accuse Bob forward", Refusal.own_story),
+    ("accuse Ann hug", Refusal.own_story),
+    ("accuse Cy forward", Refusal.accusing_self),
+    ("accuse CY forward", Refusal.accusing_self),
+    ("accuse Zed forward", Refusal.not_in_door),
+    ("accuse Bob backward in 2", Refusal.not_played),
+    ("accuse Bob backward in 0", Refusal.not_played),
+    ("accuse Bob backward in -9223372036854775808", Refusal.not_played),
+    ("accuse Bob", Refusal.bad_accusation),
+  ] {
+    evening.expect_refusal("Cy", line, reason)
+  }
+
+  expect evening.announces("Cy", "accuse Bob hug") == "Cy accuses Bob of hugging in exercise 1.\n"
+}
+
+test "nobody can be accused between games, or before an exercise has been played" {
+  var evening = gather(3)
+  evening.expect_refusal("Ann", "accuse Bob forward", :not_started)
+  evening.types("Ann", "start")
+  evening.expect_refusal("Ann", each("accuse Bob forward", "accuse Bob forward in 1"), :not_played)
+  evening.play_until(11)
+  evening.expect_refusal("Ann", "accuse Bob forward", :not_started)
+}
+
+test "a robber has one accusation for each exercise, even after rejoining, and anew each game" {
+  var evening = mystery()
+  ticket = rejoin_line(evening.reads("Ann"))
+  evening.play_until(2)
+  evening.types("Ann", "accuse Cy forward")
+  evening.expect_refusal("Ann", "accuse Bob hug", :second_accusation)
+  evening.leaves("Ann")
+  evening.arrive("Ann", ticket)
+  evening.expect_refusal("Ann", "accuse Bob hug", :second_accusation)
+
+  evening.play_until(3)
+  evening.expect_refusal("Ann", "accuse Bob hug in 1", :second_accusation)
+  expect evening.announces("Ann", "accuse Bob b").ends_with("backward in exercise 2.\n")
+
+  evening.play_until(11)
+  evening.types("Ann", "start")
+  evening.play_until(2)
+  expect evening.announces("Ann", "accuse Bob hug") == "Ann accuses Bob of hugging in exercise 1.\n"
+}
+
+test "a watcher may accuse a robber who has left, but can't be accused" {
+  var evening = mystery()
+  evening.play_until(3)
+  evening.arrive("Di", "Di")
+  evening.leaves("Cy")
+  expect evening.announces("Di", "accuse Cy f in 1")
+    == "Di accuses Cy of pushing forward in exercise 1.\n"
+  evening.expect_refusal("Di", "accuse Bob hug in 1", :second_accusation)
+  evening.expect_refusal("Ann", "accuse Di forward", :not_in_door)
+
+  // Whoever next takes the name starts with a clean sheet.
+  evening.leaves("Di")
+  evening.arrive("Di", "Di")
+  expect evening.announces("Di", "accuse Bob hug in 1").starts_with("Di accuses Bob")
+}

@@ -23,6 +23,7 @@ spec fn Heist.looks_like(self, other: Heist) -> Bool {
   @game.looks_like(other.game)
     and identical(@stand_ins, other.stand_ins)
     and @questions == other.questions
+    and @charges.accusations.value == other.charges.accusations.value
     and identical(@rng, other.rng)
     and @thinking_time == other.thinking_time
     and @deadline == other.deadline
@@ -109,6 +110,21 @@ pub fn promising_keeps_secrets(
 
   refusal(() => one.heist.promise(edit one.room, guest, move))
     == refusal(() => other.heist.promise(edit other.room, guest, move))
+}
+
+// The accusation may be right in one world and wrong in the other.
+pub fn accusing_keeps_secrets(
+  edit one: World,
+  edit other: World,
+  reader: ClientId,
+  guest: Guest,
+  charge: Charge,
+) -> Bool fails nothing {
+  proved require one.looks_like(other, reader)
+  claim result and one.looks_like(other, reader)
+
+  refusal(() => one.heist.accuse(edit one.room, guest, charge))
+    == refusal(() => other.heist.accuse(edit other.room, guest, charge))
 }
 
 // Of a whisper to a stand-in, others can learn only which move was asked for.

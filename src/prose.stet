@@ -6,6 +6,7 @@ import unicode/wrapping
 import ./words { is_word, one_word, words_around_space }
 
 const page_width = 72
+const terminal_width = 80
 const margin = "  | "
 const row_width = page_width - margin.size
 
@@ -39,6 +40,13 @@ pub fn paragraph(text: Str, label: Str = "") -> Text {
   width = F64(page_width - label.size)
   lines = wrapping.at_spaces(text, width, word => F64(unicode.display_width(word)))
   "\n{label}{lines.join("\n{" ".repeat(label.size)}")}"
+}
+
+// Keeps a sentence on one line, unless its names are so wide that a terminal would break it.
+pub fn sentence(text: Str, indent: Str = "") -> Text {
+  width = F64(terminal_width - indent.size)
+  lines = wrapping.at_spaces(text, width, word => F64(most_columns(word)))
+  "{indent}{lines.join("\n{indent}")}"
 }
 
 // Puts a guest's words beside their label, or in a margin below it if they'd run off the page. If a

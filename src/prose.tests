@@ -38,3 +38,6 @@ test "the margin's rows are filled as the book's own paragraphs are" (seed: Int)
 
   expect in_margin(words) == plain_margin(words)
 }
+
+expect sentence("{"a".repeat(78)} b") == "{"a".repeat(78)} b"
+expect sentence("{"李".repeat(38)} b c", "  ") == "  {"李".repeat(38)} b\n  c"
