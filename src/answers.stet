@@ -1,22 +1,36 @@
 // The back of the book, where everybody learns who really pushed.
 import ./board { Board }
+import ./charges { Accusation }
 import ./door { Move, bags_each }
 import ./exercises { Exercise }
 import ./game { Working }
-import ./prose { paragraph, signed }
+import ./marks { Score }
+import ./pages
+import ./prose { count, paragraph, signed }
 
-pub fn page(board: Board, workings: [Working], questions: [Exercise]) -> Text {
+pub fn page(
+  board: Board,
+  workings: [Working],
+  questions: [Exercise],
+  accusations: [Accusation],
+) -> Text {
   solutions = List.filled_by(questions.size, at => {
     paragraph(questions[at].answer(workings[at]), "{at + 1}. ".pad_start(4))
   })
 
-  [
+  var parts: List<Text> = [
     prose.heading("ANSWERS"),
     solutions.join(""),
     who_pushed(board, workings),
     "\n    F pushed forward   B pushed backward   . hugged   ! broke a promise",
     school_reports(board, workings),
-  ].join("\n")
+  ]
+  if not accusations.is_empty() {
+    parts.push(marked(board, workings, accusations))
+    parts.push(mark_book(marks.scores(board.names, accusations, workings)))
+  }
+
+  parts.join("\n")
 }
 
 table letter(move: Move) -> Str {
@@ -40,7 +54,7 @@ fn who_pushed(board: Board, workings: [Working]) -> Text {
 
 fn row(label: Str, cells: [Text]) -> List<Text> { [label] + cells.map(cell => cell.pad_end(2)) }
 
-data Marks { posted: Int, held: Int, pushes: Int, fibs: Int, is_winner: Bool }
+data Conduct { posted: Int, held: Int, pushes: Int, fibs: Int, is_winner: Bool }
 
 fn school_reports(board: Board, workings: [Working]) -> Text {
   last = workings[workings.size - 1].after
@@ -51,7 +65,7 @@ fn school_reports(board: Board, workings: [Working]) -> Text {
       if working.breaks_promise(board.reports[at], seat) { fibs += 1 }
     }
 
-    marks = Marks {
+    conduct = Conduct {
       posted: last.posted[seat],
       held: last.held[seat],
       pushes: workings.count(working => working.moves[seat] is not :hug),
@@ -59,22 +73,56 @@ fn school_reports(board: Board, workings: [Working]) -> Text {
       is_winner: last.leaders().has(seat),
     }
 
-    rows.push([board.names[seat], "{marks.posted}", "{marks.held}", comment(marks)])
+    rows.push([board.names[seat], "{conduct.posted}", "{conduct.held}", comment(conduct)])
   }
 
   prose.columns(rows, [:left, :right, :right])
 }
 
-fn comment(marks: Marks) -> Text {
-  if marks.is_winner {
-    if marks.fibs > 0 { return "Top of the class. See me." }
-    return if marks.pushes == 0 { "Top of the class, by hugging." } else { "Top of the class." }
+fn comment(conduct: Conduct) -> Text {
+  if conduct.is_winner {
+    if conduct.fibs > 0 { return "Top of the class. See me." }
+    return if conduct.pushes == 0 { "Top of the class, by hugging." } else { "Top of the class." }
   }
 
-  if marks.fibs >= 3 { return "Shows a talent for fiction." }
-  if marks.held >= 2 * bags_each { return "Will be explaining this to a judge." }
-  if marks.pushes == 0 { return "Must learn to let go." }
-  if marks.posted + marks.held == 0 { return "Shares nicely with others." }
-  if marks.pushes >= 6 { return "Tries hard, in all directions." }
-  if marks.posted == 0 { "The driver has gone home." } else { "Could do better." }
+  if conduct.fibs >= 3 { return "Shows a talent for fiction." }
+  if conduct.held >= 2 * bags_each { return "Will be explaining this to a judge." }
+  if conduct.pushes == 0 { return "Must learn to let go." }
+  if conduct.posted + conduct.held == 0 { return "Shares nicely with others." }
+  if conduct.pushes >= 6 { return "Tries hard, in all directions." }
+  if conduct.posted == 0 { "The driver has gone home." } else { "Could do better." }
+}
+
+// Lists each accusation under its exercise, as right or wrong.
+fn marked(board: Board, workings: [Working], accusations: [Accusation]) -> Text {
+  var lines = List<Text>()
+  for exercise in 1..=workings.size {
+    its_own = accusations.filter(made => made.exercise == exercise)
+    if not its_own.is_empty() { lines.push("\nAccusations in exercise {exercise}") }
+    for made in its_own {
+      verdict = if marks.is_right(made, workings) { "Right" } else { "Wrong" }
+      earned = signed(marks.earned_by(made, workings))
+      lines.push(prose.sentence("{pages.charge(board, made)}. {verdict} ({earned}).", "    "))
+    }
+  }
+
+  lines.join("\n")
+}
+
+// This is a table of its own, since the school reports have no room for another column.
+fn mark_book(class: [Score]) -> Text {
+  var rows: List<List<Text>> = [["", "marks"]]
+  for score in class { rows.push([score.name, "{score.marks}"]) }
+  book = prose.columns(rows, [:left, :right])
+
+  pets = marks.teachers_pets(class)
+  best = pets.first() else return book
+  names = prose.list(pets.map(pet => pet.name))
+  title = if pets.size == 1 {
+    "{names} is Teacher's Pet, with {count(best.marks, "mark")}, and may clean the blackboard."
+  } else {
+    "{names} share the title of Teacher's Pet, with {count(best.marks, "mark")} each."
+  }
+
+  "{book}\n{paragraph(title)}"
 }

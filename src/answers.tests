@@ -34,6 +34,13 @@ test "the answers show every move, mark the broken promises and rank the robbers
     """
 }
 
+test "a tie for the most marks shares the title, and nobody gets it for 0" {
+  expect one_line(mark_book([Score { name: "Cy", marks: 1 }, Score { name: "Di", marks: 1 }]))
+    == "marks Cy 1 Di 1 Cy and Di share the title of Teacher's Pet, with one mark each."
+  expect one_line(mark_book([Score { name: "Cy", marks: 0 }, Score { name: "Di", marks: -1 }]))
+    == "marks Cy 0 Di -1"
+}
+
 fn one_line(page: Str) -> Text { page.words().list().join(" ") }
 
 fn true_cell(scene: Scene, seat: Int) -> Text {
@@ -59,7 +66,7 @@ test "the whole page is true of robbers who act the game out" (
   }
 
   workings = game.answers() else panic("the answers are shut")
-  text = page(game.board, workings, questions)
+  text = page(game.board, workings, questions, [])
   lines = text.lines().map(one_line)
 
   // exercises.tests shows that an answer is true of the round that it's given.
@@ -67,6 +74,7 @@ test "the whole page is true of robbers who act the game out" (
     expect one_line(text).contains(" {at + 1}. {question.answer(workings[at])} ")
   }
 
+  expect not text.contains("Accusations") and not lines.has("marks")
   expect lines.has("the door {scenes.map(scene => signed(scene.turn())).join(" ")}")
   for robber in places {
     name = gang[robber.seat]

@@ -25,7 +25,9 @@ pub const help = """
   ACCUSING
     A robber's story is their last promise, or hugging if they made none.
     Anybody may accuse a robber of doing something else. You have one
-    accusation for each exercise, and it is written in ink.
+    accusation for each exercise, and it is written in ink. At midnight,
+    it earns three marks if they made exactly that move, or else loses
+    one. Whoever has the most marks, if above 0, is Teacher's Pet.
 
   WHAT TO TYPE
     start                     begin, once all your friends are here

@@ -347,7 +347,7 @@ pub fn Heist.ending(self) -> Text? {
 
   workings = try @game.answers()
   verdict = pages.midnight(@game.board, workings[workings.size - 1].after.leaders())
-  "{verdict}\n{answers.page(@game.board, workings, @questions)}"
+  "{verdict}\n{answers.page(@game.board, workings, @questions, @charges.accusations.value)}"
 }
 
 fn Heist.last_report(self) -> Report {

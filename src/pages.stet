@@ -100,7 +100,7 @@ pub fn accusation(board: Board, made: Accusation) -> Text {
   prose.sentence("{charge(board, made)} in exercise {made.exercise}.")
 }
 
-fn charge(board: Board, made: Accusation) -> Text {
+pub fn charge(board: Board, made: Accusation) -> Text {
   "{made.accuser} accuses {board.names[made.accused]} of {doing(made.move)}"
 }
 

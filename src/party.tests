@@ -701,3 +701,85 @@ test "a watcher may accuse a robber who has left, but can't be accused" {
   evening.arrive("Di", "Di")
   expect evening.announces("Di", "accuse Bob hug in 1").starts_with("Di accuses Bob")
 }
+
+// Plays the mystery into its seventh exercise. Of four accusations, Ann's first and Cy's are right.
+fn four_accusations() -> Evening {
+  var evening = mystery()
+  evening.play_until(2)
+  evening.types("Ann", "accuse Cy forward")
+  evening.types("Bob", "accuse Ann backward")
+  evening.types("Cy", "accuse Bob hug")
+  evening.play_until(7)
+  evening.types("Ann", "accuse Bob backward in 5")
+  evening
+}
+
+// Plays on into the last exercise, where Di, a watcher, makes three accusations that are all right.
+fn seven_accusations() -> Evening {
+  var evening = four_accusations()
+  evening.arrive("Di", "Di")
+  evening.play_until(10)
+  for line in ["accuse Cy forward in 1", "accuse Cy backward in 5", "accuse Cy forward"] {
+    evening.types("Di", line)
+  }
+
+  evening
+}
+
+test "at midnight each accusation is marked, and answers repeats that after its maker has left" {
+  var evening = seven_accusations()
+  evening.play_until(11)
+  page = evening.page("Bob")
+  expect page.ends_with("""
+
+
+    Accusations in exercise 1
+        Ann accuses Cy of pushing forward. Right (+3).
+        Bob accuses Ann of pushing backward. Wrong (-1).
+        Cy accuses Bob of hugging. Right (+3).
+        Di accuses Cy of pushing forward. Right (+3).
+
+    Accusations in exercise 5
+        Ann accuses Bob of pushing backward. Wrong (-1).
+        Di accuses Cy of pushing backward. Right (+3).
+
+    Accusations in exercise 9
+        Di accuses Cy of pushing forward. Right (+3).
+
+             marks
+        Di       9
+        Cy       3
+        Ann      2
+        Bob     -1
+
+    Di is Teacher's Pet, with nine marks, and may clean the blackboard.
+
+    Type start to rob it again.
+
+    """)
+
+  evening.leaves("Di")
+  expect evening.asks("Cy", "answers") == reprint_of(page)
+}
+
+test "a watcher who leaves isn't marked, even if somebody takes the name, but a robber is" {
+  var evening = seven_accusations()
+  evening.leaves("Di")
+  evening.arrive("Di", "Di")
+  evening.leaves("Cy")
+  evening.skip()
+  for name in ["Ann", "Bob"] { evening.types(name, "hug") }
+  page = evening.reads("Di")
+  expect page.count(" accuses ") == 4 and not page.contains("Di accuses")
+  expect page.contains("marks Cy 3 Ann 2 Bob -1 Cy is Teacher's Pet, with three marks")
+}
+
+test "lying isn't enough for marks: the move has to be exactly right" {
+  var evening = mystery()
+  evening.play_until(2)
+  evening.types("Ann", "accuse Bob backward")
+  evening.types("Bob", "accuse Ann backward")
+  evening.play_until(11)
+  page = evening.reads("Cy")
+  expect page.contains("marks Cy 0 Ann -1 Bob -1 Type start") and not page.contains("Pet")
+}
