@@ -23,7 +23,7 @@ pub fn page(
     solutions.join(""),
     who_pushed(board, workings),
     "\n    F pushed forward   B pushed backward   . hugged   ! broke a promise",
-    school_reports(board, workings),
+    school_reports(board, workings, accusations),
   ]
   if not accusations.is_empty() {
     parts.push(marked(board, workings, accusations))
@@ -56,10 +56,12 @@ fn row(label: Str, cells: [Text]) -> List<Text> { [label] + cells.map(cell => ce
 
 data Conduct { posted: Int, held: Int, pushes: Int, fibs: Int, is_winner: Bool }
 
-fn school_reports(board: Board, workings: [Working]) -> Text {
+fn school_reports(board: Board, workings: [Working], accusations: [Accusation]) -> Text {
   last = workings[workings.size - 1].after
+  winners = marks.winners(board.names, accusations, workings)
   var rows: List<List<Text>> = [["", "posted", "holding", "teacher's comment"]]
-  for seat in List.filled_by(board.names.size, at => at).sorted_by(at => -last.posted[at]) {
+  seats = List.filled_by(board.names.size, at => at)
+  for seat in seats.sorted_by(at => (-last.posted[at], not winners.has(at))) {
     var fibs = 0
     for at, working in workings {
       if working.breaks_promise(board.reports[at], seat) { fibs += 1 }
@@ -70,7 +72,7 @@ fn school_reports(board: Board, workings: [Working]) -> Text {
       held: last.held[seat],
       pushes: workings.count(working => working.moves[seat] is not :hug),
       fibs,
-      is_winner: last.leaders().has(seat),
+      is_winner: winners.has(seat),
     }
 
     rows.push([board.names[seat], "{conduct.posted}", "{conduct.held}", comment(conduct)])

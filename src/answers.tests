@@ -25,7 +25,7 @@ test "the answers show every move, mark the broken promises and rank the robbers
         Di        .   F!  .   .   .   .   .   .   .   .
         the door  -1  0   0   0   0   0   0   0   0   0
     """
-  expect school_reports(game.board, workings) == """
+  expect school_reports(game.board, workings, []) == """
 
                  posted  holding  teacher's comment
         Colin         8        0  Top of the class. See me.

@@ -28,6 +28,7 @@ pub const help = """
     accusation for each exercise, and it is written in ink. At midnight,
     it earns three marks if they made exactly that move, or else loses
     one. Whoever has the most marks, if above 0, is Teacher's Pet.
+    Marks settle a tie for most bags, but they never beat a bag.
 
   WHAT TO TYPE
     start                     begin, once all your friends are here

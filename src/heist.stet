@@ -13,6 +13,7 @@ import ./door { Headcount, Move, Seat }
 import ./exercises { Exercise }
 import ./game { Game }
 import ./mail { ClientId }
+import ./marks
 import ./pages
 import ./prose
 import ./room { Guest, Room, with_page }
@@ -346,8 +347,9 @@ pub fn Heist.ending(self) -> Text? {
   claim (result is none) == (@game.board.reports.size < rounds)
 
   workings = try @game.answers()
-  verdict = pages.midnight(@game.board, workings[workings.size - 1].after.leaders())
-  "{verdict}\n{answers.page(@game.board, workings, @questions, @charges.accusations.value)}"
+  accusations = @charges.accusations.value
+  verdict = pages.midnight(@game.board, marks.winners(@game.board.names, accusations, workings))
+  "{verdict}\n{answers.page(@game.board, workings, @questions, accusations)}"
 }
 
 fn Heist.last_report(self) -> Report {

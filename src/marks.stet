@@ -28,3 +28,10 @@ pub fn scores(robbers: [Text], accusations: [Accusation], workings: [Working]) -
 pub fn teachers_pets(class: [Score]) -> List<Score> {
   class.filter(score => score.marks > 0 and class.all(other => other.marks <= score.marks))
 }
+
+// Returns the seats that win: of those that have posted the most bags, the ones with most marks.
+pub fn winners(robbers: [Text], accusations: [Accusation], workings: [Working]) -> List<Int> {
+  leaders = workings[workings.size - 1].after.leaders()
+  marks = robbers.map(name => total(name, accusations, workings))
+  leaders.filter(seat => leaders.all(other => marks[other] <= marks[seat]))
+}

@@ -173,22 +173,27 @@ pub fn private_working(board: Board, report: Report, seat: Seat, slip: Slip) -> 
 pub const play_again = "\nType start to rob it again."
 
 pub fn midnight(board: Board, winners: [Int]) -> Text {
-  names = prose.list(winners.map(seat => board.names[seat]))
-  most = bags(board.posted[winners[0]])
-  verdict = if winners.size == 1 {
-    "{names} has posted {most}, and wins."
-  } else {
-    "{names} have posted {most} each, and share the win. Sharing is covered in Book Two."
-  }
-
   left = bags_each * board.names.size - board.posted.sum()
   [
     prose.heading("HAPPY NEW YEAR", "midnight"),
     figure(board, none),
     "\n{audit(board)}",
     paragraph(
-      "{verdict} The police find {count(board.names.size, "robber")} and {bags(left)} in a door. "
+      "{verdict(board, winners)} The police find {count(board.names.size, "robber")} and {bags(left)} in a door. "
         + "This is called the remainder."
     ),
   ].join("\n")
+}
+
+fn verdict(board: Board, winners: [Int]) -> Text {
+  names = prose.list(winners.map(seat => board.names[seat]))
+  most = board.posted[winners[0]]
+  sharing = "Sharing is covered in Book Two."
+  level = List.filled_by(board.names.size, seat => seat).filter(seat => board.posted[seat] == most)
+  if level.size == 1 { return "{names} has posted {bags(most)}, and wins." }
+
+  tie = "{prose.list(level.map(seat => board.names[seat]))} have posted {bags(most)} each"
+  if winners.size == level.size { return "{tie}, and share the win. {sharing}" }
+  if winners.size == 1 { return "{tie}. {names} wins on marks." }
+  "{tie}. {names} share the win on marks. {sharing}"
 }

@@ -50,6 +50,15 @@ test "a tie shares the win" {
   expect prose_of(midnight(board, [0, 3])).contains("Maureen and Di have posted one bag each")
 }
 
+test "the verdict says when marks have decided a tie, wholly or in part" {
+  board = Board.new(gang).after(0, true).after(1, true).after(1, true)
+  tie = "Maureen, Zoë and Di have posted one bag each"
+  expect verdict(board, [2]) == "{tie}. Zoë wins on marks."
+  expect verdict(board, [0, 3])
+    == "{tie}. Maureen and Di share the win on marks. Sharing is covered in Book Two."
+  expect verdict(board, [0, 2, 3]) == "{tie}, and share the win. Sharing is covered in Book Two."
+}
+
 test "each outcome, private working and verdict is true of robbers who act the game out" (
   robbers: Headcount,
   plays: [Play; 10],

@@ -771,6 +771,7 @@ test "a watcher who leaves isn't marked, even if somebody takes the name, but a 
   for name in ["Ann", "Bob"] { evening.types(name, "hug") }
   page = evening.reads("Di")
   expect page.count(" accuses ") == 4 and not page.contains("Di accuses")
+  expect page.contains("Ann wins on marks.")
   expect page.contains("marks Cy 3 Ann 2 Bob -1 Cy is Teacher's Pet, with three marks")
 }
 
@@ -782,4 +783,24 @@ test "lying isn't enough for marks: the move has to be exactly right" {
   evening.play_until(11)
   page = evening.reads("Cy")
   expect page.contains("marks Cy 0 Ann -1 Bob -1 Type start") and not page.contains("Pet")
+}
+
+test "marks separate robbers who tie for most bags, but don't beat a bag" {
+  var evening = seven_accusations()
+  evening.play_until(11)
+  page = evening.reads("Di")
+  expect page.contains("Ann and Bob have posted four bags each. Ann wins on marks.")
+  expect page.count("Top of the class") == 1
+  expect page.contains("teacher's comment Ann 4 4 Top of the class, by hugging. Bob 4 0 Must learn")
+}
+
+test "robbers who are level on marks too share the win, even below 0" {
+  var evening = mystery()
+  evening.play_until(2)
+  evening.types("Ann", "accuse Bob backward")
+  evening.types("Bob", "accuse Ann backward")
+  evening.play_until(11)
+  page = evening.reads("Cy")
+  expect page.contains("Ann and Bob have posted four bags each, and share the win.")
+  expect page.count("Top of the class") == 2 and not page.contains("on marks")
 }
