@@ -39,6 +39,7 @@ pub const help = """
     whisper NAME WORDS        talk to one person, or ask a stand-in to push
     accuse NAME MOVE          say what a robber really did last exercise
     accuse NAME MOVE in 3     the same, for any exercise already played
+    working                   see the evidence from each exercise so far
     answers                   see how the last game ended
     look, help, quit
 
@@ -74,6 +75,7 @@ pub type Refusal =
   | accusing_self
   | own_story
   | second_accusation
+  | no_working_yet
 
 pub table refusal(reason: Refusal) -> Text {
   :unreadable        => "The book cannot read that. Use ordinary letters."
@@ -97,6 +99,7 @@ pub table refusal(reason: Refusal) -> Text {
   :accusing_self     => "You cannot accuse yourself. Confessions are covered in Book Two."
   :own_story         => "That is their own story. Accuse them of something else."
   :second_accusation => "You have used your one accusation for that exercise, and it is in ink."
+  :no_working_yet    => "There is no working to show until an exercise has been played."
 }
 
 pub fn arrival(name: Str, present: [Text]) -> Text { "{name} is here. Present: {list(present)}." }

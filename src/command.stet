@@ -18,6 +18,7 @@ pub type Command =
   | accuse(Charge?)  // It's none if it's malformed.
   | rejoin(ticket: Text)
   | look
+  | working
   | answers
   | help
   | quit
@@ -68,6 +69,7 @@ pub fn parse(line: Str) -> Command? {
     ("start", some(number)) => :start(try number.to_int())
     ("rejoin", some(ticket)) => :rejoin(ticket)
     ("look", none) => :look
+    ("working", none) => :working
     ("answers", none) => :answers
     ("help" | "?", none) => :help
     ("quit", none) => :quit

@@ -12,6 +12,7 @@ expect parse(each("promise f", "promise to push forward")) == :promise(:forward)
 expect parse("whisper Bob you first") == :whisper("Bob", "you first")
 expect parse("start") == :start(none) and parse("start 5") == :start(5)
 expect parse(each("answers", "ANSWERS")) == :answers and parse("answers please") is none
+expect parse(each("working", "WORKING")) == :working and parse("working hard") is none
 expect move_in("don't hug, push backward!") == :backward and move_in("hello") is none
 expect parse(each("start again", "promise", "promise the moon", "whisper Bob")) is none
 expect parse(each("push", "forward march", "say", "hello", "quit pushing")) is none

@@ -1,5 +1,5 @@
 // One game, from ten to midnight until midnight. Its secrets are private to this module, and leave
-// it only by `hand`, `slip` and `answers`.
+// it only by `hand`, `slip`, `slips` and `answers`.
 import ./board { Board, Report, rounds }
 import ./door { Door, Move, Seat, max_robbers, min_robbers, sum_of_pushes }
 
@@ -10,9 +10,13 @@ pub fn Working.breaks_promise(self, report: Report, seat: Int) -> Bool {
   report.promises[seat] is some(promised) and promised != @moves[seat]
 }
 
-// What one robber knows of their own affairs, now and in the round that has just been played.
+// What one robber knows of their own affairs, now and in a round that has been played.
 pub data Hand { bags: Int, choice: Move? }
 pub data Slip { move: Move, had: Int, has: Int }
+
+fn Working.slip(self, seat: Seat) -> Slip {
+  Slip { move: @moves[seat], had: @before.held[seat], has: @after.held[seat] }
+}
 
 pub type Game {
   pub readonly board: Board,
@@ -144,10 +148,10 @@ pub fn Game.hand(self, seat: Seat) -> Hand {
 }
 
 // Returns none before the first round has been played.
-pub fn Game.slip(self, seat: Seat) -> Slip? {
-  working = try @workings.last()
-  Slip { move: working.moves[seat], had: working.before.held[seat], has: working.after.held[seat] }
-}
+pub fn Game.slip(self, seat: Seat) -> Slip? { (try @workings.last()).slip(seat) }
+
+// Returns one for each round that has been played.
+pub fn Game.slips(self, seat: Seat) -> List<Slip> { @workings.map(working => working.slip(seat)) }
 
 // The back of the book stays shut until midnight, and then has every round in it.
 pub fn Game.answers(self) -> List<Working>? {

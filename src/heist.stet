@@ -148,6 +148,17 @@ fn Heist.view(self, guest: Guest, now: MonotonicTime) -> Text {
   "{pages.round(@game.board, seat)}\n{advice}"
 }
 
+pub fn Heist.show_working(self, edit room: Room, guest: Guest) {
+  if @game.board.reports.is_empty() { fail Refusal.no_working_yet }
+  room.tell(guest, @evidence(guest))
+}
+
+// All that a guest may know of the rounds that have been played.
+fn Heist.evidence(self, guest: Guest) -> Text {
+  own = @seat_of(guest.name).map(seat => pages.Own { seat, slips: @game.slips(seat) })
+  pages.working(@game.board, @charges, guest.name, own)
+}
+
 pub fn Heist.choose(edit self, edit room: Room, guest: Guest, move: Move) {
   seat = @seat_of(guest.name) else fail Refusal.only_watching
   was_undecided = @is_undecided(guest)

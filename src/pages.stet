@@ -1,8 +1,8 @@
 // The pages that narrate a game. Each is written from the board, and at most from the reader's own
-// hand or slip, so it has nobody else's secrets to give away.
+// hand or slips, so it has nobody else's secrets to give away.
 import ./board { Board, Report, rounds }
-import ./charges { Accusation }
-import ./door { Move, Seat, bags_each, stops_at }
+import ./charges { Accusation, ChargeSheet }
+import ./door { Move, Seat, bags_each, stops_at, sum_of_pushes }
 import ./game { Hand, Slip }
 import ./prose { bags, count, paragraph, signed }
 
@@ -111,13 +111,15 @@ table doing(move: Move) -> Str {
 }
 
 pub fn outcome(board: Board, report: Report) -> Text {
+  paragraph("Pencils down. {what_happened(board, report)}")
+}
+
+fn what_happened(board: Board, report: Report) -> Text {
   robber = board.names[report.at_gap]
   arrives = if report.turn % board.names.size == 0 { "is still" } else { "stops" }
   posts = if report.did_post { "posts a bag" } else { "has nothing to post" }
-  paragraph(
-    "Pencils down. The door {movement(report.turn, board.names.size)}. "
-      + "{robber} {arrives} at the street gap, and {posts}."
-  )
+  "The door {movement(report.turn, board.names.size)}. "
+    + "{robber} {arrives} at the street gap, and {posts}."
 }
 
 fn movement(turn: Int, robbers: Int) -> Text {
@@ -168,6 +170,48 @@ pub fn private_working(board: Board, report: Report, seat: Seat, slip: Slip) -> 
   if dropped + found + posted == 0 { sum.add(" + 0") }
   story.push("How many bags has {name} now?")
   "{paragraph(story.join(" "), "Private: ")}\n         {sum} = {slip.has}"
+}
+
+// What only one robber knows of the rounds that have been played.
+pub data Own { seat: Seat, slips: List<Slip> }
+
+// Sets out the evidence. `own` is none for a reader who is only watching.
+pub fn working(board: Board, charges: ChargeSheet, reader: Str, own: Own?) -> Text {
+  var page = prose.heading("THE WORKING SO FAR"), unused = List<Text>()
+  for at, report in board.reports {
+    exercise = at + 1
+    page.add("\n\nExercise {exercise}")
+    page.add(paragraph(stories(board, report), "Stories: "))
+    page.add(paragraph(what_happened(board, report), "Result:  "))
+    if own is some(robber) {
+      page.add(private_working(board, report, robber.seat, robber.slips[at]))
+    }
+
+    for made in charges.accusations.value {
+      if made.exercise == exercise {
+        page.add("\n{prose.sentence("{charge(board, made)}.", "    ")}")
+      }
+    }
+
+    if not charges.has_accused(reader, exercise) { unused.push("{exercise}") }
+  }
+
+  "{page}\n\n{still_to_accuse(unused)}"
+}
+
+fn stories(board: Board, report: Report) -> Text {
+  moves = report.stories()
+  each_one = List.filled_by(moves.size, seat => "{board.names[seat]} to {deed(moves[seat])}")
+  "{prose.list(each_one)}. They add up to {signed(sum_of_pushes(moves))}."
+}
+
+fn still_to_accuse(exercises: [Text]) -> Text {
+  if exercises.is_empty() {
+    return "You have used your accusation in every exercise so far."
+  }
+
+  noun = if exercises.size == 1 { "exercise" } else { "exercises" }
+  "You can still accuse in {noun} {prose.list(exercises)}."
 }
 
 pub const play_again = "\nType start to rob it again."

@@ -251,6 +251,10 @@ fn Party.obey(edit self, guest: Guest, order: Command, now: MonotonicTime) {
       some(heist) => heist.show(edit @room, guest, now)
       none => @room.tell(guest, book.lobby(@room.names()))
     }
+    :working => {
+      heist = @heist else fail Refusal.not_started
+      heist.show_working(edit @room, guest)
+    }
     :answers => @room.tell(guest, book.reprint(@last_ending else fail Refusal.no_answers_yet))
     :help => @room.tell(guest, book.help)
     :quit => @room.mail.send_last(guest.client, book.goodbye)

@@ -13,7 +13,8 @@ pub spec fn World.looks_like(self, other: World, reader: ClientId) -> Bool {
   @room.guests == other.room.guests
     and @heist.looks_like(other.heist)
     and (every guest in @room.guests {
-      guest.client != reader or @heist.has_same_hand(other.heist, guest)
+      guest.client != reader
+        or (@heist.has_same_hand(other.heist, guest) and @heist.has_same_slips(other.heist, guest))
     })
     and @room.mail.sent_to(reader) == other.room.mail.sent_to(reader)
 }
@@ -34,6 +35,12 @@ spec fn Heist.looks_like(self, other: Heist) -> Bool {
 spec fn Heist.has_same_hand(self, other: Heist, guest: Guest) -> Bool {
   seat = @seat_of(guest.name) else return true
   @game.has_same_hand(other.game, seat)
+}
+
+// The guest is only watching, or made the same moves and had the same bags in every round so far.
+spec fn Heist.has_same_slips(self, other: Heist, guest: Guest) -> Bool {
+  seat = @seat_of(guest.name) else return true
+  @game.slips(seat) == other.game.slips(seat)
 }
 
 proof fn views_agree(one: Heist, other: Heist, guest: Guest, now: MonotonicTime) {
@@ -77,6 +84,19 @@ pub fn showing_keeps_secrets(
   proof if guest.client == reader { views_agree(one.heist, other.heist, guest, now) }
   one.heist.show(edit one.room, guest, now)
   other.heist.show(edit other.room, guest, now)
+}
+
+pub fn working_keeps_secrets(
+  edit one: World,
+  edit other: World,
+  reader: ClientId,
+  guest: Guest,
+) -> Bool fails nothing {
+  proved require one.looks_like(other, reader) and one.room.guests.has(guest)
+  claim result and one.looks_like(other, reader)
+
+  refusal(() => one.heist.show_working(edit one.room, guest))
+    == refusal(() => other.heist.show_working(edit other.room, guest))
 }
 
 // Anybody but the reader may choose differently in the two worlds.
