@@ -177,13 +177,20 @@ pub fn Heist.promise(edit self, edit room: Room, guest: Guest, move: Move) {
 }
 
 pub fn Heist.accuse(edit self, edit room: Room, guest: Guest, charge: Charge) {
-  accusation = Accusation {
+  @bring(edit room, Accusation {
     accuser: guest.name,
     accused: @seat_of(charge.name) else fail Refusal.not_in_door,
     move: charge.move,
     exercise: charge.exercise else @game.board.reports.size,
-  }
+  })
+}
 
+fn Heist.let_stand_in_accuse(edit self, edit room: Room) {
+  accusation = stand_in.accusation(@stand_ins, @game.board, edit @rng) else return
+  @bring(edit room, accusation) catch _ { panic("a stand-in accuses by the rules") }
+}
+
+fn Heist.bring(edit self, edit room: Room, accusation: Accusation) {
   @charges.add(@game.board, accusation)
   room.tell_everyone(pages.accusation(@game.board, accusation))
 }
@@ -259,6 +266,7 @@ pub fn Heist.advance(edit self, edit room: Room, now: MonotonicTime) {
     @close_round(now)
     @questions.push(exercises.set(@game.board, @questions, edit @rng))
     @narrate(edit room, now)
+    if not @is_over() { @let_stand_in_accuse(edit room) }
   } else if now >= @alarm() {
     @is_reminder_due = false
     room.tell_each(guest => if @is_undecided(guest) {

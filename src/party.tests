@@ -876,3 +876,59 @@ test "working is refused in private between games, and until an exercise has bee
     evening.play_until(11)
   }
 }
+
+// Returns a game of Ann, Bob and one stand-in, and the stand-in's seat.
+fn with_stand_in(seed: Int) -> (Evening, Int) {
+  var evening = gather(2, seed)
+  evening.types("Ann", "start")
+  seat = evening.game().board.names.find_where(name => not friends.has(name))
+  (evening, seat else panic("there's no stand-in"))
+}
+
+test "a stand-in accuses a liar as each exercise opens, and is marked like anybody else" {
+  var (evening, seat) = with_stand_in(each(0..10))
+  name = copy evening.game().board.names[seat]
+  var earned = 0
+  for exercise in 1..=9 {
+    evening.everybody_types("promise forward")
+    evening.skip()
+    evening.everybody_types("backward")
+    page = evening.reads("Ann")
+    (_, opening) = page.cut_text("EXERCISE {exercise + 1} of 10")
+    expect page.count(" accuses ") == 1 and page.ends_with(" in exercise {exercise}.")
+    expect ["Ann", "Bob"].any(liar => (opening else "").contains("{name} accuses {liar} of "))
+    earned += if page.contains(" of pushing backward in ") { 3 } else { -1 }
+  }
+
+  evening.everybody_types("promise forward")
+  evening.everybody_types("backward")
+  page = evening.reads("Ann")
+  expect page.count(" accuses ") == 9 and not page.contains("in exercise 10")
+  expect (page.cut_text(" marks {name} ").1 else "").starts_with("{earned} ")
+}
+
+test "a stand-in accuses nobody when two lies cancel out" {
+  var quiet_rounds = 0
+  for seed in 0..10 {
+    var (evening, seat) = with_stand_in(seed)
+    evening.types("Ann", "promise forward")
+    evening.types("Bob", "promise backward")
+    evening.types("Ann", "backward")
+    evening.types("Bob", "forward")
+    has_lied =
+      evening.game().slip(Seat(seat))?.move != evening.game().board.reports[0].promises[seat]
+    expect evening.reads("Ann").count(" accuses ") == Int(has_lied)
+    if not has_lied { quiet_rounds += 1 }
+  }
+
+  expect quiet_rounds > 0
+}
+
+test "a guest may accuse a stand-in" {
+  var (evening, seat) = with_stand_in(1)
+  evening.everybody_types("hug")
+  board = copy evening.game().board
+  move = if board.reports[0].promises[seat] == :forward { "backward" } else { "forward" }
+  expect evening.announces("Ann", "accuse {board.names[seat]} {move}")
+    == "Ann accuses {board.names[seat]} of pushing {move} in exercise 1.\n"
+}

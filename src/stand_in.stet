@@ -1,6 +1,7 @@
 // Robbers who make up the numbers. Like any player, one sees only the board and its own bags.
 import random { Rng }
 import ./board { Board, rounds }
+import ./charges { Accusation }
 import ./door { Move, Seat, bags_each, stops_at, sum_of_pushes }
 
 // `honesty` is the chance of keeping a promise even at a loss, and `eagerness` that of offering a
@@ -44,6 +45,35 @@ pub fn StandIn.agrees(edit self, board: Board, edit rng: Rng) -> Bool {
 pub fn StandIn.choice(self, board: Board, bags: Int, edit rng: Rng) -> Move {
   if board.promises[@seat] is some(promised) and rng.chance(@character.honesty) { return promised }
   best_move(board, @seat, bags, edit rng)
+}
+
+// Returns the accusation that one of the stand-ins makes, if the last round's stories don't add up.
+// It goes only by the board, since going by its own move would give that away.
+pub fn accusation(robbers: [StandIn], board: Board, edit rng: Rng) -> Accusation? {
+  report = try board.reports.last()
+  stories = report.stories()
+  unexplained = report.turn - sum_of_pushes(stories)
+  if unexplained == 0 { return none }
+
+  var candidates = List<Accusation>()
+  for robber in robbers {
+    for seat, story in stories {
+      for move in Move.all {
+        // The other robbers have to make up the rest of the turn, with one push each.
+        is_possible = (report.turn - move.push).abs() <= stories.size - 1
+        if seat == robber.seat or move == story or not is_possible { continue }
+        candidates.push(Accusation {
+          accuser: robber.character.title,
+          accused: Seat(seat),
+          move,
+          exercise: board.reports.size,
+        })
+      }
+    }
+  }
+
+  rng.shuffle(edit candidates)
+  candidates.min_by(made => (unexplained - (made.move.push - stories[made.accused].push)).abs())
 }
 
 fn best_move(board: Board, seat: Seat, bags: Int, edit rng: Rng) -> Move {
