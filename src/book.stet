@@ -45,6 +45,13 @@ pub const help = """
 
   """
 
+pub const how_to_accuse = """
+
+  (Hint: somebody may be fibbing. Type accuse NAME MOVE to say what they
+  really did, for three marks if you are right, or one off if you are not.
+  Type working to see the evidence.)
+  """
+
 pub const answers_are_ready = "Type answers to see how the last game ended."
 pub const goodbye = "You may close your book."
 pub const replaced = "You have rejoined from somewhere else. A robber can only be in one place."

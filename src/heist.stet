@@ -344,10 +344,8 @@ fn Heist.narrate(self, edit room: Room, now: MonotonicTime) {
 
   claim @is_over() or every guest in room.guests {
     outcome = (old room).mail.sent_to(guest.client) + [@outcome().bytes]
-    room.mail.sent_to(guest.client)
-      == with_page(outcome, @private_working(guest))
-        + [@question().bytes]
-        + [@view(guest, now).bytes]
+    question = with_page(outcome, @private_working(guest)) + [@question().bytes]
+    room.mail.sent_to(guest.client) == with_page(question, @hint()) + [@view(guest, now).bytes]
   }
 
   claim if @ending() is some(ending) { has_read_out(room, ending) }
@@ -355,6 +353,7 @@ fn Heist.narrate(self, edit room: Room, now: MonotonicTime) {
   room.tell_everyone(@outcome())
   room.tell_each(guest => @private_working(guest))
   room.tell_everyone(@question())
+  if @hint() is some(hint) { room.tell_everyone(hint) }
 
   ending = @ending() else return room.tell_each(guest => @view(guest, now))
   room.tell_everyone(ending)
@@ -387,4 +386,8 @@ fn Heist.private_working(self, guest: Guest) -> Text? {
 fn Heist.question(self) -> Text {
   exercise = @questions.last() else panic("a round has just been played")
   prose.paragraph(exercise.question(), "Question {@game.board.reports.size}. ")
+}
+
+fn Heist.hint(self) -> Text? {
+  if @game.board.reports.size == 1 { book.how_to_accuse } else { none }
 }

@@ -932,3 +932,16 @@ test "a guest may accuse a stand-in" {
   expect evening.announces("Ann", "accuse {board.names[seat]} {move}")
     == "Ann accuses {board.names[seat]} of pushing {move} in exercise 1.\n"
 }
+
+test "after the first exercise of each game, everybody is told once how to accuse" {
+  var evening = gather(9)
+  for _ in 0..2 {
+    evening.types("Ann", "start")
+    for exercise in 1..=10 {
+      for name in evening.game().board.names { evening.types(name, "hug") }
+      for name in friends {
+        expect evening.reads(name).count("Type accuse NAME MOVE") == Int(exercise == 1)
+      }
+    }
+  }
+}
