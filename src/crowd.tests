@@ -24,11 +24,12 @@ pub const nonsense: List<Text> = [
   "whisper Bob",
   "say a\u{2028}<Bob> b",
   "start 9",
+  "accuse Bob",
 ]
 
 pub type Phone = Int where 0 <= it < phones
 pub type Name = Int where 0 <= it < 14
-pub type Nonsense = Int where 0 <= it < 7
+pub type Nonsense = Int where 0 <= it < 8
 pub type Seconds = Int where 1 <= it <= 60
 pub type Guests = Int where 1 <= it <= 9
 
@@ -37,11 +38,13 @@ pub type Deed =
   | promise(Move)
   | say(Move)
   | whisper(to: Name, move: Move)
+  | accuse(name: Name, move: Move, exercise: Int?)
   | mistype(Nonsense)
   | sign_in(Name)
   | rejoin(ticket_of: Phone)
   | start
   | look
+  | working
   | answers
   | help
   | quit
@@ -64,7 +67,7 @@ pub fn Script.steps(self) -> List<Step> {
   var steps = @opening(), rng = random.new(@seed +% 10 * @guests +% @robbers)
   steps.push(Step { phone: passer_by, deed: :sign_in(9) })
   for _ in 0..rounds {
-    for _ in 0..4 * @guests + 6 {
+    for _ in 0..5 * @guests + 8 {
       // Only one spare phone is used, so that most steps are a robber's.
       phone = Phone(rng.below(@guests + 1))
       deed = @any_deed(edit rng)
@@ -87,7 +90,7 @@ pub fn any_move(edit rng: Rng) -> Move { Move.all[rng.below(3)] }
 fn Script.any_deed(self, edit rng: Rng) -> Deed {
   move = any_move(edit rng)
   name = Name(rng.below(if rng.chance(0.5) { @guests } else { names.size }))
-  match rng.below(25) {
+  match rng.below(31) {
     0..=6 => :choose(move)
     7..=9 => :promise(move)
     10..=12 => :whisper(name, move)
@@ -101,6 +104,9 @@ fn Script.any_deed(self, edit rng: Rng) -> Deed {
     21 => :quit
     22 => :hang_up
     23 => :answers
+    24..=26 => :accuse(name, move, none)
+    27 | 28 => :accuse(name, move, rng.below(rounds + 1))
+    29 => :working
     else => :wait(Seconds(1 + rng.below(20)))
   }
 }
@@ -137,11 +143,14 @@ pub fn Crowd.play(edit self, step: Step) -> List<Text> {
     :promise(move) => "promise {move.name}"
     :say(move) => "say psst {move.name}"
     :whisper(to, move) => "whisper {names[to]} psst {move.name}"
+    :accuse(name, move, none) => "accuse {names[name]} {move.name}"
+    :accuse(name, move, some(exercise)) => "accuse {names[name]} {move.name} in {exercise}"
     :mistype(at) => nonsense[at]
     :sign_in(name) => names[name]
     :rejoin(owner) => "rejoin {@tickets[owner]}"
     :start => if @party.room.guests.size < @robbers { "start {@robbers}" } else { "start" }
     :look => "look"
+    :working => "working"
     :answers => "answers"
     :help => "help"
     :quit => "quit"

@@ -120,6 +120,14 @@ fn Model.expect_page(self, step: Step, phone: Int, page: Str, has_round_ended: B
     return
   }
 
+  // detectives.tests checks the rest of this page.
+  if step.deed is :working {
+    expect phone == step.phone or page == ""
+    expect page.count("Private:")
+      == if phone == step.phone and @robbers.has(name) { @played } else { 0 }
+    return
+  }
+
   has_arrived = phone == step.phone and page.contains("{name} is here.")
   expect page.count(book.answers_are_ready) == Int(has_arrived and @reprint is not none)
   expect lines.filter(line => line.contains("psst")).join("\n") == (@chat(step, name) else "")
