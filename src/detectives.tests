@@ -3,7 +3,7 @@
 // checks those.
 import ./board { Board }
 import ./book { Refusal }
-import ./crowd { Crowd, Script, Step, names, passer_by, phones }
+import ./crowd { Crowd, Deed, Script, Step, names, passer_by, phones }
 import ./door { Move }
 import ./party { game_of, public_part }
 import ./prose { list }
@@ -156,4 +156,17 @@ fn follow(edit crowd: Crowd, edit notes: List<Note>, step: Step) {
 test "each accusation is taken, shown and marked for its maker alone" (script: Script) {
   var crowd = Crowd.new(script, Clock.monotonic()), notes = List<Note>()
   for step in script.steps() { follow(edit crowd, edit notes, step) }
+}
+
+// In a drawn evening, a watcher seldom stays long enough to accuse.
+test "that holds when a watcher keeps accusing, leaving and coming back" {
+  script = Script { guests: 3, robbers: 5, seed: each(0..10) }
+  habits: List<Deed> = [:sign_in(8), :accuse(0, :forward, none), :accuse(1, :backward, 1), :hang_up]
+  var crowd = Crowd.new(script, Clock.monotonic()), notes = List<Note>()
+  for at, step in script.steps() {
+    follow(edit crowd, edit notes, step)
+    if at > 4 and at % 3 == 0 {
+      follow(edit crowd, edit notes, Step { phone: 8, deed: habits[at / 3 % habits.size] })
+    }
+  }
 }

@@ -297,3 +297,27 @@ test "a robber whose connection drops in the last round comes back and reads the
     expect replies.all(reply => reply == reprint)
   })
 }
+
+test "of the accusations that arrive at once, each guest gets one, and all hear the same order"
+    with scenarios {
+  with_server(() => {
+    names = ["Ann", "Bob", "Cy"]
+    arrive(names)
+    _ = send("Ann", "start\n")
+    for name in names { _ = send(name, "hug\n") }
+    for name in names { _ = receive(name) }
+    replies = simulate(only: [], () => tasks.map_index(3, i => {
+      send(names[i], "accuse {names[(i + 1) % 3]} f\naccuse {names[(i + 2) % 3]} b\n")
+    }))
+
+    var heard = Set<List<Text>>()
+    for i, name in names {
+      page = replies[i] + receive(name)
+      expect page.count(" of pushing forward in exercise 1.") == 3 and page.lines().size == 4
+      expect page.count(book.refusal(:second_accusation)) == 1
+      heard.add(page.lines().filter(line => line.contains(" accuses ")).map(line => copy line))
+    }
+
+    expect heard.size == 1
+  })
+}

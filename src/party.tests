@@ -945,3 +945,34 @@ test "after the first exercise of each game, everybody is told once how to accus
     }
   }
 }
+
+test "all that's said of accusations fits in 80 columns, even with the widest names" {
+  letter = each("W", "李")
+  names = List.filled_by(10, at => "{letter.repeat(15)}{at}")
+  var evening = gather(0)
+  for name in names { evening.arrive(name, name) }
+  evening.skip()
+  evening.types(names[0], "start")
+  for exercise in 1..=10 {
+    for at, name in names { evening.types(name, "accuse {names[(at + 1) % 8]} backward") }
+
+    if exercise == 10 { evening.types(names[0], "working") }
+    for at, name in names[..8] {
+      evening.types(name, if at < 7 { "backward" } else { "hug" })
+    }
+  }
+
+  evening.types(names[0], "help")
+  page = evening.page(names[0])
+  expect page.count(" accuses ") == 3 * 90 and page.contains("Teacher's Pet, with")
+  if letter == "W" {
+    expect page.contains("\n{names[9]} accuses {names[2]} of pushing backward in exercise 9.\n")
+  }
+
+  // The list of who is still thinking isn't wrapped, and wide names stretch the school reports.
+  reports = (page.cut_text("! broke a promise").1 else "").cut_text("Accusations in").0
+  for line in page.lines() {
+    if line.contains("Still thinking: ") or (letter == "李" and reports.contains(line)) { continue }
+    expect unicode.display_width(line) <= 80
+  }
+}

@@ -143,6 +143,44 @@ def ask_for_the_answers():
             assert page.count(reprint) == 20, page
 
 
+def accuse_in_every_exercise(names):
+    """A hundred guests make nine accusations each, and then all read the working and the ending."""
+    guests = [arrive(name) for name in names]
+    guests[0].send("start")
+    for guest in guests[:8]:
+        guest.read_to("You have four bags")
+    for _ in range(9):
+        for guest in guests[:8]:
+            guest.send("backward")
+        for guest in guests[:8]:
+            guest.read_to("Question ")
+
+    def accuse(number):
+        for exercise in range(1, 10):
+            guests[number].send(f"accuse {names[(number + 1) % 8]} backward in {exercise}")
+        guests[number].read_to("EXERCISE 10 of 10")
+        for _ in range(900):
+            guests[number].read_to(" accuses ")
+
+    def read_the_working(guest):
+        guest.send("\r\n".join(["working"] * 5))
+        for _ in range(5):
+            assert guest.read_to("in every exercise so far.").count(" accuses ") == 900
+
+    def read_the_ending(guest):
+        page = guest.read_to("Type start to rob it again.")
+        assert page.count("Right") == 900 and page.count("  27\n") == 100
+        guest.send("answers\r\nlook")
+        assert guest.read_to("Type start to begin.").count("Right") == 900
+
+    with ThreadPoolExecutor(100) as pool:
+        list(pool.map(accuse, range(100)))
+        list(pool.map(read_the_working, guests))
+        for guest in guests[:8]:
+            guest.send("hug")
+        list(pool.map(read_the_ending, guests))
+
+
 def send_an_endless_line():
     """The server takes it slowly, so the sender is soon held up by the sockets' buffers."""
     guest = arrive("Ann")
@@ -158,6 +196,10 @@ with server():
     play_a_full_door()
 with server():
     ask_for_the_answers()
+with server():
+    accuse_in_every_exercise(["Abcdefghijklmn" + chr(97 + n // 10) + chr(97 + n % 10) for n in range(100)])
+with server():
+    accuse_in_every_exercise(["\U00020000" * 15 + chr(0x20000 + n) for n in range(100)])
 with server():
     send_an_endless_line()
 with server("--thinking-time", "1s"):
