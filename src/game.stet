@@ -27,6 +27,11 @@ pub type Game {
   claim @board.names.size == @door.held.size and @choices.size == @door.held.size
   claim @board.promises.size == @door.held.size
   claim @workings.size == @board.reports.size and @workings.size <= rounds
+  claim every working in @workings {
+    working.moves.size == @choices.size
+      and working.before.held.size == @choices.size
+      and working.after.held.size == @choices.size
+  }
   // The board tells the truth.
   claim @board.posted == @door.posted and @board.at_gap == @door.at_gap
 
@@ -108,12 +113,50 @@ pub spec fn Game.has_same_hand(self, other: Game, seat: Int) -> Bool {
     and @door.held.get(seat) == other.door.held.get(seat)
 }
 
+// A robber made the same move in each round of both games, and had the same bags before and after.
+pub spec fn Game.has_same_slips(self, other: Game, seat: Int) -> Bool {
+  opaque
+
+  @workings.size == other.workings.size and every at, working in @workings {
+    working.moves.get(seat) == other.workings[at].moves.get(seat)
+      and working.before.held.get(seat) == other.workings[at].before.held.get(seat)
+      and working.after.held.get(seat) == other.workings[at].after.held.get(seat)
+  }
+}
+
+pub proof fn slips_agree(one: Game, other: Game, seat: Seat) {
+  require one.has_same_slips(other, seat), seat < one.board.names.size == other.board.names.size
+  claim one.slips(seat) == other.slips(seat)
+
+  prove every at in 0..one.workings.size { one.slips(seat)[at] == other.slips(seat)[at] }
+}
+
+pub proof fn one_more_slip(
+  one: Game,
+  other: Game,
+  one_before: Game,
+  other_before: Game,
+  seat: Seat,
+) {
+  require seat < one.board.names.size == other.board.names.size
+  require one.is_one_round_after(one_before), other.is_one_round_after(other_before)
+  require one_before.has_same_slips(other_before, seat), one.slip(seat) == other.slip(seat)
+  claim one.has_same_slips(other, seat)
+}
+
 // Only this round's choices and promises may differ.
 pub spec fn Game.has_same_past(self, before: Game) -> Bool {
   @board.names == before.board.names
     and @board.reports == before.board.reports
     and @door == before.door
     and @workings == before.workings
+}
+
+// One more round has been written down, and the earlier ones are as they were.
+pub spec fn Game.is_one_round_after(self, before: Game) -> Bool {
+  opaque
+
+  @workings.last() is some(latest) and @workings == before.workings + [latest]
 }
 
 pub spec fn Game.is_untouched(self, before: Game, seat: Int) -> Bool {
@@ -151,7 +194,18 @@ pub fn Game.hand(self, seat: Seat) -> Hand {
 pub fn Game.slip(self, seat: Seat) -> Slip? { (try @workings.last()).slip(seat) }
 
 // Returns one for each round that has been played.
-pub fn Game.slips(self, seat: Seat) -> List<Slip> { @workings.map(working => working.slip(seat)) }
+pub fn Game.slips(self, seat: Seat) -> List<Slip> {
+  require seat < @board.names.size
+  claim never panics
+  claim result.size == @workings.size
+  claim every at, slip in result {
+    @workings[at].moves.get(seat) == slip.move
+      and @workings[at].before.held.get(seat) == slip.had
+      and @workings[at].after.held.get(seat) == slip.has
+  }
+
+  @workings.map(working => working.slip(seat))
+}
 
 // The back of the book stays shut until midnight, and then has every round in it.
 pub fn Game.answers(self) -> List<Working>? {

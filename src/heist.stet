@@ -5,7 +5,7 @@ import codec
 import random { Rng }
 import sha256
 import ./answers
-import ./board { Report, rounds }
+import ./board { Board, Report, rounds }
 import ./book { Refusal }
 import ./charges { Accusation, ChargeSheet }
 import ./command { Charge }
@@ -177,20 +177,13 @@ pub fn Heist.promise(edit self, edit room: Room, guest: Guest, move: Move) {
 }
 
 pub fn Heist.accuse(edit self, edit room: Room, guest: Guest, charge: Charge) {
-  @bring(edit room, Accusation {
+  accusation = Accusation {
     accuser: guest.name,
     accused: @seat_of(charge.name) else fail Refusal.not_in_door,
     move: charge.move,
     exercise: charge.exercise else @game.board.reports.size,
-  })
-}
+  }
 
-fn Heist.let_stand_in_accuse(edit self, edit room: Room) {
-  accusation = stand_in.accusation(@stand_ins, @game.board, edit @rng) else return
-  @bring(edit room, accusation) catch _ { panic("a stand-in accuses by the rules") }
-}
-
-fn Heist.bring(edit self, edit room: Room, accusation: Accusation) {
   @charges.add(@game.board, accusation)
   room.tell_everyone(pages.accusation(@game.board, accusation))
 }
@@ -248,6 +241,12 @@ pub fn Heist.advance(edit self, edit room: Room, now: MonotonicTime) {
   claim if now >= old @deadline { @game.board.round() == (old @game).board.round() + 1 }
   claim @keeps_time(old self, now)
   claim @respects_all_but(old self, none)
+  claim if @game.board.round() == (old @game).board.round() {
+    identical(@game, old @game)
+  } else {
+    @game.is_one_round_after(old @game)
+  }
+
   claim @is_waiting_for_somebody(room.guests)
   claim if not (old self).is_over() and @ending() is some(ending) { has_read_out(room, ending) }
 
@@ -265,8 +264,8 @@ pub fn Heist.advance(edit self, edit room: Room, now: MonotonicTime) {
   if have_all_decided or now >= @deadline {
     @close_round(now)
     @questions.push(exercises.set(@game.board, @questions, edit @rng))
+    make_accusation(@stand_ins, @game.board, edit @charges, edit @rng)
     @narrate(edit room, now)
-    if not @is_over() { @let_stand_in_accuse(edit room) }
   } else if now >= @alarm() {
     @is_reminder_due = false
     room.tell_each(guest => if @is_undecided(guest) {
@@ -302,6 +301,7 @@ fn Heist.close_round(edit self, now: MonotonicTime) {
   claim every seat: Seat { @game.choice_at(seat) is none }
   claim @is_over() or @is_reminder_due == (@thinking_time > reminder_time)
   claim identical(@rng, old @rng) and identical(@questions, old @questions)
+  claim identical(@charges, old @charges) and @game.is_one_round_after(old @game)
 
   make_choices(@stand_ins, edit @game, edit @secret_rng)
   @game.play_round()
@@ -335,6 +335,11 @@ fn make_choices(robbers: [StandIn], edit game: Game, edit rng: Rng) {
   }
 }
 
+fn make_accusation(robbers: [StandIn], board: Board, edit sheet: ChargeSheet, edit rng: Rng) {
+  accusation = stand_in.accusation(robbers, board, edit rng) else return
+  sheet.add(board, accusation) catch _ { panic("a stand-in accuses by the rules") }
+}
+
 // Tells everybody about the round that has just been played, and shows the next one or the answers.
 fn Heist.narrate(self, edit room: Room, now: MonotonicTime) {
   claim room.guests == old room.guests
@@ -343,9 +348,15 @@ fn Heist.narrate(self, edit room: Room, now: MonotonicTime) {
   }
 
   claim @is_over() or every guest in room.guests {
-    outcome = (old room).mail.sent_to(guest.client) + [@outcome().bytes]
-    question = with_page(outcome, @private_working(guest)) + [@question().bytes]
-    room.mail.sent_to(guest.client) == with_page(question, @hint()) + [@view(guest, now).bytes]
+    room.mail.sent_to(guest.client) == with_round(
+      (old room).mail.sent_to(guest.client),
+      @outcome(),
+      @private_working(guest),
+      @question(),
+      @hint(),
+      @view(guest, now),
+      @opening_accusation(),
+    )
   }
 
   claim if @ending() is some(ending) { has_read_out(room, ending) }
@@ -355,9 +366,13 @@ fn Heist.narrate(self, edit room: Room, now: MonotonicTime) {
   room.tell_everyone(@question())
   if @hint() is some(hint) { room.tell_everyone(hint) }
 
-  ending = @ending() else return room.tell_each(guest => @view(guest, now))
-  room.tell_everyone(ending)
-  room.tell_everyone(pages.play_again)
+  if @ending() is some(ending) {
+    room.tell_everyone(ending)
+    room.tell_everyone(pages.play_again)
+  } else {
+    room.tell_each(guest => @view(guest, now))
+    if @opening_accusation() is some(accusation) { room.tell_everyone(accusation) }
+  }
 }
 
 // The pages that name the winner and give the answers. It's none until midnight.
@@ -390,4 +405,14 @@ fn Heist.question(self) -> Text {
 
 fn Heist.hint(self) -> Text? {
   if @game.board.reports.size == 1 { book.how_to_accuse } else { none }
+}
+
+// As an exercise opens, only a stand-in can have accused anybody about the last one.
+fn Heist.opening_accusation(self) -> Text? {
+  latest = try @charges.accusations.value.last()
+  if latest.exercise == @game.board.reports.size {
+    pages.accusation(@game.board, latest)
+  } else {
+    none
+  }
 }

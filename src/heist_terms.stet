@@ -57,3 +57,19 @@ pub spec fn has_read_out(room: Room, ending: Str) -> Bool {
       and sent[sent.size - 1] == pages.play_again.bytes
   }
 }
+
+// What a guest has been sent, once they've had these pages between one round and the next.
+spec fn with_round(
+  sent: [List<u8>],
+  outcome: Text,
+  working: Text?,
+  question: Text,
+  hint: Text?,
+  view: Text,
+  accusation: Text?,
+) -> [List<u8>] {
+  opaque
+
+  asked = with_page(sent + [outcome.bytes], working) + [question.bytes]
+  with_page(with_page(asked, hint) + [view.bytes], accusation)
+}

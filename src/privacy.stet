@@ -24,7 +24,7 @@ spec fn Heist.looks_like(self, other: Heist) -> Bool {
   @game.looks_like(other.game)
     and identical(@stand_ins, other.stand_ins)
     and @questions == other.questions
-    and @charges.accusations.value == other.charges.accusations.value
+    and identical(@charges, other.charges)
     and identical(@rng, other.rng)
     and @thinking_time == other.thinking_time
     and @deadline == other.deadline
@@ -40,7 +40,7 @@ spec fn Heist.has_same_hand(self, other: Heist, guest: Guest) -> Bool {
 // The guest is only watching, or made the same moves and had the same bags in every round so far.
 spec fn Heist.has_same_slips(self, other: Heist, guest: Guest) -> Bool {
   seat = @seat_of(guest.name) else return true
-  @game.slips(seat) == other.game.slips(seat)
+  @game.has_same_slips(other.game, seat)
 }
 
 proof fn views_agree(one: Heist, other: Heist, guest: Guest, now: MonotonicTime) {
@@ -94,6 +94,10 @@ pub fn working_keeps_secrets(
 ) -> Bool fails nothing {
   proved require one.looks_like(other, reader) and one.room.guests.has(guest)
   claim result and one.looks_like(other, reader)
+
+  proof if guest.client == reader and one.heist.seat_of(guest.name) is some(seat) {
+    game.slips_agree(one.heist.game, other.heist.game, seat)
+  }
 
   refusal(() => one.heist.show_working(edit one.room, guest))
     == refusal(() => other.heist.show_working(edit other.room, guest))
@@ -193,6 +197,40 @@ spec fn World.had_same_round(self, other: World, reader: ClientId) -> Bool {
   }
 }
 
+proof fn private_workings_agree(one: World, other: World, guest: Guest) {
+  require one.had_same_round(other, guest.client), one.room.guests.has(guest)
+  claim one.heist.private_working(guest) == other.heist.private_working(guest)
+}
+
+// After such a round, the reader's own secrets are still the same in both worlds.
+proof fn own_secrets_agree(
+  one: World,
+  other: World,
+  one_before: World,
+  other_before: World,
+  reader: ClientId,
+) {
+  require one_before.looks_like(other_before, reader), one.had_same_round(other, reader)
+  require one.room.guests == one_before.room.guests
+  require one.heist.game.board.names == one_before.heist.game.board.names
+  require one.heist.game.is_one_round_after(one_before.heist.game)
+  require other.heist.game.is_one_round_after(other_before.heist.game)
+  claim every guest in one.room.guests {
+    guest.client != reader
+      or (one.heist.has_same_hand(other.heist, guest)
+        and one.heist.has_same_slips(other.heist, guest))
+  }
+
+  if one.room.guest_on(reader) is some(guest) and one.heist.seat_of(guest.name) is some(seat) {
+    prove one_before.heist.seat_of(guest.name) == seat
+    prove one_before.heist.has_same_slips(other_before.heist, guest)
+    prove one.heist.game.slip(seat) == other.heist.game.slip(seat)
+    game.one_more_slip(
+      one.heist.game, other.heist.game, one_before.heist.game, other_before.heist.game, seat,
+    )
+  }
+}
+
 // This covers the reminder, and the end of every round but the last, which brings the answers.
 pub fn time_keeps_secrets(edit one: World, edit other: World, reader: ClientId, now: MonotonicTime)
     fails nothing {
@@ -218,12 +256,34 @@ pub fn time_keeps_secrets(edit one: World, edit other: World, reader: ClientId, 
     prove one.heist.is_reminder_due == other.heist.is_reminder_due
     prove identical(one.heist.rng, other.heist.rng)
     prove one.heist.questions == other.heist.questions
+    prove identical(one.heist.charges, other.heist.charges)
     prove one.heist.looks_like(other.heist)
+    own_secrets_agree(one, other, old one, old other, reader)
     if one.room.guest_on(reader) is some(guest) {
       views_agree(one.heist, other.heist, guest, now)
       prove one.heist.outcome() == other.heist.outcome()
       prove one.heist.question() == other.heist.question()
-      prove one.heist.private_working(guest) == other.heist.private_working(guest)
+      prove one.heist.hint() == other.heist.hint()
+      prove one.heist.opening_accusation() == other.heist.opening_accusation()
+      private_workings_agree(one, other, guest)
+      prove one.room.mail.sent_to(reader) == with_round(
+        (old one).room.mail.sent_to(reader),
+        one.heist.outcome(),
+        one.heist.private_working(guest),
+        one.heist.question(),
+        one.heist.hint(),
+        one.heist.view(guest, now),
+        one.heist.opening_accusation(),
+      )
+      prove other.room.mail.sent_to(reader) == with_round(
+        (old other).room.mail.sent_to(reader),
+        other.heist.outcome(),
+        other.heist.private_working(guest),
+        other.heist.question(),
+        other.heist.hint(),
+        other.heist.view(guest, now),
+        other.heist.opening_accusation(),
+      )
       prove one.room.mail.sent_to(reader) == other.room.mail.sent_to(reader)
     }
   }

@@ -53,7 +53,7 @@ pub fn accusation(robbers: [StandIn], board: Board, edit rng: Rng) -> Accusation
   report = try board.reports.last()
   stories = report.stories()
   unexplained = report.turn - sum_of_pushes(stories)
-  if unexplained == 0 { return none }
+  if unexplained == 0 or board.is_over() { return none }
 
   var candidates = List<Accusation>()
   for robber in robbers {
