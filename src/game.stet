@@ -34,6 +34,7 @@ pub type Game {
   }
   // The board tells the truth.
   claim @board.posted == @door.posted and @board.at_gap == @door.at_gap
+  claim if @workings.last() is some(latest) { latest.after.posted == @door.posted }
 
 pub fn Game.new(names: [Text]) -> Game {
   require min_robbers <= names.size <= max_robbers
@@ -211,6 +212,7 @@ pub fn Game.slips(self, seat: Seat) -> List<Slip> {
 pub fn Game.answers(self) -> List<Working>? {
   claim (result is none) == (@board.reports.size < rounds)
   claim if result is some(workings) { workings == @workings and workings.size == rounds }
+  claim if result is some(workings) { workings[rounds - 1].after.posted == @board.posted }
 
   if @board.is_over() { @workings } else { none }
 }

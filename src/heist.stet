@@ -379,6 +379,12 @@ fn Heist.narrate(self, edit room: Room, now: MonotonicTime) {
 pub fn Heist.ending(self) -> Text? {
   claim (result is none) == (@game.board.reports.size < rounds)
 
+  // Whatever the marks are, those who are named as winners have posted the most bags.
+  claim before pages.midnight(board, winners) {
+    board == @game.board
+      and every seat in winners { board.posted.all(bags => bags <= board.posted[seat]) }
+  }
+
   workings = try @game.answers()
   accusations = @charges.accusations.value
   verdict = pages.midnight(@game.board, marks.winners(@game.board.names, accusations, workings))

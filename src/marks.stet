@@ -12,26 +12,83 @@ pub fn earned_by(accusation: Accusation, workings: [Working]) -> Int {
   if is_right(accusation, workings) { 3 } else { -1 }
 }
 
+// The robber made exactly that move in that exercise.
+spec fn came_true(made: Accusation, workings: [Working]) -> Bool {
+  workings.get(made.exercise - 1) is some(working) and working.moves.get(made.accused) == made.move
+}
+
+// Three marks for each of somebody's own accusations that came true, less one for each of the rest.
+pub spec fn deserved(name: Str, accusations: [Accusation], workings: [Working]) -> Int {
+  3 * accusations.count(made => made.accuser == name and came_true(made, workings))
+    - accusations.count(made => made.accuser == name and not came_true(made, workings))
+}
+
 pub fn total(name: Str, accusations: [Accusation], workings: [Working]) -> Int {
-  accusations.sum(made => if made.accuser == name { earned_by(made, workings) } else { 0 })
+  claim result == deserved(name, accusations, workings)
+
+  var marks = 0
+  for at, made in accusations {
+    invariant marks == deserved(name, accusations[..at], workings)
+
+    if made.accuser == name { marks += earned_by(made, workings) }
+  }
+
+  marks
 }
 
 // Returns the marks of every robber, and of each watcher who accused, highest first.
 pub fn scores(robbers: [Text], accusations: [Accusation], workings: [Working]) -> List<Score> {
+  claim every score in result { score.marks == deserved(score.name, accusations, workings) }
+  claim every name in robbers { result.any(score => score.name == name) }
+  claim every made in accusations { result.any(score => score.name == made.accuser) }
+
   var names = copy robbers
-  for made in accusations { names.push_unique(made.accuser) }
+  for at, made in accusations {
+    invariant every name in robbers { names.has(name) }
+    invariant every done in accusations[..at] { names.has(done.accuser) }
+
+    names.push_unique(made.accuser)
+  }
+
   names
     .map(name => Score { name, marks: total(name, accusations, workings) })
     .sorted_by(score => -score.marks)
 }
 
 pub fn teachers_pets(class: [Score]) -> List<Score> {
+  claim every score: Score {
+    result.has(score)
+      == (class.has(score)
+        and score.marks > 0
+        and not class.any(other => other.marks > score.marks))
+  }
+
   class.filter(score => score.marks > 0 and class.all(other => other.marks <= score.marks))
 }
 
 // Returns the seats that win: of those that have posted the most bags, the ones with most marks.
 pub fn winners(robbers: [Text], accusations: [Accusation], workings: [Working]) -> List<Int> {
+  require workings.last() is some(last) and last.after.posted.size == robbers.size
+  spec posted = workings[workings.size - 1].after.posted
+
+  // Somebody wins, and nobody has posted more than a winner.
+  claim not result.is_empty()
+  claim every seat in result {
+    0 <= seat < posted.size and posted.all(bags => bags <= posted[seat])
+  }
+
+  // A robber loses only to one with more bags, or with as many bags and more marks.
+  claim every seat in 0..posted.size {
+    result.has(seat) == every other in 0..posted.size {
+      posted[other] < posted[seat]
+        or (posted[other] == posted[seat]
+          and deserved(robbers[other], accusations, workings)
+            <= deserved(robbers[seat], accusations, workings))
+    }
+  }
+
   leaders = workings[workings.size - 1].after.leaders()
   marks = robbers.map(name => total(name, accusations, workings))
-  leaders.filter(seat => leaders.all(other => marks[other] <= marks[seat]))
+  best = leaders.max_by(seat => marks[seat]) else panic("somebody has posted the most")
+  leaders.filter(seat => marks[seat] == marks[best])
 }
