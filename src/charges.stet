@@ -24,6 +24,22 @@ pub fn ChargeSheet.has_accused(self, accuser: Str, exercise: Int) -> Bool {
 }
 
 pub fn ChargeSheet.add(edit self, board: Board, take accusation: Accusation) {
+  require accusation.accused < board.names.size
+  spec made = old accusation
+  spec earlier = (old self).accusations.value
+  claim @accusations.value == if succeeds { earlier + [made] } else { earlier }
+
+  // It's taken just when it's somebody's first for a played exercise, and is of another robber,
+  // and of something other than their story.
+  claim succeeds
+    == (board.reports.get(made.exercise - 1) is some(report)
+      and board.names[made.accused] != made.accuser
+      and report.promises.get(made.accused) is some(promise)
+      and made.move != (promise else :hug)
+      and not earlier.any(
+        other => other.accuser == made.accuser and other.exercise == made.exercise
+      ))
+
   if not 1 <= accusation.exercise <= board.reports.size { fail Refusal.not_played }
   if board.names[accusation.accused] == accusation.accuser { fail Refusal.accusing_self }
   story = board.reports[accusation.exercise - 1].stories()[accusation.accused]
@@ -33,5 +49,7 @@ pub fn ChargeSheet.add(edit self, board: Board, take accusation: Accusation) {
 }
 
 pub fn ChargeSheet.strike_out(edit self, accuser: Str) {
+  claim @accusations.value == (old self).accusations.value.filter(made => made.accuser != accuser)
+
   @accusations = Frozen.of(@accusations.value.filter(made => made.accuser != accuser))
 }

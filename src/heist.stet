@@ -50,7 +50,7 @@ pub fn Heist.begin(
   thinking_time: Duration,
   now: MonotonicTime,
 ) -> Heist {
-  claim result.game.board.round() == 1
+  claim result.game.board.round() == 1 and result.accusations().is_empty()
   claim result.thinking_time == thinking_time and result.deadline == now + thinking_time
   claim every guest: Guest { room.guests.has(guest) == (old room.guests).has(guest) }
   claim every guest in room.guests { not result.has_stand_in_named(guest.name) }
@@ -80,6 +80,7 @@ fn Heist.new(
   }
 
   claim result.game.board.round() == 1 and result.thinking_time == thinking_time
+  claim result.accusations().is_empty()
   claim every robber in result.stand_ins { cast.has(robber.character) }
 
   tickets = guests.map(name => Ticket { name, secret: codec.hex(Random.bytes(16)) })
@@ -149,6 +150,11 @@ fn Heist.view(self, guest: Guest, now: MonotonicTime) -> Text {
 }
 
 pub fn Heist.show_working(self, edit room: Room, guest: Guest) {
+  claim room.guests == old room.guests
+  claim every other: ClientId {
+    other == guest.client or room.mail.sent_to(other) == (old room).mail.sent_to(other)
+  }
+
   if @game.board.reports.is_empty() { fail Refusal.no_working_yet }
   room.tell(guest, @evidence(guest))
 }
@@ -177,6 +183,14 @@ pub fn Heist.promise(edit self, edit room: Room, guest: Guest, move: Move) {
 }
 
 pub fn Heist.accuse(edit self, edit room: Room, guest: Guest, charge: Charge) {
+  // Accusing isn't choosing, and touches no bag and no deadline.
+  claim identical(self, Heist { ..old self, charges: @charges }) and room.guests == old room.guests
+  claim if succeeds {
+    @has_taken(old self, guest.name, charge)
+  } else {
+    @accusations() == (old self).accusations()
+  }
+
   accusation = Accusation {
     accuser: guest.name,
     accused: @seat_of(charge.name) else fail Refusal.not_in_door,
@@ -221,6 +235,7 @@ pub fn Heist.whisper_to_stand_in(edit self, edit room: Room, guest: Guest, name:
 // anybody to take, so their accusations go with them.
 pub fn Heist.leave(edit self, guest: Guest) {
   claim if @seat_of(guest.name) is some(seat) { @game.hand(seat).choice is none }
+  claim @has_seen_out(old self, guest.name)
 
   match @seat_of(guest.name) {
     some(seat) => @game.choose(seat, none)
@@ -240,6 +255,7 @@ pub fn Heist.advance(edit self, edit room: Room, now: MonotonicTime) {
   // Once time is up, the round is played, whoever is or isn't there.
   claim if now >= old @deadline { @game.board.round() == (old @game).board.round() + 1 }
   claim @keeps_time(old self, now)
+  claim @keeps_accusations(old self)
   claim @respects_all_but(old self, none)
   claim if @game.board.round() == (old @game).board.round() {
     identical(@game, old @game)
@@ -336,6 +352,12 @@ fn make_choices(robbers: [StandIn], edit game: Game, edit rng: Rng) {
 }
 
 fn make_accusation(robbers: [StandIn], board: Board, edit sheet: ChargeSheet, edit rng: Rng) {
+  spec earlier = (old sheet).accusations.value
+  claim sheet.accusations.value == earlier
+    or (sheet.accusations.value.last() is some(made)
+      and sheet.accusations.value == earlier + [made]
+      and robbers.any(robber => robber.character.title == made.accuser))
+
   accusation = stand_in.accusation(robbers, board, edit rng) else return
   sheet.add(board, accusation) catch _ { panic("a stand-in accuses by the rules") }
 }

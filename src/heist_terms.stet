@@ -4,6 +4,36 @@ part of heist
 // Other modules' claims may read the game, though their code may not.
 pub spec fn Heist.whole_game(self) -> Game { @game }
 
+pub spec fn Heist.accusations(self) -> [Accusation] { @charges.accusations.value }
+
+// The accusations are as they were, but for at most one more, which is a stand-in's.
+pub spec fn Heist.keeps_accusations(self, before: Heist) -> Bool {
+  @accusations() == before.accusations()
+    or (@accusations().last() is some(made)
+      and @accusations() == before.accusations() + [made]
+      and any robber in before.stand_ins { robber.character.title == made.accuser })
+}
+
+// The accusations are as they were, with just this one added, under its typist's name.
+pub spec fn Heist.has_taken(self, before: Heist, accuser: Str, charge: Charge) -> Bool {
+  @accusations().last() is some(made)
+    and @accusations() == before.accusations() + [made]
+    and made.accuser == accuser
+    and before.seat_of(charge.name) == made.accused
+    and made.move == charge.move
+    and made.exercise == (charge.exercise else before.game.board.reports.size)
+}
+
+// A robber's accusations stand when they leave, a watcher's don't, and nobody else's are touched.
+pub spec fn Heist.has_seen_out(self, before: Heist, name: Str) -> Bool {
+  @accusations()
+    == if before.seat_of(name) is none {
+      before.accusations().filter(made => made.accuser != name)
+    } else {
+      before.accusations()
+    }
+}
+
 spec fn is_title_in(robbers: [StandIn], name: Str) -> Bool {
   any robber in robbers { command.is_same_name(robber.character.title, name) }
 }

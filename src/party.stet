@@ -70,6 +70,13 @@ fn Party.see_out(edit self, client: ClientId) {
     @heist is some(heist) and heist.whole_game().choice_at(seat) is none
   }
 
+  claim if old @heist is some(was) {
+    @heist is some(heist) and match (old @room).guest_on(client) {
+      some(guest) => heist.has_seen_out(was, guest.name)
+      none => heist.accusations() == was.accusations()
+    }
+  }
+
   @room.mail.close(client)
   guest = @room.guest_on(client) else return
   @room.remove(client)
@@ -110,6 +117,13 @@ fn Party.act_on(edit self, client: ClientId, typed: [u8], now: MonotonicTime) {
       and if order is :answers { @has_only_reprinted(old self, client) }
   }
 
+  claim if (old @room).guest_on(client) is not none and command.meaning(typed) is some(:working) {
+    @has_only_answered(old self, client)
+  }
+
+  claim @has_only_accused(old self, (old @room).guest_on(client), command.meaning(typed))
+    or ((old self).may_start(typed) and @has_just_started(now))
+
   claim @last_ending == old @last_ending
 
   line = command.tidy(typed) else return @refuse(client, :unreadable)
@@ -142,6 +156,7 @@ pub fn Party.alarm(self) -> MonotonicTime? {
 pub fn Party.advance(edit self, now: MonotonicTime) {
   claim keeps_time(old @heist, @heist, now)
   claim respects_all_but(old @heist, @heist, none)
+  claim if old @heist is some(was) and @heist is some(heist) { heist.keeps_accusations(was) }
   claim @room.guests == old @room.guests
   claim @is_waiting_for_somebody()
 
@@ -215,6 +230,9 @@ fn Party.obey(edit self, guest: Guest, order: Command, now: MonotonicTime) {
   claim every other: Guest { @room.guests.has(other) == (old @room).guests.has(other) }
   claim @has_noted(old self, (old @heist)?.seat_of(guest.name), order)
   claim @has_passed_on(old self, guest, order)
+  claim @has_only_accused(old self, guest, order)
+    or (order is :start(_) and (old self).is_idle() and @has_just_started(now))
+  claim if order is :working { @has_only_answered(old self, guest.client) }
   claim @last_ending == old @last_ending
   claim if order is :answers {
     if @last_ending is none {

@@ -52,6 +52,25 @@ spec fn Party.has_noted(self, before: Party, actor: Seat?, order: Command?) -> B
   game.choice_at(seat) == choice and game.board.promises.get(seat) == promise
 }
 
+// A line has changed no accusation, and added none but the one that it says, as its typist's.
+spec fn Party.has_only_accused(self, before: Party, typist: Guest?, order: Command?) -> Bool {
+  was = before.heist else return true
+  heist = @heist else return false
+  heist.accusations() == was.accusations()
+    or (typist is some(guest)
+      and order is some(:accuse(some(charge)))
+      and heist.has_taken(was, guest.name, charge))
+}
+
+// Nothing has changed, and nobody but `asker` has been sent anything.
+spec fn Party.has_only_answered(self, before: Party, asker: ClientId) -> Bool {
+  identical(self, Party { ..before, room: @room })
+    and @room.guests == before.room.guests
+    and every reader: ClientId {
+      reader == asker or @room.mail.sent_to(reader) == before.room.mail.sent_to(reader)
+    }
+}
+
 // A remark has gone to every guest, under the speaker's name. A whisper to a guest has gone to the
 // two of them. In either case, nothing else has been sent to anybody.
 spec fn Party.has_passed_on(self, before: Party, speaker: Guest, order: Command) -> Bool {
@@ -106,6 +125,7 @@ spec fn Party.may_start(self, typed: [u8]) -> Bool {
 spec fn Party.has_just_started(self, now: MonotonicTime) -> Bool {
   @heist is some(heist)
     and heist.whole_game().board.reports.is_empty()
+    and heist.accusations().is_empty()
     and heist.deadline == now + @thinking_time
 }
 

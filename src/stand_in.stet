@@ -50,30 +50,42 @@ pub fn StandIn.choice(self, board: Board, bags: Int, edit rng: Rng) -> Move {
 // Returns the accusation that one of the stand-ins makes, if the last round's stories don't add up.
 // It goes only by the board, since going by its own move would give that away.
 pub fn accusation(robbers: [StandIn], board: Board, edit rng: Rng) -> Accusation? {
+  claim if result is some(made) {
+    robbers.any(robber => robber.character.title == made.accuser)
+  }
+
   report = try board.reports.last()
   stories = report.stories()
   unexplained = report.turn - sum_of_pushes(stories)
   if unexplained == 0 or board.is_over() { return none }
 
-  var candidates = List<Accusation>()
-  for robber in robbers {
-    for seat, story in stories {
-      for move in Move.all {
-        // The other robbers have to make up the rest of the turn, with one push each.
-        is_possible = (report.turn - move.push).abs() <= stories.size - 1
-        if seat == robber.seat or move == story or not is_possible { continue }
-        candidates.push(Accusation {
-          accuser: robber.character.title,
-          accused: Seat(seat),
-          move,
-          exercise: board.reports.size,
-        })
+  lies = possible_lies(stories, report.turn)
+  var candidates = robbers.flat_map(robber => {
+    lies.filter(((accused, _)) => accused != robber.seat).map(((accused, move)) => Accusation {
+      accuser: robber.character.title,
+      accused,
+      move,
+      exercise: board.reports.size,
+    })
+  })
+
+  rng.shuffle(edit candidates)
+  candidates.min_by(made => (unexplained - (made.move.push - stories[made.accused].push)).abs())
+}
+
+// Returns each move that isn't a robber's story, and that the turn doesn't rule out.
+fn possible_lies(stories: [Move], turn: Int) -> List<(Seat, Move)> {
+  var lies = List<(Seat, Move)>()
+  for seat, story in stories {
+    for move in Move.all {
+      // The other robbers have to make up the rest of the turn, with one push each.
+      if move != story and (turn - move.push).abs() <= stories.size - 1 {
+        lies.push((Seat(seat), move))
       }
     }
   }
 
-  rng.shuffle(edit candidates)
-  candidates.min_by(made => (unexplained - (made.move.push - stories[made.accused].push)).abs())
+  lies
 }
 
 fn best_move(board: Board, seat: Seat, bags: Int, edit rng: Rng) -> Move {
