@@ -22,13 +22,21 @@ promises, and secretly push forward (+1), push backward (-1) or hug your loot.
 - A pusher's bags stay on the floor, for whoever stops there. So it's best if somebody else pushes.
 - A round ends when every connected robber has chosen, or after a minute (`--thinking-time 90s`
   changes that). If you're silent or disconnected, you hug.
-- At midnight, most bags posted wins, and the answers show who really pushed and who lied.
+- Anybody, even a watcher, may accuse one robber for each exercise that has been played, and can't
+  change it. You can't accuse yourself, or accuse a robber of their *story*, which is their last promise
+  in that exercise, or hugging if they made none. Stand-ins accuse too, when the stories don't add up.
+- At midnight, the answers show who really pushed and who lied. An accusation earns three marks if the
+  robber made exactly that move, and otherwise loses one. A watcher who leaves first isn't marked.
+- Most bags posted wins. Marks separate robbers who tie, and those still level share the win. Whoever has
+  the most marks is Teacher's Pet, if that's above 0. A watcher can be, but never wins.
 
 | Type | To |
 |-|-|
 | `start`, `start 5` | begin, with stand-ins to make three robbers, or that many |
 | `forward`, `backward`, `hug` (or `f`, `b`, `h`) | choose in secret, or change your mind |
 | `promise forward` | tell everybody what you'll do, which binds you to nothing |
+| `accuse NAME MOVE`, `accuse NAME MOVE in 3` | tell everybody what a robber really did in the last exercise, or in that one |
+| `working` | see each exercise's stories, turn and accusations, your own moves and sums, and where you can still accuse |
 | `say WORDS` | talk to everybody |
 | `whisper NAME WORDS` | talk to one person. A stand-in who is asked for a move may promise it |
 | `rejoin TICKET` | get back in, in place of giving a name. You get a ticket as a game starts |
@@ -55,6 +63,7 @@ The book keeps you informed:
 - **There is no password,** and the connection isn't encrypted. A stranger who can reach the port is a
   guest like any other, so run the server on a network that you trust. They could:
   - watch, read every remark and the last game's answers, and talk under a name that looks like yours.
+  - accuse, and be Teacher's Pet, though that can't change who wins.
   - take a name that's free, start a game before you're ready, or queue for a seat in the next.
   - take every free connection, so that a robber who was cut off can't rejoin.
   - use dozens of connections to send each guest hundreds of KB a second, so that one on a slow link
@@ -74,7 +83,17 @@ Proved, for every game:
 - A choice changes nothing on the public board or in another robber's hand. When a round is played,
   the board learns only how far the door turned and whether a bag was posted. The answers can't be
   had before midnight.
-- The leaders are exactly those who have posted the most.
+- Somebody wins, and every winner has posted the most. A robber loses only to one with more bags, or
+  with as many bags and more marks.
+- Your marks are three for each of your own accusations that names the move that was made, less one for
+  each of the rest. Of those marks, the Teacher's Pets have exactly the highest, if that's above 0.
+- Nobody has two accusations for one exercise. Once the robber has been found by name, an accusation is
+  taken just when it's your first for a played exercise, and isn't of yourself or of the robber's story.
+  It touches no bag, choice or deadline.
+- A game begins with no accusations. A line adds none but the one that it says, under its typist's name,
+  and the clock adds none but a stand-in's. None is changed or removed, except that a watcher who leaves
+  loses all of theirs.
+- `working` sends nothing to anybody else and changes nothing, apart from the usual check of the clock.
 - Each round's deadline is the thinking time after it opens, and no line, arrival or departure moves
   it. Only a game that every robber has left can be replaced by a new one.
 - When the clock is checked, a round whose deadline has passed is played. Before that, it's played
@@ -100,8 +119,9 @@ Proved, for every game:
   else and changes nothing in the game, though like any line it's followed by a check of the clock.
 - Once a game has begun and until midnight, what the game says or refuses to a guest doesn't depend on
   anybody else's choice, bags or ticket. It can depend on who has decided, the board (with the
-  stand-ins' promises), the move that a stand-in was asked for, and the guest's own choice and bags.
-  src/privacy.stet has this proof.
+  stand-ins' promises), the accusations, the move that a stand-in was asked for, and the guest's own
+  choices and bags, past and present. So it doesn't say whether an accusation is right, beyond what
+  those do, and a stand-in's accusation goes by no secret. src/privacy.stet has this proof.
 
 Where the proofs stop:
 - They cover the calls that return. That nothing panics is only tested, and they say nothing of how
@@ -117,17 +137,20 @@ Where the proofs stop:
 
 Only tested:
 - The wording and arithmetic of the pages. Every question and answer, the private workings, the table
-  of moves and the winners are checked on drawn games, against a model that acts the game out.
+  of moves and the winners are checked on drawn games, against a model that acts the game out. So is
+  what `working` and the answers print of the accusations and the marks, against a model of its own.
 - That the server's timer wakes at the deadline, that a disconnection is noticed, and that a right
   ticket does get its robber back in.
 - Whose turn it is for a seat, and that a guest who arrives is told to type `answers`.
-- The stand-ins, including that they go by no bags but their own.
-- Coping with floods, slow readers and a hundred connections.
+- The stand-ins, including that they go by no bags but their own, and when and whom they accuse.
+- That an accusation is announced to everybody, which reason a refusal gives, and the 80 columns.
+- Coping with floods, slow readers and a hundred connections, even if they all accuse in every exercise.
 
-Two tests play busy, drawn evenings through the whole party, with doors of every size, stand-ins,
+Three tests play busy, drawn evenings through the whole party, with doors of every size, stand-ins,
 refusals, disconnections and rejoins. src/guests.tests checks each step against a model of who may do
-what. src/secrecy.tests plays the evening again with other secrets, including how many robbers push,
-and compares every byte that everybody else is sent before midnight.
+what, and src/detectives.tests against a model of the accusations. src/secrecy.tests plays the evening
+again with other secrets, including how many robbers push, and compares every byte that everybody else
+is sent before midnight.
 
 ## Where things are
 In src/, each of these builds on those before it:
@@ -135,7 +158,9 @@ In src/, each of these builds on those before it:
 | Files | Hold |
 |-|-|
 | door, board, game | the rules, what's public and what's secret |
-| prose, book, pages, exercises, answers | what the textbook says |
+| prose, book | the textbook's layout, rules and refusals |
+| charges, marks | the accusations, what they earn, and who wins |
+| pages, exercises, answers | what the textbook says of a game |
 | stand_in | the robbers who make up the numbers |
 | command, mail, room, heist, party | what's typed, and who is told what |
 | pace, talk, main | the connections and the clock |
