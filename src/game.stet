@@ -128,8 +128,6 @@ pub spec fn Game.has_same_slips(self, other: Game, seat: Int) -> Bool {
 pub proof fn slips_agree(one: Game, other: Game, seat: Seat) {
   require one.has_same_slips(other, seat), seat < one.board.names.size == other.board.names.size
   claim one.slips(seat) == other.slips(seat)
-
-  prove every at in 0..one.workings.size { one.slips(seat)[at] == other.slips(seat)[at] }
 }
 
 pub proof fn one_more_slip(

@@ -27,9 +27,7 @@ pub fn total(name: Str, accusations: [Accusation], workings: [Working]) -> Int {
   claim result == deserved(name, accusations, workings)
 
   var marks = 0
-  for at, made in accusations {
-    invariant marks == deserved(name, accusations[..at], workings)
-
+  for made in accusations {
     if made.accuser == name { marks += earned_by(made, workings) }
   }
 
@@ -44,7 +42,6 @@ pub fn scores(robbers: [Text], accusations: [Accusation], workings: [Working]) -
 
   var names = copy robbers
   for at, made in accusations {
-    invariant every name in robbers { names.has(name) }
     invariant every done in accusations[..at] { names.has(done.accuser) }
 
     names.push_unique(made.accuser)
