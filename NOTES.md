@@ -1,9 +1,10 @@
 # Notes
 
 ## Open questions
-- A watcher who leaves and comes back is a new guest, so they may accuse afresh in every exercise. That
-  lets a watcher change their mind, which a robber can't. Only the later accusations are marked. Is
-  that wanted?
+- `scores` is to be up to the minute, but a running total of marks would say whether an accusation is
+  right, against rule 11. So a game's marks are added at midnight, with its wins. Is that what's wanted?
+- A row belongs to a name, so a guest called Colin shares one with the stand-in Colin of another game.
+  Should they be kept apart?
 
 ## What must always hold
 1. No bag appears or vanishes. Each is in a robber's arms or with a getaway driver.
@@ -22,6 +23,8 @@
 11. Until midnight, nothing tells anybody whether an accusation is right.
 12. My marks come from my own accusations and what really happened, with one accusation at most for
     each exercise.
+13. Each bag in the evening's scores is counted once, for the robber who posted it.
+14. Asking for the scores changes nothing, and nobody else sees it.
 
 ## Other rules
 - A server holds one party, and plays one game at a time. Any guest may start it.
@@ -60,6 +63,12 @@
   exercise has been played.
 - The ending says nothing of marks if no accusation stands at midnight, and nothing of a Teacher's Pet
   if nobody has more than 0. It says "on marks" whenever they cost a robber a share of the win.
+- `scores` is refused in private until the first game starts. The game that's being played counts at
+  once for games and bags, and at midnight for wins and marks. One that's replaced counts for nothing.
+- A watcher gets a row in the scores as soon as they accuse. If they leave before midnight it goes
+  again, unless they had one from an earlier game.
+- A row keeps the spelling that it first had. A replaced game or a struck-out accusation fixes none.
+- Rows that are level go by name, ignoring case, in Unicode's order and not a dictionary's.
 - A name is up to 16 letters, accents, digits, `-` and `'`. It starts with a letter, and isn't a
   command or the first word of one. Case doesn't tell names apart. A robber's name is kept for them
   until the game ends.
