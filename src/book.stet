@@ -41,6 +41,7 @@ pub const help = """
     accuse NAME MOVE in 3     the same, for any exercise already played
     working                   see the evidence from each exercise so far
     answers                   see how the last game ended
+    scores                    see the evening's games, wins, bags and marks
     look, help, quit
 
   """
@@ -83,6 +84,7 @@ pub type Refusal =
   | own_story
   | second_accusation
   | no_working_yet
+  | no_scores_yet
 
 pub table refusal(reason: Refusal) -> Text {
   :unreadable        => "The book cannot read that. Use ordinary letters."
@@ -107,6 +109,7 @@ pub table refusal(reason: Refusal) -> Text {
   :own_story         => "That is their own story. Accuse them of something else."
   :second_accusation => "You have used your one accusation for that exercise, and it is in ink."
   :no_working_yet    => "There is no working to show until an exercise has been played."
+  :no_scores_yet     => "There are no scores until a game has started. The evening is young."
 }
 
 pub fn arrival(name: Str, present: [Text]) -> Text { "{name} is here. Present: {list(present)}." }

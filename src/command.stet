@@ -20,6 +20,7 @@ pub type Command =
   | look
   | working
   | answers
+  | scores
   | help
   | quit
 
@@ -71,6 +72,7 @@ pub fn parse(line: Str) -> Command? {
     ("look", none) => :look
     ("working", none) => :working
     ("answers", none) => :answers
+    ("scores", none) => :scores
     ("help" | "?", none) => :help
     ("quit", none) => :quit
     else => none

@@ -13,6 +13,7 @@ expect parse("whisper Bob you first") == :whisper("Bob", "you first")
 expect parse("start") == :start(none) and parse("start 5") == :start(5)
 expect parse(each("answers", "ANSWERS")) == :answers and parse("answers please") is none
 expect parse(each("working", "WORKING")) == :working and parse("working hard") is none
+expect parse(each("scores", "SCORES")) == :scores and parse("scores please") is none
 expect move_in("don't hug, push backward!") == :backward and move_in("hello") is none
 expect parse(each("start again", "promise", "promise the moon", "whisper Bob")) is none
 expect parse(each("push", "forward march", "say", "hello", "quit pushing")) is none

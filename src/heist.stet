@@ -17,6 +17,7 @@ import ./marks
 import ./pages
 import ./prose
 import ./room { Guest, Room, with_page }
+import ./scoreboard { Row }
 import ./stand_in { Character, StandIn }
 
 const reminder_time = 10s  // The undecided are reminded when this much of a round is left.
@@ -411,6 +412,11 @@ pub fn Heist.ending(self) -> Text? {
   accusations = @charges.accusations.value
   verdict = pages.midnight(@game.board, marks.winners(@game.board.names, accusations, workings))
   "{verdict}\n{answers.page(@game.board, workings, @questions, accusations)}"
+}
+
+// What this game counts for in the evening's scores.
+pub fn Heist.scores(self) -> List<Row> {
+  scoreboard.so_far(@game.board, @charges.accusations.value)
 }
 
 fn Heist.last_report(self) -> Report {

@@ -5,6 +5,7 @@ import ./charges { Accusation, ChargeSheet }
 import ./door { Move, Seat, bags_each, stops_at, sum_of_pushes }
 import ./game { Hand, Slip }
 import ./prose { bags, count, paragraph, signed }
+import ./scoreboard { Row }
 
 pub fn opening(board: Board) -> Text {
   paragraph(
@@ -240,4 +241,17 @@ fn verdict(board: Board, winners: [Int]) -> Text {
   if winners.size == level.size { return "{tie}, and share the win. {sharing}" }
   if winners.size == 1 { return "{tie}. {names} wins on marks." }
   "{tie}. {names} share the win on marks. {sharing}"
+}
+
+pub fn scores(rows: [Row]) -> Text {
+  var cells: List<List<Text>> = [["", "games", "wins", "bags", "marks"]]
+  for row in rows {
+    cells.push([row.name, "{row.games}", "{row.wins}", "{row.bags}", "{row.marks}"])
+  }
+
+  [
+    prose.heading("THE EVENING SO FAR"),
+    prose.columns(cells, [:left, :right, :right, :right, :right]),
+    "\nThis game's wins and marks will be added at midnight.",
+  ].join("\n")
 }

@@ -10,8 +10,10 @@ import ./command { Command }
 import ./door { Headcount, Seat, max_robbers, min_robbers }
 import ./heist { Heist, has_read_out }
 import ./mail { ClientId, Delivery, Mail }
+import ./pages
 import ./prose { speech }
 import ./room { Guest, Room }
+import ./scoreboard
 
 pub type Party {
   pub readonly room: Room,
@@ -274,9 +276,15 @@ fn Party.obey(edit self, guest: Guest, order: Command, now: MonotonicTime) {
       heist.show_working(edit @room, guest)
     }
     :answers => @room.tell(guest, book.reprint(@last_ending else fail Refusal.no_answers_yet))
+    :scores => @room.tell(guest, @scores())
     :help => @room.tell(guest, book.help)
     :quit => @room.mail.send_last(guest.client, book.goodbye)
   }
+}
+
+fn Party.scores(self) -> Text {
+  heist = @heist else fail Refusal.no_scores_yet
+  pages.scores(scoreboard.ranked(heist.scores()))
 }
 
 fn Party.whisper(edit self, guest: Guest, name: Str, words: Str) {

@@ -4,7 +4,6 @@ import tasks
 import unicode
 import ./door { Move }
 import ./game { Game }
-import ./pages
 
 const friends: List<Text> = ["Ann", "Bob", "Cy", "Di", "Ed", "Flo", "Gus", "Hal", "Ivy"]
 
@@ -975,4 +974,59 @@ test "all that's said of accusations fits in 80 columns, even with the widest na
     if line.contains("Still thinking: ") or (letter == "李" and reports.contains(line)) { continue }
     expect unicode.display_width(line) <= 80
   }
+}
+
+// Returns the rows of a page of scores, each as its name, games, wins, bags and marks.
+pub fn rows_in(page: Str) -> List<Text> {
+  lines =
+    page.lines().filter(line => line.starts_with("    ")).map(line => line.words().list().join(" "))
+  expect page.contains("\nTHE EVENING SO FAR\n") and lines[0] == "games wins bags marks"
+  lines[1..]
+}
+
+fn Evening.scores(edit self, who: Str) -> List<Text> { rows_in(@asks(who, "scores")) }
+
+test "the scores are refused in private until a game starts, are in the help, and aren't a name" {
+  var evening = gather(3)
+  evening.expect_refusal("Ann", "scores", :no_scores_yet)
+  expect evening.asks("Ann", "help").contains("\n  scores  ")
+  evening.arrive("stranger", "Scores")
+  expect evening.reads("stranger") == book.refusal(:name_first)
+
+  evening.types("Ann", "start")
+  expect evening.scores("Ann") == ["Ann 1 0 0 0", "Bob 1 0 0 0", "Cy 1 0 0 0"]
+}
+
+test "the scores take in the game that's being played, which goes on as it was" {
+  var evening = mystery()
+  evening.play_until(7)
+  deadline = evening.party.heist?.deadline
+  _ = tasks.sleep(5s)
+  expect evening.asks("Cy", "SCORES") == """
+
+    {"=".repeat(72)}
+    THE EVENING SO FAR
+
+             games  wins  bags  marks
+        Bob      1     0     4      0
+        Ann      1     0     2      0
+        Cy       1     0     0      0
+
+    This game's wins and marks will be added at midnight.
+
+    """
+
+  expect evening.game().hand(each(0, 1, 2)).choice is none
+  expect evening.party.heist?.deadline == deadline
+}
+
+test "until midnight the scores mark no accusation, and a watcher's row goes if they do" {
+  var evening = seven_accusations()
+  robbers: List<Text> = ["Ann 1 0 4 0", "Bob 1 0 4 0", "Cy 1 0 0 0"]
+  expect evening.scores("Di") == robbers + ["Di 0 0 0 0"]
+
+  evening.leaves("Di")
+  evening.arrive("Di", "Di")
+  evening.leaves("Cy")
+  expect evening.scores("Di") == robbers
 }
