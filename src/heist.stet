@@ -416,7 +416,11 @@ pub fn Heist.ending(self) -> Text? {
 
 // What this game counts for in the evening's scores.
 pub fn Heist.scores(self) -> List<Row> {
-  scoreboard.so_far(@game.board, @charges.accusations.value)
+  accusations = @charges.accusations.value
+  match @game.answers() {
+    some(workings) => scoreboard.at_midnight(@game.board, accusations, workings)
+    none => scoreboard.so_far(@game.board, accusations)
+  }
 }
 
 fn Heist.last_report(self) -> Report {

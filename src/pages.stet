@@ -243,15 +243,19 @@ fn verdict(board: Board, winners: [Int]) -> Text {
   "{tie}. {names} share the win on marks. {sharing}"
 }
 
-pub fn scores(rows: [Row]) -> Text {
+pub fn scores(rows: [Row], is_during_game: Bool) -> Text {
   var cells: List<List<Text>> = [["", "games", "wins", "bags", "marks"]]
   for row in rows {
     cells.push([row.name, "{row.games}", "{row.wins}", "{row.bags}", "{row.marks}"])
   }
 
-  [
+  var parts: List<Text> = [
     prose.heading("THE EVENING SO FAR"),
     prose.columns(cells, [:left, :right, :right, :right, :right]),
-    "\nThis game's wins and marks will be added at midnight.",
-  ].join("\n")
+  ]
+  if is_during_game {
+    parts.push("\nThis game's wins and marks will be added at midnight.")
+  }
+
+  parts.join("\n")
 }

@@ -13,13 +13,14 @@ import ./mail { ClientId, Delivery, Mail }
 import ./pages
 import ./prose { speech }
 import ./room { Guest, Room }
-import ./scoreboard
+import ./scoreboard { Scoreboard }
 
 pub type Party {
   pub readonly room: Room,
   heist: Heist? = none,  // It's none between games.
   // How the last game to reach midnight ended. It's frozen so that each change needn't copy it.
   last_ending: Frozen<Text>? = none,
+  scoreboard: Scoreboard = Scoreboard.new(),
   thinking_time: Duration,
   rng: Rng,
 }
@@ -41,6 +42,7 @@ pub fn Party.new(thinking_time: Duration, seed: Int) -> Party {
 
 pub fn Party.visit_tables(edit self, edit visitor: Visitor) {
   @room.mail.visit_tables(edit visitor)
+  @scoreboard.visit_tables(edit visitor)
 }
 
 pub fn Party.connect(edit self) -> ClientId {
@@ -175,6 +177,7 @@ pub fn Party.advance(edit self, now: MonotonicTime) {
   heist.advance(edit @room, now)
   if heist.ending() is some(ending) {
     @last_ending = Frozen.of(ending)
+    @scoreboard.record(heist.scores())
     @heist = none
   }
 }
@@ -283,8 +286,9 @@ fn Party.obey(edit self, guest: Guest, order: Command, now: MonotonicTime) {
 }
 
 fn Party.scores(self) -> Text {
-  heist = @heist else fail Refusal.no_scores_yet
-  pages.scores(scoreboard.ranked(heist.scores()))
+  rows = @scoreboard.standings(@heist?.scores() else [])
+  if rows.is_empty() { fail Refusal.no_scores_yet }
+  pages.scores(rows, @heist is not none)
 }
 
 fn Party.whisper(edit self, guest: Guest, name: Str, words: Str) {

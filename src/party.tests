@@ -1030,3 +1030,85 @@ test "until midnight the scores mark no accusation, and a watcher's row goes if 
   evening.leaves("Cy")
   expect evening.scores("Di") == robbers
 }
+
+test "a shared win counts in full, and a row keeps its first spelling" {
+  var evening = mystery()
+  evening.play_until(11)
+  expect evening.scores("Cy") == ["Ann 1 1 4 0", "Bob 1 1 4 0", "Cy 1 0 0 0"]
+  expect not evening.asks("Cy", "scores").contains("midnight")
+
+  evening.leaves("Bob")
+  evening.arrive("BOB", "BOB")
+  evening.types("BOB", "start")
+  expect evening.scores("BOB") == ["Ann 2 1 4 0", "Bob 2 1 4 0", "Cy 2 0 0 0"]
+  for _ in 0..10 { evening.everybody_types("hug") }
+  expect evening.scores("BOB").count(row => row.starts_with("Bob 2 ")) == 1
+}
+
+const first_scores: List<Text> = ["Ann 1 1 4 2", "Bob 1 0 4 -1", "Di 0 0 0 9", "Cy 1 0 0 3"]
+
+test "wins and marks join the scores at midnight, and stay when a watcher leaves" {
+  var evening = seven_accusations()
+  evening.play_until(11)
+  expect evening.scores("Di") == first_scores
+  evening.types("Ann", "answers")
+  expect evening.scores("Ann") == first_scores
+  evening.leaves("Di")
+  expect evening.scores("Ann") == first_scores
+}
+
+// After the mystery, Di leaves. Returns the next game in its third exercise, with Cy at the gap.
+fn second_game() -> Evening {
+  for seed in 0..100 {
+    var evening = seven_accusations()
+    evening.play_until(11)
+    evening.leaves("Di")
+    evening.party.rng = random.new(seed)
+    evening.types("Ann", "start")
+    for _ in 0..2 { evening.everybody_types("hug") }
+    if evening.game().board.names[0] == "Cy" { return evening }
+  }
+
+  panic("no seed seats them like that")
+}
+
+test "a second game is added to the first, as it's played and at midnight" {
+  var evening = second_game()
+  expect evening.scores("Bob") == ["Ann 2 1 4 2", "Bob 2 0 4 -1", "Cy 2 0 2 3", "Di 0 0 0 9"]
+  for _ in 0..8 { evening.everybody_types("hug") }
+  expect evening.scores("Bob") == ["Cy 2 1 4 3", "Ann 2 1 4 2", "Bob 2 0 4 -1", "Di 0 0 0 9"]
+}
+
+test "a game that's replaced drops out of the scores, and stand-ins have rows" {
+  var evening = second_game()
+  for name in ["Ann", "Bob", "Cy"] { evening.leaves(name) }
+  evening.arrive("Ed", "Ed")
+  evening.types("Ed", "start")
+  seated = evening.game().board.names.sorted()
+  expect seated.size == 3 and seated.has("Ed")
+  expect evening.scores("Ed") == first_scores + seated.map(name => "{name} 1 0 0 0")
+}
+
+test "a replaced game or a struck-out accusation doesn't fix a spelling" {
+  var evening = mystery()
+  evening.play_until(2)
+  evening.arrive("DI", "DI")
+  evening.types("DI", "accuse Cy forward")
+  for name in ["Ann", "Bob", "Cy", "DI"] { evening.leaves(name) }
+  evening.arrive("Di", "Di")
+  evening.types("Di", "start")
+  expect evening.scores("Di").has("Di 1 0 0 0")
+
+  evening.leaves("Di")
+  for name in ["cy", "BOB", "ann"] { evening.arrive(name, name) }
+  evening.types("cy", "start")
+  expect evening.scores("cy") == ["ann 1 0 0 0", "BOB 1 0 0 0", "cy 1 0 0 0"]
+}
+
+test "a game that ran to midnight with nobody connected is in the scores" {
+  var evening = mystery()
+  for name in ["Ann", "Bob", "Cy"] { evening.leaves(name) }
+  while evening.party.alarm() is some(at) { evening.party.advance(at) }
+  evening.arrive("Di", "Di")
+  expect evening.scores("Di") == ["Ann 1 1 4 0", "Bob 1 0 0 0", "Cy 1 0 0 0"]
+}

@@ -1,7 +1,10 @@
 // The totals for the whole evening.
+import shared_state { Table, Visitor }
 import unicode { name_key }
 import ./board { Board }
 import ./charges { Accusation }
+import ./game { Working }
+import ./marks
 
 // Somebody's totals, for one game or for the evening.
 pub data Row { name: Text, games: Int = 0, wins: Int = 0, bags: Int = 0, marks: Int = 0 }
@@ -20,6 +23,52 @@ pub fn so_far(board: Board, accusations: [Accusation]) -> List<Row> {
   rows
 }
 
-pub fn ranked(take rows: List<Row>) -> List<Row> {
-  rows.sorted_by(row => (-row.wins, -row.bags, -row.marks, name_key(row.name)))
+// What a game counts for once it has reached midnight.
+pub fn at_midnight(board: Board, accusations: [Accusation], workings: [Working]) -> List<Row> {
+  rows = so_far(board, accusations)
+  winners = marks.winners(board.names, accusations, workings)
+  List.filled_by(rows.size, at => Row {
+    ..rows[at],
+    wins: Int(winners.has(at)),
+    marks: marks.total(rows[at].name, accusations, workings),
+  })
+}
+
+// The earlier row's spelling is kept.
+fn added(earlier: Row?, row: Row) -> Row {
+  first = earlier else return row
+  Row {
+    name: first.name,
+    games: first.games + row.games,
+    wins: first.wins + row.wins,
+    bags: first.bags + row.bags,
+    marks: first.marks + row.marks,
+  }
+}
+
+// The totals of the games that have reached midnight, by each name's key. A game isn't written here
+// until then, so there's nothing to take back if it's replaced, or if a watcher leaves.
+pub type Scoreboard { totals: Table<Text, Row> = Table() }
+
+pub fn Scoreboard.new() -> Scoreboard { Scoreboard {} }
+
+pub fn Scoreboard.visit_tables(edit self, edit visitor: Visitor) { @totals.visit(edit visitor) }
+
+pub fn Scoreboard.record(edit self, finished: [Row]) {
+  for row in finished {
+    key = name_key(row.name)
+    @totals.put(key, added(@totals.get(key), row))
+  }
+}
+
+// Returns the table, with the rows of the game that's being played added in.
+pub fn Scoreboard.standings(self, playing: [Row]) -> List<Row> {
+  var rows = Map<Text, Row>()
+  @totals.each((key, row) => rows.put(key, row))
+  for row in playing {
+    key = name_key(row.name)
+    rows.put(key, added(@totals.get(key), row))
+  }
+
+  rows.values().sorted_by(row => (-row.wins, -row.bags, -row.marks, name_key(row.name)))
 }
