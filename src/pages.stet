@@ -5,7 +5,7 @@ import ./charges { Accusation, ChargeSheet }
 import ./door { Move, Seat, bags_each, stops_at, sum_of_pushes }
 import ./game { Hand, Slip }
 import ./prose { bags, count, paragraph, signed }
-import ./scoreboard { Row }
+import ./scoreboard { Standings }
 
 pub fn opening(board: Board) -> Text {
   paragraph(
@@ -243,9 +243,9 @@ fn verdict(board: Board, winners: [Int]) -> Text {
   "{tie}. {names} share the win on marks. {sharing}"
 }
 
-pub fn scores(rows: [Row], is_during_game: Bool) -> Text {
+pub fn scores(standings: Standings, is_during_game: Bool) -> Text {
   var cells: List<List<Text>> = [["", "games", "wins", "bags", "marks"]]
-  for row in rows {
+  for row in standings.rows {
     cells.push([row.name, "{row.games}", "{row.wins}", "{row.bags}", "{row.marks}"])
   }
 
@@ -253,6 +253,11 @@ pub fn scores(rows: [Row], is_during_game: Bool) -> Text {
     prose.heading("THE EVENING SO FAR"),
     prose.columns(cells, [:left, :right, :right, :right, :right]),
   ]
+  if standings.more > 0 {
+    verb = if standings.more == 1 { "is" } else { "are" }
+    parts.push("\nThere {verb} {count(standings.more, "more name")}, further down.")
+  }
+
   if is_during_game {
     parts.push("\nThis game's wins and marks will be added at midnight.")
   }

@@ -286,9 +286,9 @@ fn Party.obey(edit self, guest: Guest, order: Command, now: MonotonicTime) {
 }
 
 fn Party.scores(self) -> Text {
-  rows = @scoreboard.standings(@heist?.scores() else [])
-  if rows.is_empty() { fail Refusal.no_scores_yet }
-  pages.scores(rows, @heist is not none)
+  standings = @scoreboard.standings(@heist?.scores() else [])
+  if standings.rows.is_empty() { fail Refusal.no_scores_yet }
+  pages.scores(standings, @heist is not none)
 }
 
 fn Party.whisper(edit self, guest: Guest, name: Str, words: Str) {

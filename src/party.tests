@@ -1112,3 +1112,35 @@ test "a game that ran to midnight with nobody connected is in the scores" {
   evening.arrive("Di", "Di")
   expect evening.scores("Di") == ["Ann 1 1 4 0", "Bob 1 0 0 0", "Cy 1 0 0 0"]
 }
+
+// Watchers arrive, last name first, and each rightly accuses Cy of the mystery's first push.
+fn Evening.watchers_accuse(edit self, names: [Text]) {
+  for name in names.reversed() {
+    @arrive(name, name)
+    @types(name, "accuse Cy forward in 1")
+  }
+}
+
+test "the scores show twenty rows, and say how many more there are" {
+  (watchers, more) = each((17, ""), (18, "is one more name,"), (22, "are five more names,"))
+  names = List.filled_by(watchers, at => "W{(at + 1).zero_pad(2)}")
+  var evening = mystery()
+  evening.play_until(2)
+  evening.watchers_accuse(names)
+  expect evening.asks("Cy", "scores").contains(more)
+  evening.play_until(11)
+
+  page = evening.asks("Cy", "scores")
+  var rows: List<Text> = ["Ann 1 1 4 0", "Bob 1 1 4 0"]
+  for name in names { rows.push("{name} 0 0 0 3") }
+  expect rows_in(page) == (rows + ["Cy 1 0 0 0"])[..20]
+  expect page.contains(more) and page.contains(" more ") == (watchers > 17)
+}
+
+test "the scores fit in 80 columns, even with the widest names" {
+  letter = each("W", "李")
+  var evening = mystery()
+  evening.play_until(10)
+  evening.watchers_accuse(List.filled_by(20, at => "{letter.repeat(15)}{Char(u8('a' + at))}"))
+  expect evening.asks("Cy", "scores").lines().all(line => unicode.display_width(line) <= 80)
+}

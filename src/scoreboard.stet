@@ -6,6 +6,8 @@ import ./charges { Accusation }
 import ./game { Working }
 import ./marks
 
+const rows_shown = 20
+
 // Somebody's totals, for one game or for the evening.
 pub data Row { name: Text, games: Int = 0, wins: Int = 0, bags: Int = 0, marks: Int = 0 }
 
@@ -46,9 +48,19 @@ fn added(earlier: Row?, row: Row) -> Row {
   }
 }
 
+// Rows are shown in the order of their ranks. `key` is the key of the row's name.
+fn rank(key: Str, row: Row) -> (Int, Int, Int, Text) { (-row.wins, -row.bags, -row.marks, key) }
+
+// The top of the table, and how many rows are left out.
+pub data Standings { rows: List<Row>, more: Int }
+
 // The totals of the games that have reached midnight, by each name's key. A game isn't written here
 // until then, so there's nothing to take back if it's replaced, or if a watcher leaves.
-pub type Scoreboard { totals: Table<Text, Row> = Table() }
+pub type Scoreboard {
+  totals: Table<Text, Row> = Table(),
+  // The keys of the top rows. There's no limit on the rest, so asking mustn't go through them.
+  leaders: Frozen<List<Text>> = Frozen.of([]),
+}
 
 pub fn Scoreboard.new() -> Scoreboard { Scoreboard {} }
 
@@ -59,16 +71,34 @@ pub fn Scoreboard.record(edit self, finished: [Row]) {
     key = name_key(row.name)
     @totals.put(key, added(@totals.get(key), row))
   }
+
+  @leaders = Frozen.of(top_keys(@totals))
 }
 
-// Returns the table, with the rows of the game that's being played added in.
-pub fn Scoreboard.standings(self, playing: [Row]) -> List<Row> {
+// A leader can lose marks, so any row may have risen to the top.
+fn top_keys(totals: Table<Text, Row>) -> List<Text> {
+  var best = List<(Int, Int, Int, Text)>()
+  totals.each((key, row) => {
+    own = rank(key, row)
+    best.insert(best.partition_point(other => other < own), own)
+    best.truncate(rows_shown)
+  })
+
+  best.map(((_, _, _, key)) => key)
+}
+
+// Adds in the rows of the game that's being played. They have no marks, so they move nobody down
+// except by passing them, and only they can join the leaders.
+pub fn Scoreboard.standings(self, playing: [Row]) -> Standings {
   var rows = Map<Text, Row>()
-  @totals.each((key, row) => rows.put(key, row))
+  for key in @leaders.value { rows.put(key, @totals.at(key)) }
   for row in playing {
     key = name_key(row.name)
-    rows.put(key, added(@totals.get(key), row))
+    rows.put(key, added(rows.get(key) else @totals.get(key), row))
   }
 
-  rows.values().sorted_by(row => (-row.wins, -row.bags, -row.marks, name_key(row.name)))
+  newcomers = rows.count((key, _) => not @totals.has(key))
+  var top = rows.entry_list().sorted_by(entry => rank(entry.key, entry.value))
+  top.truncate(rows_shown)
+  Standings { rows: top.map(entry => entry.value), more: @totals.size() + newcomers - top.size }
 }
