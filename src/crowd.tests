@@ -46,6 +46,7 @@ pub type Deed =
   | look
   | working
   | answers
+  | scores
   | help
   | quit
   | hang_up
@@ -90,7 +91,7 @@ pub fn any_move(edit rng: Rng) -> Move { Move.all[rng.below(3)] }
 fn Script.any_deed(self, edit rng: Rng) -> Deed {
   move = any_move(edit rng)
   name = Name(rng.below(if rng.chance(0.5) { @guests } else { names.size }))
-  match rng.below(31) {
+  match rng.below(32) {
     0..=6 => :choose(move)
     7..=9 => :promise(move)
     10..=12 => :whisper(name, move)
@@ -107,6 +108,7 @@ fn Script.any_deed(self, edit rng: Rng) -> Deed {
     24..=26 => :accuse(name, move, none)
     27 | 28 => :accuse(name, move, rng.below(rounds + 1))
     29 => :working
+    30 => :scores
     else => :wait(Seconds(1 + rng.below(20)))
   }
 }
@@ -152,6 +154,7 @@ pub fn Crowd.play(edit self, step: Step) -> List<Text> {
     :look => "look"
     :working => "working"
     :answers => "answers"
+    :scores => "scores"
     :help => "help"
     :quit => "quit"
     :hang_up => {

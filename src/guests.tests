@@ -128,6 +128,12 @@ fn Model.expect_page(self, step: Step, phone: Int, page: Str, has_round_ended: B
     return
   }
 
+  // scorekeeper.tests checks the rest of this one.
+  if step.deed is :scores {
+    expect (page != "") == (phone == step.phone)
+    return
+  }
+
   has_arrived = phone == step.phone and page.contains("{name} is here.")
   expect page.count(book.answers_are_ready) == Int(has_arrived and @reprint is not none)
   expect lines.filter(line => line.contains("psst")).join("\n") == (@chat(step, name) else "")

@@ -1,7 +1,7 @@
 import random { Rng }
 
 // The whole table, worked out afresh from every row of every game.
-fn plain_table(lines: [Row]) -> List<Row> {
+pub fn plain_table(lines: [Row]) -> List<Row> {
   var rows = List<Row>()
   for line in lines {
     if rows.any(row => row.name.equals_no_case_ascii(line.name)) { continue }

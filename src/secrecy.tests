@@ -97,7 +97,8 @@ fn other_deed(deed: Deed, made: Move?, plotters: [Text], edit rng: Rng) -> Deed 
     :choose(_) => :choose(made else any_move(edit rng))
     :whisper(to, _) if not plotters.has(names[to]) => deed
     :whisper(to, _) if rng.chance(0.5) => :whisper(to, any_move(edit rng))
-    :whisper(_, _) | :mistype(_) | :look | :working => :mistype(Nonsense(rng.below(nonsense.size)))
+    :whisper(_, _) | :mistype(_) | :look | :working | :scores =>
+      :mistype(Nonsense(rng.below(nonsense.size)))
     else => deed
   }
 }
