@@ -2,7 +2,7 @@
 // race can be repeated.
 import server/scenarios { checkpoint, close, send_sigterm, wait, write_bytes }
 import ./book
-import ./party { reprint_of }
+import ./party { reprint_of, rows_in }
 
 fn with_server(scenario: fn()) {
   scenarios.run(main, settings: ["--listen", "127.0.0.1:8090"], scenario)
@@ -319,5 +319,28 @@ test "of the accusations that arrive at once, each guest gets one, and all hear 
     }
 
     expect heard.size == 1
+  })
+}
+
+test "a guest who asks for the scores just as midnight comes sees the game counted once"
+    with scenarios {
+  with_server(() => {
+    names = ["Ann", "Bob", "Cy"]
+    arrive(names)
+    _ = send("Ann", "start\n")
+    for _ in 0..9 {
+      for name in names { _ = send(name, "hug\n") }
+    }
+
+    for name in names { _ = receive(name) }
+    replies = simulate(only: [], () => tasks.map_index(3, i => send(names[i], "hug\nscores\n")))
+    for i, name in names {
+      page = replies[i] + receive(name)
+      expect page.count("THE EVENING SO FAR") == 1
+      (before, rest) = page.cut_text("THE EVENING SO FAR")
+      rows = rows_in("\nTHE EVENING SO FAR{rest else ""}".cut_text("will be added").0)
+      wins = Int(before.contains("HAPPY NEW YEAR"))
+      expect rows.map(row => copy row.cut(' ').1 else "") == ["1 {wins} 4 0", "1 0 0 0", "1 0 0 0"]
+    }
   })
 }

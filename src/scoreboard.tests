@@ -47,3 +47,13 @@ test "the top twenty are those of the whole table, as rows rise and fall" (seed:
     expect_top(scoreboard.standings([]), lines)
   }
 }
+
+test "the scores stay quick to ask for, however many names have been and gone" {
+  var scoreboard = Scoreboard.new()
+  scoreboard.record(List.filled_by(200_000, at => Row { name: "W{at}", marks: at }))
+  for _ in 0..2000 {
+    standings = scoreboard.standings([Row { name: "w0", games: 1, bags: 1 }])
+    expect standings.rows[..2].map(row => row.name) == ["W0", "W199999"]
+    expect standings.more == 199_980
+  }
+}

@@ -144,7 +144,7 @@ def ask_for_the_answers():
 
 
 def accuse_in_every_exercise(names):
-    """A hundred guests make nine accusations each, and then all read the working and the ending."""
+    """A hundred guests make nine accusations each, and then read the working, ending and scores."""
     guests = [arrive(name) for name in names]
     guests[0].send("start")
     for guest in guests[:8]:
@@ -166,12 +166,16 @@ def accuse_in_every_exercise(names):
         guest.send("\r\n".join(["working"] * 5))
         for _ in range(5):
             assert guest.read_to("in every exercise so far.").count(" accuses ") == 900
+        guest.send("scores")
+        assert guest.read_to("There are 80 more names").count("      0\n") == 20
 
     def read_the_ending(guest):
         page = guest.read_to("Type start to rob it again.")
         assert page.count("Right") == 900 and page.count("  27\n") == 100
         guest.send("answers\r\nlook")
         assert guest.read_to("Type start to begin.").count("Right") == 900
+        guest.send("scores")
+        assert guest.read_to("There are 80 more names").count("     27\n") == 20
 
     with ThreadPoolExecutor(100) as pool:
         list(pool.map(accuse, range(100)))
