@@ -121,7 +121,8 @@ fn Party.act_on(edit self, client: ClientId, typed: [u8], now: MonotonicTime) {
       and if order is :answers { @has_only_reprinted(old self, client) }
   }
 
-  claim if (old @room).guest_on(client) is not none and command.meaning(typed) is some(:working) {
+  claim if (old @room).guest_on(client) is not none
+      and command.meaning(typed) is some(:working | :scores) {
     @has_only_answered(old self, client)
   }
 
@@ -237,7 +238,7 @@ fn Party.obey(edit self, guest: Guest, order: Command, now: MonotonicTime) {
   claim @has_passed_on(old self, guest, order)
   claim @has_only_accused(old self, guest, order)
     or (order is :start(_) and (old self).is_idle() and @has_just_started(now))
-  claim if order is :working { @has_only_answered(old self, guest.client) }
+  claim if order is :working | :scores { @has_only_answered(old self, guest.client) }
   claim @last_ending == old @last_ending
   claim if order is :answers {
     if @last_ending is none {

@@ -56,6 +56,7 @@ pub proof fn queries_keep_secrets(one: Heist, other: Heist, name: Text, guests: 
   claim one.seat_of(name) == other.seat_of(name)
   claim one.is_deserted(guests) == other.is_deserted(guests)
   claim one.is_over() or (one.ending() is none and other.ending() is none)
+  claim one.is_over() or one.scores() == other.scores()
 }
 
 proof fn waiting_agrees(one: Heist, other: Heist, guests: [Guest]) {
