@@ -416,6 +416,10 @@ pub fn Heist.ending(self) -> Text? {
 
 // What this game counts for in the evening's scores.
 pub fn Heist.scores(self) -> List<Row> {
+  claim every key: Text {
+    scoreboard.bags_in(result, key) == scoreboard.posted_by(key, @game.board)
+  }
+
   accusations = @charges.accusations.value
   match @game.answers() {
     some(workings) => scoreboard.at_midnight(@game.board, accusations, workings)

@@ -4,10 +4,12 @@ part party_terms
 
 import random { Rng }
 import shared_state { Visitor }
+import unicode
 import ./board
 import ./book { Refusal }
 import ./command { Command }
 import ./door { Headcount, Seat, max_robbers, min_robbers }
+import ./game { Game }
 import ./heist { Heist, has_read_out }
 import ./mail { ClientId, Delivery, Mail }
 import ./pages
@@ -21,6 +23,7 @@ pub type Party {
   // How the last game to reach midnight ended. It's frozen so that each change needn't copy it.
   last_ending: Frozen<Text>? = none,
   scoreboard: Scoreboard = Scoreboard.new(),
+  finished: ProofOnly<List<Game>> = proof_only([]),  // the games that have reached midnight
   thinking_time: Duration,
   rng: Rng,
 }
@@ -31,10 +34,13 @@ pub type Party {
   claim if @heist is some(heist) {
     every guest in @room.guests { not heist.has_stand_in_named(guest.name) }
   }
+  // Each bag of each finished game is on the scoreboard once, under its poster's name.
+  claim every key: Text { @scoreboard.bags_of(key) == posted_in(@finished, key) }
   claim every method { @thinking_time == old @thinking_time }
   // These three say what they do to a game. Nothing else touches one.
   claim every pub method except [hear, disconnect, advance] { identical(@heist, old @heist) }
   claim every pub method { @keeps_last_ending(old self) }
+  claim every pub method { @records_game_once(old self) }
 
 pub fn Party.new(thinking_time: Duration, seed: Int) -> Party {
   Party { room: Room.new(), thinking_time, rng: random.new(seed) }
@@ -129,7 +135,7 @@ fn Party.act_on(edit self, client: ClientId, typed: [u8], now: MonotonicTime) {
   claim @has_only_accused(old self, (old @room).guest_on(client), command.meaning(typed))
     or ((old self).may_start(typed) and @has_just_started(now))
 
-  claim @last_ending == old @last_ending
+  claim @last_ending == old @last_ending and identical(@finished, old @finished)
 
   line = command.tidy(typed) else return @refuse(client, :unreadable)
   if line.is_empty() { return }
@@ -165,6 +171,13 @@ pub fn Party.advance(edit self, now: MonotonicTime) {
   claim @room.guests == old @room.guests
   claim @is_waiting_for_somebody()
 
+  // The game that's finished is this one, with its last round played.
+  claim if old @heist is some(was) and @heist is none {
+    @finished.last() is some(game)
+      and game.board.names == was.whole_game().board.names
+      and game.is_one_round_after(was.whole_game())
+  }
+
   // Even the last round isn't cut short while a robber who is here has yet to choose.
   claim if old @heist is some(was) and now < was.deadline {
     every guest in @room.guests {
@@ -179,6 +192,7 @@ pub fn Party.advance(edit self, now: MonotonicTime) {
   if heist.ending() is some(ending) {
     @last_ending = Frozen.of(ending)
     @scoreboard.record(heist.scores())
+    @finished = proof_only(@finished + [heist.whole_game()])
     @heist = none
   }
 }
@@ -239,7 +253,7 @@ fn Party.obey(edit self, guest: Guest, order: Command, now: MonotonicTime) {
   claim @has_only_accused(old self, guest, order)
     or (order is :start(_) and (old self).is_idle() and @has_just_started(now))
   claim if order is :working | :scores { @has_only_answered(old self, guest.client) }
-  claim @last_ending == old @last_ending
+  claim @last_ending == old @last_ending and identical(@finished, old @finished)
   claim if order is :answers {
     if @last_ending is none {
       fails Refusal.no_answers_yet and identical(self, old self)
@@ -287,6 +301,10 @@ fn Party.obey(edit self, guest: Guest, order: Command, now: MonotonicTime) {
 }
 
 fn Party.scores(self) -> Text {
+  claim before pages.scores(shown, _) {
+    every row in shown.rows { row.bags == @posted_tonight(unicode.name_key(row.name)) }
+  }
+
   standings = @scoreboard.standings(@heist?.scores() else [])
   if standings.rows.is_empty() { fail Refusal.no_scores_yet }
   pages.scores(standings, @heist is not none)

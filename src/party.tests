@@ -3,7 +3,6 @@
 import tasks
 import unicode
 import ./door { Move }
-import ./game { Game }
 
 const friends: List<Text> = ["Ann", "Bob", "Cy", "Di", "Ed", "Flo", "Gus", "Hal", "Ivy"]
 

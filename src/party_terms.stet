@@ -157,3 +157,25 @@ spec fn Party.has_only_reprinted(self, before: Party, asker: ClientId) -> Bool {
       @room.mail.sent_to(reader) == if reader == asker { was + [reply] } else { was }
     }
 }
+
+// A game joins the finished ones just as it reaches midnight, and is then no longer being played.
+// So it isn't counted twice, and one that's replaced isn't counted at all.
+spec fn Party.records_game_once(self, before: Party) -> Bool {
+  if before.heist is not none and @heist is none {
+    @finished.last() is some(game)
+      and @finished == before.finished + [game]
+      and game.board.is_over()
+  } else {
+    @finished == before.finished
+  }
+}
+
+spec fn posted_in(games: [Game], key: Str) -> Int {
+  games.sum(game => scoreboard.posted_by(key, game.board))
+}
+
+// The bags posted under one name, in the games that reached midnight and in the one being played.
+spec fn Party.posted_tonight(self, key: Str) -> Int {
+  posted_in(@finished, key)
+    + if @heist is some(heist) { scoreboard.posted_by(key, heist.whole_game().board) } else { 0 }
+}

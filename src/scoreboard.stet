@@ -11,9 +11,22 @@ const rows_shown = 20
 // Somebody's totals, for one game or for the evening.
 pub data Row { name: Text, games: Int = 0, wins: Int = 0, bags: Int = 0, marks: Int = 0 }
 
+// The bags in the rows of one name, however it's spelled. `key` is the name's key.
+pub spec fn bags_in(rows: [Row], key: Str) -> Int {
+  rows.sum(row => if name_key(row.name) == key { row.bags } else { 0 })
+}
+
+// The bags that the robber of that name has posted in a game.
+pub spec fn posted_by(key: Str, board: Board) -> Int {
+  range_list(0, board.names.size)
+    .sum(seat => if name_key(board.names[seat]) == key { board.posted.get(seat) else 0 } else { 0 })
+}
+
 // What a game counts for until midnight: a row for each seat, and then for each watcher who has
 // accused. There are no marks yet, since they'd tell everybody whether an accusation is right.
 pub fn so_far(board: Board, accusations: [Accusation]) -> List<Row> {
+  claim every key: Text { bags_in(result, key) == posted_by(key, board) }
+
   var rows = List.filled_by(board.names.size, seat => {
     Row { name: board.names[seat], games: 1, bags: board.posted[seat] }
   })
@@ -27,6 +40,8 @@ pub fn so_far(board: Board, accusations: [Accusation]) -> List<Row> {
 
 // What a game counts for once it has reached midnight.
 pub fn at_midnight(board: Board, accusations: [Accusation], workings: [Working]) -> List<Row> {
+  claim every key: Text { bags_in(result, key) == posted_by(key, board) }
+
   rows = so_far(board, accusations)
   winners = marks.winners(board.names, accusations, workings)
   List.filled_by(rows.size, at => Row {
@@ -61,13 +76,26 @@ pub type Scoreboard {
   // The keys of the top rows. There's no limit on the rest, so asking mustn't go through them.
   leaders: Frozen<List<Text>> = Frozen.of([]),
 }
+  claim every key: Text {
+    if @totals.get(key) is some(row) { name_key(row.name) == key }
+  }
+
+pub spec fn Scoreboard.bags_of(self, key: Text) -> Int { @totals.get(key)?.bags else 0 }
 
 pub fn Scoreboard.new() -> Scoreboard { Scoreboard {} }
 
 pub fn Scoreboard.visit_tables(edit self, edit visitor: Visitor) { @totals.visit(edit visitor) }
 
 pub fn Scoreboard.record(edit self, finished: [Row]) {
-  for row in finished {
+  claim every key: Text {
+    @bags_of(key) == (old self).bags_of(key) + bags_in(finished, key)
+  }
+
+  for at, row in finished {
+    invariant every key: Text {
+      (@totals.get(key)?.bags else 0) == (old self).bags_of(key) + bags_in(finished[..at], key)
+    }
+
     key = name_key(row.name)
     @totals.put(key, added(@totals.get(key), row))
   }
@@ -90,9 +118,29 @@ fn top_keys(totals: Table<Text, Row>) -> List<Text> {
 // Adds in the rows of the game that's being played. They have no marks, so they move nobody down
 // except by passing them, and only they can join the leaders.
 pub fn Scoreboard.standings(self, playing: [Row]) -> Standings {
+  claim every row in result.rows {
+    row.bags == @bags_of(name_key(row.name)) + bags_in(playing, name_key(row.name))
+  }
+
+  // No name has two rows.
+  claim every later, row in result.rows {
+    every earlier in result.rows[..later] { name_key(earlier.name) != name_key(row.name) }
+  }
+
   var rows = Map<Text, Row>()
-  for key in @leaders.value { rows.put(key, @totals.at(key)) }
-  for row in playing {
+  for key in @leaders.value {
+    invariant every own, total in rows { @totals.get(own) == total }
+
+    rows.put(key, @totals.at(key))
+  }
+
+  for at, row in playing {
+    invariant every key, total in rows { name_key(total.name) == key }
+    invariant every key: Text {
+      bags = if rows.get(key) is some(total) { total.bags } else { @bags_of(key) }
+      bags == @bags_of(key) + bags_in(playing[..at], key)
+    }
+
     key = name_key(row.name)
     rows.put(key, added(rows.get(key) else @totals.get(key), row))
   }
