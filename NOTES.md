@@ -63,8 +63,7 @@
   exercise has been played.
 - The ending says nothing of marks if no accusation stands at midnight, and nothing of a Teacher's Pet
   if nobody has more than 0. It says "on marks" whenever they cost a robber a share of the win.
-- `scores` is refused in private until the first game starts. The game that's being played counts at
-  once for games and bags, and at midnight for wins and marks. One that's replaced counts for nothing.
+- During a game, `scores` says that its wins and marks will be added at midnight.
 - A watcher gets a row in the scores as soon as they accuse. If they leave before midnight it goes
   again, unless they had one from an earlier game.
 - A row keeps the spelling that it first had. A replaced game or a struck-out accusation fixes none.

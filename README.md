@@ -12,7 +12,7 @@ Then, in another terminal:
 
 Type your name, and `start` when your friends are in. Stand-ins make up the numbers, so you can try
 it alone. For friends on other machines, listen on `0.0.0.0:4000`, but read the limits below
-first. Nothing is saved, so the last game's answers go when the server stops.
+first. Nothing is saved, so the scores and the last game's answers go when the server stops.
 
 ## How to play
 It's ten to midnight, and each robber has four bags. There are ten rounds. In each, you talk, make
@@ -41,6 +41,7 @@ promises, and secretly push forward (+1), push backward (-1) or hug your loot.
 | `whisper NAME WORDS` | talk to one person. A stand-in who is asked for a move may promise it |
 | `rejoin TICKET` | get back in, in place of giving a name. You get a ticket as a game starts |
 | `answers` | read who won and who lied in the last game that reached midnight, even during the next |
+| `scores` | see everybody's totals for the evening so far |
 | `look`, `help`, `quit` | see the door, see the rules, or leave |
 
 The book keeps you informed:
@@ -56,15 +57,40 @@ The book keeps you informed:
                 Keith's friend, and is now standing exactly where Keith was.
                 How many bags has Keith now?
 
+Once the first game has started, anybody may type `scores`, and nobody else sees it:
+
+    THE EVENING SO FAR
+
+             games  wins  bags  marks
+        Ann      2     1     4      2
+        Bob      2     0     4     -1
+        Cy       2     0     2      3
+        Di       0     0     0      9
+
+- There's a row for everybody who has been in the door, stand-ins included, and for each watcher whose
+  accusations weren't struck out. It counts the games in which they had a compartment, their wins (a
+  shared one in full), the bags that they posted and their marks.
+- The game that's being played counts at once for games and bags. Its wins and marks are added at
+  midnight, since marks would give away who pushed. A game that's replaced drops out.
+- Rows go by wins, then bags, then marks, and then name. The book shows the first twenty, and says how
+  many more there are.
+- A row belongs to a name, whatever its case. It keeps its first spelling, and stays when its guest leaves.
+
 ## Limits
+- **A watcher who leaves and comes back may accuse afresh,** in every exercise. So a watcher can change
+  their mind, which a robber can't. Only the later accusations are marked.
+- **Whoever takes a name takes over its row in the scores.** That goes for a stand-in's name too.
 - **Names that only look alike are different guests,** such as `Al` and `AI`, or `Ann` and an `Ann`
   with a Cyrillic A. Neither can move for the other or get whispers that are addressed to the other,
   but their remarks could be mistaken for each other's.
 - **There is no password,** and the connection isn't encrypted. A stranger who can reach the port is a
   guest like any other, so run the server on a network that you trust. They could:
-  - watch, read every remark and the last game's answers, and talk under a name that looks like yours.
+  - watch, read every remark, the scores and the last game's answers, and talk under a name that looks
+    like yours.
   - accuse, and be Teacher's Pet, though that can't change who wins.
   - take a name that's free, start a game before you're ready, or queue for a seat in the next.
+  - lose marks under your name while you're away, or fill the scores with new names. Each keeps about
+    150 bytes of memory until the server stops.
   - take every free connection, so that a robber who was cut off can't rejoin.
   - use dozens of connections to send each guest hundreds of KB a second, so that one on a slow link
     is dropped, and hugs.
@@ -93,7 +119,11 @@ Proved, for every game:
 - A game begins with no accusations. A line adds none but the one that it says, under its typist's name,
   and the clock adds none but a stand-in's. None is changed or removed, except that a watcher who leaves
   loses all of theirs.
-- `working` sends nothing to anybody else and changes nothing, apart from the usual check of the clock.
+- `working` and `scores` send nothing to anybody else and change nothing, apart from the usual check of
+  the clock.
+- Each row that's passed to the page of scores has exactly the bags that were posted under its name, in
+  the games that reached midnight and the one being played, and no name has two rows. Which rows are
+  shown is only tested.
 - Each round's deadline is the thinking time after it opens, and no line, arrival or departure moves
   it. Only a game that every robber has left can be replaced by a new one.
 - When the clock is checked, a round whose deadline has passed is played. Before that, it's played
@@ -121,7 +151,8 @@ Proved, for every game:
   anybody else's choice, bags or ticket. It can depend on who has decided, the board (with the
   stand-ins' promises), the accusations, the move that a stand-in was asked for, and the guest's own
   choices and bags, past and present. So it doesn't say whether an accusation is right, beyond what
-  those do, and a stand-in's accusation goes by no secret. src/privacy.stet has this proof.
+  those do, and a stand-in's accusation goes by no secret. Nor does what the game adds to the scores.
+  src/privacy.stet has this proof.
 
 Where the proofs stop:
 - They cover the calls that return. That nothing panics is only tested, and they say nothing of how
@@ -139,6 +170,8 @@ Only tested:
 - The wording and arithmetic of the pages. Every question and answer, the private workings, the table
   of moves and the winners are checked on drawn games, against a model that acts the game out. So is
   what `working` and the answers print of the accusations and the marks, against a model of its own.
+- The rest of the scores: who has a row, its spelling, its games, wins and marks, the order, the first
+  twenty and how many more there are, and when `scores` is refused.
 - That the server's timer wakes at the deadline, that a disconnection is noticed, and that a right
   ticket does get its robber back in.
 - Whose turn it is for a seat, and that a guest who arrives is told to type `answers`.
@@ -146,11 +179,11 @@ Only tested:
 - That an accusation is announced to everybody, which reason a refusal gives, and the 80 columns.
 - Coping with floods, slow readers and a hundred connections, even if they all accuse in every exercise.
 
-Three tests play busy, drawn evenings through the whole party, with doors of every size, stand-ins,
+Four tests play busy, drawn evenings through the whole party, with doors of every size, stand-ins,
 refusals, disconnections and rejoins. src/guests.tests checks each step against a model of who may do
-what, and src/detectives.tests against a model of the accusations. src/secrecy.tests plays the evening
-again with other secrets, including how many robbers push, and compares every byte that everybody else
-is sent before midnight.
+what, src/detectives.tests against a model of the accusations, and src/scorekeeper.tests against the
+scores that a passer-by keeps. src/secrecy.tests plays the evening again with other secrets, including
+how many robbers push, and compares every byte that everybody else is sent before midnight.
 
 ## Where things are
 In src/, each of these builds on those before it:
@@ -160,6 +193,7 @@ In src/, each of these builds on those before it:
 | door, board, game | the rules, what's public and what's secret |
 | prose, book | the textbook's layout, rules and refusals |
 | charges, marks | the accusations, what they earn, and who wins |
+| scoreboard | the evening's totals |
 | pages, exercises, answers | what the textbook says of a game |
 | stand_in | the robbers who make up the numbers |
 | command, mail, room, heist, party | what's typed, and who is told what |
