@@ -99,65 +99,68 @@ Once the first game has started, anybody may type `scores`, and nobody else sees
   itself can read tickets, choices and whispers.
 
 ## What's proved, and what's tested
-Proved, for every game:
+Proved of the bags and the moves:
 - No bag appears or vanishes, and nobody has fewer than none.
 - The door turns by the sum of the pushes. The robber at the gap posts one bag if they have any, and
   nobody else posts.
 - A pusher's bags go to whoever stops on them. Hugging never loses a bag, and a posted bag is safe.
-- Each robber does what they last chose that round, or else hugs, and that's what is recorded for the
-  answers. Leaving withdraws a choice, and none of their other commands touches it.
-- A choice changes nothing on the public board or in another robber's hand. When a round is played,
-  the board learns only how far the door turned and whether a bag was posted. The answers can't be
-  had before midnight.
+- A robber's choice or promise is always taken. They do what they last chose that round, or else hug, and
+  that's what is recorded for the answers. Leaving withdraws a choice, and no other command touches it.
+- Nobody can change another robber's choice or promise, except by asking a stand-in for a promise. No
+  guest is ever in a stand-in's seat.
+
+Proved of accusations, winning and the scores:
+- You can accuse only once for each played exercise, and can't accuse yourself, or a robber of their
+  story. That every other accusation is taken is only tested.
+- An accusation goes down under its typist's name, and touches no bag, choice or deadline. A game begins
+  with none, and has only those that guests type or stand-ins make. None is changed or removed, except
+  that a watcher who leaves loses all of theirs.
+- Your marks are three for each of your own accusations that names the move that was made, less one for
+  each of the rest. The Teacher's Pets are those with the most marks, if that's above 0.
 - Somebody wins, and every winner has posted the most. A robber loses only to one with more bags, or
   with as many bags and more marks.
-- Your marks are three for each of your own accusations that names the move that was made, less one for
-  each of the rest. Of those marks, the Teacher's Pets have exactly the highest, if that's above 0.
-- Nobody has two accusations for one exercise. Once the robber has been found by name, an accusation is
-  taken just when it's your first for a played exercise, and isn't of yourself or of the robber's story.
-  It touches no bag, choice or deadline.
-- A game begins with no accusations. A line adds none but the one that it says, under its typist's name,
-  and the clock adds none but a stand-in's. None is changed or removed, except that a watcher who leaves
-  loses all of theirs.
-- `working` and `scores` send nothing to anybody else and change nothing, apart from the usual check of
-  the clock.
-- Each row that's passed to the page of scores has exactly the bags that were posted under its name, in
-  the games that reached midnight and the one being played, and no name has two rows. Which rows are
-  shown is only tested.
+- Each row of the scores has exactly the bags that were posted under its name, in the games that reached
+  midnight and the one being played. No name has two rows.
+- `answers` sends the ending that every guest was sent at the last midnight, or a refusal if there hasn't
+  been one. A game that's still going, or was replaced, adds nothing to it.
+- Asking for `working`, `answers` or `scores` sends nothing to anybody else, and changes nothing in the
+  game or the scores.
+
+Proved of the clock:
 - Each round's deadline is the thinking time after it opens, and no line, arrival or departure moves
   it. Only a game that every robber has left can be replaced by a new one.
-- When the clock is checked, a round whose deadline has passed is played. Before that, it's played
-  just when some robber is connected and all who are have chosen. Any departure checks the clock, and
-  so does any line that isn't too long.
-- No line or departure changes another robber's choice or promise, or what is recorded of them,
-  except that a stand-in can be asked for a promise. No guest is ever in a stand-in's seat. A
-  robber's own choice or promise is always taken.
+- The clock is checked after every departure, and every line that isn't too long. A round is then played
+  if its deadline has passed, or if some robber is connected and all who are have chosen. Otherwise it
+  stays open.
+
+Proved of names and talk:
 - A connection types and reads only as itself, and no two guests share a name. During a game, it
   takes a robber's ticket to get their name or to take over from their connection.
 - A remark is addressed to every guest under its typist's name, and a whisper between guests to just
   those two. No control character is left in a line that's accepted.
-- What you say or whisper arrives whole. A readable line that begins `say` or `whisper NAME` is laid
-  out with all the rest of its words, in order, and no others. Only a word that's wider than a row
-  can be split. A whisper that's passed to a stand-in is whole too.
-- Each line that's read from a connection goes to the party unchanged, unless it's refused as too long
-  or the connection ends while it waits its turn. Each text goes into its outbox unchanged, unless that
-  connection is being closed, and all that comes out of the outbox is written to the connection.
-- An ending is kept for `answers` just when a game's last round is played, and it's the text that every
-  guest was then sent. Nothing else changes it, so a game that's still going, or was replaced, adds
-  nothing to it.
-- `answers` sends a guest that ending, or the refusal if there's none yet. It sends nothing to anybody
-  else and changes nothing in the game, though like any line it's followed by a check of the clock.
-- Once a game has begun and until midnight, what the game says or refuses to a guest doesn't depend on
-  anybody else's choice, bags or ticket. It can depend on who has decided, the board (with the
-  stand-ins' promises), the accusations, the move that a stand-in was asked for, and the guest's own
-  choices and bags, past and present. So it doesn't say whether an accusation is right, beyond what
-  those do, and a stand-in's accusation goes by no secret. Nor does what the game adds to the scores.
-  src/privacy.stet has this proof.
+- What you say or whisper arrives whole, even to a stand-in: all of its words, in order, and no others.
+  Only a word that's wider than a row can be split.
+- Each line that's read from you reaches the game unchanged, unless it's refused as too long or your
+  connection ends while it waits its turn. Each text for you joins your queue unchanged, unless your
+  connection is being closed, and all that comes out of that queue is sent to you.
+
+Proved of secrets, from a game's opening pages until midnight:
+- A choice changes nothing that others can see, except that you've decided. A round makes public only how
+  far the door turned and whether a bag was posted. The game's answers can't be had yet.
+- What the game tells you doesn't depend on anybody else's choice, bags or ticket. It goes by your own
+  moves and bags, the move that a stand-in was asked for, and what's public: who has decided, the
+  promises, the turns, the posted bags and the accusations. So it gives no other clue to whether an
+  accusation is right.
+- A stand-in's accusation depends on no secret, and nor does what the game adds to the scores.
 
 Where the proofs stop:
-- They cover the calls that return. That nothing panics is only tested, and they say nothing of how
+- That the server never crashes partway through a job is only tested. The proofs say nothing of how
   long a reply takes, or of guessing the dice that the stand-ins throw.
-- That an outbox's queue gives back all that was put in it, in order, is only tested. So are waking a
+- The rules for marks, Teacher's Pet and settling a tie are proved for whatever accusations and moves
+  they're given. That midnight gives them all of the game's, and prints their result, is only tested.
+- A stand-in's promises count as public, though they go by its own bags, and so can hint at who pushed.
+  That they go by nobody else's secrets is only tested.
+- That a guest's queue gives back all that was put in it, in order, is only tested. So are waking a
   connection when it has mail, giving each a number of its own, and refusing the whole of a line that's
   too long.
 - Secrecy is proved of the game's own code, which alone can read the choices and bags. The party's code
@@ -171,12 +174,14 @@ Only tested:
   of moves and the winners are checked on drawn games, against a model that acts the game out. So is
   what `working` and the answers print of the accusations and the marks, against a model of its own.
 - The rest of the scores: who has a row, its spelling, its games, wins and marks, the order, the first
-  twenty and how many more there are, and when `scores` is refused.
+  twenty and how many more there are, how the table is printed, and when `scores` is refused.
 - That the server's timer wakes at the deadline, that a disconnection is noticed, and that a right
   ticket does get its robber back in.
 - Whose turn it is for a seat, and that a guest who arrives is told to type `answers`.
-- The stand-ins, including that they go by no bags but their own, and when and whom they accuse.
-- That an accusation is announced to everybody, which reason a refusal gives, and the 80 columns.
+- The stand-ins: how they move, which move they take a whisper to ask for, and when and whom they accuse.
+- That an accusation is announced to everybody, and which reason a refusal gives.
+- That the pages fit in 80 columns. Some refusals, the lists of who is present or still thinking, and the
+  teacher's comments beside very wide names can run over.
 - Coping with floods, slow readers and a hundred connections, even if they all accuse in every exercise.
 
 Four tests play busy, drawn evenings through the whole party, with doors of every size, stand-ins,
