@@ -64,3 +64,64 @@ All of it was on the built server, over real sockets.
 - A ticket used while its robber is connected, an old ticket, a watcher who returns to accuse afresh, a
   hang-up behind 2 MB of input, five silent minutes, a game that ends with nobody there, and stopping the
   server during a game.
+
+## 2027-01-06, second review, at 02db18a
+This looked where the first didn't. The code hasn't changed since, so that review's two bugs are still open.
+
+### Bugs, worst first
+1. **A stranger's flood gets a talkative robber thrown out as a slow reader, though she reads everything
+   at once.**
+   - Input: Ann, Bob and Cy start a game. A stranger signs in 50 connections with names of 16 characters.
+     On 40 more, he gives such a name, hangs up and connects again, over and over. As that begins, Ann
+     pastes three remarks, each `say` and then `word` a hundred times.
+   - Right answer: Ann's third remark is slowed, and she stays. NOTES.md says that a fast typist "is
+     slowed", and that a connection is closed "if it stops reading". README.md's limit says only that
+     such a flood drops a guest "on a slow link".
+   - What it did: after 0.8 s, on loopback, it sent Ann "You have fallen too far behind with your
+     reading. Goodbye." and closed her connection. Bob and Cy, who read in the same way, stayed.
+   - It happened in all four runs, three with wide names and one with ASCII. It didn't when Ann sent only
+     two remarks, or when the stranger had 50 connections in all.
+
+2. **Minor: a word that fits in a row is split, even between a letter and its accent.**
+   - Input: `say สวัสดีปีใหม่ทุกคนวันนี้ฉันจะผลักประตูไปข้างหน้าแต่เธอต้องกอดถุงเงินไว้ให้แน่นที่สุด`. This
+     Thai sentence has no spaces, and is 60 columns wide, since 23 of its 83 characters take no room.
+   - Right answer: it arrives in one piece. README.md says "Only a word that's wider than a row can be
+     split", and a row has 68 columns. (The proof takes a character's width as given.)
+   - What it did: it put the sentence on two rows, and broke it inside the syllable `ไว้`. Without the
+     first letter, the second row began with a bare tone mark (U+0E49), cut off from its consonant.
+
+No bug was found in the questions, answers, figures, stand-ins' accusations or timing.
+
+### For the owner to decide
+Each of these was seen. It follows from the rules in README.md or NOTES.md, but could hurt a player.
+- **Whoever chooses last can lie and never be caught.** Ann promised forward, waited for the others to
+  choose, and sent `promise backward` and `b` together. The round ended within a millisecond.
+  `accuse Ann backward` was refused as her own story, and the answers showed no broken promise.
+- **A dead connection can lock a guest out of a whole game.** Between games there's no ticket, so while
+  Ann's old connection was open, her name was refused. Bob typed `start`, and her seat and ticket went to
+  the old connection. She was still refused after it closed. By `stet doc net.Conn`, it takes 100 to 200
+  seconds to notice that an idle connection has died.
+- **One robber can play out the game while the others are cut off.** With Bob and Cy gone, Ann sent ten
+  moves at once, and reached midnight in about a millisecond.
+- **Rejoining costs a robber their place in the queue.** Nine guests normally take turns to sit out. When
+  one of them was cut off and rejoined in each game that he played, he sat out three games of six.
+
+Smaller things:
+- A newcomer can be slowed for what the last client to leave typed. After a run of quick visits, one who
+  sent three lines and closed its sending side, as `nc -N` does, got no reply to any of them.
+- A watcher who whispers to a robber who has left is told "You are on the pavement, and can only watch
+  and talk", where a robber is told "Nobody of that name is listening."
+- `O’Brien` with a curly apostrophe is refused as a name, as are Persian and Sinhala names with a joiner.
+- As with Turkish names, `Οδυσσέας` and its usual capitals, `ΟΔΥΣΣΕΑΣ`, are different guests.
+
+### What was tried
+All of it was on the built server, over real sockets.
+- 400 games with one to eight guests and doors of every size, against a model written for this review.
+  It checked the answers to all 4,000 questions, on all twelve topics, the figures, the broken promises,
+  the stories in `working`, and that each of 1,965 stand-ins' accusations follows NOTES.md. All agreed.
+- 240 deals, in which each compartment came up about as often, and the queue for seats over twelve games.
+- Lines of 511 to 1,025 bytes sent a byte at a time, with remarks arriving partway through. Telnet's
+  control bytes, `quit` with 3,000 lines behind it, and 40 connections using one ticket at once.
+- A whole game by the clock, with its reminders, while two guests stalled partway through a line.
+- Suspending the server for several rounds' time, killing it and restarting on the same port, IPv6, and
+  the edges of both options.
