@@ -125,3 +125,64 @@ All of it was on the built server, over real sockets.
 - A whole game by the clock, with its reminders, while two guests stalled partway through a line.
 - Suspending the server for several rounds' time, killing it and restarting on the same port, IPv6, and
   the edges of both options.
+
+## 2027-01-07, third review, at 73f9196
+This looked where the first two didn't. The code hasn't changed since, so their four bugs are still open.
+
+### Bugs, worst first
+1. **A remark can pass for another guest's, or for the book's, on a terminal of 80 columns.**
+   - Input: Ann types `say `, then `㉈` (U+3248) 37 times, and then, with no space,
+     `<Bob> I will push forward`. Cy reads it in tmux 3.3a, 80 columns wide, in the locale C.utf8.
+   - Right answer: the remark goes in the margin under `<Ann>`, as it does with `一` in place of `㉈`.
+     NOTES.md says that "no part of it can pass for another's on a terminal of 80 columns or more", and
+     rule 7 that nobody else can speak as me.
+   - What it did: it sent the remark as one line. Cy's screen showed Ann's row of symbols, and then a row
+     that looked just like a remark of Bob's:
+
+         <Ann> ㉈㉈㉈㉈㉈㉈㉈㉈㉈㉈㉈㉈㉈㉈㉈㉈㉈㉈㉈㉈㉈㉈㉈㉈㉈㉈㉈㉈㉈㉈㉈㉈㉈㉈㉈㉈㉈
+         <Bob> I will push forward
+
+   - Ending it with `Bob promises to push forward.` forged the book's announcement in the same way.
+   - It takes a deliberate cheat who knows the reader's width, and the symbols are there to be seen. It
+     depends on the terminal too: glibc 2.36 gives U+3248 to U+324F two columns each. (The proof takes a
+     character's width as given.)
+
+No other bug was found.
+
+### For the owner to decide
+Each of these was seen. It follows from the rules in README.md or NOTES.md, but could hurt a player.
+- **An honest robber who is cut off is called a liar, and is worth three sure marks.** Ann promised
+  forward, chose forward and lost her connection. Everybody read "Ann has left.", so Bob knew that
+  `accuse Ann hug` was right, and it made him Teacher's Pet. The answers marked her promise as broken, and
+  said "Ann chose to hug. The honest face was there to mislead you."
+- **Rules 4 and 11 of NOTES.md promise more secrecy than the game gives.** Besides a departure, a private
+  sum can name a pusher. Ann hugged in a door of three that turned by +1, and read "Ann finds three bags
+  where Bob was standing", so Bob had pushed forward. README.md allows for such clues, but those rules don't.
+- **A flood holds up the moves of a robber on a slow link, long before she is dropped.** Ann read 4 KB a
+  second, while 90 watchers each made five remarks a second. She sent `f` with 20 seconds of exercise 1
+  left. It wasn't taken in that exercise or the next, and she was still connected. README.md's limit
+  speaks only of being dropped.
+- **A watcher who is cut off for a moment loses their accusations, and is never told.** Di made a right
+  one, and was back within a second. Her welcome didn't mention it, and she had no marks at midnight.
+
+Smaller things:
+- Exercise 10 can't be accused. That was asked for, but neither README.md nor the help says so, and
+  `accuse Ann f in 10` after midnight gets "Nobody is stuck yet."
+- A watcher's `whisper Derek hello` to a stand-in is refused with "You are on the pavement, and can only
+  watch and talk".
+- `ｓｃｏｒｅｓ` in full-width letters is taken as a name, and so is `look` spelled with a Kelvin sign.
+  `علي٢`, with an Arabic digit, is refused, though NOTES.md allows digits.
+
+### What was tried
+All of it was on the built server, over real sockets.
+- Remarks as a real terminal shows them, with the characters that glibc makes wider than Unicode 14 does.
+- 968 games of eight, with 7,744 random names from many scripts, and 54,000 random remarks, whispers,
+  accusations and malformed commands. Every game reached midnight, every robber had a row in the scores,
+  and nothing panicked. The sums weren't checked again.
+- One name in two cases or forms, in German, Greek, Cyrillic, Georgian, Cherokee and Korean. Names and
+  lines that look like HTTP, and remarks with joiners, odd spaces and braces.
+- Readers at 4 KB, 20 KB and 1 MB a second among 90 talkers. A fast reader's promises, while up to 40
+  connections came and went without pause, were each announced within 3 ms.
+- 60,000 connections that were reset, which left the server under 6 MB, idle, and with no extra open files.
+- Half a line left for five minutes in a room where others were talking, and a robber typing a letter a
+  second while newcomers knocked at a full server.
