@@ -1,10 +1,7 @@
 # Notes
 
 ## Open questions
-- `scores` is to be up to the minute, but a running total of marks would say whether an accusation is
-  right, against rule 11. So a game's marks are added at midnight, with its wins. Is that what's wanted?
-- A row belongs to a name, so a guest called Colin shares one with the stand-in Colin of another game.
-  Should they be kept apart?
+None.
 
 ## What must always hold
 1. No bag appears or vanishes. Each is in a robber's arms or with a getaway driver.
@@ -66,6 +63,7 @@
 - During a game, `scores` says that its wins and marks will be added at midnight.
 - A watcher gets a row in the scores as soon as they accuse. If they leave before midnight it goes
   again, unless they had one from an earlier game.
+- A guest who takes the name of an earlier game's stand-in shares its row.
 - A row keeps the spelling that it first had. A replaced game or a struck-out accusation fixes none.
 - Rows that are level go by name, ignoring case, in Unicode's order and not a dictionary's.
 - A name is up to 16 letters, accents, digits, `-` and `'`. It starts with a letter, and isn't a
