@@ -348,6 +348,69 @@ test "a stand-in can be talked into a promise, but only by a robber" {
   expect evening.reads("Derek") == "Colin promises to push backward."
 }
 
+// Returns a game in which Ann and Colin play with six stand-ins, one of whom is Derek.
+fn with_derek(seed: Int) -> Evening {
+  var evening = gather(1, seed)
+  evening.arrive("Colin", "Colin")
+  evening.types("Ann", "start 8")
+  if not evening.game().board.names.has("Derek") { return with_derek(seed + 100) }
+  evening.skip()
+  evening
+}
+
+fn Evening.promise_of(self, who: Str) -> Move? {
+  @game().board.promises[@party.heist?.seat_of(who) else panic("{who} isn't playing")]
+}
+
+// Ann asks Derek for `move`. Returns whether he agreed, and so promised it.
+fn Evening.asks_derek(edit self, words: Str, move: Move) -> Bool {
+  @skip()
+  before = @promise_of("Derek")
+  @types("Ann", "whisper Derek {words}")
+  reply = @reads("Ann")
+  is_agreed = reply.contains(pages.stand_in_reply(true))
+  expect reply.contains(pages.stand_in_reply(is_agreed))
+  expect @promise_of("Derek") == if is_agreed { some(move) } else { before }
+  expect @reads("Colin") == if is_agreed { "Derek promises to {pages.deed(move)}." } else { "" }
+  is_agreed
+}
+
+test "a whisper that's more than a move gets no promise, and uses up no request" {
+  var agreed = 0
+  for seed in 0..10 {
+    var evening = with_derek(seed)
+    promised = evening.promise_of("Derek")
+    for words in [
+      "push forward and I will pay you back",
+      "push forward, not backward",
+      "please don't push forward",
+      "I've got your back",
+      "plan b is off",
+      "please",
+    ] {
+      expect evening.asks("Ann", "whisper Derek {words}").lines() == [
+        "<Ann whispers to Derek> {words}",
+        "<Derek whispers to Ann> Is this not the way to the toilets?",
+        "(To ask for a move, whisper just the move: whisper Derek push forward)",
+      ]
+      expect evening.promise_of("Derek") == promised
+    }
+
+    if evening.asks_derek("Please push FORWARD!", :forward) { agreed += 1 }
+    expect not evening.asks_derek("hug", :hug)
+    for (words, move) in [
+      ("back, please", Move.backward),
+      ("f", Move.forward),
+      ("hug?", Move.hug),
+    ] {
+      evening.everybody_types("hug")
+      _ = evening.asks_derek(words, move)
+    }
+  }
+
+  expect agreed >= 5
+}
+
 test "stand-ins keep the door turning and the bags leaving, and only hugging sometimes wins" {
   robbers = each(3, 5, 8)
   var turns = 0, posts = 0, wins = 0
