@@ -1,3 +1,4 @@
+import random
 import unicode
 
 expect tidy("  say \t hello   there ") == "say hello there"
@@ -47,4 +48,52 @@ test "a name may have any visible letter or accent in it, but has to start with 
     expect (parse_name("{c}a") is not none) == is_letter
     expect (parse_name("a{c}") is not none) == (is_letter or is_accent)
   }
+}
+
+// Returns every phrase of up to `most` of these words.
+fn phrases(vocabulary: [Text], most: Int) -> List<List<Text>> {
+  if most == 0 { return [[]] }
+  shorter = phrases(vocabulary, most - 1)
+  [List<Text>()] + vocabulary.flat_map(word => shorter.map(rest => [copy word] + rest))
+}
+
+// Writes a phrase in any case, with any marks around its words.
+fn scrawl(phrase: [Text], edit rng: random.Rng) -> Text {
+  marks: List<Text> = ["", "", "", ".", ",", "!", "?", "?!", "...", " ! "]
+  var text = ""
+  for word in phrase {
+    text.add(" {marks[rng.below(marks.size)]}")
+    for c in word.chars {
+      text.add(if rng.chance(0.3) { "{c}".upper_ascii() } else { "{c}" })
+    }
+
+    text.add(marks[rng.below(marks.size)])
+  }
+
+  tidy(text) else panic("it's all printable")
+}
+
+test "a whisper asks for a move just when, but for a please, typing it would choose that move" {
+  vocabulary: List<Text> = [
+    "please", "push", "forward", "forwards", "f", "backward", "backwards", "back", "b", "hug", "h",
+    "not", "don't", "to", "hug;", "pleaseb",
+  ]
+  var requests = Map<List<Text>, Move>(), rng = random.new(1)
+  please: List<Text> = ["please"]
+  for phrase in phrases(vocabulary, 4) {
+    some(:choose(move)) = parse(phrase.join(" ")) else continue
+    for polite in [phrase, please + phrase, phrase + please, please + phrase + please] {
+      requests[polite] = move
+    }
+  }
+
+  expect requests.size == 9 * 2 * 4
+  var misheard = List<Text>()
+  for phrase in phrases(vocabulary, 4) {
+    for words in [phrase.join(" "), scrawl(phrase, edit rng)] {
+      if move_in(words) != requests.get(phrase) { misheard.push(words) }
+    }
+  }
+
+  expect misheard.first_items(3) == []
 }

@@ -215,6 +215,14 @@ pub fn Heist.whisper_to_stand_in(edit self, edit room: Room, guest: Guest, name:
     }
   }
 
+  // It promises just the move that it was asked for. Other talk changes nothing, so it uses up no
+  // request.
+  claim before Game.promise(_, promiser, promised) {
+    (old self).seat_of(name) == promiser and command.move_in(words) == promised
+  }
+
+  claim if command.move_in(words) is none { identical(self, old self) }
+
   seat = @seat_of(name) else fail Refusal.nobody_there
   if @seat_of(guest.name) is none { fail Refusal.only_watching }
   edit hearer = @stand_ins.first_where(robber => robber.seat == seat) else fail Refusal.nobody_there
