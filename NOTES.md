@@ -22,6 +22,7 @@ None.
     each exercise.
 13. Each bag in the evening's scores is counted once, for the robber who posted it.
 14. Asking for the scores changes nothing, and nobody else sees it.
+15. A stand-in who agrees to my request promises exactly the move that I asked for.
 
 ## Other rules
 - A server holds one party, and plays one game at a time. Any guest may start it.
@@ -77,6 +78,8 @@ None.
 - A line that isn't a command is refused in private, so a mistyped move is never read out. So is one
   that has over 512 bytes, or a control character.
 - A stand-in knows only what a player in its seat would. It considers one request a round.
+- A request may have a `please` at each end, and a mark between two words needs no space, as in
+  `back,please`.
 - There are at most 100 connections. One is closed after five silent minutes without a name or
   partway through a line, or if it stops reading.
 - After a burst of 20, a client is slowed to five lines a second, and each 64 bytes of a line count

@@ -38,11 +38,16 @@ promises, and secretly push forward (+1), push backward (-1) or hug your loot.
 | `accuse NAME MOVE`, `accuse NAME MOVE in 3` | tell everybody what a robber really did in the last exercise, or in that one |
 | `working` | see each exercise's stories, turn and accusations, your own moves and sums, and where you can still accuse |
 | `say WORDS` | talk to everybody |
-| `whisper NAME WORDS` | talk to one person. A stand-in who is asked for a move may promise it |
+| `whisper NAME WORDS` | talk to one person, or ask a stand-in for a move |
 | `rejoin TICKET` | get back in, in place of giving a name. You get a ticket as a game starts |
 | `answers` | read who won and who lied in the last game that reached midnight, even during the next |
 | `scores` | see everybody's totals for the evening so far |
 | `look`, `help`, `quit` | see the door, see the rules, or leave |
+
+A stand-in who is asked for a move may promise it. A whisper asks only if it's nothing but a move, in any
+form that you can choose one, as in `whisper Derek push forward` or `whisper Derek Back, please!`. Case, a
+`please` before or after the move, and the marks `. , ! ?` around words are ignored. Any other whisper gets
+the stand-in's motto and a private line on how to ask. It gets no promise, and uses up no request.
 
 The book keeps you informed:
 
@@ -108,6 +113,8 @@ Proved of the bags and the moves:
   that's what is recorded for the answers. Leaving withdraws a choice, and no other command touches it.
 - Nobody can change another robber's choice or promise, except by asking a stand-in for a promise. No
   guest is ever in a stand-in's seat.
+- A whisper can get a stand-in to promise only the move that it's read as asking for. One that isn't read
+  as a request changes nothing in the game. Reading it is only tested.
 
 Proved of accusations, winning and the scores:
 - You can accuse only once for each played exercise, and can't accuse yourself, or a robber of their

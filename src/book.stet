@@ -30,6 +30,11 @@ pub const help = """
     one. Whoever has the most marks, if above 0, is Teacher's Pet.
     Marks settle a tie for most bags, but they never beat a bag.
 
+  ASKING A STAND-IN
+    Whisper nothing but a move, and a stand-in may promise it. You may put
+    please before or after it. Case, and . , ! ? around words, are ignored.
+    Any other whisper is only talk, and does not count as asking.
+
   WHAT TO TYPE
     start                     begin, once all your friends are here
     start 5                   the same, with stand-ins to make five robbers

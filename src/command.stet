@@ -4,7 +4,7 @@ import ./door { Move }
 import ./words { first_word_is_cut_off }
 
 pub const max_name_length = 16
-const punctuation = ascii_set(".,!?")
+const spaces_and_marks = ascii_set(" .,!?")
 
 // An accusation as it was typed. Without an exercise, it's about the one last played.
 pub data Charge { name: Text, move: Move, exercise: Int? }
@@ -114,9 +114,10 @@ pub proof fn chat_is_read_whole(typed: [u8]) {
   if all.size >= 2 { first_word_is_cut_off(all[1..]) }
 }
 
-// Returns the last move that a whisper mentions.
-pub fn move_in(words: Str) -> Move? {
-  words.words().filter_map(word => parse_move(word.trim_chars(punctuation))).last()
+// Returns none unless a whisper is nothing but a move, give or take a please and punctuation.
+pub fn requested_move(words: Str) -> Move? {
+  bare = words.split_in(spaces_and_marks).filter(word => not word.is_empty()).join(" ")
+  parse_move(bare.lower_ascii().trim_prefix("please ").trim_suffix(" please"))
 }
 
 fn parse_move(words: Str) -> Move? {

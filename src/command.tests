@@ -15,7 +15,8 @@ expect parse("start") == :start(none) and parse("start 5") == :start(5)
 expect parse(each("answers", "ANSWERS")) == :answers and parse("answers please") is none
 expect parse(each("working", "WORKING")) == :working and parse("working hard") is none
 expect parse(each("scores", "SCORES")) == :scores and parse("scores please") is none
-expect move_in("don't hug, push backward!") == :backward and move_in("hello") is none
+expect requested_move(each("push backward!", "Back, please.", "back,please")) == :backward
+expect requested_move(each("don't hug, push backward!", "hello", "for.ward", "?")) is none
 expect parse(each("start again", "promise", "promise the moon", "whisper Bob")) is none
 expect parse(each("push", "forward march", "say", "hello", "quit pushing")) is none
 
@@ -91,7 +92,7 @@ test "a whisper asks for a move just when, but for a please, typing it would cho
   var misheard = List<Text>()
   for phrase in phrases(vocabulary, 4) {
     for words in [phrase.join(" "), scrawl(phrase, edit rng)] {
-      if move_in(words) != requests.get(phrase) { misheard.push(words) }
+      if requested_move(words) != requests.get(phrase) { misheard.push(words) }
     }
   }
 

@@ -37,7 +37,7 @@ pub type Deed =
   | choose(Move)
   | promise(Move)
   | say(Move)
-  | whisper(to: Name, move: Move)
+  | whisper(to: Name, move: Move, is_request: Bool)
   | accuse(name: Name, move: Move, exercise: Int?)
   | mistype(Nonsense)
   | sign_in(Name)
@@ -86,6 +86,10 @@ pub fn Script.steps(self) -> List<Step> {
   steps
 }
 
+pub fn whispered(move: Move, is_request: Bool) -> Text {
+  "{if is_request { "PLEASE" } else { "psst" }} {move.name}"
+}
+
 pub fn any_move(edit rng: Rng) -> Move { Move.all[rng.below(3)] }
 
 fn Script.any_deed(self, edit rng: Rng) -> Deed {
@@ -94,7 +98,7 @@ fn Script.any_deed(self, edit rng: Rng) -> Deed {
   match rng.below(32) {
     0..=6 => :choose(move)
     7..=9 => :promise(move)
-    10..=12 => :whisper(name, move)
+    10..=12 => :whisper(name, move, rng.chance(0.75))
     13 | 14 => :rejoin(Phone(rng.below(@guests + 1)))
     15 => :sign_in(name)
     16 => :say(move)
@@ -144,7 +148,7 @@ pub fn Crowd.play(edit self, step: Step) -> List<Text> {
     :choose(move) => move.name
     :promise(move) => "promise {move.name}"
     :say(move) => "say psst {move.name}"
-    :whisper(to, move) => "whisper {names[to]} psst {move.name}"
+    :whisper(to, move, is_request) => "whisper {names[to]} {whispered(move, is_request)}"
     :accuse(name, move, none) => "accuse {names[name]} {move.name}"
     :accuse(name, move, some(exercise)) => "accuse {names[name]} {move.name} in {exercise}"
     :mistype(at) => nonsense[at]

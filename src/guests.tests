@@ -1,7 +1,7 @@
 // Whatever anybody types, nobody else chooses, promises or speaks for me or reads my whispers, and
 // each round ends on time. A model of who is on each phone says what should happen.
 import ./book
-import ./crowd { Crowd, Script, Step, names, passer_by, phones }
+import ./crowd { Crowd, Script, Step, names, passer_by, phones, whispered }
 import ./door { Move, Seat }
 import ./pages { deed }
 import ./party { game_of, reprint_of }
@@ -91,7 +91,7 @@ fn Model.chat(self, step: Step, reader: Str) -> Text? {
   speaker = try @guests[step.phone]
   match step.deed {
     :say(move) => "<{speaker}> psst {move.name}"
-    :whisper(to, move) => {
+    :whisper(to, move, is_request) => {
       hearer = match @phone_of(names[to]) {
         some(phone) => try @guests[phone]
         none => try @seated.first_where(own => {
@@ -100,7 +100,7 @@ fn Model.chat(self, step: Step, reader: Str) -> Text? {
       }
 
       if reader != speaker and reader != hearer { return none }
-      "<{speaker} whispers to {hearer}> psst {move.name}"
+      "<{speaker} whispers to {hearer}> {whispered(move, is_request)}"
     }
     else => none
   }
@@ -136,10 +136,11 @@ fn Model.expect_page(self, step: Step, phone: Int, page: Str, has_round_ended: B
 
   has_arrived = phone == step.phone and page.contains("{name} is here.")
   expect page.count(book.answers_are_ready) == Int(has_arrived and @reprint is not none)
-  expect lines.filter(line => line.contains("psst")).join("\n") == (@chat(step, name) else "")
+  chat = lines.filter(line => line.contains("psst") or line.contains("PLEASE"))
+  expect chat.join("\n") == (@chat(step, name) else "")
   if phone != step.phone {
-    expect not page.contains("Noted in secret")
-    expect page.count("whispers to") <= page.count("psst")
+    expect not page.contains("Noted in secret") and not page.contains("To ask for a move")
+    expect page.count("whispers to") <= chat.size
   }
 
   if step.deed is :promise(move) and @guests[step.phone] is some(speaker) {

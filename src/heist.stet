@@ -206,7 +206,7 @@ pub fn Heist.accuse(edit self, edit room: Room, guest: Guest, charge: Charge) {
 // A stand-in who is asked for a move may promise it.
 pub fn Heist.whisper_to_stand_in(edit self, edit room: Room, guest: Guest, name: Str, words: Str) {
   // The stand-in listens to all of the words, and the whisperer is shown them first.
-  claim before command.move_in(heard) { heard == words }
+  claim before command.requested_move(heard) { heard == words }
   spec shown_at = (old room).mail.sent_to(guest.client).size
   claim if succeeds {
     any robber in @stand_ins {
@@ -218,10 +218,10 @@ pub fn Heist.whisper_to_stand_in(edit self, edit room: Room, guest: Guest, name:
   // It promises just the move that it was asked for. Other talk changes nothing, so it uses up no
   // request.
   claim before Game.promise(_, promiser, promised) {
-    (old self).seat_of(name) == promiser and command.move_in(words) == promised
+    (old self).seat_of(name) == promiser and command.requested_move(words) == promised
   }
 
-  claim if command.move_in(words) is none { identical(self, old self) }
+  claim if command.requested_move(words) is none { identical(self, old self) }
 
   seat = @seat_of(name) else fail Refusal.nobody_there
   if @seat_of(guest.name) is none { fail Refusal.only_watching }
@@ -229,8 +229,10 @@ pub fn Heist.whisper_to_stand_in(edit self, edit room: Room, guest: Guest, name:
   title = hearer.character.title
   room.tell(guest, book.whisper(guest.name, title, words))
 
-  move = command.move_in(words)
-    else return room.tell(guest, book.whisper(title, guest.name, hearer.character.motto))
+  move = command.requested_move(words) else {
+    room.tell(guest, book.whisper(title, guest.name, hearer.character.motto))
+    return room.tell(guest, pages.how_to_ask(title))
+  }
 
   is_agreed = hearer.agrees(@game.board, edit @rng)
   room.tell(guest, book.whisper(title, guest.name, pages.stand_in_reply(is_agreed)))

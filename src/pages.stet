@@ -22,6 +22,10 @@ pub fn stand_in_reply(is_agreed: Bool) -> Str {
   if is_agreed { "Anything for a friend." } else { "I have said all that I am going to say." }
 }
 
+pub fn how_to_ask(name: Str) -> Text {
+  "(To ask for a move, whisper just the move: whisper {name} push forward)"
+}
+
 // `reader` is none for a guest who is only watching.
 pub fn round(board: Board, reader: Seat?) -> Text {
   minute = 60 - rounds + board.reports.size

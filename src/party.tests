@@ -342,7 +342,8 @@ test "a stand-in can be talked into a promise, but only by a robber" {
   evening.types("Ivy", "whisper Colin hug")
   expect evening.reads("Ivy") == book.refusal(:only_watching)
   evening.types("Maureen", "whisper colin hello")
-  expect evening.reads("Maureen").ends_with("<Colin whispers to Maureen> I am your friend.")
+  expect evening.reads("Maureen")
+    .ends_with("<Colin whispers to Maureen> I am your friend. {pages.how_to_ask("Colin")}")
   evening.types("Maureen", "whisper colin push backward, please")
   expect evening.reads("Maureen").contains("<Colin whispers to Maureen> Anything for a friend.")
   expect evening.reads("Derek") == "Colin promises to push backward."
@@ -409,6 +410,11 @@ test "a whisper that's more than a move gets no promise, and uses up no request"
   }
 
   expect agreed >= 5
+}
+
+test "the help says how to ask a stand-in" {
+  var evening = gather(1)
+  expect evening.asks("Ann", "help").contains("Whisper nothing but a move")
 }
 
 test "stand-ins keep the door turning and the bags leaving, and only hugging sometimes wins" {

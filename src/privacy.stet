@@ -164,7 +164,8 @@ pub fn asking_keeps_secrets(
 ) -> Bool fails nothing {
   proved require one.looks_like(other, reader)
   proved require words == other_words
-    or (guest.client != reader and command.move_in(words) == command.move_in(other_words))
+    or (guest.client != reader
+      and command.requested_move(words) == command.requested_move(other_words))
   claim result and one.looks_like(other, reader)
 
   first = refusal(() => one.heist.whisper_to_stand_in(edit one.room, guest, name, words))

@@ -95,9 +95,9 @@ fn other_moves(rounds: [List<Made>], plotters: [Int], edit rng: Rng) -> List<Lis
 fn other_deed(deed: Deed, made: Move?, plotters: [Text], edit rng: Rng) -> Deed {
   match deed {
     :choose(_) => :choose(made else any_move(edit rng))
-    :whisper(to, _) if not plotters.has(names[to]) => deed
-    :whisper(to, _) if rng.chance(0.5) => :whisper(to, any_move(edit rng))
-    :whisper(_, _) | :mistype(_) | :look | :working | :scores =>
+    :whisper(to, _, _) if not plotters.has(names[to]) => deed
+    :whisper(to, _, _) if rng.chance(0.5) => :whisper(to, any_move(edit rng), rng.chance(0.5))
+    :whisper(_, _, _) | :mistype(_) | :look | :working | :scores =>
       :mistype(Nonsense(rng.below(nonsense.size)))
     else => deed
   }
