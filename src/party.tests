@@ -769,6 +769,67 @@ test "a watcher may accuse a robber who has left, but can't be accused" {
   expect evening.announces("Di", "accuse Bob hug in 1").starts_with("Di accuses Bob")
 }
 
+// Ann promises forward, chooses forward and is cut off. Returns her rejoin line too.
+fn ann_is_cut_off() -> (Evening, Text) {
+  var evening = mystery()
+  ticket = rejoin_line(evening.reads("Ann"))
+  for line in ["promise forward", "forward"] { evening.types("Ann", line) }
+  evening.skip()
+  evening.leaves("Ann")
+  (evening, ticket)
+}
+
+test "a robber who is cut off has their promise withdrawn, and isn't called a liar" {
+  var (evening, _) = ann_is_cut_off()
+  for name in ["Bob", "Cy"] {
+    expect evening.page(name) == "Ann has left.\nAnn's promise is withdrawn.\n"
+  }
+
+  expect not evening.asks("Bob", "look").contains("promises")
+  evening.everybody_types("hug")
+  expect evening.asks("Bob", "working").contains("Stories: Ann to hug,")
+  evening.expect_refusal("Bob", "accuse Ann hug", :own_story)
+
+  for _ in 2..10 { evening.everybody_types("hug") }
+  evening.skip()
+  evening.leaves("Cy")
+  expect evening.page("Bob") == "Cy has left.\n"
+  evening.types("Bob", "hug")
+  page = evening.reads("Bob")
+  expect page.contains("Ann . . . . . . . . . .") and not page.contains("marks")
+  expect page.count("!") == page.count("! broke a promise")
+}
+
+test "a promise made after coming back counts, and stands once its exercise has been played" {
+  var (evening, ticket) = ann_is_cut_off()
+  evening.arrive("Ann", ticket)
+  evening.types("Ann", "promise backward")
+  evening.everybody_types("hug")
+  evening.types("Ann", "promise forward")
+  evening.leaves("Ann")
+  expect evening.announces("Bob", "accuse Ann hug in 1")
+    == "Bob accuses Ann of hugging in exercise 1.\n"
+
+  for _ in 2..=10 { evening.everybody_types("hug") }
+  page = evening.reads("Bob")
+  expect page.contains("Ann .! . . . . . . . . .") and page.contains("marks Bob 3 ")
+}
+
+test "a ticket that takes over withdraws nothing, and a silent robber still breaks a promise" {
+  var evening = mystery()
+  ticket = rejoin_line(evening.reads("Ann"))
+  for line in ["promise forward", "forward"] { evening.types("Ann", line) }
+  evening.arrive("phone", ticket)
+  evening.leaves("Ann")
+  evening.types("Bob", "promise backward")
+  expect evening.promise_of("Ann") == :forward
+
+  while evening.party.alarm() is some(at) { evening.party.advance(at) }
+  page = evening.reads("Cy")
+  expect page.contains("Ann F . . . . . . . . .") and page.contains("Bob .! . . . . . . . . .")
+  expect not page.contains("withdrawn")
+}
+
 // Plays the mystery into its seventh exercise. Of four accusations, Ann's first and Cy's are right.
 fn four_accusations() -> Evening {
   var evening = mystery()
