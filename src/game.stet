@@ -103,6 +103,11 @@ pub fn Game.play_round(edit self) {
 
 pub spec fn Game.choice_at(self, seat: Int) -> Move? { try @choices.get(seat) }
 
+// A robber has no choice and no promise, so they'll hug, and that will be their story.
+pub spec fn Game.is_blank(self, seat: Int) -> Bool {
+  @choice_at(seat) is none and @board.promises.get(seat) is some(none)
+}
+
 // The boards are the same, and the same robbers have decided.
 pub spec fn Game.looks_like(self, other: Game) -> Bool {
   @board == other.board

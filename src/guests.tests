@@ -51,7 +51,10 @@ fn Model.play(edit self, step: Step, crowd: Crowd) {
     :promise(move) => if edit @robbers.get(name) is some(robber) { robber.promise = move }
     :quit | :hang_up => {
       @guests[step.phone] = none
-      if edit @robbers.get(name) is some(robber) { robber.choice = none }
+      if edit @robbers.get(name) is some(robber) {
+        robber.choice = none
+        robber.promise = none
+      }
     }
     :start if @connected().is_empty() => {
       seated = game_of(crowd.party)?.board.names else panic("the game didn't start")
@@ -177,6 +180,26 @@ test "each line acts for its typist alone, and no round runs late" (script: Scri
       robber = model.robbers.get(name) else continue
       expect game.hand(Seat(seat)).choice == robber.choice
       expect game.board.promises[seat] == robber.promise
+    }
+  }
+}
+
+// This one has no model. It goes by who is in the room, however the others came to leave.
+test "whoever is away when an exercise is played hugs, and has promised nothing" (script: Script) {
+  var crowd = Crowd.new(script, Clock.monotonic())
+  for step in script.opening() { _ = crowd.play(step) }
+  robbers = crowd.party.room.names()
+  for step in script.steps()[script.opening().size..] {
+    news = crowd.play(step)[passer_by]
+    game = game_of(crowd.party) else return
+    if step.deed is :start and news.contains("EXERCISE 1 of 10") { return }
+    if not news.contains("Pencils down.") { continue }
+
+    report = game.board.reports.last() else panic("a round has been played")
+    for seat, name in game.board.names {
+      if robbers.has(name) and crowd.party.room.guest_named(name) is none {
+        expect report.promises[seat] is none and game.slip(Seat(seat))?.move == :hug
+      }
     }
   }
 }

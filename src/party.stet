@@ -77,7 +77,7 @@ pub fn Party.disconnect(edit self, client: ClientId, now: MonotonicTime) {
 
 fn Party.see_out(edit self, client: ClientId) {
   claim if (old self).seat_on(client) is some(seat) {
-    @heist is some(heist) and heist.whole_game().choice_at(seat) is none
+    @heist is some(heist) and heist.whole_game().is_blank(seat)
   }
 
   claim if old @heist is some(was) {
