@@ -23,6 +23,7 @@ None.
 13. Each bag in the evening's scores is counted once, for the robber who posted it.
 14. Asking for the scores changes nothing, and nobody else sees it.
 15. A stand-in who agrees to my request promises exactly the move that I asked for.
+16. If I'm away when an exercise is played, my story in it is hugging, and I've broken no promise.
 
 ## Other rules
 - A server holds one party, and plays one game at a time. Any guest may start it.
@@ -30,14 +31,14 @@ None.
 - A robber is told only their own count of bags, since a public one would give every pusher away.
   Everybody sees how far the door turned and who posted.
 - The robber at the street gap posts again if the door doesn't move.
-- Leaving withdraws a choice.
 - Pushers get their own bags back if the door doesn't move, or goes a full circle.
 - Posting is automatic, and a bag that's found at the gap can be posted at once.
 - Robbers who tie for most bags, even with none, are separated by marks. Those still level share the
   win. Only winners are "Top of the class".
 - Everybody is told when a robber has decided. A move that arrives after a round ends counts for the
   next, where it can be changed until that one ends.
-- A promise lasts for its round, and the last one made is the one that's marked in the answers.
+- A promise lasts for its round, and the last one made is the one that's marked in the answers,
+  unless it was withdrawn. Coming back doesn't restore one.
 - The undecided are reminded ten seconds before a round ends, if rounds are longer than that.
 - Latecomers, and guests after the eighth, watch and talk. They're seated ahead of the last game's
   robbers, in the order in which they began to wait.
@@ -73,8 +74,8 @@ None.
 - Names that only look alike are different guests, and there is no password.
 - A remark or a whisper that's wider than 72 columns goes in a margin below its speaker's name. So no
   part of it can pass for another's on a terminal of 80 columns or more.
-- A ticket lasts for one game, and using it closes the robber's earlier connection. Any line that's
-  still on its way from there is ignored.
+- A ticket lasts for one game, and using it closes the robber's earlier connection. That
+  withdraws nothing. Any line that's still on its way from there is ignored.
 - A line that isn't a command is refused in private, so a mistyped move is never read out. So is one
   that has over 512 bytes, or a control character.
 - A stand-in knows only what a player in its seat would. It considers one request a round.

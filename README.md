@@ -22,6 +22,8 @@ promises, and secretly push forward (+1), push backward (-1) or hug your loot.
 - A pusher's bags stay on the floor, for whoever stops there. So it's best if somebody else pushes.
 - A round ends when every connected robber has chosen, or after a minute (`--thinking-time 90s`
   changes that). If you're silent or disconnected, you hug.
+- Leaving withdraws your choice and your promise in that exercise, and everybody is told if there was a
+  promise. If you stay and never choose, you still break a promise to push.
 - Anybody, even a watcher, may accuse one robber for each exercise that has been played, and can't
   change it. You can't accuse yourself, or accuse a robber of their *story*, which is their last promise
   in that exercise, or hugging if they made none. Stand-ins accuse too, when the stories don't add up.
@@ -110,7 +112,8 @@ Proved of the bags and the moves:
   nobody else posts.
 - A pusher's bags go to whoever stops on them. Hugging never loses a bag, and a posted bag is safe.
 - A robber's choice or promise is always taken. They do what they last chose that round, or else hug, and
-  that's what is recorded for the answers. Leaving withdraws a choice, and no other command touches it.
+  that's what is recorded for the answers. Leaving withdraws a choice and a promise, and no other command
+  touches them.
 - Nobody can change another robber's choice or promise, except by asking a stand-in for a promise. No
   guest is ever in a stand-in's seat.
 - A whisper can get a stand-in to promise only the move that it's read as asking for. One that isn't read
@@ -186,7 +189,7 @@ Only tested:
   ticket does get its robber back in.
 - Whose turn it is for a seat, and that a guest who arrives is told to type `answers`.
 - The stand-ins: how they move, which move they take a whisper to ask for, and when and whom they accuse.
-- That an accusation is announced to everybody, and which reason a refusal gives.
+- That an accusation or a withdrawn promise is announced to everybody, and which reason a refusal gives.
 - That the pages fit in 80 columns. Some refusals, the lists of who is present or still thinking, and the
   teacher's comments beside very wide names can run over.
 - Coping with floods, slow readers and a hundred connections, even if they all accuse in every exercise.

@@ -24,6 +24,7 @@ pub const help = """
 
   ACCUSING
     A robber's story is their last promise, or hugging if they made none.
+    (Leaving withdraws a promise, unless its exercise has been played.)
     Anybody may accuse a robber of doing something else. You have one
     accusation for each exercise, and it is written in ink. At midnight,
     it earns three marks if they made exactly that move, or else loses

@@ -61,8 +61,8 @@ pub fn Game.choose(edit self, seat: Seat, choice: Move?) {
   @choices[seat] = choice
 }
 
-// Makes or changes a public promise, which binds nobody.
-pub fn Game.promise(edit self, seat: Seat, move: Move) {
+// Makes, changes or withdraws a public promise, which binds nobody.
+pub fn Game.promise(edit self, seat: Seat, move: Move?) {
   require seat < @board.names.size
   claim @board.promises[seat] == move
   claim identical(self, Game {

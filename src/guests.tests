@@ -109,6 +109,13 @@ fn Model.chat(self, step: Step, reader: Str) -> Text? {
   }
 }
 
+// Returns what every guest should be told of a promise, for a step that has yet to be played.
+fn Model.withdrawal(self, step: Step) -> Text? {
+  name = try @guests[step.phone]
+  if step.deed is not :quit | :hang_up or @robbers.get(name)?.promise is none { return none }
+  "{name}'s promise is withdrawn."
+}
+
 fn Model.expect_page(self, step: Step, phone: Int, page: Str, has_round_ended: Bool) {
   lines = page.lines().map(line => line.words().list().join(" "))
   name = @guests[phone] else {
@@ -165,11 +172,17 @@ fn Model.expect_page(self, step: Step, phone: Int, page: Str, has_round_ended: B
 test "each line acts for its typist alone, and no round runs late" (script: Script) {
   var crowd = Crowd.new(script, Clock.monotonic()), model = Model {}
   for step in script.steps() {
+    withdrawal = model.withdrawal(step)
     sent = crowd.play(step)
     if model.deadline is some(deadline) { expect crowd.now <= deadline }
     model.play(step, crowd)
     has_round_ended = model.advance(crowd.now)
-    for phone, page in sent { model.expect_page(step, phone, page, has_round_ended) }
+    for phone, page in sent {
+      model.expect_page(step, phone, page, has_round_ended)
+      expect page.lines().filter(line => line.contains("withdrawn")).join("\n")
+        == if model.guests[phone] is none { "" } else { withdrawal else "" }
+    }
+
     if model.played == 10 {
       model = Model { guests: model.guests, reprint: reprint_of(sent[passer_by]) }
     }

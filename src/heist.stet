@@ -242,15 +242,17 @@ pub fn Heist.whisper_to_stand_in(edit self, edit room: Room, guest: Guest, name:
   }
 }
 
-// A robber who has left hugs their loot, whatever they had chosen. A watcher's name is free for
-// anybody to take, so their accusations go with them.
-pub fn Heist.leave(edit self, guest: Guest) {
-  claim if @seat_of(guest.name) is some(seat) { @game.hand(seat).choice is none }
+// A robber who has left hugs their loot, whatever they had chosen, so they aren't held to a
+// promise. A watcher's name is free for anybody to take, so their accusations go with them.
+pub fn Heist.leave(edit self, edit room: Room, guest: Guest) {
+  claim if @seat_of(guest.name) is some(seat) { @game.is_blank(seat) }
   claim @has_seen_out(old self, guest.name)
 
-  match @seat_of(guest.name) {
-    some(seat) => @game.choose(seat, none)
-    none => @charges.strike_out(guest.name)
+  seat = @seat_of(guest.name) else return @charges.strike_out(guest.name)
+  @game.choose(seat, none)
+  if @game.board.promises[seat] is not none {
+    @game.promise(seat, none)
+    room.tell_everyone(pages.withdrawal(guest.name))
   }
 }
 

@@ -91,6 +91,8 @@ pub fn decided(name: Str, undecided: [Text]) -> Text {
 
 pub fn promise(name: Str, move: Move) -> Text { "{name} promises to {deed(move)}." }
 
+pub fn withdrawal(name: Str) -> Text { "{name}'s promise is withdrawn." }
+
 pub fn choice_noted(move: Move) -> Text { "Noted in secret: you will {deed(move)}." }
 
 pub const promise_is_not_choice = "(A promise is only words. You have still to choose.)"

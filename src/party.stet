@@ -91,7 +91,7 @@ fn Party.see_out(edit self, client: ClientId) {
   guest = @room.guest_on(client) else return
   @room.remove(client)
   @room.tell_everyone(book.departure(guest.name))
-  if edit @heist is some(heist) { heist.leave(guest) }
+  if edit @heist is some(heist) { heist.leave(edit @room, guest) }
 }
 
 // Acts on a line that a client typed. A line that's refused changes nothing.

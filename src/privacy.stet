@@ -185,8 +185,8 @@ pub fn leaving_keeps_secrets(edit one: World, edit other: World, reader: ClientI
   proved require one.looks_like(other, reader)
   claim one.looks_like(other, reader)
 
-  one.heist.leave(guest)
-  other.heist.leave(guest)
+  one.heist.leave(edit one.room, guest)
+  other.heist.leave(edit other.room, guest)
 }
 
 // A round may tell the reader what goes on the board, and what became of their own bags.
