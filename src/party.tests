@@ -1273,3 +1273,37 @@ test "the scores fit in 80 columns, even with the widest names" {
   evening.watchers_accuse(List.filled_by(20, at => "{letter.repeat(15)}{Char(u8('a' + at))}"))
   expect evening.asks("Cy", "scores").lines().all(line => unicode.display_width(line) <= 80)
 }
+
+// Somebody gives a name, and leaves again.
+fn Evening.looks_in(edit self, name: Str) {
+  @arrive(name, name)
+  @leaves(name)
+}
+
+test "a guest who sits a game out keeps their name and their row" {
+  var evening = gather(2, seed: each(0..20))
+  evening.arrive("COLIN", "COLIN")
+  evening.types("Ann", "start")
+  for _ in 0..10 { evening.everybody_types("hug") }
+  evening.leaves("COLIN")
+  evening.types("Ann", "start 8")
+  expect evening.game().board.names.size == 8 and not evening.game().board.names.has("Colin")
+
+  evening.arrive("Colin", "Colin")
+  expect evening.reads("Colin").contains("You are watching from the pavement.")
+  expect evening.scores("Colin").count(row => row.starts_with("COLIN 1 ")) == 1
+}
+
+test "stand-ins take absent guests' names only to fill the door, even before the first game" {
+  var one = gather(1, seed: each(0..20))
+  var other = copy one
+  one.looks_in("Colin")
+  one.types("Ann", "start 8")
+  expect one.game().board.names.sorted()
+    == ["Ann", "Brenda", "Derek", "Keith", "Maureen", "Nigel", "Pauline", "Sandra"]
+
+  for name in ["Colin", "Maureen"] { other.looks_in(name) }
+  other.types("Ann", "start 8")
+  names = other.game().board.names
+  expect names.size == 8 and names.has("Colin") != names.has("Maureen")
+}
