@@ -3,6 +3,7 @@
 import tasks
 import unicode
 import ./door { Move }
+import ./stand_in { Character }
 
 const friends: List<Text> = ["Ann", "Bob", "Cy", "Di", "Ed", "Flo", "Gus", "Hal", "Ivy"]
 
@@ -1306,4 +1307,40 @@ test "stand-ins take absent guests' names only to fill the door, even before the
   other.types("Ann", "start 8")
   names = other.game().board.names
   expect names.size == 8 and names.has("Colin") != names.has("Maureen")
+}
+
+test "whoever comes and goes, as few stand-ins as can be have a name that a guest has given" (
+  seed: Int,
+) {
+  titles = Character.all.map(character => character.title.lower_ascii())
+  names = titles + ["ann", "bob"]
+  var evening = gather(0, seed), rng = random.new(seed), given = Set<Text>()
+  for _ in 0..6 {
+    // Guests come and go between games and during them, when a name may be refused.
+    for step in 0..8 {
+      name = names[rng.below(names.size)]
+      if evening.clients.has(name) {
+        evening.leaves(name)
+      } else {
+        evening.arrive(name, [name, name.upper_ascii(), prose.capital(name)][rng.below(3)])
+        is_guest = evening.party.room.guest_named(name) is not none
+        if is_guest { given.add(name) }
+        if not is_guest or rng.chance(0.5) { evening.leaves(name) }
+      }
+
+      if step != 4 { continue }
+      host = evening.clients.keys().first() else continue
+      robbers = max(evening.clients.size.clamp(3, 8), 3 + rng.below(6))
+      evening.types(host, "start {robbers}")
+      seated = evening.game().board.names.map(own => own.lower_ascii())
+      stand_ins = seated.filter(own => not evening.clients.has(own))
+      expect Set.of(seated).size == robbers
+      expect stand_ins.size == max(robbers - evening.clients.size, 0)
+
+      unused = titles.count(title => not given.has(title))
+      expect stand_ins.count(own => given.has(own)) == max(stand_ins.size - unused, 0)
+    }
+
+    while evening.party.alarm() is some(at) { evening.party.advance(at) }
+  }
 }
