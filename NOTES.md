@@ -78,6 +78,8 @@ None.
   withdraws nothing. Any line that's still on its way from there is ignored.
 - A line that isn't a command is refused in private, so a mistyped move is never read out. So is one
   that has over 512 bytes, or a control character.
+- A name that was refused doesn't count as given, so a stand-in may still have it. If absent guests'
+  names are needed to fill the door, it's luck whose are used.
 - A stand-in knows only what a player in its seat would. It considers one request a round.
 - A request may have a `please` at each end, and a mark between two words needs no space, as in
   `back,please`.

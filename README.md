@@ -87,6 +87,10 @@ Once the first game has started, anybody may type `scores`, and nobody else sees
 - **A watcher who leaves and comes back may accuse afresh,** in every exercise. So a watcher can change
   their mind, which a robber can't. Only the later accusations are marked.
 - **Whoever takes a name takes over its row in the scores.** That goes for a stand-in's name too.
+- **The book has only eight names for stand-ins:** Colin, Maureen, Derek, Brenda, Nigel, Pauline, Keith and
+  Sandra. It avoids any that a guest has given since the server started, whatever its case. If too few
+  are left, it uses as few of the absent guests' as will fill the door. Such a guest can't have their name
+  back until that game ends, and the stand-in's game goes into their row.
 - **Names that only look alike are different guests,** such as `Al` and `AI`, or `Ann` and an `Ann`
   with a Cyrillic A. Neither can move for the other or get whispers that are addressed to the other,
   but their remarks could be mistaken for each other's.
@@ -188,7 +192,8 @@ Only tested:
 - That the server's timer wakes at the deadline, that a disconnection is noticed, and that a right
   ticket does get its robber back in.
 - Whose turn it is for a seat, and that a guest who arrives is told to type `answers`.
-- The stand-ins: how they move, which move they take a whisper to ask for, and when and whom they accuse.
+- The stand-ins: that they avoid absent guests' names, how they move, which move they take a whisper to
+  ask for, and when and whom they accuse.
 - That an accusation or a withdrawn promise is announced to everybody, and which reason a refusal gives.
 - That the pages fit in 80 columns. Some refusals, the lists of who is present or still thinking, and the
   teacher's comments beside very wide names can run over.

@@ -58,15 +58,22 @@ pub fn Heist.begin(
 
   var rng = random.new(seed)
   names = room.call_up(min(room.guests.size, robbers))
-  available = Character.all.filter(character => room.guest_named(character.title) is none)
-  cast = rng.sample(available, robbers - names.size)
-  prove every character in cast { room.guest_named(character.title) is none }
-
+  cast = pick_cast(room, robbers - names.size, edit rng)
   var heist = Heist.new(names, cast, rng, thinking_time, now)
   heist.open_round(now)
   heist.introduce(edit room)
   room.tell_each(guest => heist.view(guest, now))
   heist
+}
+
+// An absent guest may come back for their name, so it's used only if there aren't enough others.
+fn pick_cast(room: Room, size: Size, edit rng: Rng) -> List<Character> {
+  claim every character in result { room.guest_named(character.title) is none }
+
+  available = Character.all.filter(character => room.guest_named(character.title) is none)
+  unused = rng.sample(available.filter(character => not room.namesakes.has(character)), size)
+  borrowable = available.filter(character => room.namesakes.has(character))
+  unused + rng.sample(borrowable, size - unused.size)
 }
 
 fn Heist.new(

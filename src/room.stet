@@ -1,6 +1,7 @@
 // The guests who are connected and have given a name, and the means to tell them things.
 import ./command { is_same_name }
 import ./mail { ClientId, Mail }
+import ./stand_in { Character }
 
 pub data Guest { name: Text, client: ClientId }
 
@@ -10,6 +11,8 @@ pub type Room {
   pub mail: Mail,
   pub readonly guests: List<Guest> = [],
   last_called: List<Text> = [],
+  // The characters whose names any guest has had. Other names needn't be remembered.
+  pub readonly namesakes: List<Character> = [],
 }
   // No two guests share a connection or a name.
   claim every later, guest in @guests {
@@ -39,6 +42,11 @@ pub fn Room.names(self) -> List<Text> { @guests.map(guest => guest.name) }
 
 pub fn Room.add(edit self, take guest: Guest) {
   require @guest_named(guest.name) is none and @guest_on(guest.client) is none
+
+  if Character.all.first_where(character => is_same_name(character.title, guest.name))
+      is some(namesake) {
+    @namesakes.push_unique(namesake)
+  }
 
   @guests.push(guest)
 }
