@@ -110,6 +110,16 @@ test "a flood is slowed to five lines a second, and others can get a word in" wi
   })
 }
 
+test "a remark reaches a guest whose own line is waiting its turn" with scenarios {
+  with_server(() => {
+    arrive(["Ann", "Bob"])
+    expect send("Ann", "say{" word".repeat(100)}\n".repeat(3)).count("<Ann>") == 2
+    _ = send("Bob", "say hurry up\n")
+    expect receive("Ann") == "<Bob> hurry up\n"
+    expect receive("Ann").count("word") == 100
+  })
+}
+
 test "a client can't get round the limit by connecting again" with scenarios {
   with_server(() => {
     arrive(["Ann"])

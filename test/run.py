@@ -6,6 +6,7 @@ import random
 import re
 import socket
 import subprocess
+import threading
 import time
 from concurrent.futures import ThreadPoolExecutor
 
@@ -185,6 +186,45 @@ def accuse_in_every_exercise(names):
         list(pool.map(read_the_ending, guests))
 
 
+def paste_during_a_flood(letter):
+    """A robber is slowed while a stranger's comings and goings are announced. She keeps reading."""
+    robbers = [arrive(name) for name in ["Ann", "Bob", "Cy"]]
+    robbers[0].send("start")
+    for robber in robbers:
+        robber.read_to("You have four bags")
+
+    names = [letter * 14 + f"{number:02}" for number in range(90)]
+    lurkers = [arrive(name) for name in names[:50]]
+    is_over = threading.Event()
+
+    def come_and_go(name):
+        while not is_over.is_set():
+            with socket.create_connection(("127.0.0.1", PORT), timeout=20) as visit:
+                visit.sendall(f"{name}\n".encode())
+                with visit.makefile("rb") as lines:
+                    any(b"THE RULES" in line or b"is taken" in line for line in lines)
+
+    def listen(robber):
+        for _ in range(3):
+            robber.read_to("<Ann>")
+            rows = [robber.read_to("  | ") for _ in range(8)]
+            assert "".join(rows).replace("|", "").split() == ["word"] * 100, rows
+        robber.send("help")
+        robber.read_to("WHAT TO TYPE")
+
+    with ThreadPoolExecutor(43) as pool:
+        try:
+            visits = [pool.submit(come_and_go, name) for name in names[50:]]
+            robbers[0].send("\r\n".join(["say" + " word" * 100] * 3))
+            list(pool.map(listen, robbers))
+        finally:
+            is_over.set()
+    for visit in visits:
+        visit.result()
+    for lurker in lurkers:
+        lurker.socket.close()
+
+
 def send_an_endless_line():
     """The server takes it slowly, so the sender is soon held up by the sockets' buffers."""
     guest = arrive("Ann")
@@ -204,6 +244,10 @@ with server():
     accuse_in_every_exercise(["Abcdefghijklmn" + chr(97 + n // 10) + chr(97 + n % 10) for n in range(100)])
 with server():
     accuse_in_every_exercise(["\U00020000" * 15 + chr(0x20000 + n) for n in range(100)])
+with server():
+    paste_during_a_flood("A")
+with server():
+    paste_during_a_flood("\U00020000")
 with server():
     send_an_endless_line()
 with server("--thinking-time", "1s"):
