@@ -2,7 +2,7 @@
 // race can be repeated.
 import server/scenarios { checkpoint, close, send_sigterm, wait, write_bytes }
 import ./book
-import ./party { reprint_of, rows_in }
+import ./party { rejoin_line, reprint_of, rows_in }
 
 fn with_server(scenario: fn()) {
   scenarios.run(main, settings: ["--listen", "127.0.0.1:8090"], scenario)
@@ -117,6 +117,55 @@ test "a remark reaches a guest whose own line is waiting its turn" with scenario
     _ = send("Bob", "say hurry up\n")
     expect receive("Ann") == "<Bob> hurry up\n"
     expect receive("Ann").count("word") == 100
+  })
+}
+
+test "whatever a guest is slowed for typing, all of their news reaches them at once"
+    with scenarios {
+  typed = each("\n", "forwrad\n", "say mine\n", "{" ".repeat(500)}\n", "{"a".repeat(600)}\n", "a")
+  with_server(() => {
+    arrive(["Ann", "Bob", "Cy"])
+    _ = send("Ann", typed.repeat(40_000 / typed.size))
+    for (typist, line, news) in [
+      ("Bob", "say hurry up", "<Bob> hurry up"),
+      ("Bob", "whisper Ann psst", "<Bob whispers to Ann> psst"),
+      ("Di", "Di", "Di is here."),
+      ("Cy", "start", "EXERCISE 1 of 10"),
+      ("Cy", "promise hug", "Cy promises to hug."),
+      ("Bob", "hug", "Bob has decided."),
+      ("Cy", "quit", "Cy has left."),
+    ] {
+      _ = write_bytes(typist, "{line}\n", 1ms)
+      expect write_bytes("Ann", "", 1ms).bytes().contains(news)
+    }
+  })
+}
+
+test "a guest who is being slowed is dropped if they stop reading, and not otherwise"
+    with scenarios {
+  is_reading = each(true, false)
+  with_server(() => {
+    arrive(["Ann", "Bob"])
+    _ = send("Ann", "\n".repeat(5000))
+    var news = ""
+    for _ in 0..200 {
+      news.add(write_bytes("Bob", "say {"a".repeat(500)}\n", 2s).bytes().utf8_lossy())
+      if is_reading { expect receive("Ann").starts_with("<Bob>") }
+    }
+
+    wait(1m)
+    expect (news + receive("Bob")).contains("Ann has left.") == not is_reading
+  })
+}
+
+test "a robber who is being slowed is told when their ticket takes over" with scenarios {
+  with_server(() => {
+    arrive(["Ann"])
+    page = send("Ann", "start\n{"{" ".repeat(500)}\n".repeat(10)}")
+    _ = send("phone", "{rejoin_line(page)}\n")
+    reply = write_bytes("Ann", "", 1ms)
+    expect reply.bytes().utf8_lossy() == "{book.replaced}\n" and reply.is_closed()
+    expect send("phone", "say still here\n") == "<Ann> still here\n"
   })
 }
 

@@ -435,7 +435,7 @@ test "stand-ins keep the door turning and the bags leaving, and only hugging som
   expect turns > 200 and posts > 180 and 0 < wins < 30
 }
 
-fn rejoin_line(page: Str) -> Text {
+pub fn rejoin_line(page: Str) -> Text {
   (_, rest) = page.cut_text("rejoin ")
   "rejoin {(rest else panic("no ticket was given")).first_bytes(32)}"
 }
