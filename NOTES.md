@@ -24,6 +24,7 @@ None.
 14. Asking for the scores changes nothing, and nobody else sees it.
 15. A stand-in who agrees to my request promises exactly the move that I asked for.
 16. If I'm away when an exercise is played, my story in it is hugging, and I've broken no promise.
+17. Typing too fast never gets me dropped as a slow reader.
 
 ## Other rules
 - A server holds one party, and plays one game at a time. Any guest may start it.
@@ -87,4 +88,5 @@ None.
   partway through a line, or if it stops reading.
 - After a burst of 20, a client is slowed to five lines a second, and each 64 bytes of a line count
   as another. Connecting again earns no new burst. Lines that are still waiting their turn are
-  dropped if the client hangs up.
+  dropped if the client hangs up or is cut off. Being slowed delays only what a client types, and
+  never what it's sent.

@@ -197,6 +197,7 @@ Only tested:
 - That an accusation or a withdrawn promise is announced to everybody, and which reason a refusal gives.
 - That the pages fit in 80 columns. Some refusals, the lists of who is present or still thinking, and the
   teacher's comments beside very wide names can run over.
+- That being slowed for typing too fast holds up nothing that you're sent, and never gets you dropped.
 - Coping with floods, slow readers and a hundred connections, even if they all accuse in every exercise.
 
 Four tests play busy, drawn evenings through the whole party, with doors of every size, stand-ins,

@@ -74,16 +74,15 @@ pub fn handle_connection(edit connection: listener.Connection) {
 
   // Each line is heard, or refused as too long, unless the connection ends while it waits its turn.
   claim after listener.Connection.read_line_or returned some(line) {
-    Party.hear(typed: line) called or Party.refuse(reason: :too_long) called or take_token failed _
+    Party.hear(typed: line) called
+      or Party.refuse(reason: :too_long) called
+      or take_token failed _
+      or take_token returned false
   }
 
   visit = Visit { client: shared_state.change(Bank, (party, _) => party.connect()) }
   var is_too_long = false
-  loop {
-    delivery = next_delivery(visit.client)
-    connection.send(delivery.text)
-    if delivery.is_last { return }
-
+  while deliver(edit connection, visit.client) {
     if shared_state.read(Bank, party => party.room.guest_on(visit.client) is not none) {
       connection.idle_timeout = forever
     }
@@ -91,12 +90,14 @@ pub fn handle_connection(edit connection: listener.Connection) {
     input = next_input(edit connection, visit.client) else continue
     :line(line) = input else {
       is_too_long = true
-      take_token(edit connection, visit.client)
+      if not take_token(edit connection, visit.client) { return }
       continue
     }
 
     size = if is_too_long { max_line_size } else { line.size }
-    for _ in 0..=size / bytes_per_token { take_token(edit connection, visit.client) }
+    for _ in 0..=size / bytes_per_token {
+      if not take_token(edit connection, visit.client) { return }
+    }
 
     if replace(edit is_too_long, false) {
       change(party => party.refuse(visit.client, :too_long))
@@ -106,21 +107,39 @@ pub fn handle_connection(edit connection: listener.Connection) {
   }
 }
 
+// Sends the client all that's waiting for it. Returns false if the connection is then to end.
+fn deliver(edit connection: listener.Connection, client: ClientId) -> Bool {
+  delivery = next_delivery(client)
+  connection.send(delivery.text)
+  not delivery.is_last
+}
+
+fn has_mail(client: ClientId) -> Bool {
+  shared_state.read(Bank, party => party.room.mail.is_waiting(client))
+}
+
 fn next_delivery(client: ClientId) -> Delivery {
   claim last Party.collect returned delivery and result == delivery
 
   shared_state.change(Bank, (party, _) => party.collect(client))
 }
 
-fn take_token(edit connection: listener.Connection, client: ClientId) {
+// Waits for the client's turn, and keeps sending its mail meanwhile. Returns false if it has been
+// sent its last.
+fn take_token(edit connection: listener.Connection, client: ClientId) -> Bool {
+  claim if succeeds and not result { last next_delivery returned delivery and delivery.is_last }
+
   while Pace.try_take(client, Clock.monotonic()) is :wait(delay) {
+    if not deliver(edit connection, client) { return false }
     connection.flush()
     if listener.is_draining() { fail listener.EndReason.draining }
 
     // A sleep wouldn't notice a hang-up, which has to count at once, however many lines are left.
-    waited = connection.wait_for(party_changed, delay, () => false)
+    waited = connection.wait_for(party_changed, delay, () => has_mail(client))
     if waited is :peer_closed { fail listener.EndReason.closed }
   }
+
+  true
 }
 
 // A line that's too long is dropped a piece at a time, and the next `line` is the end of it.
@@ -132,7 +151,7 @@ fn next_input(edit connection: listener.Connection, client: ClientId) -> Input? 
   line = connection.read_line_or(
     max_line_size,
     party_changed,
-    () => shared_state.read(Bank, party => party.room.mail.is_waiting(client)),
+    () => has_mail(client),
   ) catch :too_long {
     // The byte that's left keeps the connection partway through a line, under `read_timeout`.
     connection.skip(connection.buffered().find_or_end('\n') - 1)
