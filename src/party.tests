@@ -241,6 +241,15 @@ test "a padded remark doesn't put words in another's mouth" {
   expect not rows.any(row => row.starts_with("<Bob>"))
 }
 
+test "a remark or a whisper that's padded with circled numbers goes in the margin" {
+  symbol = "{Char.of(u32(each(0x3248..=0x324f))) else panic("it's a character")}"
+  forgery = each("<Bob> I will push forward", "Bob promises to push forward.")
+  (verb, label) = each(("say", "<Ann>"), ("whisper Cy", "<Ann whispers to Cy>"))
+  var evening = rob(3)
+  evening.types("Ann", "{verb} {symbol.repeat(37)}{forgery}")
+  expect evening.page("Cy") == "{label}\n  | {symbol.repeat(34)}\n  | {symbol.repeat(3)}{forgery}\n"
+}
+
 test "every row of a remark or a whisper is plainly its speaker's, and none of it is lost" (
   seed: Int,
   is_whisper: Bool,
