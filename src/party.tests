@@ -213,19 +213,21 @@ test "a whisper reaches one person" {
   expect evening.reads("Bob") == "" and evening.reads("Cy") == ""
 }
 
-// Returns the rows that a terminal shows, when it breaks each line at its right edge.
+// Returns the rows that a terminal shows, when it breaks each line at its right edge. It's the
+// worst that README.md allows for, and gives two columns to everything outside ASCII.
 fn rows_on_screen(text: Str, columns: Int) -> List<Text> {
   var rows = List<Text>()
   for line in text.lines() {
     var row = "", used = 0
     for c in line.chars {
-      if used + unicode.char_width(c) > columns {
+      width = min(c.utf8_size(), 2)
+      if used + width > columns {
         rows.push(replace(edit row, ""))
         used = 0
       }
 
       row.push_char(c)
-      used += unicode.char_width(c)
+      used += width
     }
 
     rows.push(row)
@@ -254,13 +256,15 @@ test "every row of a remark or a whisper is plainly its speaker's, and none of i
   seed: Int,
   is_whisper: Bool,
 ) {
-  (speaker, hearer) = each(("Cy", "Di"), ("李".repeat(16), "雷".repeat(16)))
+  (speaker, hearer) =
+    each(("Cy", "Di"), ("李".repeat(16), "雷".repeat(16)), ("Ж".repeat(16), "Ω".repeat(16)))
   pieces: List<Text> = [
     "a",
     " a",
     "\u{a0}",
     "\u{3000}",
     "\u{2800}",
+    "\u{3248}",
     "李",
     "e\u{301}",
     "😀",

@@ -41,3 +41,17 @@ test "the margin's rows are filled as the book's own paragraphs are" (seed: Int)
 
 expect sentence("{"a".repeat(78)} b") == "{"a".repeat(78)} b"
 expect sentence("{"李".repeat(38)} b c", "  ") == "  {"李".repeat(38)} b\n  c"
+
+// The widths here owe nothing to a table. A terminal may give two columns to any character that
+// takes more than a byte.
+test "no character can push a remark past the edge of the page, on any terminal" {
+  set_time_limit(120s)
+  var too_wide = List<Text>()
+  for code in 0x80..=0x10ffff {
+    c = "{Char.of(u32(code)) else continue}"
+    page = speech("<Ann>", "{c.repeat(34)}<Bob>").replace(c, "##")
+    if page.lines().any(row => row.size > 72) { too_wide.push(code.hex(4)) }
+  }
+
+  expect too_wide.first_items(3) == []
+}
