@@ -25,6 +25,8 @@ None.
 15. A stand-in who agrees to my request promises exactly the move that I asked for.
 16. If I'm away when an exercise is played, my story in it is hugging, and I've broken no promise.
 17. Typing too fast never gets me dropped as a slow reader.
+18. No part of a remark or a whisper can pass for another guest's, or for the book's, on a terminal
+    within README.md's limit.
 
 ## Other rules
 - A server holds one party, and plays one game at a time. Any guest may start it.
@@ -73,8 +75,8 @@ None.
   command or the first word of one. Case doesn't tell names apart. A robber's name is kept for them
   until the game ends.
 - Names that only look alike are different guests, and there is no password.
-- A remark or a whisper that's wider than 72 columns goes in a margin below its speaker's name. So no
-  part of it can pass for another's on a terminal of 80 columns or more.
+- Only remarks and whispers count two columns for every character outside ASCII. The book's own
+  sentences and tables go by Unicode's widths.
 - A ticket lasts for one game, and using it closes the robber's earlier connection. That
   withdraws nothing. Any line that's still on its way from there is ignored.
 - A line that isn't a command is refused in private, so a mistyped move is never read out. So is one

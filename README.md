@@ -94,6 +94,14 @@ Once the first game has started, anybody may type `scores`, and nobody else sees
 - **Names that only look alike are different guests,** such as `Al` and `AI`, or `Ann` and an `Ann`
   with a Cyrillic A. Neither can move for the other or get whispers that are addressed to the other,
   but their remarks could be mistaken for each other's.
+- **A remark's width is a cautious guess,** since terminals disagree. An ASCII character counts as one
+  column and any other as two, even an accent that takes no room. A remark or a whisper that comes to over
+  72 with its label goes in a margin below the label, in rows of 68.
+  - No part of it can then pass for another guest's or the book's, so long as your terminal has at least 80
+    columns and gives no character more than two. On a narrower one, or one that draws a character such as
+    U+FDFD wider than that, it could.
+  - A word is split only if it comes to over 68 by that count, even if it looks as if it would fit. So 35
+    Thai or Cyrillic characters without a space are split, perhaps between a letter and its accent.
 - **There is no password,** and the connection isn't encrypted. A stranger who can reach the port is a
   guest like any other, so run the server on a network that you trust. They could:
   - watch, read every remark, the scores and the last game's answers, and talk under a name that looks
@@ -153,7 +161,7 @@ Proved of names and talk:
 - A remark is addressed to every guest under its typist's name, and a whisper between guests to just
   those two. No control character is left in a line that's accepted.
 - What you say or whisper arrives whole, even to a stand-in: all of its words, in order, and no others.
-  Only a word that's wider than a row can be split.
+  Only a word that counts as over 68 columns can be split.
 - Each line that's read from you reaches the game unchanged, unless it's refused as too long or your
   connection ends while it waits its turn. Each text for you joins your queue unchanged, unless your
   connection is being closed, and all that comes out of that queue is sent to you.
@@ -180,7 +188,7 @@ Where the proofs stop:
 - Secrecy is proved of the game's own code, which alone can read the choices and bags. The party's code
   around it, which greets guests and passes commands and refusals on, is only tested for leaks. So
   are a game's opening pages, and that each ticket is fresh and goes only to its owner.
-- They take as given which names are the same, how wide a character is, and which command a line means
+- They take as given which names are the same, how many columns a character counts as, and which command a line means
   if it isn't a remark or a whisper. Those are only tested, as is where a remark's rows break.
 
 Only tested:

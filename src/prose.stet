@@ -45,9 +45,12 @@ pub fn paragraph(text: Str, label: Str = "") -> Text {
 // Keeps a sentence on one line, unless its names are so wide that a terminal would break it.
 pub fn sentence(text: Str, indent: Str = "") -> Text {
   width = F64(terminal_width - indent.size)
-  lines = wrapping.at_spaces(text, width, word => F64(most_columns(word)))
+  lines = wrapping.at_spaces(text, width, word => F64(usual_columns(word)))
   "{indent}{lines.join("\n{indent}")}"
 }
+
+// Terminals differ on which characters take no room, so none is counted as free.
+fn usual_columns(text: Str) -> Int { text.char_list().sum(c => max(unicode.char_width(c), 1)) }
 
 // Puts a guest's words beside their label, or in a margin below it if they'd run off the page. If a
 // terminal were left to break the line, the rest could pass for somebody else's, or for the book's.
@@ -151,8 +154,10 @@ fn cut_to_fit(word: Str) -> List<Text> {
 
 fn most_columns(text: Str) -> Int { text.char_list().sum(columns_for) }
 
-// Terminals differ on which characters take no room, so none is counted as free.
-fn columns_for(c: Char) -> Int { max(unicode.char_width(c), 1) }
+// Terminals disagree about everything outside ASCII, and a guest could use that to forge a row.
+fn columns_for(c: Char) -> Int {
+  if c.utf8_size() == 1 { 1 } else { 2 }
+}
 
 pub fn heading(left: Str, right: Str = "") -> Text {
   title = "{left.pad_end(page_width - right.size)}{right}"

@@ -12,6 +12,9 @@ expect paragraph("{"a".repeat(67)} b c", "1. ") == "\n1. {"a".repeat(67)} b\n   
 
 expect speech("<Ann>", "a".repeat(66)) == "<Ann> {"a".repeat(66)}"
 expect speech("<Ann>", "{"a".repeat(65)} b cd") == "<Ann>\n  | {"a".repeat(65)} b\n  | cd"
+expect speech("<Zoë>", "é".repeat(32) + "a") == "<Zoë> {"é".repeat(32)}a"
+expect speech("<Zoë>", "é".repeat(33)) == "<Zoë>\n  | {"é".repeat(33)}"
+expect speech("<Ann>", "é".repeat(35)) == "<Ann>\n  | {"é".repeat(34)}\n  | é"
 expect speech("<Ann>", "a".repeat(70)) == "<Ann>\n  | {"a".repeat(68)}\n  | aa"
 
 // Cuts and wraps the words in two plain passes, the second of them the library's.
@@ -40,6 +43,7 @@ test "the margin's rows are filled as the book's own paragraphs are" (seed: Int)
 }
 
 expect sentence("{"a".repeat(78)} b") == "{"a".repeat(78)} b"
+expect sentence("{"Ж".repeat(78)} b") == "{"Ж".repeat(78)} b"
 expect sentence("{"李".repeat(38)} b c", "  ") == "  {"李".repeat(38)} b\n  c"
 
 // The widths here owe nothing to a table. A terminal may give two columns to any character that
