@@ -128,8 +128,8 @@ Proved of the bags and the moves:
   touches them.
 - Nobody can change another robber's choice or promise, except by asking a stand-in for a promise. No
   guest is ever in a stand-in's seat.
-- A whisper can get a stand-in to promise only the move that it's read as asking for. One that isn't read
-  as a request changes nothing in the game. Reading it is only tested.
+- A stand-in who agrees to a whisper promises exactly the move that it's read as asking for. One that isn't
+  read as a request changes nothing in the game, and nobody else is sent anything. Reading it is only tested.
 
 Proved of accusations, winning and the scores:
 - You can accuse only once for each played exercise, and can't accuse yourself, or a robber of their

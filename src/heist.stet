@@ -224,11 +224,41 @@ pub fn Heist.whisper_to_stand_in(edit self, edit room: Room, guest: Guest, name:
 
   // It promises just the move that it was asked for. Other talk changes nothing, so it uses up no
   // request.
+  spec asked = command.requested_move(words)
   claim before Game.promise(_, promiser, promised) {
-    (old self).seat_of(name) == promiser and command.requested_move(words) == promised
+    (old self).seat_of(name) == promiser and asked == promised
   }
 
-  claim if command.requested_move(words) is none { identical(self, old self) }
+  claim if asked is none { identical(self, old self) }
+
+  // If it agrees, the promise is made, and that's all that the others hear.
+  spec addressee = (old @stand_ins).first_where(robber => (old self).seat_of(name) == robber.seat)
+  claim if fails { identical(room, old room) } else { addressee is not none }
+  claim if succeeds and addressee is some(robber) {
+    own_name = robber.character.title
+    is_willing = asked is not none and would_agree(robber, (old @game).board, old @rng)
+    answer = if asked is none { robber.character.motto } else { pages.stand_in_reply(is_willing) }
+    said = book.whisper(guest.name, own_name, words)
+    reply = book.whisper(own_name, guest.name, answer)
+    hint = if asked is none { some(pages.how_to_ask(own_name)) } else { none }
+    news = if is_willing and asked is some(wish) {
+      some(pages.promise(own_name, wish))
+    } else {
+      none
+    }
+
+    (not is_willing or @game.board.promises.get(robber.seat) == some(asked))
+      and every reader: ClientId {
+        room.mail.sent_to(reader) == with_exchange(
+          (old room).mail.sent_to(reader),
+          reader == guest.client,
+          said,
+          reply,
+          hint,
+          if room.has_guest_on(reader) { news } else { none },
+        )
+      }
+  }
 
   seat = @seat_of(name) else fail Refusal.nobody_there
   if @seat_of(guest.name) is none { fail Refusal.only_watching }
@@ -286,6 +316,44 @@ pub fn Heist.advance(edit self, edit room: Room, now: MonotonicTime) {
   claim @is_waiting_for_somebody(room.guests)
   claim if not (old self).is_over() and @ending() is some(ending) { has_read_out(room, ending) }
 
+  // These say exactly what it does, so that privacy.stet's proof needn't follow the code.
+  spec round = (old @game).board.round()
+  claim room.guests == old room.guests
+  claim every reader: ClientId {
+    room.has_guest_on(reader) or room.mail.sent_to(reader) == (old room).mail.sent_to(reader)
+  }
+
+  claim if @game.board.round() == round {
+    is_time = now >= (old self).alarm()
+    identical(self, Heist { ..old self, is_reminder_due: old @is_reminder_due and not is_time })
+      and every guest in room.guests {
+        room.mail.sent_to(guest.client) == with_page(
+          (old room).mail.sent_to(guest.client),
+          if is_time and @is_undecided(guest) { pages.reminder(@deadline - now) } else { none },
+        )
+      }
+  }
+
+  claim if @game.board.round() != round and not @is_over() {
+    @is_reminder_due == (@thinking_time > reminder_time)
+      and (every seat: Seat { @game.choice_at(seat) is none })
+      and identical(
+        (@questions, @charges, @rng),
+        reviewed(@stand_ins, @game.board, old @questions, old @charges, old @rng),
+      )
+      and every guest in room.guests {
+        room.mail.sent_to(guest.client) == with_round(
+          (old room).mail.sent_to(guest.client),
+          @outcome(),
+          @private_working(guest),
+          @question(),
+          @hint(),
+          @view(guest, now),
+          @opening_accusation(),
+        )
+      }
+  }
+
   // Until then, it's played just when some robber is connected, and all who are have chosen.
   spec is_anybody_here = any guest in old room.guests { (old self).seat_of(guest.name) is not none }
   spec have_all_chosen = every guest in old room.guests {
@@ -299,8 +367,7 @@ pub fn Heist.advance(edit self, edit room: Room, now: MonotonicTime) {
   have_all_decided = not @is_deserted(room.guests) and @undecided(room.guests).is_empty()
   if have_all_decided or now >= @deadline {
     @close_round(now)
-    @questions.push(exercises.set(@game.board, @questions, edit @rng))
-    make_accusation(@stand_ins, @game.board, edit @charges, edit @rng)
+    review(@stand_ins, @game.board, edit @questions, edit @charges, edit @rng)
     @narrate(edit room, now)
   } else if now >= @alarm() {
     @is_reminder_due = false
@@ -369,6 +436,18 @@ fn make_choices(robbers: [StandIn], edit game: Game, edit rng: Rng) {
 
     game.choose(robber.seat, robber.choice(game.board, game.hand(robber.seat).bags, edit rng))
   }
+}
+
+// Sets a question on the round that has just been played, and lets a stand-in accuse somebody.
+fn review(
+  robbers: [StandIn],
+  board: Board,
+  edit questions: List<Exercise>,
+  edit sheet: ChargeSheet,
+  edit rng: Rng,
+) {
+  questions.push(exercises.set(board, questions, edit rng))
+  make_accusation(robbers, board, edit sheet, edit rng)
 }
 
 fn make_accusation(robbers: [StandIn], board: Board, edit sheet: ChargeSheet, edit rng: Rng) {

@@ -103,3 +103,36 @@ spec fn with_round(
   asked = with_page(sent + [outcome.bytes], working) + [question.bytes]
   with_page(with_page(asked, hint) + [view.bytes], accusation)
 }
+
+// What `review` leaves, for a claim, which can't make a call that edits.
+fn reviewed(
+  robbers: [StandIn],
+  board: Board,
+  take questions: List<Exercise>,
+  take sheet: ChargeSheet,
+  take rng: Rng,
+) -> (List<Exercise>, ChargeSheet, Rng) {
+  review(robbers, board, edit questions, edit sheet, edit rng)
+  (questions, sheet, rng)
+}
+
+// Likewise, what `agrees` returns.
+fn would_agree(robber: StandIn, board: Board, rng: Rng) -> Bool {
+  var hearer = copy robber, dice = copy rng
+  hearer.agrees(board, edit dice)
+}
+
+// What a connection has been sent, once somebody's whisper to a stand-in has been answered.
+spec fn with_exchange(
+  sent: [List<u8>],
+  is_whisperer: Bool,
+  said: Text,
+  reply: Text,
+  hint: Text?,
+  news: Text?,
+) -> [List<u8>] {
+  with_page(
+    if is_whisperer { with_page(sent + [said.bytes] + [reply.bytes], hint) } else { sent },
+    news,
+  )
+}

@@ -174,7 +174,7 @@ pub fn asking_keeps_secrets(
   prove one.heist.looks_like(other.heist)
   prove one.room.has_guest_on(reader) == other.room.has_guest_on(reader)
   prove one.room.mail.sent_to(reader) == other.room.mail.sent_to(reader) by {
-    cases guest.client == reader, one.room.has_guest_on(reader)
+    cases first is none, guest.client == reader
   }
 
   first == second
@@ -262,6 +262,8 @@ pub fn time_keeps_secrets(edit one: World, edit other: World, reader: ClientId, 
     prove one.heist.looks_like(other.heist)
     own_secrets_agree(one, other, old one, old other, reader)
     if one.room.guest_on(reader) is some(guest) {
+      prove other.room.guests.has(guest) and not other.heist.is_over()
+      prove other.heist.game.board.round() != (old other).heist.game.board.round()
       views_agree(one.heist, other.heist, guest, now)
       prove one.heist.outcome() == other.heist.outcome()
       prove one.heist.question() == other.heist.question()
