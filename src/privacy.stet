@@ -254,40 +254,13 @@ pub fn time_keeps_secrets(edit one: World, edit other: World, reader: ClientId, 
       and not one.heist.is_over()
       and one.heist.game.board.round() != round {
     prove one.heist.game.looks_like(other.heist.game)
-    prove one.heist.deadline == other.heist.deadline
-    prove one.heist.is_reminder_due == other.heist.is_reminder_due
-    prove identical(one.heist.rng, other.heist.rng)
-    prove one.heist.questions == other.heist.questions
-    prove identical(one.heist.charges, other.heist.charges)
-    prove one.heist.looks_like(other.heist)
     own_secrets_agree(one, other, old one, old other, reader)
     if one.room.guest_on(reader) is some(guest) {
-      prove other.room.guests.has(guest) and not other.heist.is_over()
       prove other.heist.game.board.round() != (old other).heist.game.board.round()
       views_agree(one.heist, other.heist, guest, now)
-      prove one.heist.outcome() == other.heist.outcome()
-      prove one.heist.question() == other.heist.question()
       prove one.heist.hint() == other.heist.hint()
       prove one.heist.opening_accusation() == other.heist.opening_accusation()
       private_workings_agree(one, other, guest)
-      prove one.room.mail.sent_to(reader) == with_round(
-        (old one).room.mail.sent_to(reader),
-        one.heist.outcome(),
-        one.heist.private_working(guest),
-        one.heist.question(),
-        one.heist.hint(),
-        one.heist.view(guest, now),
-        one.heist.opening_accusation(),
-      )
-      prove other.room.mail.sent_to(reader) == with_round(
-        (old other).room.mail.sent_to(reader),
-        other.heist.outcome(),
-        other.heist.private_working(guest),
-        other.heist.question(),
-        other.heist.hint(),
-        other.heist.view(guest, now),
-        other.heist.opening_accusation(),
-      )
       prove one.room.mail.sent_to(reader) == other.room.mail.sent_to(reader)
     }
   }
