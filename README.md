@@ -188,8 +188,9 @@ Where the proofs stop:
 - Secrecy is proved of the game's own code, which alone can read the choices and bags. The party's code
   around it, which greets guests and passes commands and refusals on, is only tested for leaks. So
   are a game's opening pages, and that each ticket is fresh and goes only to its owner.
-- They take as given which names are the same, how many columns a character counts as, and which command a line means
-  if it isn't a remark or a whisper. Those are only tested, as is where a remark's rows break.
+- They take as given which names are the same, how many columns a character counts as, and which
+  command a line means if it isn't a remark or a whisper. Those are only tested, as is where a remark's
+  rows break. So it's only tested that no part of a remark can pass for another's.
 
 Only tested:
 - The wording and arithmetic of the pages. Every question and answer, the private workings, the table
@@ -208,7 +209,7 @@ Only tested:
 - That being slowed for typing too fast holds up nothing that you're sent, and never gets you dropped.
 - Coping with floods, slow readers and a hundred connections, even if they all accuse in every exercise.
 
-Four tests play busy, drawn evenings through the whole party, with doors of every size, stand-ins,
+Four files of tests play busy, drawn evenings through the whole party, with doors of every size, stand-ins,
 refusals, disconnections and rejoins. src/guests.tests checks each step against a model of who may do
 what, src/detectives.tests against a model of the accusations, and src/scorekeeper.tests against the
 scores that a passer-by keeps. src/secrecy.tests plays the evening again with other secrets, including
