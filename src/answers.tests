@@ -2,6 +2,7 @@ import random
 import ./acting { Play, Scene, line_up, play_both }
 import ./door { Headcount }
 import ./game { Game }
+import ./reading { one_line }
 
 const gang: List<Text> = ["Maureen", "Colin", "Cy", "Di", "Ed", "Flo", "Gus", "Hal"]
 
@@ -40,8 +41,6 @@ test "a tie for the most marks shares the title, and nobody gets it for 0" {
   expect one_line(mark_book([Score { name: "Cy", marks: 0 }, Score { name: "Di", marks: -1 }]))
     == "marks Cy 0 Di -1"
 }
-
-fn one_line(page: Str) -> Text { page.words().list().join(" ") }
 
 fn true_cell(scene: Scene, seat: Int) -> Text {
   move = match scene.moves[seat] {

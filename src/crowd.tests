@@ -3,8 +3,10 @@
 import random { Rng }
 import ./board { rounds }
 import ./door { Headcount, Move }
+import ./game { Game }
 import ./mail { ClientId }
-import ./party { Party }
+import ./party { Party, game_of }
+import ./reading { ticket_in }
 
 pub const phones = 11
 pub const passer_by = 10  // This phone arrives just too late to play, and keeps looking.
@@ -140,6 +142,8 @@ pub fn Crowd.new(script: Script, now: MonotonicTime) -> Crowd {
   crowd
 }
 
+pub fn Crowd.game(self) -> Game? { game_of(@party) }
+
 pub fn Crowd.name_on(self, phone: Int) -> Text? { @party.room.guest_on(@clients[phone])?.name }
 
 // Takes a step, and returns what each phone is sent.
@@ -188,7 +192,7 @@ fn Crowd.read_all(edit self) -> List<Text> {
   while @clients.find_where(client => @party.room.mail.is_waiting(client)) is some(phone) {
     delivery = @party.collect(@clients[phone])
     pages[phone].add(delivery.text)
-    if delivery.text.cut_text("    rejoin ").1 is some(rest) { @tickets[phone] = rest.cut('\n').0 }
+    if ticket_in(delivery.text) is some(ticket) { @tickets[phone] = ticket }
     if delivery.is_last { @redial(phone) }
   }
 

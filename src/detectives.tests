@@ -5,8 +5,8 @@ import ./board { Board }
 import ./book { Refusal }
 import ./crowd { Crowd, Deed, Script, Step, names, passer_by, phones }
 import ./door { Move }
-import ./party { game_of, public_part }
 import ./prose { list }
+import ./reading { one_line, public_part }
 
 table Doing | move: Move | words: Str         | letter: Str {
   forward   | :forward   | "pushing forward"  | "F"
@@ -39,8 +39,6 @@ fn overheard(line: Str, exercise: Int) -> Note {
   doing = Doing.all.first_where(its => line.contains(its.words)) else panic("{line} has no move")
   Note { accuser: words[0], accused: words[2], doing, exercise }
 }
-
-fn one_line(page: Str) -> Text { page.words().list().join(" ") }
 
 fn charges_in(page: Str) -> List<Text> {
   page.lines().filter(line => line.contains(" accuses ")).map(one_line)
@@ -115,7 +113,7 @@ fn expect_ending(notes: [Note], robbers: [Text], page: Str) {
 // Plays a step, and checks what it sends.
 fn follow(edit crowd: Crowd, edit notes: List<Note>, step: Step) {
   typist = crowd.name_on(step.phone)
-  board = copy game_of(crowd.party)?.board else {
+  board = copy crowd.game()?.board else {
     _ = crowd.play(step)
     return
   }

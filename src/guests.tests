@@ -4,7 +4,7 @@ import ./book
 import ./crowd { Crowd, Script, Step, names, passer_by, phones, whispered }
 import ./door { Move, Seat }
 import ./pages { deed }
-import ./party { game_of, reprint_of }
+import ./reading { one_line, reprint_of }
 
 // `row` is what the answers should show of this robber so far.
 data Robber { ticket_phone: Int, choice: Move? = none, promise: Move? = none, row: Text = "" }
@@ -57,7 +57,7 @@ fn Model.play(edit self, step: Step, crowd: Crowd) {
       }
     }
     :start if @connected().is_empty() => {
-      seated = game_of(crowd.party)?.board.names else panic("the game didn't start")
+      seated = crowd.game()?.board.names else panic("the game didn't start")
       self = Model { guests: @guests, seated, deadline: crowd.now + 60s, reprint: @reprint }
       for own in seated {
         if @phone_of(own) is some(ticket_phone) { @robbers[own] = Robber { ticket_phone } }
@@ -117,7 +117,7 @@ fn Model.withdrawal(self, step: Step) -> Text? {
 }
 
 fn Model.expect_page(self, step: Step, phone: Int, page: Str, has_round_ended: Bool) {
-  lines = page.lines().map(line => line.words().list().join(" "))
+  lines = page.lines().map(one_line)
   name = @guests[phone] else {
     // It may be refused, or be told goodbye.
     expect lines.size <= if phone == step.phone or step.deed is :rejoin(_) { 1 } else { 0 }
@@ -188,7 +188,7 @@ test "each line acts for its typist alone, and no round runs late" (script: Scri
     }
 
     expect (crowd.party.alarm() is none) == (model.deadline is none)
-    game = game_of(crowd.party) else continue
+    game = crowd.game() else continue
     for seat, name in game.board.names {
       robber = model.robbers.get(name) else continue
       expect game.hand(Seat(seat)).choice == robber.choice
@@ -204,7 +204,7 @@ test "whoever is away when an exercise is played hugs, and has promised nothing"
   robbers = crowd.party.room.names()
   for step in script.steps()[script.opening().size..] {
     news = crowd.play(step)[passer_by]
-    game = game_of(crowd.party) else return
+    game = crowd.game() else return
     if step.deed is :start and news.contains("EXERCISE 1 of 10") { return }
     if not news.contains("Pencils down.") { continue }
 

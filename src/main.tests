@@ -2,7 +2,7 @@
 // race can be repeated.
 import server/scenarios { checkpoint, close, send_sigterm, wait, write_bytes }
 import ./book
-import ./party { rejoin_line, reprint_of, rows_in }
+import ./reading { rejoin_line, reprint_of, rows_in }
 
 fn with_server(scenario: fn()) {
   scenarios.run(main, settings: ["--listen", "127.0.0.1:8090"], scenario)
@@ -311,9 +311,7 @@ test "robbers who choose at once are all counted, in one round" with scenarios {
 test "of the connections that use one ticket at once, one is left open" with scenarios {
   with_server(() => {
     arrive(["Ann"])
-    page = send("Ann", "start\n")
-    line =
-      page.lines().first_where(text => text.contains("rejoin ")) else panic("no ticket was given")
+    line = rejoin_line(send("Ann", "start\n"))
     replies =
       simulate(only: [], () => tasks.map_index(3, i => write_bytes("phone-{i}", "{line}\n", 1s)))
     expect replies.count(reply => reply.is_closed()) == 2

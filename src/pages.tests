@@ -1,11 +1,9 @@
 import ./acting { Play, line_up, play_both }
 import ./door { Headcount }
 import ./game { Game }
+import ./reading { one_line }
 
 const gang: List<Text> = ["Maureen", "Colin", "Zoë", "Di"]
-
-// Undoes the wrapping.
-fn prose_of(page: Str) -> Text { page.words().list().join(" ") }
 
 test "the figure shows the turn that would bring each robber to the gap" {
   expect figure(Board.new(gang).after(-1, true), 0) == """
@@ -33,13 +31,13 @@ test "the outcome says how the door moved, and who posted" {
     ),
   )
   board = Board.new(gang).after(turn, did_post)
-  expect prose_of(outcome(board, board.reports[0])) == "Pencils down. The door {expected}"
+  expect one_line(outcome(board, board.reports[0])) == "Pencils down. The door {expected}"
 }
 
 test "a robber is told where their bags went, and whose they found" {
   board = Board.new(gang).after(-1, true)
   page = private_working(board, board.reports[0], 1, Slip { move: :backward, had: 4, has: 2 })
-  expect prose_of(page)
+  expect one_line(page)
     == "Private: Colin has four bags. Colin puts them down to push backward. "
       + "Zoë is delighted. Colin finds three bags where Maureen was standing. Colin posts one. "
       + "How many bags has Colin now? 4 - 4 + 3 - 1 = 2"
@@ -47,7 +45,7 @@ test "a robber is told where their bags went, and whose they found" {
 
 test "a tie shares the win" {
   board = Board.new(gang).after(0, true).after(1, true)
-  expect prose_of(midnight(board, [0, 3])).contains("Maureen and Di have posted one bag each")
+  expect one_line(midnight(board, [0, 3])).contains("Maureen and Di have posted one bag each")
 }
 
 test "the verdict says when marks have decided a tie, wholly or in part" {
@@ -71,14 +69,14 @@ test "each outcome, private working and verdict is true of robbers who act the g
     report = game.board.reports[at]
     at_gap = scene.after[0].seat
     has_moved = scene.before[0].seat != at_gap
-    expect prose_of(outcome(game.board, report)).ends_with(
+    expect one_line(outcome(game.board, report)).ends_with(
       "{names[at_gap]} {if has_moved { "stops" } else { "is still" }} at the street gap, and "
         + if scene.did_post(at_gap) { "posts a bag." } else { "has nothing to post." }
     )
 
     for seat, name in names {
       slip = game.slip(Seat(seat)) else panic("a round has been played")
-      page = prose_of(private_working(game.board, report, Seat(seat), slip))
+      page = one_line(private_working(game.board, report, Seat(seat), slip))
       expect page.starts_with("Private: {name} has {bags(scene.had(seat))}.")
       expect page.contains("{names[scene.follower(seat)]} is delighted.")
         == (has_moved and scene.put_down(seat) > 0)
@@ -96,7 +94,7 @@ test "each outcome, private working and verdict is true of robbers who act the g
   most = places.map(robber => robber.posted).max() else panic("the door is empty")
   winners = places.filter(robber => robber.posted == most).map(robber => robber.seat).sorted()
   leaders = (game.answers() else panic("the answers are shut"))[9].after.leaders()
-  page = prose_of(midnight(game.board, leaders))
+  page = one_line(midnight(game.board, leaders))
   expect page.contains(
     "bags. {prose.list(winners.map(seat => names[seat]))} "
       + "{if winners.size == 1 { "has" } else { "have" }} posted {bags(most)}"

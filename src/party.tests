@@ -3,6 +3,7 @@
 import tasks
 import unicode
 import ./door { Move }
+import ./reading { one_line, public_part, rejoin_line, reprint_of, rows_in }
 import ./stand_in { Character }
 
 const friends: List<Text> = ["Ann", "Bob", "Cy", "Di", "Ed", "Flo", "Gus", "Hal", "Ivy"]
@@ -45,9 +46,7 @@ fn Evening.leaves(edit self, who: Str) {
 }
 
 // Returns what a guest has been told since they last read, on one line.
-fn Evening.reads(edit self, who: Str) -> Text {
-  @party.collect(@client(who)).text.words().list().join(" ")
-}
+fn Evening.reads(edit self, who: Str) -> Text { one_line(@page(who)) }
 
 fn Evening.game(self) -> Game { game_of(@party) else panic("no game is being played") }
 
@@ -239,7 +238,7 @@ fn rows_on_screen(text: Str, columns: Int) -> List<Text> {
 test "a padded remark doesn't put words in another's mouth" {
   var evening = rob(3)
   evening.types("Cy", "say hm{"\u{a0}".repeat(73)}<Bob> I will push, so you hug")
-  rows = rows_on_screen(evening.party.collect(evening.client("Ann")).text, 80)
+  rows = rows_on_screen(evening.page("Ann"), 80)
   expect not rows.any(row => row.starts_with("<Bob>"))
 }
 
@@ -278,7 +277,7 @@ test "every row of a remark or a whisper is plainly its speaker's, and none of i
   }
 
   evening.types(speaker, if is_whisper { "whisper {hearer} {words}" } else { "say {words}" })
-  rows = rows_on_screen(evening.party.collect(evening.client(hearer)).text, 80)
+  rows = rows_on_screen(evening.page(hearer), 80)
   label = if is_whisper { "<{speaker} whispers to {hearer}>" } else { "<{speaker}>" }
   expect rows[0].starts_with(label) and rows[1..].all(row => row.starts_with("  | "))
   expect rows.join("").trim_prefix(label).replace("  | ", "").replace(" ", "")
@@ -448,15 +447,10 @@ test "stand-ins keep the door turning and the bags leaving, and only hugging som
   expect turns > 200 and posts > 180 and 0 < wins < 30
 }
 
-pub fn rejoin_line(page: Str) -> Text {
-  (_, rest) = page.cut_text("rejoin ")
-  "rejoin {(rest else panic("no ticket was given")).first_bytes(32)}"
-}
-
 test "a robber who was cut off gets back in with their own ticket, for that game only" {
   var evening = gather(3)
   evening.types("Ann", "start")
-  line = rejoin_line(evening.reads("Ann"))
+  line = rejoin_line(evening.page("Ann"))
   expect not evening.reads("Bob").contains(line)
   evening.types("Bob", line)
   expect evening.reads("Bob") == book.refusal(:already_here)
@@ -481,7 +475,7 @@ test "a robber who was cut off gets back in with their own ticket, for that game
 test "a robber who leaves the ticket off their rejoin line can try again" {
   var evening = gather(3)
   evening.types("Ann", "start")
-  line = rejoin_line(evening.reads("Ann"))
+  line = rejoin_line(evening.page("Ann"))
   evening.leaves("Ann")
   evening.arrive("Ann", "rejoin")
   evening.types("Ann", line)
@@ -508,7 +502,7 @@ test "no word that begins a command is taken as a name" {
 test "a ticket takes over from a connection that hasn't closed" {
   var evening = gather(3)
   evening.types("Ann", "start")
-  line = rejoin_line(evening.reads("Ann"))
+  line = rejoin_line(evening.page("Ann"))
   evening.arrive("phone", line)
   evening.types("phone", "forward")
 
@@ -525,7 +519,7 @@ test "a ticket can't be worked out from the party's seed" {
   for _ in 0..2 {
     var evening = gather(3, seed: 1)
     evening.types("Ann", "start")
-    for name in friends[..3] { lines.add(rejoin_line(evening.reads(name))) }
+    for name in friends[..3] { lines.add(rejoin_line(evening.page(name))) }
   }
 
   expect lines.size == 6
@@ -535,7 +529,7 @@ test "a ticket can't be worked out from the party's seed" {
 test "a line that's still on its way from a replaced connection is ignored" {
   var evening = gather(3)
   evening.types("Ann", "start")
-  line = rejoin_line(evening.reads("Ann"))
+  line = rejoin_line(evening.page("Ann"))
   evening.arrive("phone", line)
   evening.skip()
 
@@ -555,13 +549,6 @@ fn Evening.asks(edit self, who: Str, line: Str) -> Text {
   reply = @page(who)
   for other in @clients.keys() { expect @page(other) == "" }
   reply
-}
-
-// Returns what `answers` should send, given the pages that a guest got at midnight.
-pub fn reprint_of(page: Str) -> Text {
-  start = page.find_bytes("\n{"=".repeat(72)}\nHAPPY NEW YEAR") else panic("it isn't midnight")
-  ending = page[start..].cut_text("\nType start to rob it again.\n").0
-  "From the last game that reached midnight:\n{ending}"
 }
 
 // Bob is cut off in the last round, and comes back. Returns what `answers` should send.
@@ -653,7 +640,7 @@ test "once a game has ended, whoever gives a name or rejoins is told to type ans
 
   evening.skip()
   evening.types("Ann", "start")
-  line = each("Di", rejoin_line(evening.reads("Ann")))
+  line = each("Di", rejoin_line(evening.page("Ann")))
   evening.arrive("phone", line)
   expect evening.reads("phone").count(hint) == Int(has_one_ended)
   expect not evening.reads("Bob").contains(hint)
@@ -749,7 +736,7 @@ test "nobody can be accused between games, or before an exercise has been played
 
 test "a robber has one accusation for each exercise, even after rejoining, and anew each game" {
   var evening = mystery()
-  ticket = rejoin_line(evening.reads("Ann"))
+  ticket = rejoin_line(evening.page("Ann"))
   evening.play_until(2)
   evening.types("Ann", "accuse Cy forward")
   evening.expect_refusal("Ann", "accuse Bob hug", :second_accusation)
@@ -786,7 +773,7 @@ test "a watcher may accuse a robber who has left, but can't be accused" {
 // Ann promises forward, chooses forward and is cut off. Returns her rejoin line too.
 fn ann_is_cut_off() -> (Evening, Text) {
   var evening = mystery()
-  ticket = rejoin_line(evening.reads("Ann"))
+  ticket = rejoin_line(evening.page("Ann"))
   for line in ["promise forward", "forward"] { evening.types("Ann", line) }
   evening.skip()
   evening.leaves("Ann")
@@ -831,7 +818,7 @@ test "a promise made after coming back counts, and stands once its exercise has 
 
 test "a ticket that takes over withdraws nothing, and a silent robber still breaks a promise" {
   var evening = mystery()
-  ticket = rejoin_line(evening.reads("Ann"))
+  ticket = rejoin_line(evening.page("Ann"))
   for line in ["promise forward", "forward"] { evening.types("Ann", line) }
   evening.arrive("phone", ticket)
   evening.leaves("Ann")
@@ -976,21 +963,9 @@ test "working shows a robber the evidence and their own sums, and a watcher just
     == "{public_part(page)}You can still accuse in exercises 1, 2, 3, 4, 5 and 6.\n"
 }
 
-// Returns a working without its private sums, or its last line.
-pub fn public_part(working: Str) -> Text {
-  var kept = "", is_private = false
-  lines = working.lines()
-  for line in lines[..lines.size - 1] {
-    is_private = line.starts_with("Private: ") or (is_private and line.starts_with("         "))
-    if not is_private { kept.add("{line}\n") }
-  }
-
-  kept
-}
-
 test "working has the rounds that a robber missed, and changes nothing" {
   var evening = mystery()
-  ticket = rejoin_line(evening.reads("Ann"))
+  ticket = rejoin_line(evening.page("Ann"))
   evening.leaves("Ann")
   evening.types("Bob", "hug")
   evening.types("Cy", "forward")
@@ -1117,14 +1092,6 @@ test "all that's said of accusations fits in 80 columns, even with the widest na
     if line.contains("Still thinking: ") or (letter == "李" and reports.contains(line)) { continue }
     expect unicode.display_width(line) <= 80
   }
-}
-
-// Returns the rows of a page of scores, each as its name, games, wins, bags and marks.
-pub fn rows_in(page: Str) -> List<Text> {
-  lines =
-    page.lines().filter(line => line.starts_with("    ")).map(line => line.words().list().join(" "))
-  expect page.contains("\nTHE EVENING SO FAR\n") and lines[0] == "games wins bags marks"
-  lines[1..]
 }
 
 fn Evening.scores(edit self, who: Str) -> List<Text> { rows_in(@asks(who, "scores")) }

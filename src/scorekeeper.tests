@@ -1,14 +1,14 @@
 // Whatever anybody types, the scores agree with those that a passer-by keeps on paper, from what
 // everybody is told. Who is seated is luck, so that's taken as given.
 import ./crowd { Crowd, Deed, Script, Step, passer_by }
-import ./party { game_of, rows_in }
+import ./reading { one_line, rows_in }
 import ./scoreboard { Row, plain_table }
 
 // There's a line for each seat, bag, win and accusation.
 type Paper { finished: List<Row> = [], playing: List<Row> = [], seated: List<Text> = [] }
 
 fn Paper.begin(edit self, crowd: Crowd) {
-  @seated = game_of(crowd.party)?.board.names else panic("the game didn't start")
+  @seated = crowd.game()?.board.names else panic("the game didn't start")
   @playing = @seated.map(name => Row { name, games: 1 })
 }
 
@@ -16,7 +16,7 @@ fn Paper.note(edit self, news: Str) {
   for name in @seated {
     for arrives in ["stops", "is still"] {
       posting = ". {name} {arrives} at the street gap, and posts a bag."
-      if news.words().list().join(" ").contains(posting) { @playing.push(Row { name, bags: 1 }) }
+      if one_line(news).contains(posting) { @playing.push(Row { name, bags: 1 }) }
     }
   }
 

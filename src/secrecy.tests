@@ -10,7 +10,6 @@ import ./crowd {
   Crowd, Deed, Guests, Name, Nonsense, Phone, Script, Step, any_move, names, nonsense, phones,
 }
 import ./door { Headcount, Move, Seat }
-import ./party { game_of }
 
 // What happened at one step. `readers` has each phone's name, before the step or else after it.
 data Beat { step: Step, typist: Text?, readers: List<Text?>, sent: List<Text> }
@@ -27,7 +26,7 @@ fn record(script: Script, steps: [Step]) -> Recording {
   for at, step in steps {
     names_before = List.filled_by(phones, phone => crowd.name_on(phone))
     pages = crowd.play(step)
-    game = game_of(crowd.party)
+    game = crowd.game()
     has_begun = not recording.seated.is_empty()
     if has_begun and game is none { break }
 
