@@ -4,8 +4,9 @@ import random { Rng }
 import ./board { rounds }
 import ./door { Headcount, Move }
 import ./game { Game }
+import ./heist { game_in }
 import ./mail { ClientId }
-import ./party { Party, game_of }
+import ./party { Party, heist_of }
 import ./reading { ticket_in }
 
 pub const phones = 11
@@ -142,7 +143,7 @@ pub fn Crowd.new(script: Script, now: MonotonicTime) -> Crowd {
   crowd
 }
 
-pub fn Crowd.game(self) -> Game? { game_of(@party) }
+pub fn Crowd.game(self) -> Game? { game_in(try heist_of(@party)) }
 
 pub fn Crowd.name_on(self, phone: Int) -> Text? { @party.room.guest_on(@clients[phone])?.name }
 

@@ -3,64 +3,15 @@
 import tasks
 import unicode
 import ./door { Move }
-import ./reading { one_line, public_part, rejoin_line, reprint_of, rows_in }
+import ./party_tests/evening { Evening, friends, gather, rob }
+import ./party_tests/mystery { four_accusations, mystery, play_until, seven_accusations }
+import ./reading { public_part, rejoin_line, reprint_of, rows_in }
 import ./stand_in { Character }
 
-const friends: List<Text> = ["Ann", "Bob", "Cy", "Di", "Ed", "Flo", "Gus", "Hal", "Ivy"]
+// These let the tests in other files see the secrets, and load the dice.
+pub fn heist_of(party: Party) -> Heist? { party.heist }
 
-// Lets the tests in other files see the secrets.
-pub fn game_of(party: Party) -> Game? { heist.game_in(try party.heist) }
-
-type Evening { party: Party, clients: Map<Text, ClientId> = Map() }
-
-fn gather(guests: Size, seed: Int = 1) -> Evening {
-  var evening = Evening { party: Party.new(60s, seed) }
-  for name in friends[..guests] { evening.arrive(name, name) }
-  evening.skip()
-  evening
-}
-
-// Returns a game that has just begun.
-fn rob(guests: Size) -> Evening {
-  var evening = gather(guests)
-  evening.types("Ann", "start")
-  evening.skip()
-  evening
-}
-
-fn Evening.arrive(edit self, who: Str, first_line: Str) {
-  @clients[who] = @party.connect()
-  _ = @reads(who)
-  @types(who, first_line)
-}
-
-fn Evening.client(self, who: Str) -> ClientId { @clients.get(who) else panic("{who} isn't here") }
-
-fn Evening.types(edit self, who: Str, line: Str) {
-  @party.hear(@client(who), line, Clock.monotonic())
-}
-
-fn Evening.leaves(edit self, who: Str) {
-  @party.disconnect(@client(who), Clock.monotonic())
-  @clients.swap_remove(who)
-}
-
-// Returns what a guest has been told since they last read, on one line.
-fn Evening.reads(edit self, who: Str) -> Text { one_line(@page(who)) }
-
-fn Evening.game(self) -> Game { game_of(@party) else panic("no game is being played") }
-
-fn Evening.bags_of(self, who: Str) -> Int {
-  @game().hand(@party.heist?.seat_of(who) else panic("{who} isn't playing")).bags
-}
-
-fn Evening.skip(edit self) {
-  for who in @clients.keys() { _ = @reads(who) }
-}
-
-fn Evening.everybody_types(edit self, line: Str) {
-  for who in @clients.keys() { @types(who, line) }
-}
+pub fn reseed(edit party: Party, seed: Int) { party.rng = random.new(seed) }
 
 test "a game has three to eight robbers, leaves nobody out, and can't be started twice" {
   var evening = gather(2)
@@ -96,7 +47,7 @@ test "a round ends once everybody has chosen, and a choice can be changed until 
 
 test "the winner is named after ten rounds, and then the party can play again" {
   var evening = rob(3)
-  first = friends.first_where(name => evening.party.heist?.seat_of(name) == 0) else panic("no gap")
+  first = friends.first_where(name => evening.seat_of(name) == 0) else panic("no gap")
   for _ in 0..10 {
     expect not evening.reads("Bob").contains("HAPPY NEW YEAR")
     evening.everybody_types("hug")
@@ -177,7 +128,7 @@ test "whoever comes and goes, those who sat a game out are seated first, in turn
       }
     }
 
-    while evening.party.alarm() is some(at) { evening.party.advance(at) }
+    evening.wait_until_midnight()
   }
 }
 
@@ -372,10 +323,6 @@ fn with_derek(seed: Int) -> Evening {
   evening
 }
 
-fn Evening.promise_of(self, who: Str) -> Move? {
-  @game().board.promises[@party.heist?.seat_of(who) else panic("{who} isn't playing")]
-}
-
 // Ann asks Derek for `move`. Returns whether he agreed, and so promised it.
 fn Evening.asks_derek(edit self, words: Str, move: Move) -> Bool {
   @skip()
@@ -539,18 +486,6 @@ test "a line that's still on its way from a replaced connection is ignored" {
 
 const not_there_yet = "The answers are at the back of the book, and we have not got there yet."
 
-// Returns what a guest has been told since they last read, exactly as it was sent.
-fn Evening.page(edit self, who: Str) -> Text { @party.collect(@client(who)).text }
-
-// Types `line`, and returns the reply. Nobody else may be sent anything.
-fn Evening.asks(edit self, who: Str, line: Str) -> Text {
-  @skip()
-  @types(who, line)
-  reply = @page(who)
-  for other in @clients.keys() { expect @page(other) == "" }
-  reply
-}
-
 // Bob is cut off in the last round, and comes back. Returns what `answers` should send.
 fn Evening.bob_misses_midnight(edit self) -> Text {
   for _ in 0..9 { @everybody_types("hug") }
@@ -584,10 +519,10 @@ test "anybody may read the answers during a later game, which goes on as it was"
   evening.types("Ann", "start")
   for _ in 0..2 { evening.everybody_types("hug") }
   evening.types("Bob", "forward")
-  deadline = evening.party.heist?.deadline
+  deadline = evening.deadline()
   _ = tasks.sleep(5s)
   expect evening.asks("Bob", "answers") == reprint
-  expect evening.party.heist?.deadline == deadline
+  expect evening.deadline() == deadline
 
   evening.arrive("Di", "Di")
   expect evening.asks("Di", "answers") == reprint
@@ -614,7 +549,7 @@ test "a game that ran to midnight with nobody connected has its answers kept" {
   var evening = rob(3)
   evening.everybody_types("forward")
   for name in ["Ann", "Bob", "Cy"] { evening.leaves(name) }
-  while evening.party.alarm() is some(at) { evening.party.advance(at) }
+  evening.wait_until_midnight()
   evening.arrive("Di", "Di")
   evening.types("Di", "answers")
   expect evening.reads("Di").contains("Ann F . . . . . . . . .")
@@ -653,61 +588,22 @@ test "a long remark arrives with every word, in order" {
   expect evening.page("Bob") == "<Ann>\n  | {oath}\n  | this time, honestly\n"
 }
 
-// Returns a game in which Ann begins at the street gap, Bob at +1 and Cy at -1.
-fn mystery() -> Evening {
-  for seed in 0..100 {
-    var evening = gather(3, seed)
-    evening.types("Ann", "start")
-    if evening.game().board.names == ["Ann", "Cy", "Bob"] { return evening }
-  }
-
-  panic("no seed seats them like that")
-}
-
-// Plays the mystery until `exercise` opens, or to midnight if that's 11. Bob breaks a promise in
-// the first exercise, and only Cy ever pushes.
-fn Evening.play_until(edit self, exercise: Int) {
-  for round in @game().board.round()..exercise {
-    @skip()
-    if round == 1 { @types("Bob", "promise forward") }
-    for name in ["Ann", "Bob"] { @types(name, "hug") }
-    @types("Cy", match round {
-      1 | 9 => "forward"
-      5 => "backward"
-      else => "hug"
-    })
-  }
-}
-
-fn Evening.expect_refusal(edit self, who: Str, line: Str, reason: Refusal) {
-  expect @asks(who, line) == "{book.refusal(reason)}\n"
-}
-
-// Types `line`, and returns what every guest is then sent.
-fn Evening.announces(edit self, who: Str, line: Str) -> Text {
-  @skip()
-  @types(who, line)
-  news = @page(who)
-  for other in @clients.keys() { expect other == who or @page(other) == news }
-  news
-}
-
 test "everybody hears an accusation, which isn't a choice and doesn't move the deadline" {
   var evening = mystery()
-  evening.play_until(2)
-  deadline = evening.party.heist?.deadline
+  play_until(edit evening, 2)
+  deadline = evening.deadline()
   _ = tasks.sleep(5s)
   expect evening.announces("Ann", "ACCUSE cy f")
     == "Ann accuses Cy of pushing forward in exercise 1.\n"
   expect evening.announces("Bob", "accuse Ann backward")
     == "Bob accuses Ann of pushing backward in exercise 1.\n"
   expect evening.game().hand(each(0, 1, 2)).choice is none
-  expect evening.party.heist?.deadline == deadline
+  expect evening.deadline() == deadline
 }
 
 test "an accusation is refused in private, with its reason, and nothing is used up" {
   var evening = mystery()
-  evening.play_until(2)
+  play_until(edit evening, 2)
   for (line, reason) in [
     ("accuse Bob forward", Refusal.own_story),
     ("accuse Ann hug", Refusal.own_story),
@@ -730,33 +626,33 @@ test "nobody can be accused between games, or before an exercise has been played
   evening.expect_refusal("Ann", "accuse Bob forward", :not_started)
   evening.types("Ann", "start")
   evening.expect_refusal("Ann", each("accuse Bob forward", "accuse Bob forward in 1"), :not_played)
-  evening.play_until(11)
+  play_until(edit evening, 11)
   evening.expect_refusal("Ann", "accuse Bob forward", :not_started)
 }
 
 test "a robber has one accusation for each exercise, even after rejoining, and anew each game" {
   var evening = mystery()
   ticket = rejoin_line(evening.page("Ann"))
-  evening.play_until(2)
+  play_until(edit evening, 2)
   evening.types("Ann", "accuse Cy forward")
   evening.expect_refusal("Ann", "accuse Bob hug", :second_accusation)
   evening.leaves("Ann")
   evening.arrive("Ann", ticket)
   evening.expect_refusal("Ann", "accuse Bob hug", :second_accusation)
 
-  evening.play_until(3)
+  play_until(edit evening, 3)
   evening.expect_refusal("Ann", "accuse Bob hug in 1", :second_accusation)
   expect evening.announces("Ann", "accuse Bob b").ends_with("backward in exercise 2.\n")
 
-  evening.play_until(11)
+  play_until(edit evening, 11)
   evening.types("Ann", "start")
-  evening.play_until(2)
+  play_until(edit evening, 2)
   expect evening.announces("Ann", "accuse Bob hug") == "Ann accuses Bob of hugging in exercise 1.\n"
 }
 
 test "a watcher may accuse a robber who has left, but can't be accused" {
   var evening = mystery()
-  evening.play_until(3)
+  play_until(edit evening, 3)
   evening.arrive("Di", "Di")
   evening.leaves("Cy")
   expect evening.announces("Di", "accuse Cy f in 1")
@@ -825,39 +721,15 @@ test "a ticket that takes over withdraws nothing, and a silent robber still brea
   evening.types("Bob", "promise backward")
   expect evening.promise_of("Ann") == :forward
 
-  while evening.party.alarm() is some(at) { evening.party.advance(at) }
+  evening.wait_until_midnight()
   page = evening.reads("Cy")
   expect page.contains("Ann F . . . . . . . . .") and page.contains("Bob .! . . . . . . . . .")
   expect not page.contains("withdrawn")
 }
 
-// Plays the mystery into its seventh exercise. Of four accusations, Ann's first and Cy's are right.
-fn four_accusations() -> Evening {
-  var evening = mystery()
-  evening.play_until(2)
-  evening.types("Ann", "accuse Cy forward")
-  evening.types("Bob", "accuse Ann backward")
-  evening.types("Cy", "accuse Bob hug")
-  evening.play_until(7)
-  evening.types("Ann", "accuse Bob backward in 5")
-  evening
-}
-
-// Plays on into the last exercise, where Di, a watcher, makes three accusations that are all right.
-fn seven_accusations() -> Evening {
-  var evening = four_accusations()
-  evening.arrive("Di", "Di")
-  evening.play_until(10)
-  for line in ["accuse Cy forward in 1", "accuse Cy backward in 5", "accuse Cy forward"] {
-    evening.types("Di", line)
-  }
-
-  evening
-}
-
 test "at midnight each accusation is marked, and answers repeats that after its maker has left" {
   var evening = seven_accusations()
-  evening.play_until(11)
+  play_until(edit evening, 11)
   page = evening.page("Bob")
   expect page.ends_with("""
 
@@ -907,17 +779,17 @@ test "a watcher who leaves isn't marked, even if somebody takes the name, but a 
 
 test "lying isn't enough for marks: the move has to be exactly right" {
   var evening = mystery()
-  evening.play_until(2)
+  play_until(edit evening, 2)
   evening.types("Ann", "accuse Bob backward")
   evening.types("Bob", "accuse Ann backward")
-  evening.play_until(11)
+  play_until(edit evening, 11)
   page = evening.reads("Cy")
   expect page.contains("marks Cy 0 Ann -1 Bob -1 Type start") and not page.contains("Pet")
 }
 
 test "marks separate robbers who tie for most bags, but don't beat a bag" {
   var evening = seven_accusations()
-  evening.play_until(11)
+  play_until(edit evening, 11)
   page = evening.reads("Di")
   expect page.contains("Ann and Bob have posted four bags each. Ann wins on marks.")
   expect page.count("Top of the class") == 1
@@ -926,10 +798,10 @@ test "marks separate robbers who tie for most bags, but don't beat a bag" {
 
 test "robbers who are level on marks too share the win, even below 0" {
   var evening = mystery()
-  evening.play_until(2)
+  play_until(edit evening, 2)
   evening.types("Ann", "accuse Bob backward")
   evening.types("Bob", "accuse Ann backward")
-  evening.play_until(11)
+  play_until(edit evening, 11)
   page = evening.reads("Cy")
   expect page.contains("Ann and Bob have posted four bags each, and share the win.")
   expect page.count("Top of the class") == 2 and not page.contains("on marks")
@@ -971,14 +843,14 @@ test "working has the rounds that a robber missed, and changes nothing" {
   evening.types("Cy", "forward")
   evening.arrive("Ann", ticket)
   evening.types("Ann", "backward")
-  deadline = evening.party.heist?.deadline
+  deadline = evening.deadline()
   _ = tasks.sleep(5s)
 
   page = evening.asks("Ann", "working")
   expect page.contains("Ann hugs them.") and page.contains(" 4 + 4 = 8\n")
   expect page.ends_with("\nYou can still accuse in exercise 1.\n")
   expect evening.asks("Ann", "working") == page
-  expect evening.game().hand(0).choice == :backward and evening.party.heist?.deadline == deadline
+  expect evening.game().hand(0).choice == :backward and evening.deadline() == deadline
 
   evening.types("Ann", "accuse Cy forward")
   expect evening.asks("Ann", "working").ends_with("in every exercise so far.\n")
@@ -990,7 +862,7 @@ test "working is refused in private between games, and until an exercise has bee
     evening.expect_refusal("Ann", "working", :not_started)
     evening.types("Ann", "start")
     evening.expect_refusal("Ann", "working", :no_working_yet)
-    evening.play_until(11)
+    play_until(edit evening, 11)
   }
 }
 
@@ -1094,8 +966,6 @@ test "all that's said of accusations fits in 80 columns, even with the widest na
   }
 }
 
-fn Evening.scores(edit self, who: Str) -> List<Text> { rows_in(@asks(who, "scores")) }
-
 test "the scores are refused in private until a game starts, are in the help, and aren't a name" {
   var evening = gather(3)
   evening.expect_refusal("Ann", "scores", :no_scores_yet)
@@ -1109,8 +979,8 @@ test "the scores are refused in private until a game starts, are in the help, an
 
 test "the scores take in the game that's being played, which goes on as it was" {
   var evening = mystery()
-  evening.play_until(7)
-  deadline = evening.party.heist?.deadline
+  play_until(edit evening, 7)
+  deadline = evening.deadline()
   _ = tasks.sleep(5s)
   expect evening.asks("Cy", "SCORES") == """
 
@@ -1127,7 +997,7 @@ test "the scores take in the game that's being played, which goes on as it was" 
     """
 
   expect evening.game().hand(each(0, 1, 2)).choice is none
-  expect evening.party.heist?.deadline == deadline
+  expect evening.deadline() == deadline
 }
 
 test "until midnight the scores mark no accusation, and a watcher's row goes if they do" {
@@ -1143,7 +1013,7 @@ test "until midnight the scores mark no accusation, and a watcher's row goes if 
 
 test "a shared win counts in full, and a row keeps its first spelling" {
   var evening = mystery()
-  evening.play_until(11)
+  play_until(edit evening, 11)
   expect evening.scores("Cy") == ["Ann 1 1 4 0", "Bob 1 1 4 0", "Cy 1 0 0 0"]
   expect not evening.asks("Cy", "scores").contains("midnight")
 
@@ -1159,7 +1029,7 @@ const first_scores: List<Text> = ["Ann 1 1 4 2", "Bob 1 0 4 -1", "Di 0 0 0 9", "
 
 test "wins and marks join the scores at midnight, and stay when a watcher leaves" {
   var evening = seven_accusations()
-  evening.play_until(11)
+  play_until(edit evening, 11)
   expect evening.scores("Di") == first_scores
   evening.types("Ann", "answers")
   expect evening.scores("Ann") == first_scores
@@ -1171,9 +1041,9 @@ test "wins and marks join the scores at midnight, and stay when a watcher leaves
 fn second_game() -> Evening {
   for seed in 0..100 {
     var evening = seven_accusations()
-    evening.play_until(11)
+    play_until(edit evening, 11)
     evening.leaves("Di")
-    evening.party.rng = random.new(seed)
+    reseed(edit evening.party, seed)
     evening.types("Ann", "start")
     for _ in 0..2 { evening.everybody_types("hug") }
     if evening.game().board.names[0] == "Cy" { return evening }
@@ -1201,7 +1071,7 @@ test "a game that's replaced drops out of the scores, and stand-ins have rows" {
 
 test "a replaced game or a struck-out accusation doesn't fix a spelling" {
   var evening = mystery()
-  evening.play_until(2)
+  play_until(edit evening, 2)
   evening.arrive("DI", "DI")
   evening.types("DI", "accuse Cy forward")
   for name in ["Ann", "Bob", "Cy", "DI"] { evening.leaves(name) }
@@ -1218,7 +1088,7 @@ test "a replaced game or a struck-out accusation doesn't fix a spelling" {
 test "a game that ran to midnight with nobody connected is in the scores" {
   var evening = mystery()
   for name in ["Ann", "Bob", "Cy"] { evening.leaves(name) }
-  while evening.party.alarm() is some(at) { evening.party.advance(at) }
+  evening.wait_until_midnight()
   evening.arrive("Di", "Di")
   expect evening.scores("Di") == ["Ann 1 1 4 0", "Bob 1 0 0 0", "Cy 1 0 0 0"]
 }
@@ -1235,10 +1105,10 @@ test "the scores show twenty rows, and say how many more there are" {
   (watchers, more) = each((17, ""), (18, "is one more name,"), (22, "are five more names,"))
   names = List.filled_by(watchers, at => "W{(at + 1).zero_pad(2)}")
   var evening = mystery()
-  evening.play_until(2)
+  play_until(edit evening, 2)
   evening.watchers_accuse(names)
   expect evening.asks("Cy", "scores").contains(more)
-  evening.play_until(11)
+  play_until(edit evening, 11)
 
   page = evening.asks("Cy", "scores")
   var rows: List<Text> = ["Ann 1 1 4 0", "Bob 1 1 4 0"]
@@ -1250,7 +1120,7 @@ test "the scores show twenty rows, and say how many more there are" {
 test "the scores fit in 80 columns, even with the widest names" {
   letter = each("W", "李")
   var evening = mystery()
-  evening.play_until(10)
+  play_until(edit evening, 10)
   evening.watchers_accuse(List.filled_by(20, at => "{letter.repeat(15)}{Char(u8('a' + at))}"))
   expect evening.asks("Cy", "scores").lines().all(line => unicode.display_width(line) <= 80)
 }
@@ -1321,6 +1191,6 @@ test "whoever comes and goes, as few stand-ins as can be have a name that a gues
       expect stand_ins.count(own => given.has(own)) == max(stand_ins.size - unused, 0)
     }
 
-    while evening.party.alarm() is some(at) { evening.party.advance(at) }
+    evening.wait_until_midnight()
   }
 }
