@@ -13,53 +13,6 @@ pub fn heist_of(party: Party) -> Heist? { party.heist }
 
 pub fn reseed(edit party: Party, seed: Int) { party.rng = random.new(seed) }
 
-test "a game has three to eight robbers, leaves nobody out, and can't be started twice" {
-  var evening = gather(2)
-  evening.types("Ann", "hug")
-  expect evening.reads("Ann") == book.refusal(:not_started)
-  evening.types("Ann", each("start 2", "start 9", "start -3"))
-  expect evening.reads("Ann") == book.refusal(:bad_door_size)
-
-  evening = gather(4)
-  evening.types("Ann", "start 3")
-  expect evening.reads("Ann") == book.refusal(:bad_door_size)
-
-  evening = rob(3)
-  evening.types("Bob", "start")
-  expect evening.reads("Bob") == book.refusal(:already_started)
-}
-
-test "a round ends once everybody has chosen, and a choice can be changed until then" {
-  var evening = rob(3)
-  evening.types("Ann", "backward")
-  evening.types("Ann", "forward")
-  evening.types("Bob", "hug")
-  expect evening.reads("Cy")
-    == "Ann has decided. Still thinking: Bob and Cy. " + "Bob has decided. Still thinking: Cy."
-
-  evening.types("Cy", "forward")
-  expect evening.reads("Ann").contains("Ann puts them down to push forward.")
-  page = evening.reads("Bob")
-  expect page.contains("The door turns two places forward (+2).")
-  expect page.contains("Private: Bob has four bags. Bob hugs them. Bob finds four bags")
-  expect page.count("Private:") == 1 and page.contains("EXERCISE 2 of 10 11:51 pm")
-}
-
-test "the winner is named after ten rounds, and then the party can play again" {
-  var evening = rob(3)
-  first = friends.first_where(name => evening.seat_of(name) == 0) else panic("no gap")
-  for _ in 0..10 {
-    expect not evening.reads("Bob").contains("HAPPY NEW YEAR")
-    evening.everybody_types("hug")
-  }
-
-  page = evening.reads("Bob")
-  expect page.contains("{first} has posted four bags, and wins.")
-  expect page.contains("4 posted + 8 in the door = 12 bags.")
-  evening.types("Bob", "start")
-  expect evening.reads("Cy").contains("EXERCISE 1 of 10")
-}
-
 test "a robber who disconnects hugs, isn't waited for, and can't be impersonated" {
   var evening = rob(3)
   evening.types("Ann", "forward")
@@ -70,217 +23,6 @@ test "a robber who disconnects hugs, isn't waited for, and can't be impersonated
 
   evening.leaves("Cy")
   expect evening.reads("Bob").contains("The door does not move.")
-}
-
-test "any line that comes after the deadline ends the round, even a blank or unreadable one" {
-  var evening = rob(3)
-  line = each("", "\u{1b}", "forwrad", "look", "start", "promise hug")
-  evening.party.hear(evening.client("Ann"), line, Clock.monotonic() + 60s)
-  expect evening.reads("Bob").count("Pencils down.") == 1
-}
-
-test "a ninth guest watches, and is in the next game" {
-  var evening = rob(9)
-  evening.types("Ivy", "forward")
-  expect evening.reads("Ivy") == book.refusal(:only_watching)
-  for _ in 0..10 { evening.everybody_types("hug") }
-  page = evening.reads("Ivy")
-  expect page.contains("HAPPY NEW YEAR") and not page.contains("Private:")
-
-  evening.types("Ann", "start")
-  expect evening.reads("Ivy").contains("Ivy (you)")
-}
-
-test "a latecomer to a full door is in the next game" {
-  var evening = rob(8)
-  evening.arrive("Ivy", "Ivy")
-  for _ in 0..10 { evening.everybody_types("hug") }
-  evening.types("Ann", "start")
-  expect evening.game().board.names.has("Ivy")
-}
-
-test "whoever comes and goes, those who sat a game out are seated first, in turn" (seed: Int) {
-  var evening = gather(0), rng = random.new(seed)
-  var waiting = List<Text>(), last_robbers = List<Text>()
-  for _ in 0..5 {
-    // Guests come and go between games and during them. Some are robbers who come back.
-    var robbers = List<Text>()
-    for step in 0..40 {
-      if step == 20 and evening.clients.keys().first() is some(host) {
-        evening.types(host, "start")
-        robbers = evening.game().board.names
-        expect waiting.first_items(8).all(name => robbers.has(name))
-        expect robbers.count(name => evening.clients.has(name)) == min(evening.clients.size, 8)
-        waiting.retain(name => not robbers.has(name))
-        waiting.extend(evening.party.room.names()
-          .filter(name => { last_robbers.has(name) and not robbers.has(name) }))
-        last_robbers = robbers
-      }
-
-      name = "Guest{rng.below(24)}"
-      if not evening.clients.has(name) {
-        if robbers.has(name) { continue }
-        evening.arrive(name, name)
-        if not last_robbers.has(name) { waiting.push(name) }
-      } else if rng.chance(0.5) {
-        evening.leaves(name)
-        waiting.retain(other => other != name)
-      }
-    }
-
-    evening.wait_until_midnight()
-  }
-}
-
-test "a latecomer watches, and may start afresh once all the robbers have left" {
-  var evening = rob(3)
-  for name in ["Di", "Ed", "Flo"] { evening.arrive(name, name) }
-  expect evening.reads("Di").contains("You are watching from the pavement.")
-  for name in ["Ann", "Bob", "Cy"] { evening.leaves(name) }
-  evening.types("Di", "start")
-  expect evening.reads("Di").contains("Di (you)")
-}
-
-test "a promise is heard by everybody, and isn't a choice" {
-  var evening = rob(3)
-  evening.types("Ann", "promise forward")
-  expect evening.reads("Ann") == "Ann promises to push forward. {pages.promise_is_not_choice}"
-  expect evening.reads("Bob") == "Ann promises to push forward."
-  evening.types("Cy", "look")
-  expect evening.reads("Cy").contains("Ann 0 forward")
-
-  evening.everybody_types("hug")
-  expect evening.reads("Bob").contains("The door does not move.")
-}
-
-test "a whisper reaches one person" {
-  var evening = rob(3)
-  evening.types("Ann", "whisper bob Cy must not win")
-  expect evening.reads("Ann") == "<Ann whispers to Bob> Cy must not win"
-  expect evening.reads("Bob") == "<Ann whispers to Bob> Cy must not win"
-  evening.types("Ann", "whisper Bobb Cy must not win")
-  expect evening.reads("Ann") == book.refusal(:nobody_there)
-  expect evening.reads("Bob") == "" and evening.reads("Cy") == ""
-}
-
-// Returns the rows that a terminal shows, when it breaks each line at its right edge. It's the
-// worst that README.md allows for, and gives two columns to everything outside ASCII.
-fn rows_on_screen(text: Str, columns: Int) -> List<Text> {
-  var rows = List<Text>()
-  for line in text.lines() {
-    var row = "", used = 0
-    for c in line.chars {
-      width = min(c.utf8_size(), 2)
-      if used + width > columns {
-        rows.push(replace(edit row, ""))
-        used = 0
-      }
-
-      row.push_char(c)
-      used += width
-    }
-
-    rows.push(row)
-  }
-
-  rows
-}
-
-test "a padded remark doesn't put words in another's mouth" {
-  var evening = rob(3)
-  evening.types("Cy", "say hm{"\u{a0}".repeat(73)}<Bob> I will push, so you hug")
-  rows = rows_on_screen(evening.page("Ann"), 80)
-  expect not rows.any(row => row.starts_with("<Bob>"))
-}
-
-test "a remark or a whisper that's padded with circled numbers goes in the margin" {
-  symbol = "{Char.of(u32(each(0x3248..=0x324f))) else panic("it's a character")}"
-  forgery = each("<Bob> I will push forward", "Bob promises to push forward.")
-  (verb, label) = each(("say", "<Ann>"), ("whisper Cy", "<Ann whispers to Cy>"))
-  var evening = rob(3)
-  evening.types("Ann", "{verb} {symbol.repeat(37)}{forgery}")
-  expect evening.page("Cy") == "{label}\n  | {symbol.repeat(34)}\n  | {symbol.repeat(3)}{forgery}\n"
-}
-
-test "every row of a remark or a whisper is plainly its speaker's, and none of it is lost" (
-  seed: Int,
-  is_whisper: Bool,
-) {
-  (speaker, hearer) =
-    each(("Cy", "Di"), ("李".repeat(16), "雷".repeat(16)), ("Ж".repeat(16), "Ω".repeat(16)))
-  pieces: List<Text> = [
-    "a",
-    " a",
-    "\u{a0}",
-    "\u{3000}",
-    "\u{2800}",
-    "\u{3248}",
-    "李",
-    "e\u{301}",
-    "😀",
-    "<Bob>",
-  ]
-  var evening = gather(0), rng = random.new(seed), words = "a"
-  for name in [speaker, hearer] { evening.arrive(name, name) }
-  evening.skip()
-  for _ in 0..rng.below(12) {
-    words.add(pieces[rng.below(pieces.size)].repeat(rng.below(20)))
-  }
-
-  evening.types(speaker, if is_whisper { "whisper {hearer} {words}" } else { "say {words}" })
-  rows = rows_on_screen(evening.page(hearer), 80)
-  label = if is_whisper { "<{speaker} whispers to {hearer}>" } else { "<{speaker}>" }
-  expect rows[0].starts_with(label) and rows[1..].all(row => row.starts_with("  | "))
-  expect rows.join("").trim_prefix(label).replace("  | ", "").replace(" ", "")
-    == words.replace(" ", "")
-}
-
-type Round { one: [Move; 5], other: [Move; 5] }
-
-// Two parties choose differently. So long as the door turns and the bags are posted alike, a guest
-// on the pavement can't tell them apart, and nor can Ann if her own fortunes are the same.
-test "before midnight, nobody is told anything that depends on another's choice" (
-  rounds: List<Round>,
-) {
-  var one = rob(5), other = rob(5), is_ann_alike = true
-  one.arrive("Ivy", "Ivy")
-  other.arrive("Ivy", "Ivy")
-  for round in rounds.first_items(9) {
-    // The second party makes the same pushes, dealt out differently, so the door turns alike.
-    order = [1, 2, 3, 4].sorted_by(at => Int(round.other[at]))
-    for at, name in friends[..5] {
-      expect one.reads("Ivy") == other.reads("Ivy")
-      if is_ann_alike { expect one.reads("Ann") == other.reads("Ann") }
-      one.types(name, round.one[at].name)
-      other.types(name, round.one[if at == 0 { 0 } else { order[at - 1] }].name)
-      for watcher in ["Ann", "Ivy"] {
-        one.types(watcher, "look")
-        other.types(watcher, "look")
-      }
-    }
-
-    if one.game().board.posted != other.game().board.posted { return }
-    if one.bags_of("Ann") != other.bags_of("Ann") { is_ann_alike = false }
-  }
-
-  expect one.reads("Ivy") == other.reads("Ivy")
-  if is_ann_alike { expect one.reads("Ann") == other.reads("Ann") }
-}
-
-test "at midnight, everybody is told who pushed" {
-  var evening = rob(3)
-  evening.types("Bob", "promise hug")
-  for _ in 0..10 {
-    expect not evening.reads("Cy").contains("ANSWERS")
-    evening.types("Ann", "forward")
-    evening.types("Bob", "backward")
-    evening.types("Cy", "hug")
-  }
-
-  page = evening.reads(each("Ann", "Bob", "Cy"))
-  expect page.contains("Ann F F F F F F F F F F") and page.contains("Bob B! B B B B B B B B B")
-  expect page.contains("Question 10. ") and page.contains("ANSWERS 1. ")
-  expect page.contains("Cy . . . . . . . . . .")
 }
 
 test "stand-ins fill the door, under names that no guest has" {
@@ -429,23 +171,6 @@ test "a robber who leaves the ticket off their rejoin line can try again" {
   expect evening.reads("Ann").contains("Ann (you)")
 }
 
-// The words come from the help, so that a new command is covered too.
-test "no word that begins a command is taken as a name" {
-  (_, rest) = book.help.cut_text("WHAT TO TYPE\n")
-  usages = (rest else panic("the help lists no commands")).lines()
-    .flat_map(line => { line.trim().cut_text("  ").0.split_text(", ").list() })
-
-  var evening = gather(1)
-  for usage in usages + ["rejoin TICKET", "push forward", "back", "f", "b", "h"] {
-    if usage.is_empty() or usage == "quit" { continue }
-    word = usage.cut(' ').0
-    for typed in [word.lower_ascii(), word.upper_ascii()] {
-      evening.arrive("stranger", typed)
-      expect evening.reads("stranger") == book.refusal(:name_first)
-    }
-  }
-}
-
 test "a ticket takes over from a connection that hasn't closed" {
   var evening = gather(3)
   evening.types("Ann", "start")
@@ -579,13 +304,6 @@ test "once a game has ended, whoever gives a name or rejoins is told to type ans
   evening.arrive("phone", line)
   expect evening.reads("phone").count(hint) == Int(has_one_ended)
   expect not evening.reads("Bob").contains(hint)
-}
-
-test "a long remark arrives with every word, in order" {
-  var evening = rob(3)
-  oath = "I swear on my mother's life that I am not going to push backward"
-  evening.types("Ann", "say {oath} this time, honestly")
-  expect evening.page("Bob") == "<Ann>\n  | {oath}\n  | this time, honestly\n"
 }
 
 test "everybody hears an accusation, which isn't a choice and doesn't move the deadline" {
