@@ -15,6 +15,12 @@ fn send(connection: Str, text: Str) -> Text {
 
 fn receive(connection: Str) -> Text { send(connection, "") }
 
+// Waits until a checkpoint's time, if that's still to come, and returns what has arrived.
+fn receive_at(ms: Int, connection: Str) -> Text {
+  wait(Duration.from_ms(max(ms - checkpoint().at, 0)))
+  write_bytes(connection, "", 1ms).bytes().utf8_lossy()
+}
+
 // Connects each player under their name, and reads all that they're told about it.
 fn arrive(names: [Str]) {
   for name in names { _ = send(name, "{name}\n") }
@@ -34,6 +40,16 @@ test "friends give their names, chat and leave" with scenarios {
 
     expect write_bytes("Bob", "quit\nsay too late\n", 1s).is_closed()
     expect receive("Ann") == "Bob has left.\n"
+  })
+}
+
+test "a newcomer who quits in place of giving a name is closed, and nobody is told" with scenarios {
+  with_server(() => {
+    arrive(["Ann", "Bob"])
+    _ = receive("newcomer")
+    reply = write_bytes("newcomer", "quit\n", 1s)
+    expect reply.bytes().utf8_lossy() == "You may close your book.\n" and reply.is_closed()
+    expect receive("Ann") == "" and receive("Bob") == ""
   })
 }
 
@@ -237,6 +253,27 @@ test "a silent robber is reminded, and hugs when the minute is up" with scenario
     page = receive("Cy")
     expect page.contains("The door turns one place forward") and page.contains("Cy hugs them.")
     expect not receive("Bob").contains("Ten seconds left.")
+  })
+}
+
+test "the undecided are reminded only if rounds are longer than ten seconds" with scenarios {
+  seconds = each(10, 11)
+  reminder = "Ten seconds left. A blank answer will be marked as a hug.\n"
+  settings: List<Text> = ["--listen", "127.0.0.1:8090", "--thinking-time", "{seconds}s"]
+  scenarios.run(main, settings: settings, () => {
+    names = ["Ann", "Bob", "Cy"]
+    arrive(names)
+    began = checkpoint().at
+    _ = send("Ann", "start\nforward\n")
+    for name in names { _ = receive_at(began, name) }
+    for name in names { expect receive_at(began + 700, name) == "" }
+    for name in names {
+      expect receive_at(began + 1100, name)
+        == if seconds == 11 and name != "Ann" { reminder } else { "" }
+    }
+
+    for name in names { expect receive_at(began + 1000 * seconds - 300, name) == "" }
+    expect receive_at(began + 1000 * seconds + 100, "Ann").contains("Pencils down.")
   })
 }
 

@@ -236,6 +236,22 @@ def send_an_endless_line():
     raise AssertionError("the server read 200 MB of one line in two seconds")
 
 
+def fail_to_start():
+    """A bad option exits with 2. The port is in use, so good ones exit with 1."""
+    def run(*options):
+        command = [os.environ["PROGRAM"], *options]
+        return subprocess.run(command, capture_output=True, text=True, timeout=20)
+
+    listen = ["--listen", f"127.0.0.1:{PORT}"]
+    for thinking_time in ["0s", "25h"]:
+        ended = run(*listen, "--thinking-time", thinking_time)
+        assert ended.returncode == 2 and "has to be from 1s to 24h" in ended.stderr, ended
+    assert run().returncode == 2
+    assert run(*listen).returncode == 1
+
+
+with server():
+    fail_to_start()
 with server():
     play_a_full_door()
 with server():

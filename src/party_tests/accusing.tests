@@ -3,7 +3,7 @@ import tasks
 import unicode
 import ../book { Refusal }
 import ../reading { rejoin_line }
-import ./evening { friends, gather }
+import ./evening { friends, gather, rob }
 import ./mystery { mystery, play_until }
 
 test "after the first exercise of each game, everybody is told once how to accuse" {
@@ -59,6 +59,24 @@ test "nobody can be accused between games, or before an exercise has been played
   evening.expect_refusal("Ann", each("accuse Bob forward", "accuse Bob forward in 1"), :not_played)
   play_until(edit evening, 11)
   evening.expect_refusal("Ann", "accuse Bob forward", :not_started)
+}
+
+test "a promise that's changed at the last moment is the story, and exercise 10 can't be accused" {
+  var evening = rob(3)
+  evening.types("Ann", "promise forward")
+  for name in ["Bob", "Cy"] { evening.types(name, "hug") }
+  for line in ["promise backward", "backward"] { evening.types("Ann", line) }
+  evening.expect_refusal("Bob", "accuse Ann backward", :own_story)
+
+  for _ in 2..10 { evening.everybody_types("hug") }
+  expect evening.asks("Bob", "accuse Ann f in 10")
+    == "That exercise has not been played. Nobody has done anything in it.\n"
+  evening.everybody_types("hug")
+  page = evening.reads("Bob")
+  expect page.contains("Ann B . . . . . . . . .")
+  expect page.count("!") == page.count("! broke a promise")
+  expect evening.asks("Bob", "accuse Ann f in 10")
+    == "Nobody is stuck yet. Type start when everybody is here.\n"
 }
 
 test "a robber has one accusation for each exercise, even after rejoining, and anew each game" {

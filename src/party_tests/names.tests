@@ -18,3 +18,24 @@ test "no word that begins a command is taken as a name" {
     }
   }
 }
+
+test "a name is one word with a plain apostrophe, and is the same however its accent is typed" {
+  var evening = gather(0)
+  evening.arrive("Zoë", "Zoë")
+  evening.arrive("newcomer", "")
+  for name in ["Big Ron", "O\u{2019}Brien"] {
+    expect evening.asks("newcomer", name)
+      == "A name is one word of up to 16 letters. Write your name here:\n"
+  }
+
+  expect evening.asks("newcomer", "Zoe\u{308}") == "That name is taken. Write another here:\n"
+  evening.types("newcomer", "O'Brien")
+  expect evening.asks("newcomer", "look") == "Present: Zoë and O'Brien. Type start to begin.\n"
+}
+
+test "case does tell some Turkish and Greek names apart" {
+  (lower, upper) = each(("Aydın", "AYDIN"), ("Οδυσσέας", "ΟΔΥΣΣΕΑΣ"))
+  var evening = gather(0)
+  for name in [lower, upper] { evening.arrive(name, name) }
+  expect evening.asks(lower, "look") == "Present: {lower} and {upper}. Type start to begin.\n"
+}

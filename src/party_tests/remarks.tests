@@ -36,6 +36,16 @@ test "a whisper reaches one person" {
   expect evening.reads("Bob") == "" and evening.reads("Cy") == ""
 }
 
+test "a whisper to oneself arrives once" {
+  var evening = gather(2)
+  expect evening.asks("Ann", "whisper ann hello") == "<Ann whispers to Ann> hello\n"
+}
+
+test "a tab, a carriage return or a form feed becomes a space" {
+  var evening = gather(2)
+  expect evening.announces("Ann", "say one{each("\t", "\r", "\u{c}")}two") == "<Ann> one two\n"
+}
+
 test "a long remark arrives with every word, in order" {
   var evening = rob(3)
   oath = "I swear on my mother's life that I am not going to push backward"

@@ -19,6 +19,14 @@ test "a round ends once everybody has chosen, and a choice can be changed until 
   expect page.count("Private:") == 1 and page.contains("EXERCISE 2 of 10 11:51 pm")
 }
 
+test "a change of mind is noted in private, and only its robber's look shows it" {
+  var evening = rob(3)
+  evening.types("Ann", "f")
+  expect evening.asks("Ann", "b") == "Noted in secret: you will push backward.\n"
+  expect evening.asks("Ann", "look").ends_with("You mean to push backward.\n")
+  expect evening.asks("Bob", "look").ends_with("Type forward, backward or hug.\n")
+}
+
 test "any line that comes after the deadline ends the round, even a blank or unreadable one" {
   var evening = rob(3)
   line = each("", "\u{1b}", "forwrad", "look", "start", "promise hug")
