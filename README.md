@@ -193,7 +193,7 @@ Where the proofs stop:
   rows break. So it's only tested that no part of a remark can pass for another's.
 
 Only tested:
-- The wording and arithmetic of the pages. Every question and answer, the private workings, the table
+- The wording and arithmetic of the pages. Every question and answer, the private sums, the table
   of moves and the winners are checked on drawn games, against a model that acts the game out. So is
   what `working` and the answers print of the accusations and the marks, against a model of its own.
 - The rest of the scores: who has a row, its spelling, its games, wins and marks, the order, the first

@@ -3,31 +3,31 @@ import ./board { Board }
 import ./charges { Accusation }
 import ./door { Move, bags_each }
 import ./exercises { Exercise }
-import ./game { Working }
+import ./game { Truth }
 import ./marks { Score }
 import ./pages
 import ./prose { count, paragraph, signed }
 
 pub fn page(
   board: Board,
-  workings: [Working],
+  truths: [Truth],
   questions: [Exercise],
   accusations: [Accusation],
 ) -> Text {
   solutions = List.filled_by(questions.size, at => {
-    paragraph(questions[at].answer(workings[at]), "{at + 1}. ".pad_start(4))
+    paragraph(questions[at].answer(truths[at]), "{at + 1}. ".pad_start(4))
   })
 
   var parts: List<Text> = [
     prose.heading("ANSWERS"),
     solutions.join(""),
-    who_pushed(board, workings),
+    who_pushed(board, truths),
     "\n    F pushed forward   B pushed backward   . hugged   ! broke a promise",
-    school_reports(board, workings, accusations),
+    school_reports(board, truths, accusations),
   ]
   if not accusations.is_empty() {
-    parts.push(marked(board, workings, accusations))
-    parts.push(mark_book(marks.scores(board.names, accusations, workings)))
+    parts.push(marked(board, truths, accusations))
+    parts.push(mark_book(marks.scores(board.names, accusations, truths)))
   }
 
   parts.join("\n")
@@ -39,12 +39,12 @@ table letter(move: Move) -> Str {
   :hug      => "."
 }
 
-fn who_pushed(board: Board, workings: [Working]) -> Text {
-  var rows: List<List<Text>> = [row("exercise", List.filled_by(workings.size, at => "{at + 1}"))]
+fn who_pushed(board: Board, truths: [Truth]) -> Text {
+  var rows: List<List<Text>> = [row("exercise", List.filled_by(truths.size, at => "{at + 1}"))]
   for seat, name in board.names {
-    rows.push(row(name, List.filled_by(workings.size, at => {
-      mark = if workings[at].breaks_promise(board.reports[at], seat) { "!" } else { "" }
-      "{letter(workings[at].moves[seat])}{mark}"
+    rows.push(row(name, List.filled_by(truths.size, at => {
+      mark = if truths[at].breaks_promise(board.reports[at], seat) { "!" } else { "" }
+      "{letter(truths[at].moves[seat])}{mark}"
     })))
   }
 
@@ -56,21 +56,21 @@ fn row(label: Str, cells: [Text]) -> List<Text> { [label] + cells.map(cell => ce
 
 data Conduct { posted: Int, held: Int, pushes: Int, fibs: Int, is_winner: Bool }
 
-fn school_reports(board: Board, workings: [Working], accusations: [Accusation]) -> Text {
-  last = workings[workings.size - 1].after
-  winners = marks.winners(board.names, accusations, workings)
+fn school_reports(board: Board, truths: [Truth], accusations: [Accusation]) -> Text {
+  last = truths[truths.size - 1].after
+  winners = marks.winners(board.names, accusations, truths)
   var rows: List<List<Text>> = [["", "posted", "holding", "teacher's comment"]]
   seats = List.filled_by(board.names.size, at => at)
   for seat in seats.sorted_by(at => (-last.posted[at], not winners.has(at))) {
     var fibs = 0
-    for at, working in workings {
-      if working.breaks_promise(board.reports[at], seat) { fibs += 1 }
+    for at, truth in truths {
+      if truth.breaks_promise(board.reports[at], seat) { fibs += 1 }
     }
 
     conduct = Conduct {
       posted: last.posted[seat],
       held: last.held[seat],
-      pushes: workings.count(working => working.moves[seat] is not :hug),
+      pushes: truths.count(truth => truth.moves[seat] is not :hug),
       fibs,
       is_winner: winners.has(seat),
     }
@@ -96,14 +96,14 @@ fn comment(conduct: Conduct) -> Text {
 }
 
 // Lists each accusation under its exercise, as right or wrong.
-fn marked(board: Board, workings: [Working], accusations: [Accusation]) -> Text {
+fn marked(board: Board, truths: [Truth], accusations: [Accusation]) -> Text {
   var lines = List<Text>()
-  for exercise in 1..=workings.size {
+  for exercise in 1..=truths.size {
     its_own = accusations.filter(made => made.exercise == exercise)
     if not its_own.is_empty() { lines.push("\nAccusations in exercise {exercise}") }
     for made in its_own {
-      verdict = if marks.is_right(made, workings) { "Right" } else { "Wrong" }
-      earned = signed(marks.earned_by(made, workings))
+      verdict = if marks.is_right(made, truths) { "Right" } else { "Wrong" }
+      earned = signed(marks.earned_by(made, truths))
       lines.push(prose.sentence("{pages.charge(board, made)}. {verdict} ({earned}).", "    "))
     }
   }

@@ -17,8 +17,8 @@ test "the answers show every move, mark the broken promises and rank the robbers
   game.choose(1, :backward)
   while not game.board.is_over() { game.play_round() }
 
-  workings = game.answers() else panic("the answers are shut")
-  expect who_pushed(game.board, workings) == """
+  truths = game.answers() else panic("the answers are shut")
+  expect who_pushed(game.board, truths) == """
 
         exercise  1   2   3   4   5   6   7   8   9   10
         Maureen   B   .   .   .   .   .   .   .   .   .
@@ -26,7 +26,7 @@ test "the answers show every move, mark the broken promises and rank the robbers
         Di        .   F!  .   .   .   .   .   .   .   .
         the door  -1  0   0   0   0   0   0   0   0   0
     """
-  expect school_reports(game.board, workings, []) == """
+  expect school_reports(game.board, truths, []) == """
 
                  posted  holding  teacher's comment
         Colin         8        0  Top of the class. See me.
@@ -64,13 +64,13 @@ test "the whole page is true of robbers who act the game out" (
     questions.push(exercises.set(game.board, questions, edit rng))
   }
 
-  workings = game.answers() else panic("the answers are shut")
-  text = page(game.board, workings, questions, [])
+  truths = game.answers() else panic("the answers are shut")
+  text = page(game.board, truths, questions, [])
   lines = text.lines().map(one_line)
 
   // exercises.tests shows that an answer is true of the round that it's given.
   for at, question in questions {
-    expect one_line(text).contains(" {at + 1}. {question.answer(workings[at])} ")
+    expect one_line(text).contains(" {at + 1}. {question.answer(truths[at])} ")
   }
 
   expect not text.contains("Accusations") and not lines.has("marks")

@@ -3,7 +3,7 @@
 import random { Rng }
 import ./board { Board, Report }
 import ./door { Move, Seat, bags_each, stops_at, sum_of_pushes }
-import ./game { Working }
+import ./game { Truth }
 import ./pages { deed }
 import ./prose { bags, capital, count, list, signed }
 
@@ -88,22 +88,22 @@ pub fn Exercise.question(self) -> Text {
 }
 
 // Each answer can be read without turning back to its question.
-pub fn Exercise.answer(self, working: Working) -> Text {
+pub fn Exercise.answer(self, truth: Truth) -> Text {
   name = @names[@subject]
-  held = working.after.held
-  move = working.moves[@subject]
-  pushers = @who(seat => working.moves[seat] is not :hug)
+  held = truth.after.held
+  move = truth.moves[@subject]
+  pushers = @who(seat => truth.moves[seat] is not :hug)
   match @topic {
     :circle => "No closer to home. But everybody pushed, and gets a mark for effort."
     :friendship => "{name} had {bags(held[@subject])}. {@names[@follower()]}, the friend, had "
       + "{bags(held[@follower()])}."
-    :empty_hands => match dropped(working, @subject) {
+    :empty_hands => match dropped(truth, @subject) {
       0 => "{name} had no bags to put down, and only came for the fresh air."
-      else => "{name} put down {bags(dropped(working, @subject))} in order to go and post one. "
+      else => "{name} put down {bags(dropped(truth, @subject))} in order to go and post one. "
         + "{@names[@follower()]} would like to say thank you."
     }
     :promises => {
-      fibbers = @who(seat => working.breaks_promise(@report, seat))
+      fibbers = @who(seat => truth.breaks_promise(@report, seat))
       if fibbers.is_empty() { return "No promises were broken. This is not a misprint." }
       "{list(fibbers)} {if fibbers.size == 1 { "broke" } else { "each broke" }} a promise."
     }
@@ -118,8 +118,8 @@ pub fn Exercise.answer(self, working: Working) -> Text {
       "{list(pushers)} were pushing as hard as they could. The forces were equal and opposite."
     }
     :teamwork => {
-      helpers = @who(seat => working.moves[seat].push * @report.turn > 0)
-      hinderers = @who(seat => working.moves[seat].push * @report.turn < 0)
+      helpers = @who(seat => truth.moves[seat].push * @report.turn > 0)
+      hinderers = @who(seat => truth.moves[seat].push * @report.turn < 0)
       others = if hinderers.is_empty() { "Nobody" } else { list(hinderers) }
       "{list(helpers)} helped. {others} pushed the other way."
     }
@@ -130,7 +130,7 @@ pub fn Exercise.answer(self, working: Working) -> Text {
       "{list(richest)} had the most equal share, of {bags(held.max() else panic("no robbers"))}."
     }
     :polish => {
-      total = List.filled_by(@names.size, seat => dropped(working, seat)).sum()
+      total = List.filled_by(@names.size, seat => dropped(truth, seat)).sum()
       "{capital(bags(total))} touched the floor. The cleaner is {if total == 0 { "pleased" } else { "a witness" }}."
     }
     :customers => {
@@ -167,6 +167,6 @@ fn Exercise.who(self, matches: fn(Int) -> Bool) -> List<Text> {
   names
 }
 
-fn dropped(working: Working, seat: Int) -> Int {
-  if working.moves[seat] is :hug { 0 } else { working.before.held[seat] }
+fn dropped(truth: Truth, seat: Int) -> Int {
+  if truth.moves[seat] is :hug { 0 } else { truth.before.held[seat] }
 }

@@ -62,8 +62,8 @@ test "any game gets ten questions and answers, and no topic twice running" (
     set_so_far.push(exercise)
   }
 
-  for at, working in game.answers() else panic("the answers are shut") {
-    expect set_so_far[at].answer(working).ends_with(".")
+  for at, truth in game.answers() else panic("the answers are shut") {
+    expect set_so_far[at].answer(truth).ends_with(".")
   }
 }
 
@@ -161,7 +161,7 @@ fn expect_true_exercises(robbers: Headcount, plays: [Play]) {
   for play in plays { scenes.push(play_both(edit game, edit places, play)) }
   while not game.board.is_over() { game.play_round() }
 
-  workings = game.answers() else panic("the answers are shut")
+  truths = game.answers() else panic("the answers are shut")
   for at, scene in scenes {
     report = game.board.reports[at]
     for topic in Topic.all {
@@ -171,7 +171,7 @@ fn expect_true_exercises(robbers: Headcount, plays: [Play]) {
         expect exercise.fits() == (question is not none)
         facts = question else continue
         expect exercise.question().contains(facts)
-        expect exercise.answer(workings[at]).starts_with(true_answer(topic, subject, scene))
+        expect exercise.answer(truths[at]).starts_with(true_answer(topic, subject, scene))
       }
     }
   }

@@ -3,10 +3,10 @@
 import ./board { Board, Report, rounds }
 import ./door { Door, Move, Seat, max_robbers, min_robbers, sum_of_pushes }
 
-// What really happened in a round.
-pub data Working { moves: List<Move>, before: Door, after: Door }
+// What really happened in a round. It's secret until midnight.
+pub data Truth { moves: List<Move>, before: Door, after: Door }
 
-pub fn Working.breaks_promise(self, report: Report, seat: Int) -> Bool {
+pub fn Truth.breaks_promise(self, report: Report, seat: Int) -> Bool {
   report.promises[seat] is some(promised) and promised != @moves[seat]
 }
 
@@ -14,7 +14,7 @@ pub fn Working.breaks_promise(self, report: Report, seat: Int) -> Bool {
 pub data Hand { bags: Int, choice: Move? }
 pub data Slip { move: Move, had: Int, has: Int }
 
-fn Working.slip(self, seat: Seat) -> Slip {
+fn Truth.slip(self, seat: Seat) -> Slip {
   Slip { move: @moves[seat], had: @before.held[seat], has: @after.held[seat] }
 }
 
@@ -22,23 +22,23 @@ pub type Game {
   pub readonly board: Board,
   door: Door,
   choices: List<Move?>,
-  workings: List<Working> = [],
+  truths: List<Truth> = [],
 }
   claim @board.names.size == @door.held.size and @choices.size == @door.held.size
   claim @board.promises.size == @door.held.size
-  claim @workings.size == @board.reports.size and @workings.size <= rounds
-  claim every working in @workings {
-    working.moves.size == @choices.size
-      and working.before.held.size == @choices.size
-      and working.after.held.size == @choices.size
+  claim @truths.size == @board.reports.size and @truths.size <= rounds
+  claim every truth in @truths {
+    truth.moves.size == @choices.size
+      and truth.before.held.size == @choices.size
+      and truth.after.held.size == @choices.size
   }
   // The board tells the truth.
   claim @board.posted == @door.posted and @board.at_gap == @door.at_gap
-  claim if @workings.last() is some(latest) { latest.after.posted == @door.posted }
+  claim if @truths.last() is some(latest) { latest.after.posted == @door.posted }
 
 pub fn Game.new(names: [Text]) -> Game {
   require min_robbers <= names.size <= max_robbers
-  claim result.workings.is_empty() and result.choices.all(choice => choice is none)
+  claim result.truths.is_empty() and result.choices.all(choice => choice is none)
 
   Game {
     board: Board.new(names),
@@ -83,8 +83,7 @@ pub fn Game.play_round(edit self) {
 
   // Each robber does what they chose, or hugs if they didn't, and that's what is written down.
   claim @door == turned(old @door, moves_made)
-  claim @workings
-    == old @workings + [Working { moves: moves_made, before: old @door, after: @door }]
+  claim @truths == old @truths + [Truth { moves: moves_made, before: old @door, after: @door }]
 
   // No choice carries over to the next round.
   claim every choice in @choices { choice is none }
@@ -95,7 +94,7 @@ pub fn Game.play_round(edit self) {
   moves = @choices.map(choice => choice else :hug)
   after = turned(@door, moves)
   did_post = after.posted[after.at_gap] > @door.posted[after.at_gap]
-  @workings.push(Working { moves, before: @door, after })
+  @truths.push(Truth { moves, before: @door, after })
   @board = @board.after(sum_of_pushes(moves), did_post)
   @door = after
   @choices = List.filled(moves.size, none)
@@ -123,10 +122,10 @@ pub spec fn Game.has_same_hand(self, other: Game, seat: Int) -> Bool {
 pub spec fn Game.has_same_slips(self, other: Game, seat: Int) -> Bool {
   opaque
 
-  @workings.size == other.workings.size and every at, working in @workings {
-    working.moves.get(seat) == other.workings[at].moves.get(seat)
-      and working.before.held.get(seat) == other.workings[at].before.held.get(seat)
-      and working.after.held.get(seat) == other.workings[at].after.held.get(seat)
+  @truths.size == other.truths.size and every at, truth in @truths {
+    truth.moves.get(seat) == other.truths[at].moves.get(seat)
+      and truth.before.held.get(seat) == other.truths[at].before.held.get(seat)
+      and truth.after.held.get(seat) == other.truths[at].after.held.get(seat)
   }
 }
 
@@ -153,14 +152,14 @@ pub spec fn Game.has_same_past(self, before: Game) -> Bool {
   @board.names == before.board.names
     and @board.reports == before.board.reports
     and @door == before.door
-    and @workings == before.workings
+    and @truths == before.truths
 }
 
 // One more round has been written down, and the earlier ones are as they were.
 pub spec fn Game.is_one_round_after(self, before: Game) -> Bool {
   opaque
 
-  @workings.last() is some(latest) and @workings == before.workings + [latest]
+  @truths.last() is some(latest) and @truths == before.truths + [latest]
 }
 
 pub spec fn Game.is_untouched(self, before: Game, seat: Int) -> Bool {
@@ -174,11 +173,11 @@ pub spec fn Game.respects(self, before: Game, seat: Int) -> Bool {
   choice = before.choices.get(seat) else return true
   promise = before.board.promises[seat]
   if @board.names != before.board.names { return false }
-  played = before.workings.size
-  if @workings.size == played { return @is_untouched(before, seat) }
+  played = before.truths.size
+  if @truths.size == played { return @is_untouched(before, seat) }
 
-  @workings.size == played + 1
-    and @workings[played].moves.get(seat) == (choice else :hug)
+  @truths.size == played + 1
+    and @truths[played].moves.get(seat) == (choice else :hug)
     and @board.reports[played].promises.get(seat) == some(promise)
     and @choices[seat] is none
     and @board.promises[seat] is none
@@ -195,27 +194,27 @@ pub fn Game.hand(self, seat: Seat) -> Hand {
 }
 
 // Returns none before the first round has been played.
-pub fn Game.slip(self, seat: Seat) -> Slip? { (try @workings.last()).slip(seat) }
+pub fn Game.slip(self, seat: Seat) -> Slip? { (try @truths.last()).slip(seat) }
 
 // Returns one for each round that has been played.
 pub fn Game.slips(self, seat: Seat) -> List<Slip> {
   require seat < @board.names.size
   claim never panics
-  claim result.size == @workings.size
+  claim result.size == @truths.size
   claim every at, slip in result {
-    @workings[at].moves.get(seat) == slip.move
-      and @workings[at].before.held.get(seat) == slip.had
-      and @workings[at].after.held.get(seat) == slip.has
+    @truths[at].moves.get(seat) == slip.move
+      and @truths[at].before.held.get(seat) == slip.had
+      and @truths[at].after.held.get(seat) == slip.has
   }
 
-  @workings.map(working => working.slip(seat))
+  @truths.map(truth => truth.slip(seat))
 }
 
 // The back of the book stays shut until midnight, and then has every round in it.
-pub fn Game.answers(self) -> List<Working>? {
+pub fn Game.answers(self) -> List<Truth>? {
   claim (result is none) == (@board.reports.size < rounds)
-  claim if result is some(workings) { workings == @workings and workings.size == rounds }
-  claim if result is some(workings) { workings[rounds - 1].after.posted == @board.posted }
+  claim if result is some(truths) { truths == @truths and truths.size == rounds }
+  claim if result is some(truths) { truths[rounds - 1].after.posted == @board.posted }
 
-  if @board.is_over() { @workings } else { none }
+  if @board.is_over() { @truths } else { none }
 }

@@ -164,11 +164,11 @@ pub fn Heist.show_working(self, edit room: Room, guest: Guest) {
   }
 
   if @game.board.reports.is_empty() { fail Refusal.no_working_yet }
-  room.tell(guest, @evidence(guest))
+  room.tell(guest, @working(guest))
 }
 
 // All that a guest may know of the rounds that have been played.
-fn Heist.evidence(self, guest: Guest) -> Text {
+fn Heist.working(self, guest: Guest) -> Text {
   own = @seat_of(guest.name).map(seat => pages.Own { seat, slips: @game.slips(seat) })
   pages.working(@game.board, @charges, guest.name, own)
 }
@@ -345,7 +345,7 @@ pub fn Heist.advance(edit self, edit room: Room, now: MonotonicTime) {
         room.mail.sent_to(guest.client) == with_round(
           (old room).mail.sent_to(guest.client),
           @outcome(),
-          @private_working(guest),
+          @private_sum(guest),
           @question(),
           @hint(),
           @view(guest, now),
@@ -472,7 +472,7 @@ fn Heist.narrate(self, edit room: Room, now: MonotonicTime) {
     room.mail.sent_to(guest.client) == with_round(
       (old room).mail.sent_to(guest.client),
       @outcome(),
-      @private_working(guest),
+      @private_sum(guest),
       @question(),
       @hint(),
       @view(guest, now),
@@ -483,7 +483,7 @@ fn Heist.narrate(self, edit room: Room, now: MonotonicTime) {
   claim if @ending() is some(ending) { has_read_out(room, ending) }
 
   room.tell_everyone(@outcome())
-  room.tell_each(guest => @private_working(guest))
+  room.tell_each(guest => @private_sum(guest))
   room.tell_everyone(@question())
   if @hint() is some(hint) { room.tell_everyone(hint) }
 
@@ -506,10 +506,10 @@ pub fn Heist.ending(self) -> Text? {
       and every seat in winners { board.posted.all(bags => bags <= board.posted[seat]) }
   }
 
-  workings = try @game.answers()
+  truths = try @game.answers()
   accusations = @charges.accusations.value
-  verdict = pages.midnight(@game.board, marks.winners(@game.board.names, accusations, workings))
-  "{verdict}\n{answers.page(@game.board, workings, @questions, accusations)}"
+  verdict = pages.midnight(@game.board, marks.winners(@game.board.names, accusations, truths))
+  "{verdict}\n{answers.page(@game.board, truths, @questions, accusations)}"
 }
 
 // What this game counts for in the evening's scores.
@@ -520,7 +520,7 @@ pub fn Heist.scores(self) -> List<Row> {
 
   accusations = @charges.accusations.value
   match @game.answers() {
-    some(workings) => scoreboard.at_midnight(@game.board, accusations, workings)
+    some(truths) => scoreboard.at_midnight(@game.board, accusations, truths)
     none => scoreboard.so_far(@game.board, accusations)
   }
 }
@@ -532,10 +532,10 @@ fn Heist.last_report(self) -> Report {
 fn Heist.outcome(self) -> Text { pages.outcome(@game.board, @last_report()) }
 
 // Returns none for a guest who is only watching.
-fn Heist.private_working(self, guest: Guest) -> Text? {
+fn Heist.private_sum(self, guest: Guest) -> Text? {
   seat = try @seat_of(guest.name)
   slip = @game.slip(seat) else panic("a round has just been played")
-  pages.private_working(@game.board, @last_report(), seat, slip)
+  pages.private_sum(@game.board, @last_report(), seat, slip)
 }
 
 fn Heist.question(self) -> Text {

@@ -92,7 +92,7 @@ pub spec fn has_read_out(room: Room, ending: Str) -> Bool {
 spec fn with_round(
   sent: [List<u8>],
   outcome: Text,
-  working: Text?,
+  private_sum: Text?,
   question: Text,
   hint: Text?,
   view: Text,
@@ -100,7 +100,7 @@ spec fn with_round(
 ) -> [List<u8>] {
   opaque
 
-  asked = with_page(sent + [outcome.bytes], working) + [question.bytes]
+  asked = with_page(sent + [outcome.bytes], private_sum) + [question.bytes]
   with_page(with_page(asked, hint) + [view.bytes], accusation)
 }
 

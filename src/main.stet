@@ -21,8 +21,8 @@ claim never uses game.Game.hand except [
   heist.make_choices,
 ]
 
-claim never uses game.Game.slip except [heist.Heist.private_working]
-claim never uses game.Game.slips except [heist.Heist.evidence]
+claim never uses game.Game.slip except [heist.Heist.private_sum]
+claim never uses game.Game.slips except [heist.Heist.working]
 claim never uses mail.Mail.collect except [Party.collect]
 
 type ThinkingTime = Duration where 1s <= it <= 24h, "has to be from 1s to 24h"

@@ -1,42 +1,42 @@
-// Marks the accusations. That takes the workings, which can't be had until midnight.
+// Marks the accusations. That takes the truth about each round, which can't be had until midnight.
 import ./charges { Accusation }
-import ./game { Working }
+import ./game { Truth }
 
 pub data Score { name: Text, marks: Int }
 
-pub fn is_right(accusation: Accusation, workings: [Working]) -> Bool {
-  workings[accusation.exercise - 1].moves[accusation.accused] == accusation.move
+pub fn is_right(accusation: Accusation, truths: [Truth]) -> Bool {
+  truths[accusation.exercise - 1].moves[accusation.accused] == accusation.move
 }
 
-pub fn earned_by(accusation: Accusation, workings: [Working]) -> Int {
-  if is_right(accusation, workings) { 3 } else { -1 }
+pub fn earned_by(accusation: Accusation, truths: [Truth]) -> Int {
+  if is_right(accusation, truths) { 3 } else { -1 }
 }
 
 // The robber made exactly that move in that exercise.
-spec fn came_true(made: Accusation, workings: [Working]) -> Bool {
-  workings.get(made.exercise - 1) is some(working) and working.moves.get(made.accused) == made.move
+spec fn came_true(made: Accusation, truths: [Truth]) -> Bool {
+  truths.get(made.exercise - 1) is some(truth) and truth.moves.get(made.accused) == made.move
 }
 
 // Three marks for each of somebody's own accusations that came true, less one for each of the rest.
-pub spec fn deserved(name: Str, accusations: [Accusation], workings: [Working]) -> Int {
-  3 * accusations.count(made => made.accuser == name and came_true(made, workings))
-    - accusations.count(made => made.accuser == name and not came_true(made, workings))
+pub spec fn deserved(name: Str, accusations: [Accusation], truths: [Truth]) -> Int {
+  3 * accusations.count(made => made.accuser == name and came_true(made, truths))
+    - accusations.count(made => made.accuser == name and not came_true(made, truths))
 }
 
-pub fn total(name: Str, accusations: [Accusation], workings: [Working]) -> Int {
-  claim result == deserved(name, accusations, workings)
+pub fn total(name: Str, accusations: [Accusation], truths: [Truth]) -> Int {
+  claim result == deserved(name, accusations, truths)
 
   var marks = 0
   for made in accusations {
-    if made.accuser == name { marks += earned_by(made, workings) }
+    if made.accuser == name { marks += earned_by(made, truths) }
   }
 
   marks
 }
 
 // Returns the marks of every robber, and of each watcher who accused, highest first.
-pub fn scores(robbers: [Text], accusations: [Accusation], workings: [Working]) -> List<Score> {
-  claim every score in result { score.marks == deserved(score.name, accusations, workings) }
+pub fn scores(robbers: [Text], accusations: [Accusation], truths: [Truth]) -> List<Score> {
+  claim every score in result { score.marks == deserved(score.name, accusations, truths) }
   claim every name in robbers { result.any(score => score.name == name) }
   claim every made in accusations { result.any(score => score.name == made.accuser) }
 
@@ -48,7 +48,7 @@ pub fn scores(robbers: [Text], accusations: [Accusation], workings: [Working]) -
   }
 
   names
-    .map(name => Score { name, marks: total(name, accusations, workings) })
+    .map(name => Score { name, marks: total(name, accusations, truths) })
     .sorted_by(score => -score.marks)
 }
 
@@ -64,9 +64,9 @@ pub fn teachers_pets(class: [Score]) -> List<Score> {
 }
 
 // Returns the seats that win: of those that have posted the most bags, the ones with most marks.
-pub fn winners(robbers: [Text], accusations: [Accusation], workings: [Working]) -> List<Int> {
-  require workings.last() is some(last) and last.after.posted.size == robbers.size
-  spec posted = workings[workings.size - 1].after.posted
+pub fn winners(robbers: [Text], accusations: [Accusation], truths: [Truth]) -> List<Int> {
+  require truths.last() is some(last) and last.after.posted.size == robbers.size
+  spec posted = truths[truths.size - 1].after.posted
 
   // Somebody wins, and nobody has posted more than a winner.
   claim not result.is_empty()
@@ -79,13 +79,13 @@ pub fn winners(robbers: [Text], accusations: [Accusation], workings: [Working]) 
     result.has(seat) == every other in 0..posted.size {
       posted[other] < posted[seat]
         or (posted[other] == posted[seat]
-          and deserved(robbers[other], accusations, workings)
-            <= deserved(robbers[seat], accusations, workings))
+          and deserved(robbers[other], accusations, truths)
+            <= deserved(robbers[seat], accusations, truths))
     }
   }
 
-  leaders = workings[workings.size - 1].after.leaders()
-  marks = robbers.map(name => total(name, accusations, workings))
+  leaders = truths[truths.size - 1].after.leaders()
+  marks = robbers.map(name => total(name, accusations, truths))
   best = leaders.max_by(seat => marks[seat]) else panic("somebody has posted the most")
   leaders.filter(seat => marks[seat] == marks[best])
 }

@@ -137,7 +137,7 @@ fn movement(turn: Int, robbers: Int) -> Text {
 }
 
 // Tells one robber, and nobody else, what became of their own bags.
-pub fn private_working(board: Board, report: Report, seat: Seat, slip: Slip) -> Text {
+pub fn private_sum(board: Board, report: Report, seat: Seat, slip: Slip) -> Text {
   robbers = board.names.size
   name = board.names[seat]
   follower = board.names[stops_at(seat, -report.turn, robbers)]
@@ -191,7 +191,7 @@ pub fn working(board: Board, charges: ChargeSheet, reader: Str, own: Own?) -> Te
     page.add(paragraph(stories(board, report), "Stories: "))
     page.add(paragraph(what_happened(board, report), "Result:  "))
     if own is some(robber) {
-      page.add(private_working(board, report, robber.seat, robber.slips[at]))
+      page.add(private_sum(board, report, robber.seat, robber.slips[at]))
     }
 
     for made in charges.accusations.value {

@@ -36,7 +36,7 @@ test "the outcome says how the door moved, and who posted" {
 
 test "a robber is told where their bags went, and whose they found" {
   board = Board.new(gang).after(-1, true)
-  page = private_working(board, board.reports[0], 1, Slip { move: :backward, had: 4, has: 2 })
+  page = private_sum(board, board.reports[0], 1, Slip { move: :backward, had: 4, has: 2 })
   expect one_line(page)
     == "Private: Colin has four bags. Colin puts them down to push backward. "
       + "Zoë is delighted. Colin finds three bags where Maureen was standing. Colin posts one. "
@@ -57,7 +57,7 @@ test "the verdict says when marks have decided a tie, wholly or in part" {
   expect verdict(board, [0, 2, 3]) == "{tie}, and share the win. Sharing is covered in Book Two."
 }
 
-test "each outcome, private working and verdict is true of robbers who act the game out" (
+test "each outcome, private sum and verdict is true of robbers who act the game out" (
   robbers: Headcount,
   plays: [Play; 10],
 ) {
@@ -76,7 +76,7 @@ test "each outcome, private working and verdict is true of robbers who act the g
 
     for seat, name in names {
       slip = game.slip(Seat(seat)) else panic("a round has been played")
-      page = one_line(private_working(game.board, report, Seat(seat), slip))
+      page = one_line(private_sum(game.board, report, Seat(seat), slip))
       expect page.starts_with("Private: {name} has {bags(scene.had(seat))}.")
       expect page.contains("{names[scene.follower(seat)]} is delighted.")
         == (has_moved and scene.put_down(seat) > 0)
@@ -102,7 +102,7 @@ test "each outcome, private working and verdict is true of robbers who act the g
   expect page.contains("and {bags(places.sum(robber => robber.held))} in a door.")
 }
 
-// Does the sum that a private working ends with.
+// Does the arithmetic that a private sum ends with.
 fn worked_out(page: Str) -> Int {
   (sum, _) = (page.cut_text("now? ").1 else panic("there's no sum")).cut_text(" = ")
   terms = sum.replace("+ ", "+").replace("- ", "-")

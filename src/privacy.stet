@@ -199,9 +199,9 @@ spec fn World.had_same_round(self, other: World, reader: ClientId) -> Bool {
   }
 }
 
-proof fn private_workings_agree(one: World, other: World, guest: Guest) {
+proof fn private_sums_agree(one: World, other: World, guest: Guest) {
   require one.had_same_round(other, guest.client), one.room.guests.has(guest)
-  claim one.heist.private_working(guest) == other.heist.private_working(guest)
+  claim one.heist.private_sum(guest) == other.heist.private_sum(guest)
 }
 
 // After such a round, the reader's own secrets are still the same in both worlds.
@@ -260,7 +260,7 @@ pub fn time_keeps_secrets(edit one: World, edit other: World, reader: ClientId, 
       views_agree(one.heist, other.heist, guest, now)
       prove one.heist.hint() == other.heist.hint()
       prove one.heist.opening_accusation() == other.heist.opening_accusation()
-      private_workings_agree(one, other, guest)
+      private_sums_agree(one, other, guest)
       prove one.room.mail.sent_to(reader) == other.room.mail.sent_to(reader)
     }
   }

@@ -3,7 +3,7 @@ import shared_state { Table, Visitor }
 import unicode { name_key }
 import ./board { Board }
 import ./charges { Accusation }
-import ./game { Working }
+import ./game { Truth }
 import ./marks
 
 const rows_shown = 20
@@ -39,15 +39,15 @@ pub fn so_far(board: Board, accusations: [Accusation]) -> List<Row> {
 }
 
 // What a game counts for once it has reached midnight.
-pub fn at_midnight(board: Board, accusations: [Accusation], workings: [Working]) -> List<Row> {
+pub fn at_midnight(board: Board, accusations: [Accusation], truths: [Truth]) -> List<Row> {
   claim every key: Text { bags_in(result, key) == posted_by(key, board) }
 
   rows = so_far(board, accusations)
-  winners = marks.winners(board.names, accusations, workings)
+  winners = marks.winners(board.names, accusations, truths)
   List.filled_by(rows.size, at => Row {
     ..rows[at],
     wins: Int(winners.has(at)),
-    marks: marks.total(rows[at].name, accusations, workings),
+    marks: marks.total(rows[at].name, accusations, truths),
   })
 }
 
