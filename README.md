@@ -222,7 +222,7 @@ In src/, each of these builds on those before it:
 |-|-|
 | door, board, game | the rules, what's public and what's secret |
 | prose, book | the textbook's layout, rules and refusals |
-| charges, marks | the accusations, what they earn, and who wins |
+| accusations, marks | the accusations, what they earn, and who wins |
 | scoreboard | the evening's totals |
 | pages, exercises, answers | what the textbook says of a game |
 | stand_in | the robbers who make up the numbers |

@@ -1,10 +1,10 @@
 // The back of the book, where everybody learns who really pushed.
 import ./board { Board }
-import ./charges { Accusation }
+import ./accusations { Accusation }
 import ./door { Move, bags_each }
 import ./exercises { Exercise }
 import ./game { Truth }
-import ./marks { Score }
+import ./marks { Tally }
 import ./pages
 import ./prose { count, paragraph, signed }
 
@@ -27,7 +27,7 @@ pub fn page(
   ]
   if not accusations.is_empty() {
     parts.push(marked(board, truths, accusations))
-    parts.push(mark_book(marks.scores(board.names, accusations, truths)))
+    parts.push(mark_book(marks.tallies(board.names, accusations, truths)))
   }
 
   parts.join("\n")
@@ -104,7 +104,9 @@ fn marked(board: Board, truths: [Truth], accusations: [Accusation]) -> Text {
     for made in its_own {
       verdict = if marks.is_right(made, truths) { "Right" } else { "Wrong" }
       earned = signed(marks.earned_by(made, truths))
-      lines.push(prose.sentence("{pages.charge(board, made)}. {verdict} ({earned}).", "    "))
+      lines.push(
+        prose.sentence("{pages.who_accuses_whom(board, made)}. {verdict} ({earned}).", "    ")
+      )
     }
   }
 
@@ -112,9 +114,9 @@ fn marked(board: Board, truths: [Truth], accusations: [Accusation]) -> Text {
 }
 
 // This is a table of its own, since the school reports have no room for another column.
-fn mark_book(class: [Score]) -> Text {
+fn mark_book(class: [Tally]) -> Text {
   var rows: List<List<Text>> = [["", "marks"]]
-  for score in class { rows.push([score.name, "{score.marks}"]) }
+  for tally in class { rows.push([tally.name, "{tally.marks}"]) }
   book = prose.columns(rows, [:left, :right])
 
   pets = marks.teachers_pets(class)

@@ -36,9 +36,9 @@ test "the answers show every move, mark the broken promises and rank the robbers
 }
 
 test "a tie for the most marks shares the title, and nobody gets it for 0" {
-  expect one_line(mark_book([Score { name: "Cy", marks: 1 }, Score { name: "Di", marks: 1 }]))
+  expect one_line(mark_book([Tally { name: "Cy", marks: 1 }, Tally { name: "Di", marks: 1 }]))
     == "marks Cy 1 Di 1 Cy and Di share the title of Teacher's Pet, with one mark each."
-  expect one_line(mark_book([Score { name: "Cy", marks: 0 }, Score { name: "Di", marks: -1 }]))
+  expect one_line(mark_book([Tally { name: "Cy", marks: 0 }, Tally { name: "Di", marks: -1 }]))
     == "marks Cy 0 Di -1"
 }
 

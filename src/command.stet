@@ -7,7 +7,7 @@ pub const max_name_length = 16
 const spaces_and_marks = ascii_set(" .,!?")
 
 // An accusation as it was typed. Without an exercise, it's about the one last played.
-pub data Charge { name: Text, move: Move, exercise: Int? }
+pub data TypedAccusation { name: Text, move: Move, exercise: Int? }
 
 pub type Command =
   | say(Text)
@@ -15,7 +15,7 @@ pub type Command =
   | start(compartments: Int?)
   | choose(Move)
   | promise(Move)
-  | accuse(Charge?)  // It's none if it's malformed.
+  | accuse(TypedAccusation?)  // It's none if it's malformed.
   | rejoin(ticket: Text)
   | look
   | working
@@ -65,7 +65,7 @@ pub fn parse(line: Str) -> Command? {
       :whisper(name, try words)
     }
     ("promise", some(words)) => :promise(try parse_move(words.trim_prefix("to ")))
-    ("accuse", _) => :accuse(parse_charge(rest else ""))
+    ("accuse", _) => :accuse(parse_accusation(rest else ""))
     ("start", none) => :start(none)
     ("start", some(number)) => :start(try number.to_int())
     ("rejoin", some(ticket)) => :rejoin(ticket)
@@ -80,12 +80,12 @@ pub fn parse(line: Str) -> Command? {
 }
 
 // Reads "NAME MOVE" or "NAME MOVE in 3".
-fn parse_charge(words: Str) -> Charge? {
+fn parse_accusation(words: Str) -> TypedAccusation? {
   (name, rest) = words.cut(' ')
   deed = (try rest).lower_ascii()
   (move, number) = deed.cut_text(" in ")
   exercise = if number is some(digits) { some(try digits.to_int()) } else { none }
-  Charge { name, move: try parse_move(move), exercise }
+  TypedAccusation { name, move: try parse_move(move), exercise }
 }
 
 // Returns whether a line is the first word of a command that needs more.

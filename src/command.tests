@@ -21,10 +21,10 @@ expect parse(each("start again", "promise", "promise the moon", "whisper Bob")) 
 expect parse(each("push", "forward march", "say", "hello", "quit pushing")) is none
 
 expect parse(each("accuse Cy forward", "ACCUSE Cy F", "accuse Cy push forwards"))
-  == :accuse(Charge { name: "Cy", move: :forward, exercise: none })
+  == :accuse(TypedAccusation { name: "Cy", move: :forward, exercise: none })
 
 expect parse(each("accuse in back in 3", "accuse in Push Backward IN 3"))
-  == :accuse(Charge { name: "in", move: :backward, exercise: 3 })
+  == :accuse(TypedAccusation { name: "in", move: :backward, exercise: 3 })
 
 expect parse(each("accuse", "accuse Cy", "accuse hug", "accuse Cy lying", "accuse Cy in 3"))
   == :accuse(none)

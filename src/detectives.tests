@@ -40,7 +40,7 @@ fn overheard(line: Str, exercise: Int) -> Note {
   Note { accuser: words[0], accused: words[2], doing, exercise }
 }
 
-fn charges_in(page: Str) -> List<Text> {
+fn accusations_in(page: Str) -> List<Text> {
   page.lines().filter(line => line.contains(" accuses ")).map(one_line)
 }
 
@@ -50,7 +50,7 @@ fn expect_working(notes: [Note], board: Board, reader: Str, page: Str) {
   var unused = List<Text>()
   for at, report in board.reports {
     its_own = notes.filter(note => note.exercise == at + 1)
-    expect charges_in(sections[at + 1]) == its_own.map(note => "{note.words()}.")
+    expect accusations_in(sections[at + 1]) == its_own.map(note => "{note.words()}.")
     sum = report.promises.sum(promise => promise?.push else 0)
     expect one_line(sections[at + 1]).contains("They add up to {prose.signed(sum)}.")
     if not its_own.any(note => note.accuser == reader) { unused.push("{at + 1}") }
@@ -77,7 +77,7 @@ fn expect_ending(notes: [Note], robbers: [Text], page: Str) {
     listed.push("{note.words()}. {if is_right { "Right (+3)" } else { "Wrong (-1)" }}.")
   }
 
-  expect charges_in(page) == listed
+  expect accusations_in(page) == listed
   expect page.contains(" marks\n") == not notes.is_empty()
   for name, own in marks {
     if not notes.is_empty() { expect row_of(name, page, "  marks\n") == ["{own}"] }
@@ -143,9 +143,9 @@ fn follow(edit crowd: Crowd, edit notes: List<Note>, step: Step) {
       expect_ending(notes, board.names, news)
       notes.clear()
     }
-    else => for line in charges_in(news) {
+    else => for line in accusations_in(news) {
       note = overheard(line, played + 1)
-      expect news.contains("Pencils down.") and charges_in(news) == [note.news()]
+      expect news.contains("Pencils down.") and accusations_in(news) == [note.news()]
       notes.push(note)
     }
   }

@@ -7,8 +7,8 @@ import sha256
 import ./answers
 import ./board { Board, Report, rounds }
 import ./book { Refusal }
-import ./charges { Accusation, ChargeSheet }
-import ./command { Charge }
+import ./accusations { Accusation, AccusationSheet }
+import ./command { TypedAccusation }
 import ./door { Headcount, Move, Seat }
 import ./exercises { Exercise }
 import ./game { Game }
@@ -30,7 +30,7 @@ pub type Heist {
   stand_ins: List<StandIn>,
   tickets: List<Ticket>,
   questions: List<Exercise> = [],  // There's one for each round that has been played.
-  charges: ChargeSheet = ChargeSheet.new(),
+  sheet: AccusationSheet = AccusationSheet.new(),
   rng: Rng,
   // How often a stand-in draws on this depends on its bags, so nothing public may share it.
   secret_rng: Rng,
@@ -170,7 +170,7 @@ pub fn Heist.show_working(self, edit room: Room, guest: Guest) {
 // All that a guest may know of the rounds that have been played.
 fn Heist.working(self, guest: Guest) -> Text {
   own = @seat_of(guest.name).map(seat => pages.Own { seat, slips: @game.slips(seat) })
-  pages.working(@game.board, @charges, guest.name, own)
+  pages.working(@game.board, @sheet, guest.name, own)
 }
 
 pub fn Heist.choose(edit self, edit room: Room, guest: Guest, move: Move) {
@@ -190,23 +190,23 @@ pub fn Heist.promise(edit self, edit room: Room, guest: Guest, move: Move) {
   if @is_undecided(guest) { room.tell(guest, pages.promise_is_not_choice) }
 }
 
-pub fn Heist.accuse(edit self, edit room: Room, guest: Guest, charge: Charge) {
+pub fn Heist.accuse(edit self, edit room: Room, guest: Guest, typed: TypedAccusation) {
   // Accusing isn't choosing, and touches no bag and no deadline.
-  claim identical(self, Heist { ..old self, charges: @charges }) and room.guests == old room.guests
+  claim identical(self, Heist { ..old self, sheet: @sheet }) and room.guests == old room.guests
   claim if succeeds {
-    @has_taken(old self, guest.name, charge)
+    @has_taken(old self, guest.name, typed)
   } else {
     @accusations() == (old self).accusations()
   }
 
   accusation = Accusation {
     accuser: guest.name,
-    accused: @seat_of(charge.name) else fail Refusal.not_in_door,
-    move: charge.move,
-    exercise: charge.exercise else @game.board.reports.size,
+    accused: @seat_of(typed.name) else fail Refusal.not_in_door,
+    move: typed.move,
+    exercise: typed.exercise else @game.board.reports.size,
   }
 
-  @charges.add(@game.board, accusation)
+  @sheet.add(@game.board, accusation)
   room.tell_everyone(pages.accusation(@game.board, accusation))
 }
 
@@ -285,7 +285,7 @@ pub fn Heist.leave(edit self, edit room: Room, guest: Guest) {
   claim if @seat_of(guest.name) is some(seat) { @game.is_blank(seat) }
   claim @has_seen_out(old self, guest.name)
 
-  seat = @seat_of(guest.name) else return @charges.strike_out(guest.name)
+  seat = @seat_of(guest.name) else return @sheet.strike_out(guest.name)
   @game.choose(seat, none)
   if @game.board.promises[seat] is not none {
     @game.promise(seat, none)
@@ -338,8 +338,8 @@ pub fn Heist.advance(edit self, edit room: Room, now: MonotonicTime) {
     @is_reminder_due == (@thinking_time > reminder_time)
       and (every seat: Seat { @game.choice_at(seat) is none })
       and identical(
-        (@questions, @charges, @rng),
-        reviewed(@stand_ins, @game.board, old @questions, old @charges, old @rng),
+        (@questions, @sheet, @rng),
+        reviewed(@stand_ins, @game.board, old @questions, old @sheet, old @rng),
       )
       and every guest in room.guests {
         room.mail.sent_to(guest.client) == with_round(
@@ -367,7 +367,7 @@ pub fn Heist.advance(edit self, edit room: Room, now: MonotonicTime) {
   have_all_decided = not @is_deserted(room.guests) and @undecided(room.guests).is_empty()
   if have_all_decided or now >= @deadline {
     @close_round(now)
-    review(@stand_ins, @game.board, edit @questions, edit @charges, edit @rng)
+    review(@stand_ins, @game.board, edit @questions, edit @sheet, edit @rng)
     @narrate(edit room, now)
   } else if now >= @alarm() {
     @is_reminder_due = false
@@ -404,7 +404,7 @@ fn Heist.close_round(edit self, now: MonotonicTime) {
   claim every seat: Seat { @game.choice_at(seat) is none }
   claim @is_over() or @is_reminder_due == (@thinking_time > reminder_time)
   claim identical(@rng, old @rng) and identical(@questions, old @questions)
-  claim identical(@charges, old @charges) and @game.is_one_round_after(old @game)
+  claim identical(@sheet, old @sheet) and @game.is_one_round_after(old @game)
 
   make_choices(@stand_ins, edit @game, edit @secret_rng)
   @game.play_round()
@@ -443,14 +443,14 @@ fn review(
   robbers: [StandIn],
   board: Board,
   edit questions: List<Exercise>,
-  edit sheet: ChargeSheet,
+  edit sheet: AccusationSheet,
   edit rng: Rng,
 ) {
   questions.push(exercises.set(board, questions, edit rng))
   make_accusation(robbers, board, edit sheet, edit rng)
 }
 
-fn make_accusation(robbers: [StandIn], board: Board, edit sheet: ChargeSheet, edit rng: Rng) {
+fn make_accusation(robbers: [StandIn], board: Board, edit sheet: AccusationSheet, edit rng: Rng) {
   spec earlier = (old sheet).accusations.value
   claim sheet.accusations.value == earlier
     or (sheet.accusations.value.last() is some(made)
@@ -507,7 +507,7 @@ pub fn Heist.ending(self) -> Text? {
   }
 
   truths = try @game.answers()
-  accusations = @charges.accusations.value
+  accusations = @sheet.accusations.value
   verdict = pages.midnight(@game.board, marks.winners(@game.board.names, accusations, truths))
   "{verdict}\n{answers.page(@game.board, truths, @questions, accusations)}"
 }
@@ -518,7 +518,7 @@ pub fn Heist.scores(self) -> List<Row> {
     scoreboard.bags_in(result, key) == scoreboard.posted_by(key, @game.board)
   }
 
-  accusations = @charges.accusations.value
+  accusations = @sheet.accusations.value
   match @game.answers() {
     some(truths) => scoreboard.at_midnight(@game.board, accusations, truths)
     none => scoreboard.so_far(@game.board, accusations)
@@ -549,7 +549,7 @@ fn Heist.hint(self) -> Text? {
 
 // As an exercise opens, only a stand-in can have accused anybody about the last one.
 fn Heist.opening_accusation(self) -> Text? {
-  latest = try @charges.accusations.value.last()
+  latest = try @sheet.accusations.value.last()
   if latest.exercise == @game.board.reports.size {
     pages.accusation(@game.board, latest)
   } else {

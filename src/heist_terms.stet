@@ -4,7 +4,7 @@ part of heist
 // Other modules' claims may read the game, though their code may not.
 pub spec fn Heist.whole_game(self) -> Game { @game }
 
-pub spec fn Heist.accusations(self) -> [Accusation] { @charges.accusations.value }
+pub spec fn Heist.accusations(self) -> [Accusation] { @sheet.accusations.value }
 
 // The accusations are as they were, but for at most one more, which is a stand-in's.
 pub spec fn Heist.keeps_accusations(self, before: Heist) -> Bool {
@@ -15,13 +15,13 @@ pub spec fn Heist.keeps_accusations(self, before: Heist) -> Bool {
 }
 
 // The accusations are as they were, with just this one added, under its typist's name.
-pub spec fn Heist.has_taken(self, before: Heist, accuser: Str, charge: Charge) -> Bool {
+pub spec fn Heist.has_taken(self, before: Heist, accuser: Str, typed: TypedAccusation) -> Bool {
   @accusations().last() is some(made)
     and @accusations() == before.accusations() + [made]
     and made.accuser == accuser
-    and before.seat_of(charge.name) == made.accused
-    and made.move == charge.move
-    and made.exercise == (charge.exercise else before.game.board.reports.size)
+    and before.seat_of(typed.name) == made.accused
+    and made.move == typed.move
+    and made.exercise == (typed.exercise else before.game.board.reports.size)
 }
 
 // A robber's accusations stand when they leave, a watcher's don't, and nobody else's are touched.
@@ -109,9 +109,9 @@ fn reviewed(
   robbers: [StandIn],
   board: Board,
   take questions: List<Exercise>,
-  take sheet: ChargeSheet,
+  take sheet: AccusationSheet,
   take rng: Rng,
-) -> (List<Exercise>, ChargeSheet, Rng) {
+) -> (List<Exercise>, AccusationSheet, Rng) {
   review(robbers, board, edit questions, edit sheet, edit rng)
   (questions, sheet, rng)
 }

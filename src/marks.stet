@@ -1,8 +1,9 @@
 // Marks the accusations. That takes the truth about each round, which can't be had until midnight.
-import ./charges { Accusation }
+import ./accusations { Accusation }
 import ./game { Truth }
 
-pub data Score { name: Text, marks: Int }
+// Somebody's marks in one game.
+pub data Tally { name: Text, marks: Int }
 
 pub fn is_right(accusation: Accusation, truths: [Truth]) -> Bool {
   truths[accusation.exercise - 1].moves[accusation.accused] == accusation.move
@@ -35,10 +36,10 @@ pub fn total(name: Str, accusations: [Accusation], truths: [Truth]) -> Int {
 }
 
 // Returns the marks of every robber, and of each watcher who accused, highest first.
-pub fn scores(robbers: [Text], accusations: [Accusation], truths: [Truth]) -> List<Score> {
-  claim every score in result { score.marks == deserved(score.name, accusations, truths) }
-  claim every name in robbers { result.any(score => score.name == name) }
-  claim every made in accusations { result.any(score => score.name == made.accuser) }
+pub fn tallies(robbers: [Text], accusations: [Accusation], truths: [Truth]) -> List<Tally> {
+  claim every tally in result { tally.marks == deserved(tally.name, accusations, truths) }
+  claim every name in robbers { result.any(tally => tally.name == name) }
+  claim every made in accusations { result.any(tally => tally.name == made.accuser) }
 
   var names = copy robbers
   for at, made in accusations {
@@ -48,19 +49,19 @@ pub fn scores(robbers: [Text], accusations: [Accusation], truths: [Truth]) -> Li
   }
 
   names
-    .map(name => Score { name, marks: total(name, accusations, truths) })
-    .sorted_by(score => -score.marks)
+    .map(name => Tally { name, marks: total(name, accusations, truths) })
+    .sorted_by(tally => -tally.marks)
 }
 
-pub fn teachers_pets(class: [Score]) -> List<Score> {
-  claim every score: Score {
-    result.has(score)
-      == (class.has(score)
-        and score.marks > 0
-        and not class.any(other => other.marks > score.marks))
+pub fn teachers_pets(class: [Tally]) -> List<Tally> {
+  claim every tally: Tally {
+    result.has(tally)
+      == (class.has(tally)
+        and tally.marks > 0
+        and not class.any(other => other.marks > tally.marks))
   }
 
-  class.filter(score => score.marks > 0 and class.all(other => other.marks <= score.marks))
+  class.filter(tally => tally.marks > 0 and class.all(other => other.marks <= tally.marks))
 }
 
 // Returns the seats that win: of those that have posted the most bags, the ones with most marks.

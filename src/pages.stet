@@ -1,7 +1,7 @@
 // The pages that narrate a game. Each is written from the board, and at most from the reader's own
 // hand or slips, so it has nobody else's secrets to give away.
 import ./board { Board, Report, rounds }
-import ./charges { Accusation, ChargeSheet }
+import ./accusations { Accusation, AccusationSheet }
 import ./door { Move, Seat, bags_each, stops_at, sum_of_pushes }
 import ./game { Hand, Slip }
 import ./prose { bags, count, paragraph, signed }
@@ -104,10 +104,10 @@ pub table deed(move: Move) -> Str {
 }
 
 pub fn accusation(board: Board, made: Accusation) -> Text {
-  prose.sentence("{charge(board, made)} in exercise {made.exercise}.")
+  prose.sentence("{who_accuses_whom(board, made)} in exercise {made.exercise}.")
 }
 
-pub fn charge(board: Board, made: Accusation) -> Text {
+pub fn who_accuses_whom(board: Board, made: Accusation) -> Text {
   "{made.accuser} accuses {board.names[made.accused]} of {doing(made.move)}"
 }
 
@@ -183,7 +183,7 @@ pub fn private_sum(board: Board, report: Report, seat: Seat, slip: Slip) -> Text
 pub data Own { seat: Seat, slips: List<Slip> }
 
 // Sets out the evidence. `own` is none for a reader who is only watching.
-pub fn working(board: Board, charges: ChargeSheet, reader: Str, own: Own?) -> Text {
+pub fn working(board: Board, sheet: AccusationSheet, reader: Str, own: Own?) -> Text {
   var page = prose.heading("THE WORKING SO FAR"), unused = List<Text>()
   for at, report in board.reports {
     exercise = at + 1
@@ -194,13 +194,13 @@ pub fn working(board: Board, charges: ChargeSheet, reader: Str, own: Own?) -> Te
       page.add(private_sum(board, report, robber.seat, robber.slips[at]))
     }
 
-    for made in charges.accusations.value {
+    for made in sheet.accusations.value {
       if made.exercise == exercise {
-        page.add("\n{prose.sentence("{charge(board, made)}.", "    ")}")
+        page.add("\n{prose.sentence("{who_accuses_whom(board, made)}.", "    ")}")
       }
     }
 
-    if not charges.has_accused(reader, exercise) { unused.push("{exercise}") }
+    if not sheet.has_accused(reader, exercise) { unused.push("{exercise}") }
   }
 
   "{page}\n\n{still_to_accuse(unused)}"

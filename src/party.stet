@@ -279,10 +279,10 @@ fn Party.obey(edit self, guest: Guest, order: Command, now: MonotonicTime) {
       edit heist = @heist else fail Refusal.not_started
       heist.promise(edit @room, guest, move)
     }
-    :accuse(typed) => {
-      charge = typed else fail Refusal.bad_accusation
+    :accuse(parsed) => {
+      typed = parsed else fail Refusal.bad_accusation
       edit heist = @heist else fail Refusal.not_started
-      heist.accuse(edit @room, guest, charge)
+      heist.accuse(edit @room, guest, typed)
     }
     :rejoin(_) => fail Refusal.already_here
     :look => match @heist {

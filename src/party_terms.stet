@@ -58,8 +58,8 @@ spec fn Party.has_only_accused(self, before: Party, typist: Guest?, order: Comma
   heist = @heist else return false
   heist.accusations() == was.accusations()
     or (typist is some(guest)
-      and order is some(:accuse(some(charge)))
-      and heist.has_taken(was, guest.name, charge))
+      and order is some(:accuse(some(typed)))
+      and heist.has_taken(was, guest.name, typed))
 }
 
 // Nothing has changed, and nobody but `asker` has been sent anything.

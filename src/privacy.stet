@@ -24,7 +24,7 @@ spec fn Heist.looks_like(self, other: Heist) -> Bool {
   @game.looks_like(other.game)
     and identical(@stand_ins, other.stand_ins)
     and @questions == other.questions
-    and identical(@charges, other.charges)
+    and identical(@sheet, other.sheet)
     and identical(@rng, other.rng)
     and @thinking_time == other.thinking_time
     and @deadline == other.deadline
@@ -143,13 +143,13 @@ pub fn accusing_keeps_secrets(
   edit other: World,
   reader: ClientId,
   guest: Guest,
-  charge: Charge,
+  typed: TypedAccusation,
 ) -> Bool fails nothing {
   proved require one.looks_like(other, reader)
   claim result and one.looks_like(other, reader)
 
-  refusal(() => one.heist.accuse(edit one.room, guest, charge))
-    == refusal(() => other.heist.accuse(edit other.room, guest, charge))
+  refusal(() => one.heist.accuse(edit one.room, guest, typed))
+    == refusal(() => other.heist.accuse(edit other.room, guest, typed))
 }
 
 // Of a whisper to a stand-in, others can learn only which move was asked for.

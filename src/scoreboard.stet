@@ -2,7 +2,7 @@
 import shared_state { Table, Visitor }
 import unicode { name_key }
 import ./board { Board }
-import ./charges { Accusation }
+import ./accusations { Accusation }
 import ./game { Truth }
 import ./marks
 

@@ -8,7 +8,7 @@ import ./door { Move, Seat }
 pub data Accusation { accuser: Text, accused: Seat, move: Move, exercise: Int }
 
 // There can be hundreds, so they're frozen, and each change to the party needn't copy them.
-pub type ChargeSheet { pub readonly accusations: Frozen<List<Accusation>> }
+pub type AccusationSheet { pub readonly accusations: Frozen<List<Accusation>> }
   // Nobody has two accusations for one exercise.
   claim every later, accusation in @accusations.value {
     every earlier in 0..later {
@@ -17,13 +17,13 @@ pub type ChargeSheet { pub readonly accusations: Frozen<List<Accusation>> }
     }
   }
 
-pub fn ChargeSheet.new() -> ChargeSheet { ChargeSheet { accusations: Frozen.of([]) } }
+pub fn AccusationSheet.new() -> AccusationSheet { AccusationSheet { accusations: Frozen.of([]) } }
 
-pub fn ChargeSheet.has_accused(self, accuser: Str, exercise: Int) -> Bool {
+pub fn AccusationSheet.has_accused(self, accuser: Str, exercise: Int) -> Bool {
   @accusations.value.any(made => made.exercise == exercise and made.accuser == accuser)
 }
 
-pub fn ChargeSheet.add(edit self, board: Board, take accusation: Accusation) {
+pub fn AccusationSheet.add(edit self, board: Board, take accusation: Accusation) {
   require accusation.accused < board.names.size
   spec made = old accusation
   spec earlier = (old self).accusations.value
@@ -48,7 +48,7 @@ pub fn ChargeSheet.add(edit self, board: Board, take accusation: Accusation) {
   @accusations.edit_value(accusations => accusations.push(accusation))
 }
 
-pub fn ChargeSheet.strike_out(edit self, accuser: Str) {
+pub fn AccusationSheet.strike_out(edit self, accuser: Str) {
   claim @accusations.value == (old self).accusations.value.filter(made => made.accuser != accuser)
 
   @accusations = Frozen.of(@accusations.value.filter(made => made.accuser != accuser))
