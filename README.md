@@ -221,7 +221,8 @@ In src/, each of these builds on those before it:
 | Files | Hold |
 |-|-|
 | door, board, game | the rules, what's public and what's secret |
-| prose, book | the textbook's layout, rules and refusals |
+| prose, widths, layout, remarks | English, how wide a text is, and the layout of pages and of remarks |
+| book | the textbook's rules and refusals |
 | accusations, marks | the accusations, what they earn, and who wins |
 | scoreboard | the evening's totals |
 | pages, exercises, answers | what the textbook says of a game |
@@ -229,5 +230,5 @@ In src/, each of these builds on those before it:
 | command, mail, room, heist, party | what's typed, and who is told what |
 | pace, talk, main | the connections and the clock |
 
-heist_terms, party_terms and prose_terms define the words that those modules' claims use. words has
+heist_terms, party_terms and remarks_terms define the words that those modules' claims use. words has
 lemmas about the words of a text.

@@ -4,9 +4,10 @@ import ./accusations { Accusation }
 import ./door { Move, bags_each }
 import ./exercises { Exercise }
 import ./game { Truth }
+import ./layout { paragraph }
 import ./marks { Tally }
 import ./pages
-import ./prose { count, paragraph, signed }
+import ./prose { count, signed }
 
 pub fn page(
   board: Board,
@@ -19,7 +20,7 @@ pub fn page(
   })
 
   var parts: List<Text> = [
-    prose.heading("ANSWERS"),
+    layout.heading("ANSWERS"),
     solutions.join(""),
     who_pushed(board, truths),
     "\n    F pushed forward   B pushed backward   . hugged   ! broke a promise",
@@ -49,7 +50,7 @@ fn who_pushed(board: Board, truths: [Truth]) -> Text {
   }
 
   rows.push(row("the door", board.reports.map(report => signed(report.turn))))
-  prose.columns(rows, [])
+  layout.columns(rows, [])
 }
 
 fn row(label: Str, cells: [Text]) -> List<Text> { [label] + cells.map(cell => cell.pad_end(2)) }
@@ -78,7 +79,7 @@ fn school_reports(board: Board, truths: [Truth], accusations: [Accusation]) -> T
     rows.push([board.names[seat], "{conduct.posted}", "{conduct.held}", comment(conduct)])
   }
 
-  prose.columns(rows, [:left, :right, :right])
+  layout.columns(rows, [:left, :right, :right])
 }
 
 fn comment(conduct: Conduct) -> Text {
@@ -105,7 +106,7 @@ fn marked(board: Board, truths: [Truth], accusations: [Accusation]) -> Text {
       verdict = if marks.is_right(made, truths) { "Right" } else { "Wrong" }
       earned = signed(marks.earned_by(made, truths))
       lines.push(
-        prose.sentence("{pages.who_accuses_whom(board, made)}. {verdict} ({earned}).", "    ")
+        layout.sentence("{pages.who_accuses_whom(board, made)}. {verdict} ({earned}).", "    ")
       )
     }
   }
@@ -117,7 +118,7 @@ fn marked(board: Board, truths: [Truth], accusations: [Accusation]) -> Text {
 fn mark_book(class: [Tally]) -> Text {
   var rows: List<List<Text>> = [["", "marks"]]
   for tally in class { rows.push([tally.name, "{tally.marks}"]) }
-  book = prose.columns(rows, [:left, :right])
+  book = layout.columns(rows, [:left, :right])
 
   pets = marks.teachers_pets(class)
   best = pets.first() else return book

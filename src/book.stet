@@ -1,6 +1,7 @@
 // What the textbook says to its guests, apart from the pages that narrate a game.
 import ./command { max_name_length }
-import ./prose { list, speech }
+import ./prose { list }
+import ./remarks { speech }
 
 pub const welcome = """
   SHOW YOUR WORKING, ROBBERS

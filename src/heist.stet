@@ -12,10 +12,11 @@ import ./command { TypedAccusation }
 import ./door { Headcount, Move, Seat }
 import ./exercises { Exercise }
 import ./game { Game }
+import ./layout
 import ./mail { ClientId }
 import ./marks
 import ./pages
-import ./prose
+import ./remarks
 import ./room { Guest, Room, with_page }
 import ./scoreboard { Row }
 import ./stand_in { Character, StandIn }
@@ -218,7 +219,7 @@ pub fn Heist.whisper_to_stand_in(edit self, edit room: Room, guest: Guest, name:
   claim if succeeds {
     any robber in @stand_ins {
       room.mail.sent_to(guest.client).get(shown_at)
-        == some(prose.speech("<{guest.name} whispers to {robber.character.title}>", words).bytes)
+        == some(remarks.speech("<{guest.name} whispers to {robber.character.title}>", words).bytes)
     }
   }
 
@@ -540,7 +541,7 @@ fn Heist.private_sum(self, guest: Guest) -> Text? {
 
 fn Heist.question(self) -> Text {
   exercise = @questions.last() else panic("a round has just been played")
-  prose.paragraph(exercise.question(), "Question {@game.board.reports.size}. ")
+  layout.paragraph(exercise.question(), "Question {@game.board.reports.size}. ")
 }
 
 fn Heist.hint(self) -> Text? {

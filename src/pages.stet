@@ -4,7 +4,8 @@ import ./board { Board, Report, rounds }
 import ./accusations { Accusation, AccusationSheet }
 import ./door { Move, Seat, bags_each, stops_at, sum_of_pushes }
 import ./game { Hand, Slip }
-import ./prose { bags, count, paragraph, signed }
+import ./layout { paragraph }
+import ./prose { bags, count, signed }
 import ./scoreboard { Standings }
 
 pub fn opening(board: Board) -> Text {
@@ -30,7 +31,7 @@ pub fn how_to_ask(name: Str) -> Text {
 pub fn round(board: Board, reader: Seat?) -> Text {
   minute = 60 - rounds + board.reports.size
   [
-    prose.heading("EXERCISE {board.round()} of {rounds}", "11:{minute} pm"),
+    layout.heading("EXERCISE {board.round()} of {rounds}", "11:{minute} pm"),
     figure(board, reader),
     paragraph(
       "A turn of +1 moves everybody down a line, and round again.",
@@ -58,7 +59,7 @@ fn figure(board: Board, reader: Seat?) -> Text {
     ])
   }
 
-  prose.columns(rows, [:right])
+  layout.columns(rows, [:right])
 }
 
 fn audit(board: Board) -> Text {
@@ -104,7 +105,7 @@ pub table deed(move: Move) -> Str {
 }
 
 pub fn accusation(board: Board, made: Accusation) -> Text {
-  prose.sentence("{who_accuses_whom(board, made)} in exercise {made.exercise}.")
+  layout.sentence("{who_accuses_whom(board, made)} in exercise {made.exercise}.")
 }
 
 pub fn who_accuses_whom(board: Board, made: Accusation) -> Text {
@@ -184,7 +185,7 @@ pub data Own { seat: Seat, slips: List<Slip> }
 
 // Sets out the evidence. `own` is none for a reader who is only watching.
 pub fn working(board: Board, sheet: AccusationSheet, reader: Str, own: Own?) -> Text {
-  var page = prose.heading("THE WORKING SO FAR"), unused = List<Text>()
+  var page = layout.heading("THE WORKING SO FAR"), unused = List<Text>()
   for at, report in board.reports {
     exercise = at + 1
     page.add("\n\nExercise {exercise}")
@@ -196,7 +197,7 @@ pub fn working(board: Board, sheet: AccusationSheet, reader: Str, own: Own?) -> 
 
     for made in sheet.accusations.value {
       if made.exercise == exercise {
-        page.add("\n{prose.sentence("{who_accuses_whom(board, made)}.", "    ")}")
+        page.add("\n{layout.sentence("{who_accuses_whom(board, made)}.", "    ")}")
       }
     }
 
@@ -226,7 +227,7 @@ pub const play_again = "\nType start to rob it again."
 pub fn midnight(board: Board, winners: [Int]) -> Text {
   left = bags_each * board.names.size - board.posted.sum()
   [
-    prose.heading("HAPPY NEW YEAR", "midnight"),
+    layout.heading("HAPPY NEW YEAR", "midnight"),
     figure(board, none),
     "\n{audit(board)}",
     paragraph(
@@ -256,8 +257,8 @@ pub fn scores(standings: Standings, is_during_game: Bool) -> Text {
   }
 
   var parts: List<Text> = [
-    prose.heading("THE EVENING SO FAR"),
-    prose.columns(cells, [:left, :right, :right, :right, :right]),
+    layout.heading("THE EVENING SO FAR"),
+    layout.columns(cells, [:left, :right, :right, :right, :right]),
   ]
   if standings.more > 0 {
     verb = if standings.more == 1 { "is" } else { "are" }

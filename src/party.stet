@@ -13,7 +13,7 @@ import ./game { Game }
 import ./heist { Heist, has_read_out }
 import ./mail { ClientId, Delivery, Mail }
 import ./pages
-import ./prose { speech }
+import ./remarks { speech }
 import ./room { Guest, Room }
 import ./scoreboard { Scoreboard }
 

@@ -1,5 +1,5 @@
 // The terms that say when a guest's words have been laid out whole.
-part of prose
+part of remarks
 
 // `text` is rows, each on a new line and behind the margin, and all that they hold is `words`.
 pub spec fn is_margin_of(text: [u8], words: [List<u8>]) -> Bool {
@@ -28,7 +28,7 @@ spec fn is_cut_from(pieces: [List<u8>], word: [u8]) -> Bool {
     and (pieces.size == 1 or (word.utf8() is some(text) and width_of(text) > 68))
 }
 
-spec fn width_of(text: Str) -> Int { text.chars.remaining().sum(columns_for) }
+spec fn width_of(text: Str) -> Int { text.chars.remaining().sum(widths.worst_case_char) }
 
 spec fn bytes_of(texts: [Text]) -> [List<u8>] { texts.map(text => text.bytes) }
 
