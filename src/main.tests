@@ -126,6 +126,21 @@ test "a flood is slowed to five lines a second, and others can get a word in" wi
   })
 }
 
+test "an overlong line counts as the longest line, and one more for the piece that's dropped"
+    with scenarios {
+  refusal = "{book.refusal(:too_long)}\n"
+  with_server(() => {
+    arrive(["Ann"])
+    wait(1s)
+    began = checkpoint().at
+
+    // Each counts as ten, so two use up the burst, and the third waits two seconds.
+    expect send("Ann", "{"a".repeat(600)}\n".repeat(3)) == refusal.repeat(2)
+    expect receive_at(began + 1850, "Ann") == ""
+    expect receive_at(began + 2050, "Ann") == refusal
+  })
+}
+
 test "a remark reaches a guest whose own line is waiting its turn" with scenarios {
   with_server(() => {
     arrive(["Ann", "Bob"])
