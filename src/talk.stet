@@ -76,42 +76,90 @@ pub fn handle_connection(edit connection: listener.Connection) {
   claim after listener.Connection.read_line_or returned some(line) {
     Party.hear(typed: line) called
       or Party.refuse(reason: :too_long) called
-      or take_token failed _
-      or take_token returned false
+      or deliver_until_turn failed _
   }
 
   visit = Visit { client: shared_state.change(Bank, (party, _) => party.connect()) }
-  var is_too_long = false
-  while deliver(edit connection, visit.client) {
-    if shared_state.read(Bank, party => party.room.guest_on(visit.client) is not none) {
-      connection.idle_timeout = forever
-    }
+  {
+    loop { pass_on_line(edit connection, visit.client) }
+  } catch SentLast(_) {}
+}
 
-    input = next_input(edit connection, visit.client) else continue
-    :line(line) = input else {
-      is_too_long = true
-      if not take_token(edit connection, visit.client) { return }
-      continue
-    }
+// The client has been sent its last mail, so its connection is to be closed in the ordinary way.
+type SentLast {}
 
-    size = if is_too_long { max_line_size } else { line.size }
-    for _ in 0..=size / bytes_per_token {
-      if not take_token(edit connection, visit.client) { return }
-    }
+// A line that's too long is dropped a piece at a time, and the next `line` is the end of it.
+type Input = line(List<u8>) | dropped_piece
 
-    if replace(edit is_too_long, false) {
-      change(party => party.refuse(visit.client, :too_long))
-    } else {
-      change(party => party.hear(visit.client, line, Clock.monotonic()))
+fn pass_on_line(edit connection: listener.Connection, client: ClientId) {
+  match read_in_turn(edit connection, client) {
+    :line(line) => change(party => party.hear(client, line, Clock.monotonic()))
+    :dropped_piece => {
+      while read_in_turn(edit connection, client, least_size: max_line_size) is :dropped_piece {}
+      change(party => party.refuse(client, :too_long))
     }
   }
 }
 
-// Sends the client all that's waiting for it. Returns false if the connection is then to end.
-fn deliver(edit connection: listener.Connection, client: ClientId) -> Bool {
+// Returns the next input once it has been paid for. A line costs as much as one of `least_size`
+// bytes, or more.
+fn read_in_turn(
+  edit connection: listener.Connection,
+  client: ClientId,
+  least_size: Size = 0,
+) -> Input {
+  input = deliver_until_input(edit connection, client)
+  tokens = match input {
+    :line(line) => 1 + max(line.size, least_size) / bytes_per_token
+    :dropped_piece => 1
+  }
+
+  for _ in 0..tokens { deliver_until_turn(edit connection, client) }
+  input
+}
+
+fn deliver_until_input(edit connection: listener.Connection, client: ClientId) -> Input {
+  loop {
+    deliver(edit connection, client)
+    if shared_state.read(Bank, party => party.room.guest_on(client) is not none) {
+      connection.idle_timeout = forever
+    }
+
+    connection.mark_idle()
+    read = connection.read_line_or(
+      max_line_size,
+      party_changed,
+      () => has_mail(client),
+    ) catch :too_long {
+      // The byte that's left keeps the connection partway through a line, under `read_timeout`.
+      connection.skip(connection.buffered().find_or_end('\n') - 1)
+      return :dropped_piece
+    }
+
+    if read is some(line) { return :line(line) }
+  }
+}
+
+// Returns once the client has spent a token. It fails if the connection ends first.
+fn deliver_until_turn(edit connection: listener.Connection, client: ClientId) {
+  claim if fails SentLast(_) { last next_delivery returned delivery and delivery.is_last }
+
+  while Pace.try_take(client, Clock.monotonic()) is :wait(delay) {
+    deliver(edit connection, client)
+    connection.flush()
+    if listener.is_draining() { fail listener.EndReason.draining }
+
+    // A sleep wouldn't notice a hang-up, which has to count at once, however many lines are left.
+    waited = connection.wait_for(party_changed, delay, () => has_mail(client))
+    if waited is :peer_closed { fail listener.EndReason.closed }
+  }
+}
+
+// Sends the client all that's waiting for it.
+fn deliver(edit connection: listener.Connection, client: ClientId) {
   delivery = next_delivery(client)
   connection.send(delivery.text)
-  not delivery.is_last
+  if delivery.is_last { fail SentLast {} }
 }
 
 fn has_mail(client: ClientId) -> Bool {
@@ -122,43 +170,6 @@ fn next_delivery(client: ClientId) -> Delivery {
   claim last Party.collect returned delivery and result == delivery
 
   shared_state.change(Bank, (party, _) => party.collect(client))
-}
-
-// Waits for the client's turn, and keeps sending its mail meanwhile. Returns false if it has been
-// sent its last.
-fn take_token(edit connection: listener.Connection, client: ClientId) -> Bool {
-  claim if succeeds and not result { last next_delivery returned delivery and delivery.is_last }
-
-  while Pace.try_take(client, Clock.monotonic()) is :wait(delay) {
-    if not deliver(edit connection, client) { return false }
-    connection.flush()
-    if listener.is_draining() { fail listener.EndReason.draining }
-
-    // A sleep wouldn't notice a hang-up, which has to count at once, however many lines are left.
-    waited = connection.wait_for(party_changed, delay, () => has_mail(client))
-    if waited is :peer_closed { fail listener.EndReason.closed }
-  }
-
-  true
-}
-
-// A line that's too long is dropped a piece at a time, and the next `line` is the end of it.
-type Input = line(List<u8>) | dropped_piece
-
-// Returns none as soon as there's something to send to the client.
-fn next_input(edit connection: listener.Connection, client: ClientId) -> Input? {
-  connection.mark_idle()
-  line = connection.read_line_or(
-    max_line_size,
-    party_changed,
-    () => has_mail(client),
-  ) catch :too_long {
-    // The byte that's left keeps the connection partway through a line, under `read_timeout`.
-    connection.skip(connection.buffered().find_or_end('\n') - 1)
-    return :dropped_piece
-  }
-
-  :line(try line)
 }
 
 // The listener calls this whenever a connection ends, unless handle_connection returned normally.
