@@ -15,7 +15,7 @@ pub type Command =
   | start(compartments: Int?)
   | choose(Move)
   | promise(Move)
-  | accuse(TypedAccusation?)  // It's none if it's malformed.
+  | accuse(TypedAccusation)
   | rejoin(ticket: Text)
   | look
   | working
@@ -23,6 +23,26 @@ pub type Command =
   | scores
   | help
   | quit
+
+// The words that a command can begin with, unless it's a bare move. `parse` and `mistake_in` both
+// go by this list, so a new command's word can't be taken as a guest's name.
+type Verb =
+  | say
+  | whisper
+  | promise
+  | push
+  | accuse
+  | start
+  | rejoin
+  | look
+  | working
+  | answers
+  | scores
+  | help
+  | quit
+
+// What's wrong with a line that isn't a command.
+pub type Mistake = unfinished | bad_accusation | unknown
 
 // Returns the line with single spaces between its words, or none if it isn't safe to show to other
 // players. With a control character, a remark could pass for someone else's, or for the book's.
@@ -57,27 +77,37 @@ pub fn parse(line: Str) -> Command? {
   }
 
   if parse_move(line) is some(move) { return :choose(move) }
-  (verb, rest) = line.cut(' ')
-  match (verb.lower_ascii()[..], rest) {
-    ("say", some(words)) => :say(words)
-    ("whisper", some(addressed)) => {
+  if line == "?" { return :help }
+  (first, rest) = line.cut(' ')
+  match (try parse_verb(first), rest) {
+    (:say, some(words)) => :say(words)
+    (:whisper, some(addressed)) => {
       (name, words) = addressed.cut(' ')
       :whisper(name, try words)
     }
-    ("promise", some(words)) => :promise(try parse_move(words.trim_prefix("to ")))
-    ("accuse", _) => :accuse(parse_accusation(rest else ""))
-    ("start", none) => :start(none)
-    ("start", some(number)) => :start(try number.to_int())
-    ("rejoin", some(ticket)) => :rejoin(ticket)
-    ("look", none) => :look
-    ("working", none) => :working
-    ("answers", none) => :answers
-    ("scores", none) => :scores
-    ("help" | "?", none) => :help
-    ("quit", none) => :quit
+    (:promise, some(words)) => :promise(try parse_move(words.trim_prefix("to ")))
+    (:accuse, some(words)) => :accuse(try parse_accusation(words))
+    (:start, none) => :start(none)
+    (:start, some(number)) => :start(try number.to_int())
+    (:rejoin, some(ticket)) => :rejoin(ticket)
+    (:look, none) => :look
+    (:working, none) => :working
+    (:answers, none) => :answers
+    (:scores, none) => :scores
+    (:help, none) => :help
+    (:quit, none) => :quit
     else => none
   }
 }
+
+// This is for a line that `parse` couldn't read.
+pub fn mistake_in(line: Str) -> Mistake {
+  (first, rest) = line.cut(' ')
+  verb = parse_verb(first) else return :unknown
+  if verb is :accuse { :bad_accusation } else if rest is none { :unfinished } else { :unknown }
+}
+
+fn parse_verb(word: Str) -> Verb? { Verb.from_name(word.lower_ascii()) }
 
 // Reads "NAME MOVE" or "NAME MOVE in 3".
 fn parse_accusation(words: Str) -> TypedAccusation? {
@@ -86,11 +116,6 @@ fn parse_accusation(words: Str) -> TypedAccusation? {
   (move, number) = deed.cut_text(" in ")
   exercise = if number is some(digits) { some(try digits.to_int()) } else { none }
   TypedAccusation { name, move: try parse_move(move), exercise }
-}
-
-// Returns whether a line is the first word of a command that needs more.
-pub fn is_unfinished(line: Str) -> Bool {
-  line.lower_ascii()[..] is "say" | "whisper" | "promise" | "push" | "rejoin"
 }
 
 // What a guest means by the bytes that they typed.

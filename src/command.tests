@@ -12,6 +12,7 @@ expect parse(each("hug", "h")) == :choose(:hug)
 expect parse(each("promise f", "promise to push forward")) == :promise(:forward)
 expect parse("whisper Bob you first") == :whisper("Bob", "you first")
 expect parse("start") == :start(none) and parse("start 5") == :start(5)
+expect parse(each("help", "?")) == :help and parse("? me") is none
 expect parse(each("answers", "ANSWERS")) == :answers and parse("answers please") is none
 expect parse(each("working", "WORKING")) == :working and parse("working hard") is none
 expect parse(each("scores", "SCORES")) == :scores and parse("scores please") is none
@@ -26,11 +27,23 @@ expect parse(each("accuse Cy forward", "ACCUSE Cy F", "accuse Cy push forwards")
 expect parse(each("accuse in back in 3", "accuse in Push Backward IN 3"))
   == :accuse(TypedAccusation { name: "in", move: :backward, exercise: 3 })
 
-expect parse(each("accuse", "accuse Cy", "accuse hug", "accuse Cy lying", "accuse Cy in 3"))
-  == :accuse(none)
+test "a malformed accusation isn't a command, and is told apart from other mistakes" {
+  line = each(
+    "accuse",
+    "accuse Cy",
+    "accuse hug",
+    "accuse Cy lying",
+    "accuse Cy in 3",
+    "accuse Cy h 3",
+    "accuse Cy h in",
+    "accuse Cy h in x",
+    "accuse Cy h in 3 in 4",
+  )
+  expect parse(line) is none and mistake_in(line) == :bad_accusation
+}
 
-expect parse(each("accuse Cy h 3", "accuse Cy h in", "accuse Cy h in x", "accuse Cy h in 3 in 4"))
-  == :accuse(none)
+expect mistake_in(each("say", "WHISPER", "promise", "push", "rejoin")) == :unfinished
+expect mistake_in(each("Ann", "accused", "whisper Bob", "push Bob", "look out")) == :unknown
 
 expect parse_name(each("Maureen", "Zoë", "O'Hara", "Mary-Jane", "R2D2", "Abcdefghijklmnop"))
   is not none

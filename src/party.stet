@@ -141,11 +141,19 @@ fn Party.act_on(edit self, client: ClientId, typed: [u8], now: MonotonicTime) {
   if line.is_empty() { return }
   {
     match @room.guest_on(client) {
-      some(guest) => @obey(guest, command.parse(line) else fail Refusal.unknown_command, now)
+      some(guest) => @obey(guest, command.parse(line) else fail refusal_of(line), now)
       none => @greet(client, line, now)
     }
   } catch reason {
     @refuse(client, reason)
+  }
+}
+
+// What a guest is told of a line that isn't a command.
+fn refusal_of(line: Str) -> Refusal {
+  match command.mistake_in(line) {
+    :bad_accusation => :bad_accusation
+    :unfinished | :unknown => :unknown_command
   }
 }
 
@@ -205,7 +213,7 @@ fn Party.greet(edit self, client: ClientId, line: Str, now: MonotonicTime) {
   // A robber's old connection may have one more line on its way, which wasn't meant as a name.
   if @room.mail.is_closing(client) { return }
   match command.parse(line) {
-    none if command.is_unfinished(line) => fail Refusal.name_first
+    none if command.mistake_in(line) is not :unknown => fail Refusal.name_first
     none => @sign_in(client, command.parse_name(line) else fail Refusal.bad_name, now)
     some(:rejoin(ticket)) => @rejoin(client, ticket, now)
     some(:quit) => @room.mail.send_last(client, book.goodbye)
@@ -279,8 +287,7 @@ fn Party.obey(edit self, guest: Guest, order: Command, now: MonotonicTime) {
       edit heist = @heist else fail Refusal.not_started
       heist.promise(edit @room, guest, move)
     }
-    :accuse(parsed) => {
-      typed = parsed else fail Refusal.bad_accusation
+    :accuse(typed) => {
       edit heist = @heist else fail Refusal.not_started
       heist.accuse(edit @room, guest, typed)
     }

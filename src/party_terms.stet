@@ -58,7 +58,7 @@ spec fn Party.has_only_accused(self, before: Party, typist: Guest?, order: Comma
   heist = @heist else return false
   heist.accusations() == was.accusations()
     or (typist is some(guest)
-      and order is some(:accuse(some(typed)))
+      and order is some(:accuse(typed))
       and heist.has_taken(was, guest.name, typed))
 }
 

@@ -19,6 +19,14 @@ test "no word that begins a command is taken as a name" {
   }
 }
 
+test "a malformed accusation is shown its form even between games, and isn't taken for a name" {
+  var evening = gather(1)
+  line = each("accuse", "accuse Bob")
+  evening.expect_refusal("Ann", line, :bad_accusation)
+  evening.arrive("stranger", "")
+  evening.expect_refusal("stranger", line, :name_first)
+}
+
 test "a name is one word with a plain apostrophe, and is the same however its accent is typed" {
   var evening = gather(0)
   evening.arrive("Zoë", "Zoë")
