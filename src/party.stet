@@ -96,10 +96,9 @@ fn Party.see_out(edit self, client: ClientId) {
 
 // Acts on a line that a client typed. A line that's refused changes nothing.
 pub fn Party.hear(edit self, client: ClientId, typed: [u8], now: MonotonicTime) {
-  claim keeps_time(old @heist, @heist, now)
-    or ((old self).may_start(typed) and @heist?.deadline == now + @thinking_time)
-  claim (old self).may_start(typed)
-    or respects_all_but(old @heist, @heist, (old self).seat_on(client))
+  claim (keeps_time(old @heist, @heist, now)
+      and respects_all_but(old @heist, @heist, (old self).seat_on(client)))
+    or ((old self).may_start(command.meaning(typed)) and @heist?.deadline == now + @thinking_time)
   claim @keeps_names(old self, client, command.meaning(typed))
   claim @is_waiting_for_somebody()
 
@@ -116,10 +115,7 @@ pub fn Party.hear(edit self, client: ClientId, typed: [u8], now: MonotonicTime) 
 
 // The part of `hear` that comes before the clock is checked.
 fn Party.act_on(edit self, client: ClientId, typed: [u8], now: MonotonicTime) {
-  claim is_same_round(old @heist, @heist)
-    or ((old self).may_start(typed) and @has_just_started(now))
-  claim (old self).may_start(typed)
-    or respects_all_but(old @heist, @heist, (old self).seat_on(client))
+  claim @keeps_game_or_starts(old self, (old @room).guest_on(client), command.meaning(typed), now)
   claim @keeps_names(old self, client, command.meaning(typed))
   claim @has_noted(old self, (old self).seat_on(client), command.meaning(typed))
   claim if (old @room).guest_on(client) is some(guest) and command.meaning(typed) is some(order) {
@@ -131,9 +127,6 @@ fn Party.act_on(edit self, client: ClientId, typed: [u8], now: MonotonicTime) {
       and command.meaning(typed) is some(:working | :scores) {
     @has_only_answered(old self, client)
   }
-
-  claim @has_only_accused(old self, (old @room).guest_on(client), command.meaning(typed))
-    or ((old self).may_start(typed) and @has_just_started(now))
 
   claim @last_ending == old @last_ending and identical(@finished, old @finished)
 
@@ -251,15 +244,10 @@ fn Party.admit(edit self, guest: Guest, now: MonotonicTime) {
 
 fn Party.obey(edit self, guest: Guest, order: Command, now: MonotonicTime) {
   proved require @room.guests.has(guest)
-  claim is_same_round(old @heist, @heist)
-    or (order is :start(_) and (old self).is_idle() and @has_just_started(now))
-  claim (order is :start(_) and (old self).is_idle())
-    or respects_all_but(old @heist, @heist, (old @heist)?.seat_of(guest.name))
+  claim @keeps_game_or_starts(old self, guest, order, now)
   claim every other: Guest { @room.guests.has(other) == (old @room).guests.has(other) }
   claim @has_noted(old self, (old @heist)?.seat_of(guest.name), order)
   claim @has_passed_on(old self, guest, order)
-  claim @has_only_accused(old self, guest, order)
-    or (order is :start(_) and (old self).is_idle() and @has_just_started(now))
   claim if order is :working | :scores { @has_only_answered(old self, guest.client) }
   claim @last_ending == old @last_ending and identical(@finished, old @finished)
   claim if order is :answers {
@@ -279,33 +267,24 @@ fn Party.obey(edit self, guest: Guest, order: Command, now: MonotonicTime) {
     :say(words) => @room.tell_everyone(book.remark(guest.name, words))
     :whisper(name, words) => @whisper(guest, name, words)
     :start(compartments) => @start(compartments, now)
-    :choose(move) => {
-      edit heist = @heist else fail Refusal.not_started
-      heist.choose(edit @room, guest, move)
-    }
-    :promise(move) => {
-      edit heist = @heist else fail Refusal.not_started
-      heist.promise(edit @room, guest, move)
-    }
-    :accuse(typed) => {
-      edit heist = @heist else fail Refusal.not_started
-      heist.accuse(edit @room, guest, typed)
-    }
+    :choose(move) => started(edit @heist).choose(edit @room, guest, move)
+    :promise(move) => started(edit @heist).promise(edit @room, guest, move)
+    :accuse(typed) => started(edit @heist).accuse(edit @room, guest, typed)
     :rejoin(_) => fail Refusal.already_here
     :look => match @heist {
       some(heist) => heist.show(edit @room, guest, now)
       none => @room.tell(guest, book.lobby(@room.names()))
     }
-    :working => {
-      heist = @heist else fail Refusal.not_started
-      heist.show_working(edit @room, guest)
-    }
+    :working => started(@heist).show_working(edit @room, guest)
     :answers => @room.tell(guest, book.reprint(@last_ending else fail Refusal.no_answers_yet))
     :scores => @room.tell(guest, @scores())
     :help => @room.tell(guest, book.help)
     :quit => @room.mail.send_last(guest.client, book.goodbye)
   }
 }
+
+// The game that's being played, for a command that needs one.
+fn started(heist: Heist?) -> edit Heist fails Refusal { heist else fail Refusal.not_started }
 
 fn Party.scores(self) -> Text {
   claim before pages.scores(shown, _) {

@@ -113,13 +113,26 @@ spec fn Party.is_shown_ticket(self, name: Str, order: Command?) -> Bool {
     and (name == holder or command.is_same_name(name, holder))
 }
 
-spec fn Party.is_idle(self) -> Bool {
-  if @heist is some(heist) { heist.is_deserted(@room.guests) } else { true }
+// A line has left the round open, touched no other robber, and made no accusation but its own. The
+// one exception is a `start` that has begun a new game.
+spec fn Party.keeps_game_or_starts(
+  self,
+  before: Party,
+  typist: Guest?,
+  order: Command?,
+  now: MonotonicTime,
+) -> Bool {
+  if before.may_start(order) and @has_just_started(now) { return true }
+  seat = if typist is some(guest) { before.heist?.seat_of(guest.name) } else { none }
+  is_same_round(before.heist, @heist)
+    and respects_all_but(before.heist, @heist, seat)
+    and @has_only_accused(before, typist, order)
 }
 
 // The line asks for a new game, and no robber is here to play the old one.
-spec fn Party.may_start(self, typed: [u8]) -> Bool {
-  command.meaning(typed) is some(:start(_)) and @is_idle()
+spec fn Party.may_start(self, order: Command?) -> Bool {
+  order is some(:start(_))
+    and if @heist is some(heist) { heist.is_deserted(@room.guests) } else { true }
 }
 
 spec fn Party.has_just_started(self, now: MonotonicTime) -> Bool {
