@@ -13,7 +13,7 @@ import ./party { Party }
 import ./talk { Bank }
 
 // No new code can read a secret or somebody's mail without being listed here. If it's to be listed,
-// have privacy.stet cover it.
+// have heist/privacy.stet cover it.
 claim never uses game.Game.hand except [
   heist.Heist.view,
   heist.Heist.is_undecided,
