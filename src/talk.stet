@@ -72,17 +72,20 @@ pub fn handle_connection(edit connection: listener.Connection) {
     listener.Connection.send(bytes: delivery.text.bytes) called
   }
 
-  // Each line is heard, or refused as too long, unless the connection ends while it waits its turn.
-  claim after listener.Connection.read_line_or returned some(line) {
-    Party.hear(typed: line) called
-      or Party.refuse(reason: :too_long) called
-      or deliver_until_turn failed _
-  }
+  claim after listener.Connection.read_line_or returned some(line) { is_dealt_with(line) }
 
   visit = Visit { client: shared_state.change(Bank, (party, _) => party.connect()) }
   {
     loop { pass_on_line(edit connection, visit.client) }
   } catch SentLast(_) {}
+}
+
+// A line has been heard, or refused as too long, unless the connection ended while it waited its
+// turn.
+spec fn is_dealt_with(line: [u8]) -> Bool {
+  Party.hear(typed: line) called
+    or Party.refuse(reason: :too_long) called
+    or deliver_until_turn failed _
 }
 
 // The client has been sent its last mail, so its connection is to be closed in the ordinary way.
@@ -92,6 +95,8 @@ type SentLast {}
 type Input = line(List<u8>) | dropped_piece
 
 fn pass_on_line(edit connection: listener.Connection, client: ClientId) {
+  claim after listener.Connection.read_line_or returned some(line) { is_dealt_with(line) }
+
   match read_in_turn(edit connection, client) {
     :line(line) => change(party => party.hear(client, line, Clock.monotonic()))
     :dropped_piece => {
@@ -114,11 +119,15 @@ fn read_in_turn(
     :dropped_piece => 1
   }
 
-  for _ in 0..tokens { deliver_until_turn(edit connection, client) }
+  deliver_until_turn(edit connection, client, tokens)
   input
 }
 
 fn deliver_until_input(edit connection: listener.Connection, client: ClientId) -> Input {
+  claim after listener.Connection.read_line_or returned some(line) {
+    succeeds and result is :line(own) and own == line
+  }
+
   loop {
     deliver(edit connection, client)
     if shared_state.read(Bank, party => party.room.guest_on(client) is not none) {
@@ -140,18 +149,20 @@ fn deliver_until_input(edit connection: listener.Connection, client: ClientId) -
   }
 }
 
-// Returns once the client has spent a token. It fails if the connection ends first.
-fn deliver_until_turn(edit connection: listener.Connection, client: ClientId) {
+// Returns once the client has spent that many tokens. It fails if the connection ends first.
+fn deliver_until_turn(edit connection: listener.Connection, client: ClientId, tokens: Int) {
   claim if fails SentLast(_) { last next_delivery returned delivery and delivery.is_last }
 
-  while Pace.try_take(client, Clock.monotonic()) is :wait(delay) {
-    deliver(edit connection, client)
-    connection.flush()
-    if listener.is_draining() { fail listener.EndReason.draining }
+  for _ in 0..tokens {
+    while Pace.try_take(client, Clock.monotonic()) is :wait(delay) {
+      deliver(edit connection, client)
+      connection.flush()
+      if listener.is_draining() { fail listener.EndReason.draining }
 
-    // A sleep wouldn't notice a hang-up, which has to count at once, however many lines are left.
-    waited = connection.wait_for(party_changed, delay, () => has_mail(client))
-    if waited is :peer_closed { fail listener.EndReason.closed }
+      // A sleep wouldn't notice a hang-up, which has to count at once, however many lines are left.
+      waited = connection.wait_for(party_changed, delay, () => has_mail(client))
+      if waited is :peer_closed { fail listener.EndReason.closed }
+    }
   }
 }
 
