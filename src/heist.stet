@@ -5,6 +5,7 @@ part heist/stand_ins
 part heist/clock
 part heist/narration
 part heist/terms
+part heist/exact
 part heist/privacy
 
 import codec

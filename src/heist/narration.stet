@@ -3,23 +3,8 @@ part of heist
 
 // Tells everybody about the round that has just been played, and shows the next one or the answers.
 fn Heist.narrate(self, edit room: Room, now: MonotonicTime) {
-  claim room.guests == old room.guests
-  claim every reader: ClientId {
-    room.has_guest_on(reader) or room.mail.sent_to(reader) == (old room).mail.sent_to(reader)
-  }
-
-  claim @is_over() or every guest in room.guests {
-    room.mail.sent_to(guest.client) == with_round(
-      (old room).mail.sent_to(guest.client),
-      @outcome(),
-      @private_sum(guest),
-      @question(),
-      @hint(),
-      @view(guest, now),
-      @opening_accusation(),
-    )
-  }
-
+  claim has_told_only_guests(room, old room)
+  claim @is_over() or @has_narrated(room, old room, now)
   claim if @ending() is some(ending) { has_read_out(room, ending) }
 
   room.tell_everyone(@outcome())

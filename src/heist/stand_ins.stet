@@ -41,52 +41,19 @@ fn make_accusation(robbers: [StandIn], board: Board, edit sheet: AccusationSheet
 
 // A stand-in who is asked for a move may promise it.
 pub fn Heist.whisper_to_stand_in(edit self, edit room: Room, guest: Guest, name: Str, words: Str) {
-  // The stand-in listens to all of the words, and the whisperer is shown them first.
-  claim before command.requested_move(heard) { heard == words }
-  spec shown_at = (old room).mail.sent_to(guest.client).size
-  claim if succeeds {
-    any robber in @stand_ins {
-      room.mail.sent_to(guest.client).get(shown_at)
-        == some(remarks.speech("<{guest.name} whispers to {robber.character.title}>", words).bytes)
-    }
-  }
-
-  // It promises just the move that it was asked for. Other talk changes nothing, so it uses up no
-  // request.
+  // The stand-in listens to all of the words, and promises just the move that they ask for.
   spec asked = command.requested_move(words)
+  claim before command.requested_move(heard) { heard == words }
   claim before Game.promise(_, promiser, promised) {
     (old self).seat_of(name) == promiser and asked == promised
   }
 
+  // Other talk changes nothing, so it uses up no request.
   claim if asked is none { identical(self, old self) }
-
-  // If it agrees, the promise is made, and that's all that the others hear.
-  spec addressee = (old @stand_ins).first_where(robber => (old self).seat_of(name) == robber.seat)
-  claim if fails { identical(room, old room) } else { addressee is not none }
-  claim if succeeds and addressee is some(robber) {
-    own_name = robber.character.title
-    is_willing = asked is not none and would_agree(robber, (old @game).board, old @rng)
-    answer = if asked is none { robber.character.motto } else { pages.stand_in_reply(is_willing) }
-    said = book.whisper(guest.name, own_name, words)
-    reply = book.whisper(own_name, guest.name, answer)
-    hint = if asked is none { some(pages.how_to_ask(own_name)) } else { none }
-    news = if is_willing and asked is some(wish) {
-      some(pages.promise(own_name, wish))
-    } else {
-      none
-    }
-
-    (not is_willing or @game.board.promises.get(robber.seat) == some(asked))
-      and every reader: ClientId {
-        room.mail.sent_to(reader) == with_exchange(
-          (old room).mail.sent_to(reader),
-          reader == guest.client,
-          said,
-          reply,
-          hint,
-          if room.has_guest_on(reader) { news } else { none },
-        )
-      }
+  claim if fails {
+    identical(room, old room)
+  } else {
+    @has_answered_whisper(old self, room, old room, guest, name, words)
   }
 
   seat = @seat_of(name) else fail Refusal.nobody_there

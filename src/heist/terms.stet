@@ -60,6 +60,13 @@ pub spec fn Heist.keeps_time(self, before: Heist, now: MonotonicTime) -> Bool {
     }
 }
 
+// Some robber is connected, and all who are have chosen.
+spec fn Heist.have_all_chosen(self, guests: [Guest]) -> Bool {
+  (any guest in guests { @seat_of(guest.name) is not none }) and every guest in guests {
+    if @seat_of(guest.name) is some(seat) { @game.hand(seat).choice is not none }
+  }
+}
+
 pub spec fn Heist.is_waiting_for_somebody(self, guests: [Guest]) -> Bool {
   (every guest in guests { @seat_of(guest.name) is none }) or any guest in guests {
     @seat_of(guest.name) is some(seat) and @game.choice_at(seat) is none
@@ -88,38 +95,38 @@ pub spec fn has_read_out(room: Room, ending: Str) -> Bool {
   }
 }
 
-// What a guest has been sent, once they've had these pages between one round and the next.
-spec fn with_round(
-  sent: [List<u8>],
-  outcome: Text,
-  private_sum: Text?,
-  question: Text,
-  hint: Text?,
-  view: Text,
-  accusation: Text?,
-) -> [List<u8>] {
-  opaque
+// The whisperer has been shown all of their own words, and then the stand-in's answer. If it
+// agrees, the promise is made, and that's all that the others hear.
+spec fn Heist.has_answered_whisper(
+  self,
+  before: Heist,
+  room: Room,
+  room_before: Room,
+  guest: Guest,
+  name: Str,
+  words: Str,
+) -> Bool {
+  robber = before.stand_ins.first_where(its => before.seat_of(name) == its.seat) else return false
+  title = robber.character.title
+  asked = command.requested_move(words)
+  is_agreed = asked is not none and would_agree(robber, before.game.board, before.rng)
+  answer = if asked is none { robber.character.motto } else { pages.stand_in_reply(is_agreed) }
+  said = remarks.speech("<{guest.name} whispers to {title}>", words)
+  reply = book.whisper(title, guest.name, answer)
+  hint = if asked is none { some(pages.how_to_ask(title)) } else { none }
+  news = if is_agreed and asked is some(move) { some(pages.promise(title, move)) } else { none }
 
-  asked = with_page(sent + [outcome.bytes], private_sum) + [question.bytes]
-  with_page(with_page(asked, hint) + [view.bytes], accusation)
-}
-
-// What `review` leaves, for a claim, which can't make a call that edits.
-fn reviewed(
-  robbers: [StandIn],
-  board: Board,
-  take questions: List<Exercise>,
-  take sheet: AccusationSheet,
-  take rng: Rng,
-) -> (List<Exercise>, AccusationSheet, Rng) {
-  review(robbers, board, edit questions, edit sheet, edit rng)
-  (questions, sheet, rng)
-}
-
-// Likewise, what `agrees` returns.
-fn would_agree(robber: StandIn, board: Board, rng: Rng) -> Bool {
-  var hearer = copy robber, dice = copy rng
-  hearer.agrees(board, edit dice)
+  (not is_agreed or @game.board.promises.get(robber.seat) == some(asked))
+    and every reader: ClientId {
+      room.mail.sent_to(reader) == with_exchange(
+        room_before.mail.sent_to(reader),
+        reader == guest.client,
+        said,
+        reply,
+        hint,
+        if room.has_guest_on(reader) { news } else { none },
+      )
+    }
 }
 
 // What a connection has been sent, once somebody's whisper to a stand-in has been answered.
@@ -135,4 +142,10 @@ spec fn with_exchange(
     if is_whisperer { with_page(sent + [said.bytes] + [reply.bytes], hint) } else { sent },
     news,
   )
+}
+
+// What `agrees` returns, for a claim, which can't make a call that edits.
+fn would_agree(robber: StandIn, board: Board, rng: Rng) -> Bool {
+  var hearer = copy robber, dice = copy rng
+  hearer.agrees(board, edit dice)
 }
