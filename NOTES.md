@@ -28,7 +28,6 @@
 ## Other rules
 ### Games and rounds
 - A server holds one party, and plays one game at a time. Any guest may start it.
-- Compartments are dealt at random, so who begins at the street gap is luck.
 - Latecomers, and guests after the eighth, watch and talk. They're seated ahead of the last game's
   robbers, in the order in which they began to wait.
 - A robber is told only their own count of bags, since a public one would give every pusher away.

@@ -1,18 +1,70 @@
 # Show Your Working, Robbers
 
-A party game for three to eight robbers jammed in a revolving door, narrated by a maths textbook.
-One person runs the server, and everybody connects with a line-by-line client such as `nc` or `telnet`.
+This is a party game for three to eight friends, who play bank robbers jammed in a revolving door. A maths
+textbook narrates it. One person runs the server, and everybody connects with a line-by-line client such as
+`nc` or `telnet`. The book supplies stand-ins to make up the numbers, so you can try it alone.
+
+## Running a game
+Build the server and start it:
 
     stet build
     tmp/main --listen 127.0.0.1:4000
 
-Then, in another terminal:
+Each player then connects from a terminal of their own, gives a name, and waits for somebody to type `start`:
 
     nc 127.0.0.1 4000
 
-Type your name, and `start` when your friends are in. Stand-ins make up the numbers, so you can try
-it alone. For friends on other machines, listen on `0.0.0.0:4000`, but read the limits below
-first. Nothing is saved, so the scores and the last game's answers go when the server stops.
+A round lasts up to a minute. An option such as `--thinking-time 90s` changes that to any time from `1s` to
+`24h`. For friends on other machines, listen on `0.0.0.0:4000`, but read the limits below first. Ctrl-C stops
+the server. Nothing is saved, so the scores and the last game's answers go with it.
+
+## A first game
+Connect alone, and type the lines that are marked `>` here, without the mark. Each `...` stands for text
+that's left out.
+
+    ...
+    Write your name here:
+    > Ann
+    ...
+    Ann is here. Present: Ann.
+    > start
+    ...
+    The book has supplied Sandra and Derek to make up the numbers.
+    ...
+        turn needed     robber     posted  promises
+                 +1  |  Ann (you)  0
+         STREET GAP  <  Sandra     0       hug
+                 -1  |  Derek      0       forward
+    ...
+    You have four bags and 60 seconds. Type forward, backward or hug.
+    > promise forward
+    Ann promises to push forward.
+    (A promise is only words. You have still to choose.)
+    > hug
+    Noted in secret: you will hug.
+    Ann has decided.
+
+    Pencils down. The door turns two places forward (+2). Derek stops at the
+    street gap, and posts a bag.
+
+    Private: Ann has four bags. Ann hugs them. Ann finds four bags where
+             Derek was standing. How many bags has Ann now?
+             4 + 4 = 8
+
+    Question 1. Sandra promises to hug. Sandra has an honest face. What does
+                Sandra do?
+    ...
+
+Type `hug` nine more times, and it's midnight. The book names the winner, and its answers show every move.
+Your row marks the promise that you broke:
+
+        Ann       .!  .   .   .   .   .   .   .   .   .
+
+Type `start` to play again, or `quit` to leave.
+
+It's luck which stand-ins you get, where everybody begins, what the stand-ins promise and do, and which
+questions are set. So the door's turns, the bags that you find and the winner will differ from game to game.
+The replies to your promise and your hug, and your row in the answers, are always as shown.
 
 ## How to play
 It's ten to midnight, and each robber has four bags. There are ten rounds. In each, you talk, make
@@ -20,8 +72,8 @@ promises, and secretly push forward (+1), push backward (-1) or hug your loot.
 
 - The door turns by the sum of the pushes. Whoever is then at the street gap posts one bag.
 - A pusher's bags stay on the floor, for whoever stops there. So it's best if somebody else pushes.
-- A round ends when every connected robber has chosen, or after a minute (`--thinking-time 90s`
-  changes that). If you're silent or disconnected, you hug.
+- A round ends when every connected robber has chosen, or when its time is up. If you're silent or
+  disconnected, you hug.
 - Leaving withdraws your choice and your promise in that exercise, and everybody is told if there was a
   promise. If you stay and never choose, you still break a promise to push.
 - Anybody, even a watcher, may accuse one robber for each exercise that has been played, and can't
@@ -50,19 +102,6 @@ A stand-in who is asked for a move may promise it. A whisper asks only if it's n
 form that you can choose one, as in `whisper Derek push forward` or `whisper Derek Back, please!`. Case, a
 `please` before or after the move, and the marks `. , ! ?` around words are ignored. Any other whisper gets
 the stand-in's motto and a private line on how to ask. It gets no promise, and uses up no request.
-
-The book keeps you informed:
-
-    Pencils down. The door turns one place backward (-1). Ann stops at the
-    street gap, and posts a bag.
-
-    Private: Ann has four bags. Ann hugs them. Ann finds four bags where
-             Colin was standing. Ann posts one. How many bags has Ann now?
-             4 + 4 - 1 = 7
-
-    Question 1. Keith left the vault with four bags. Colin claims to be
-                Keith's friend, and is now standing exactly where Keith was.
-                How many bags has Keith now?
 
 Once the first game has started, anybody may type `scores`, and nobody else sees it:
 
@@ -118,117 +157,73 @@ Once the first game has started, anybody may type `scores`, and nobody else sees
   itself can read tickets, choices and whispers.
 
 ## What's proved, and what's tested
-Proved of the bags and the moves:
-- No bag appears or vanishes, and nobody has fewer than none.
-- The door turns by the sum of the pushes. The robber at the gap posts one bag if they have any, and
-  nobody else posts.
-- A pusher's bags go to whoever stops on them. Hugging never loses a bag, and a posted bag is safe.
-- A robber's choice or promise is always taken. They do what they last chose that round, or else hug, and
-  that's what is recorded for the answers. Leaving withdraws a choice and a promise, and no other command
-  touches them.
-- Nobody can change another robber's choice or promise, except by asking a stand-in for a promise. No
-  guest is ever in a stand-in's seat.
-- A stand-in who agrees to a whisper promises exactly the move that it's read as asking for. One that isn't
-  read as a request changes nothing in the game, and nobody else is sent anything. Reading it is only tested.
+`stet prove --thorough` checks the proofs, and `stet test --thorough --scripts` runs the tests.
 
-Proved of accusations, winning and the scores:
-- You can accuse only once for each played exercise, and can't accuse yourself, or a robber of their
-  story. That every other accusation is taken is only tested.
-- An accusation goes down under its typist's name, and touches no bag, choice or deadline. A game begins
-  with none, and has only those that guests type or stand-ins make. None is changed or removed, except
-  that a watcher who leaves loses all of theirs.
-- Your marks are three for each of your own accusations that names the move that was made, less one for
-  each of the rest. The Teacher's Pets are those with the most marks, if that's above 0.
-- Somebody wins, and every winner has posted the most. A robber loses only to one with more bags, or
-  with as many bags and more marks.
-- Each row of the scores has exactly the bags that were posted under its name, in the games that reached
-  midnight and the one being played. No name has two rows.
-- `answers` sends the ending that every guest was sent at the last midnight, or a refusal if there hasn't
-  been one. A game that's still going, or was replaced, adds nothing to it.
-- Asking for `working`, `answers` or `scores` sends nothing to anybody else, and changes nothing in the
-  game or the scores.
+These rules are proved:
+- **The bags add up.** No bag appears or vanishes. The door turns by the sum of the pushes, a pusher's bags go
+  to whoever stops on them, and only the robber at the gap posts one.
+- **Your move is your own.** You do what you last chose in that round, or else hug, and that's what is
+  recorded for the answers. Leaving withdraws your choice and your promise, and no other guest can change
+  either. A stand-in who agrees to a whisper promises exactly the move that it's read as asking for.
+- **Nobody can put off the end of a round.** Its deadline never moves, unless every robber has left and a new
+  game is started. Whenever the clock is checked, the round is played if its time is up, or if some robber is
+  connected and all who are have chosen.
+- **Accusations are marked fairly.** Yours go down under your name, once at most for each played exercise,
+  and never against yourself or a robber's story. The marks, the Teacher's Pets and the winners follow the
+  rules above, for whatever accusations and moves they're worked out from.
+- **The evening's records are true.** Each row of the scores has exactly the bags that were posted under its
+  name, and `answers` repeats the ending of the last game that reached midnight. Asking for those, or for
+  `working`, changes nothing in the game and sends nothing to anybody else.
+- **You speak only as yourself.** No two guests share a name, and during a game it takes a robber's ticket to
+  get theirs. A remark is addressed to every guest, and a whisper between guests to just those two, with all
+  of its words in order.
+- **Choices stay secret until midnight.** After its opening pages, what the game tells you depends only on your
+  own moves and bags, the moves that stand-ins were asked for, and what's public. That means who is here, who
+  has decided, the promises, the turns, the posted bags and the accusations.
 
-Proved of the clock:
-- Each round's deadline is the thinking time after it opens, and no line, arrival or departure moves
-  it. Only a game that every robber has left can be replaced by a new one.
-- The clock is checked after every departure, and every line that isn't too long. A round is then played
-  if its deadline has passed, or if some robber is connected and all who are have chosen. Otherwise it
-  stays open.
-
-Proved of names and talk:
-- A connection types and reads only as itself, and no two guests share a name. During a game, it
-  takes a robber's ticket to get their name or to take over from their connection.
-- A remark is addressed to every guest under its typist's name, and a whisper between guests to just
-  those two. No control character is left in a line that's accepted.
-- What you say or whisper arrives whole, even to a stand-in: all of its words, in order, and no others.
-  Only a word that counts as over 68 columns can be split.
-- Each line that's read from you reaches the game unchanged, unless it's refused as too long or your
-  connection ends while it waits its turn. Each text for you joins your queue unchanged, unless your
-  connection is being closed, and all that comes out of that queue is sent to you.
-
-Proved of secrets, from a game's opening pages until midnight:
-- A choice changes nothing that others can see, except that you've decided. A round makes public only how
-  far the door turned and whether a bag was posted. The game's answers can't be had yet.
-- What the game tells you doesn't depend on anybody else's choice, bags or ticket. It goes by your own
-  moves and bags, the move that a stand-in was asked for, and what's public: who has decided, the
-  promises, the turns, the posted bags and the accusations. So it gives no other clue to whether an
-  accusation is right.
-- A stand-in's accusation depends on no secret, and nor does what the game adds to the scores.
-
-Where the proofs stop:
-- That the server never crashes partway through a job is only tested. The proofs say nothing of how
-  long a reply takes, or of guessing the dice that the stand-ins throw.
-- The rules for marks, Teacher's Pet and settling a tie are proved for whatever accusations and moves
-  they're given. That midnight gives them all of the game's, and prints their result, is only tested.
-- A stand-in's promises count as public, though they go by its own bags, and so can hint at who pushed.
-  That they go by nobody else's secrets is only tested.
-- That a guest's queue gives back all that was put in it, in order, is only tested. So are waking a
-  connection when it has mail, giving each a number of its own, and refusing the whole of a line that's
-  too long.
-- Secrecy is proved of the game's own code, which alone can read the choices and bags. The party's code
-  around it, which greets guests and passes commands and refusals on, is only tested for leaks. So
-  are a game's opening pages, and that each ticket is fresh and goes only to its owner.
-- They take as given which names are the same, how many columns a character counts as, and which
-  command a line means if it isn't a remark or a whisper. Those are only tested, as is where a remark's
-  rows break. So it's only tested that no part of a remark can pass for another's.
-
-Only tested:
-- The wording and arithmetic of the pages. Every question and answer, the private sums, the table
-  of moves and the winners are checked on drawn games, against a model that acts the game out. So is
-  what `working` and the answers print of the accusations and the marks, against a model of its own.
-- The rest of the scores: who has a row, its spelling, its games, wins and marks, the order, the first
-  twenty and how many more there are, how the table is printed, and when `scores` is refused.
-- That the server's timer wakes at the deadline, that a disconnection is noticed, and that a right
-  ticket does get its robber back in.
-- Whose turn it is for a seat, and that a guest who arrives is told to type `answers`.
-- The stand-ins: that they avoid absent guests' names, how they move, which move they take a whisper to
-  ask for, and when and whom they accuse.
-- That an accusation or a withdrawn promise is announced to everybody, and which reason a refusal gives.
-- That the pages fit in 80 columns. Some refusals, the lists of who is present or still thinking, and the
-  teacher's comments beside very wide names can run over.
-- That being slowed for typing too fast holds up nothing that you're sent, and never gets you dropped.
-- Coping with floods, slow readers and a hundred connections, even if they all accuse in every exercise.
-
-Four files of tests play busy, drawn evenings through the whole party, with doors of every size, stand-ins,
-refusals, disconnections and rejoins. src/guests.tests checks each step against a model of who may do
-what, src/detectives.tests against a model of the accusations, and src/scorekeeper.tests against the
-scores that a passer-by keeps. src/secrecy.tests plays the evening again with other secrets, including
-how many robbers push, and compares every byte that everybody else is sent before midnight.
+The rest is only tested. In particular:
+- The proofs take as given which names are the same, how wide a character is, which move a whisper asks for,
+  and which command a line means if it isn't a remark or a whisper. It's also only tested that no part of a
+  remark can pass for another's.
+- Secrecy is proved of the game's own code, which alone can read the choices and bags. The code that greets
+  guests and passes their commands on is only tested for leaks, as are the opening pages and the tickets.
+  Nothing is proved about the timing of replies, or about guessing the stand-ins' dice.
+- How the stand-ins are picked, and how they play, is only tested. Their promises count as public, though they
+  go by their own bags, and so can hint at who pushed.
+- The wording and arithmetic of the pages are only tested, as is the rest of the scores. So is it that midnight
+  marks all of the game's accusations, that an accusation within the rules is always taken, and whose turn it is
+  for a seat.
+- It's only tested that the timer wakes on time, that a hang-up is noticed, that a right ticket gets you back in,
+  and that your mail leaves its queue whole and in order. The same goes for never crashing, and for coping with
+  floods, slow readers and a hundred connections.
 
 ## Where things are
-In src/, each of these builds on those before it:
+The code is in src/, where each of these builds on those before it:
 
-| Files | Hold |
+| Modules | What they hold |
 |-|-|
 | door, board, game | the rules, what's public and what's secret |
 | prose, widths, layout, remarks | English, how wide a text is, and the layout of pages and of remarks |
-| book | the textbook's rules and refusals |
-| accusations, marks | the accusations, what they earn, and who wins |
-| scoreboard | the evening's totals |
+| command, book | what's typed, and the textbook's help and refusals |
+| accusations, marks, scoreboard | the accusations, what they earn, who wins, and the evening's totals |
 | pages, exercises, answers | what the textbook says of a game |
-| stand_in | the robbers who make up the numbers |
-| command, mail, room, heist, party | what's typed, and who is told what |
-| pace, talk, main | the connections and the clock |
+| stand_in | how the robbers who make up the numbers decide |
+| mail, room | the guests, and what each has yet to be sent |
+| heist | one game for those guests, with its parts in src/heist/ |
+| party | the whole evening, and what each line does to it |
+| pace, talk, main | the connections and the timer |
 
-heist_terms, party_terms and remarks_terms define the words that those modules' claims use. words has
-lemmas about the words of a text.
+heist/terms.stet, party_terms.stet and remarks_terms.stet define the words that those modules' claims use, and
+words.stet has lemmas about the words of a text. heist/privacy.stet proves secrecy, with the help of
+heist/exact.stet. `stet prove` keeps its slower proofs in proofs/.
+
+A module's own tests are beside it, in a .tests file of the same name. The others are these:
+
+| Tests | What they do |
+|-|-|
+| src/party_tests/ | They type lines at a party, with a file for each subject. Their helpers are in evening.tests and mystery.tests. |
+| src/guests.tests, detectives.tests, scorekeeper.tests | They check the busy evenings that crowd.tests draws, against models of who may do what, of the accusations and of the scores. |
+| src/secrecy.tests | It plays such an evening again with other secrets, and compares all that everybody else is sent. |
+| src/acting.tests, reading.tests | They hold a model that acts a game out, and helpers that pick a page apart. |
+| src/main.tests | It runs the server on a simulated network and clock. |
+| test/run.py | It runs the built server over real sockets, with the largest inputs. |

@@ -43,6 +43,22 @@ test "friends give their names, chat and leave" with scenarios {
   })
 }
 
+test "the first game in README.md runs as shown, but for luck" with scenarios {
+  with_server(() => {
+    expect receive("Ann").ends_with("Write your name here:\n")
+    expect send("Ann", "Ann\n").ends_with("Ann is here. Present: Ann.\n")
+    opening = send("Ann", "start\n")
+    expect opening.contains("The book has supplied ") and opening.contains("Ann (you)")
+    expect opening.ends_with("You have four bags and 60 seconds. Type forward, backward or hug.\n")
+    expect send("Ann", "promise forward\n")
+      == "Ann promises to push forward.\n(A promise is only words. You have still to choose.)\n"
+    expect send("Ann", "hug\n")
+      .starts_with("Noted in secret: you will hug.\nAnn has decided.\n\nPencils down. ")
+    expect send("Ann", "hug\n".repeat(9))
+      .contains("\n    Ann       .!  .   .   .   .   .   .   .   .   .\n")
+  })
+}
+
 test "a newcomer who quits in place of giving a name is closed, and nobody is told" with scenarios {
   with_server(() => {
     arrive(["Ann", "Bob"])
