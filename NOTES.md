@@ -35,19 +35,16 @@
   move, or goes a full circle, pushers get their own bags back and the robber at the gap posts again.
 - Everybody is told when a robber has decided. The undecided are reminded ten seconds before a round
   ends, if rounds are longer than that.
-- A move that arrives after a round ends counts for the next, where it can be changed until that one
-  ends.
 - A promise lasts for its round, and the last one made is the one that's marked in the answers, unless
   it was withdrawn. Coming back doesn't restore one.
 - If every robber has left, rounds carry on by the clock, and the game counts if it reaches midnight.
-  Until then any guest may start a new one in its place, and its answers are then never shown.
+  If it's replaced first, its answers are never shown.
 
 ### Accusations
 - After the first exercise of each game, the guests who are there are told once how to accuse.
 - Only somebody in this game's door can be accused. An accusation that's refused is refused in private,
   and uses nothing up. A malformed one is shown the right form.
-- A robber's accusations stand through leaving and rejoining. A watcher's are struck out, without a
-  word, if they leave before midnight. None carries into another game.
+- A robber's accusations stand through leaving and rejoining. None carries into another game.
 - `working` is refused between games, and before an exercise has been played.
 
 ### Midnight, the answers and the scores
@@ -60,7 +57,7 @@
 - During a game, `scores` says that its wins and marks will be added at midnight.
 - A watcher gets a row in the scores as soon as they accuse. If they leave before midnight it goes
   again, unless they had one from an earlier game.
-- A replaced game or a struck-out accusation doesn't fix the spelling of a row.
+- A replaced game doesn't fix the spelling of a row, and nor does an accusation that went with its watcher.
 - Rows that are level go by name, ignoring case, in Unicode's order and not a dictionary's.
 
 ### Stand-ins

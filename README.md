@@ -120,9 +120,18 @@ Once the first game has started, anybody may type `scores`, and nobody else sees
   midnight, since marks would give away who pushed. A game that's replaced drops out.
 - Rows go by wins, then bags, then marks, and then name. The book shows the first twenty, and says how
   many more there are.
-- A row belongs to a name, whatever its case. It keeps its first spelling, and stays when its guest leaves.
+- A row belongs to a name, whatever its case (with an exception in the limits). It keeps its first spelling,
+  and stays when its guest leaves.
 
 ## Limits
+- **Whoever chooses last can change their promise at the last moment,** and never be caught.
+- **Exercise 10 can't be accused,** since midnight comes as soon as it's played.
+- **A line that's a moment late counts for the next exercise,** if it's a move or an accusation without a
+  number. A flood delays the moves of a robber on a slow link.
+- **Being cut off can cost you.** While robbers are cut off, one who stays can play the game out. If all of
+  them are, a watcher can replace it. Rejoining costs a robber their place in the queue for seats, and a
+  watcher who is cut off isn't told that their accusations went.
+- **A dead connection keeps its name until it's noticed,** and can be dealt a seat and its ticket.
 - **A watcher who leaves and comes back may accuse afresh,** in every exercise. So a watcher can change
   their mind, which a robber can't. Only the later accusations are marked.
 - **Whoever takes a name takes over its row in the scores.** That goes for a stand-in's name too.
@@ -130,9 +139,13 @@ Once the first game has started, anybody may type `scores`, and nobody else sees
   Sandra. It avoids any that a guest has given since the server started, whatever its case. If too few
   are left, it uses as few of the absent guests' as will fill the door. Such a guest can't have their name
   back until that game ends, and the stand-in's game goes into their row.
+- **Case does tell some Turkish and Greek names apart,** such as `Aydın` and `AYDIN`. A name's digits and
+  apostrophe have to be ASCII.
 - **Names that only look alike are different guests,** such as `Al` and `AI`, or `Ann` and an `Ann`
   with a Cyrillic A. Neither can move for the other or get whispers that are addressed to the other,
   but their remarks could be mistaken for each other's.
+- **A few of the book's lines can run over 80 columns.** They are some refusals, the lists of who is present or
+  still thinking, and the teacher's comments beside very wide names.
 - **A remark's width is a cautious guess,** since terminals disagree. An ASCII character counts as one
   column and any other as two, even an accent that takes no room. A remark or a whisper that comes to over
   72 with its label goes in a margin below the label, in rows of 68.
