@@ -170,12 +170,8 @@ pub fn asking_keeps_secrets(
 
   first = refusal(() => one.heist.whisper_to_stand_in(edit one.room, guest, name, words))
   second = refusal(() => other.heist.whisper_to_stand_in(edit other.room, guest, name, other_words))
-  prove first == second
   prove one.heist.looks_like(other.heist)
-  prove one.room.has_guest_on(reader) == other.room.has_guest_on(reader)
-  prove one.room.mail.sent_to(reader) == other.room.mail.sent_to(reader) by {
-    cases first is none, guest.client == reader
-  }
+  prove one.room.mail.sent_to(reader) == other.room.mail.sent_to(reader)
 
   first == second
 }
