@@ -53,7 +53,8 @@
 - The ending says nothing of marks if no accusation stands at midnight, and nothing of a Teacher's Pet
   if there is none.
 - `answers` sends any guest the HAPPY NEW YEAR and ANSWERS pages word for word, without "Type start to
-  rob it again." Once there are any, a guest who gives a name or rejoins is told to type it.
+  rob it again." It's refused until a game has reached midnight. After that, a guest who gives a name
+  or rejoins is told to type it.
 - During a game, `scores` says that its wins and marks will be added at midnight.
 - A watcher gets a row in the scores as soon as they accuse. If they leave before midnight it goes
   again, unless they had one from an earlier game.

@@ -190,11 +190,11 @@ These rules are proved:
 - **You speak only as yourself.** No two guests share a name, and during a game it takes a robber's ticket to
   get theirs. A remark is addressed to every guest, and a whisper between guests to just those two, with all
   of its words in order.
-- **Choices stay secret until midnight.** After its opening pages, what the game tells you depends only on your
-  own moves and bags, the moves that stand-ins were asked for, and what's public. That means who is here, who
-  has decided, the promises, the turns, the posted bags and the accusations.
+- **Choices stay secret until midnight.** After its opening pages, what the game tells you doesn't depend on
+  anybody else's choice, bags or ticket, except through your own bags, the move that a stand-in was asked
+  for, and what's public: who has left or decided, the promises, the turns, the posted bags and the accusations.
 
-The rest is only tested. In particular:
+This is where the proofs stop:
 - The proofs take as given which names are the same, how wide a character is, which move a whisper asks for,
   and which command a line means if it isn't a remark or a whisper. It's also only tested that no part of a
   remark can pass for another's.
@@ -203,12 +203,12 @@ The rest is only tested. In particular:
   Nothing is proved about the timing of replies, or about guessing the stand-ins' dice.
 - How the stand-ins are picked, and how they play, is only tested. Their promises count as public, though they
   go by their own bags, and so can hint at who pushed.
-- The wording and arithmetic of the pages are only tested, as is the rest of the scores. So is it that midnight
-  marks all of the game's accusations, that an accusation within the rules is always taken, and whose turn it is
-  for a seat.
+- The wording and arithmetic of the pages are only tested, as is the rest of the scores. It's only tested
+  that midnight marks all of the game's accusations, that an accusation within the rules is always taken, and
+  that guests get seats in turn.
 - It's only tested that the timer wakes on time, that a hang-up is noticed, that a right ticket gets you back in,
-  and that your mail leaves its queue whole and in order. The same goes for never crashing, and for coping with
-  floods, slow readers and a hundred connections.
+  that connections are never mixed up, and that your mail leaves its queue whole and in order. The same goes for
+  never crashing, and for coping with floods, slow readers and a hundred connections.
 
 ## Where things are
 The code is in src/, where each of these builds on those before it:
