@@ -1,6 +1,6 @@
 // The back of the book, where everybody learns who really pushed.
-import ./board { Board }
 import ./accusations { Accusation }
+import ./board { Board }
 import ./door { Move, bags_each }
 import ./exercises { Exercise }
 import ./game { Truth }

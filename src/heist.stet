@@ -1,4 +1,5 @@
 // Runs a game for the guests in the room: it decides when a round ends, and who is told what.
+// This file has the game's state and the questions that can be asked of it.
 part heist/casting
 part heist/commands
 part heist/stand_ins
@@ -11,10 +12,10 @@ part heist/privacy
 import codec
 import random { Rng }
 import sha256
+import ./accusations { Accusation, AccusationSheet }
 import ./answers
 import ./board { Board, Report, rounds }
 import ./book { Refusal }
-import ./accusations { Accusation, AccusationSheet }
 import ./command { TypedAccusation }
 import ./door { Headcount, Move, Seat }
 import ./exercises { Exercise }

@@ -1,7 +1,7 @@
 // The pages that narrate a game. Each is written from the board, and at most from the reader's own
 // hand or slips, so it has nobody else's secrets to give away.
-import ./board { Board, Report, rounds }
 import ./accusations { Accusation, AccusationSheet }
+import ./board { Board, Report, rounds }
 import ./door { Move, Seat, bags_each, stops_at, sum_of_pushes }
 import ./game { Hand, Slip }
 import ./layout { paragraph }

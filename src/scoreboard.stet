@@ -1,8 +1,8 @@
 // The totals for the whole evening.
 import shared_state { Table, Visitor }
 import unicode { name_key }
-import ./board { Board }
 import ./accusations { Accusation }
+import ./board { Board }
 import ./game { Truth }
 import ./marks
 

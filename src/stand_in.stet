@@ -1,7 +1,7 @@
 // Robbers who make up the numbers. Like any player, one sees only the board and its own bags.
 import random { Rng }
-import ./board { Board, rounds }
 import ./accusations { Accusation }
+import ./board { Board, rounds }
 import ./door { Move, Seat, bags_each, stops_at, sum_of_pushes }
 
 // `honesty` is the chance of keeping a promise even at a loss, and `eagerness` that of offering a

@@ -106,8 +106,8 @@ fn pass_on_line(edit connection: listener.Connection, client: ClientId) {
   }
 }
 
-// Returns the next input once it has been paid for. A line costs as much as one of `least_size`
-// bytes, or more.
+// Returns the next input once its tokens have been spent. A line counts as at least `least_size`
+// bytes.
 fn read_in_turn(
   edit connection: listener.Connection,
   client: ClientId,
@@ -123,6 +123,7 @@ fn read_in_turn(
   input
 }
 
+// A client's mail keeps going out while it's waited for, both here and in `deliver_until_turn`.
 fn deliver_until_input(edit connection: listener.Connection, client: ClientId) -> Input {
   claim after listener.Connection.read_line_or returned some(line) {
     succeeds and result is :line(own) and own == line
@@ -166,7 +167,7 @@ fn deliver_until_turn(edit connection: listener.Connection, client: ClientId, to
   }
 }
 
-// Sends the client all that's waiting for it.
+// Sends the client all that's waiting for it, and fails with SentLast if that's the end.
 fn deliver(edit connection: listener.Connection, client: ClientId) {
   delivery = next_delivery(client)
   connection.send(delivery.text)
