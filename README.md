@@ -181,7 +181,7 @@ These rules are proved:
 - **Nobody can put off the end of a round.** Its deadline never moves, unless every robber has left and a new
   game is started. Whenever the clock is checked, the round is played if its time is up, or if some robber is
   connected and all who are have chosen.
-- **Accusations are marked fairly.** Yours go down under your name, once at most for each played exercise,
+- **Your accusations are your own.** Yours go down under your name, once at most for each played exercise,
   and never against yourself or a robber's story. The marks, the Teacher's Pets and the winners follow the
   rules above, for whatever accusations and moves they're worked out from.
 - **The evening's records are true.** Each row of the scores has exactly the bags that were posted under its
@@ -230,7 +230,8 @@ heist/terms.stet, party_terms.stet and remarks_terms.stet define the words that 
 words.stet has lemmas about the words of a text. heist/privacy.stet proves secrecy, with the help of
 heist/exact.stet. `stet prove` keeps its slower proofs in proofs/.
 
-A module's own tests are beside it, in a .tests file of the same name. The others are these:
+A module's own tests are beside it, in a .tests file of the same name, though party.tests and heist.tests only
+let other tests see their secrets. The rest of the tests are here:
 
 | Tests | What they do |
 |-|-|
